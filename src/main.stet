@@ -1,30 +1,37 @@
 // last-good show FILE
 import cli
 import io
+import ./effective { Assignment }
 import ./problem { Place, Problem }
 import ./syntax
 
 // Keeps a service on the last settings that passed a checker.
 type Command =
-  | show(file: cli.File)  // print the settings
+  | show(file: cli.File)  // print the effective settings
 
 Command is cli.Cli
 
 fn show(file: cli.File) -> u8 {
   contents = io.read(file.path()) catch e { return io.report(1, "last-good: {e}") }
-  var exit_code: u8 = 0
+  var assignments = List<Assignment>(), problems = List<Problem>()
   syntax.each_line(contents, (number, text) => {
+    place = Place { file: file.text(), line: number }
     line = syntax.parse(text) catch mistake {
-      place = Place { file: file.text(), line: number }
-      io.print_error(Problem { place, message: mistake.message }.line())
-      exit_code = 1
+      problems.push(Problem { place, message: mistake.message })
       return
     }
 
-    if line is :set(name, value) { Console.print("{name} = {value}") }
+    if line is :set(name, value) { assignments.push(Assignment { name, value, place }) }
   })
 
-  exit_code
+  for problem in problems { io.print_error(problem.line()) }
+  if not problems.is_empty() { return 1 }
+
+  io.write_stdout(effective.render(effective.combine(assignments).values)) catch e {
+    return io.report(1, "last-good: {e}")
+  }
+
+  0
 }
 
 fn main() -> u8 {

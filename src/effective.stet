@@ -1,0 +1,82 @@
+// The effective settings: the value that wins for each name, and the line that it came from.
+import ./problem { Place }
+
+// One `name = value` line.
+pub data Assignment { name: Text, value: Text, place: Place }
+
+// All that a service sees. Two of these are equal whatever order their names were set in.
+pub type Values = Map<Text, Text>
+
+pub type Settings { pub readonly values: Values, pub readonly places: Map<Text, Place> }
+
+// The assignment that a reader would find by searching up from the end.
+pub spec fn winner(assignments: [Assignment], name: Text) -> Assignment? {
+  last = assignments.last() else return none
+  if last.name == name { last } else { winner(assignments[..assignments.size - 1], name) }
+}
+
+pub fn combine(assignments: [Assignment]) -> Settings {
+  claim every name: Text { result.values.get(name) == winner(assignments, name)?.value }
+  claim every name: Text { result.places.get(name) == winner(assignments, name)?.place }
+
+  var values = Map<Text, Text>(), places = Map<Text, Place>()
+  for at, assignment in assignments {
+    invariant every name: Text { values.get(name) == winner(assignments[..at], name)?.value }
+    invariant every name: Text { places.get(name) == winner(assignments[..at], name)?.place }
+
+    values[assignment.name] = assignment.value
+    places[assignment.name] = assignment.place
+  }
+
+  Settings { values, places }
+}
+
+// Two lists of assignments have the same effect if they differ only in where their lines are, as
+// after an edit of a comment, and in values that a later line overrides.
+pub proof fn only_winning_values_count(before: [Assignment], after: [Assignment]) {
+  require before.size == after.size
+  require every at in 0..before.size { before[at].name == after[at].name }
+  require every at in 0..before.size {
+    before[at].value == after[at].value or is_set(before[at + 1..], before[at].name)
+  }
+
+  claim combine(before).values == combine(after).values
+
+  prove every name: Text { winner(before, name)?.value == winner(after, name)?.value } by {
+    same_winner_among_first(before.size, before, after, name)
+  }
+}
+
+spec fn is_set(assignments: [Assignment], name: Text) -> Bool {
+  any assignment in assignments { assignment.name == name }
+}
+
+proof fn same_winner_among_first(
+  count: Int,
+  before: [Assignment],
+  after: [Assignment],
+  name: Text,
+) {
+  require 0 <= count <= before.size == after.size
+  require not is_set(before[count..], name)
+  require every at in 0..before.size { before[at].name == after[at].name }
+  require every at in 0..before.size {
+    before[at].value == after[at].value or is_set(before[at + 1..], before[at].name)
+  }
+
+  claim winner(before[..count], name)?.value == winner(after[..count], name)?.value
+
+  if count > 0 and before[count - 1].name != name {
+    same_winner_among_first(count - 1, before, after, name)
+  }
+}
+
+// The names in the order that they're published, so the first one is on line 1.
+pub fn names_in_order(values: Values) -> List<Text> { values.keys().sorted() }
+
+// The published file. It has no comments, so that the same values always give the same bytes.
+pub fn render(values: Values) -> Text {
+  var text = ""
+  for name in names_in_order(values) { text.add("{name} = {values[name]}\n") }
+  text
+}
