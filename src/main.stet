@@ -1,6 +1,7 @@
 // last-good show FILE
 import cli
 import io
+import ./disk
 import ./effective { Assignment }
 import ./problem { Place, Problem }
 import ./syntax
@@ -12,10 +13,17 @@ type Command =
 Command is cli.Cli
 
 fn show(file: cli.File) -> u8 {
-  contents = io.read(file.path()) catch e { return io.report(1, "last-good: {e}") }
+  var view = disk.View.new()
+  (real, contents) = {
+    found = view.find_file(io.real_path("."), file.text())
+    (found, view.read(found))
+  } catch e {
+    return io.report(1, "last-good: {e}")
+  }
+
   var assignments = List<Assignment>(), problems = List<Problem>()
   syntax.each_line(contents, (number, text) => {
-    place = Place { file: file.text(), line: number }
+    place = Place { file: real, line: number }
     line = syntax.parse(text) catch mistake {
       problems.push(Problem { place, message: mistake.message })
       return

@@ -1,0 +1,129 @@
+// Follows a path one name at a time, as the kernel does, and records every name that it depends on.
+// The kernel would only say where a path ends, and not which links it went through.
+//
+// A "real" path here is absolute, and has no link, . or .. in it.
+import file_details
+import io
+import system
+
+const max_links = 40  // Linux gives up on a path after this many.
+
+// Something on the disk that a reading depends on. Its paths are real.
+pub type Step =
+  | lookup(folder: Text, name: Text)  // whether or not the name exists
+  | contents(file: Text)
+
+// Steps in the order that they were taken, so a folder's own lookup comes before those inside it.
+pub type Trail = Set<Step>
+
+pub type Unreadable =
+  | missing(path: Text)
+  | dangling_link(link: Text, target: Text)
+  | link_loop(link: Text)
+  | not_folder(path: Text)
+  | not_file(path: Text)
+  | failed(path: Text, reason: system.FsError)
+
+pub Unreadable is Shown {
+  fn text(self) -> Text {
+    match self {
+      :missing(path) => "{path} doesn't exist"
+      :dangling_link(link, target) => "the link {link} leads to {target}, which doesn't exist"
+      :link_loop(link) => "the link {link} is in a loop, or a chain of over {max_links}"
+      :not_folder(path) => "{path} isn't a folder"
+      :not_file(path) => "{path} isn't a regular file"
+      :failed(path, reason) => "{path}: {reason}"
+    }
+  }
+}
+
+type Entry = missing | folder | file | link(target: Text) | special
+
+// The disk as one reading of the settings sees it. Each name is only looked up once, so a link
+// that's swapped partway through leads to the same release for every file.
+pub type View { entries: Map<Text, Entry> = Map(), pub readonly trail: Trail = Set() }
+
+pub fn View.new() -> View { View {} }
+
+// Returns the real path of the regular file that `path` leads to from the real folder `start`.
+pub fn View.find_file(edit self, start: Str, path: Str) -> Text {
+  (real, entry) = @resolve(start, path)
+  if entry is not :file { fail Unreadable.not_file(real) }
+  real
+}
+
+pub fn View.read(edit self, file: Str) -> List<u8> {
+  @trail.add(:contents(file))
+  file_details.open_regular_file(path_of(file)).read_all() catch e {
+    fail Unreadable.failed(file, e.reason)
+  }
+}
+
+// A name that's still to be looked up, and the link whose target has it, if any.
+data Pending { name: Text, link: Text? }
+
+fn View.resolve(edit self, start: Str, path: Str) -> (Text, Entry) {
+  var real: Text = if path.starts_with("/") { "/" } else { start }
+  var entry = Entry.folder, links_followed = 0
+  var pending = names_backward(path, none)
+  while pending.pop() is some(next) {
+    if entry is not :folder { fail Unreadable.not_folder(real) }
+    if next.name is "" | "." { continue }
+    if next.name == ".." {
+      real = parent(real)
+      continue
+    }
+
+    child = join(real, next.name)
+    match @look_up(real, next.name) {
+      :missing if next.link is some(link) => fail Unreadable.dangling_link(link, child)
+      :missing => fail Unreadable.missing(child)
+      :link(target) => {
+        links_followed += 1
+        if links_followed > max_links { fail Unreadable.link_loop(child) }
+        if target.starts_with("/") { real = "/" }
+        pending.append(names_backward(target, child))
+      }
+      found => (real, entry) = (child, found)
+    }
+  }
+
+  (real, entry)
+}
+
+fn names_backward(path: Str, link: Text?) -> List<Pending> {
+  path.split('/').map(name => Pending { name, link }).reversed()
+}
+
+fn View.look_up(edit self, folder: Str, name: Str) -> Entry {
+  path = join(folder, name)
+  if @entries.get(path) is some(known) { return known }
+
+  @trail.add(:lookup(folder, name))
+  entry = entry_at(path_of(path)) catch e { fail Unreadable.failed(path, e.reason) }
+  @entries[path] = entry
+  entry
+}
+
+fn entry_at(path: Path) -> Entry {
+  metadata = file_details.metadata(path, follow: false) else return :missing
+  match metadata.kind {
+    :folder => :folder
+    :file => :file
+    :link => :link(system.decode_file_name(file_details.link_target(path)))
+    :pipe | :socket | :char_device | :block_device | :unknown => :special
+  }
+}
+
+// Settings files are the operator's own, and may include a file from anywhere.
+pub fn path_of(real: Str) -> Path { system.any_path(real) }
+
+pub fn join(folder: Str, name: Str) -> Text {
+  if folder == "/" { "/{name}" } else { "{folder}/{name}" }
+}
+
+// The folder that holds a real path. The root is its own parent.
+pub fn parent(real: Str) -> Text {
+  (folder, _) = real.cut_last('/')
+  if folder.is_empty() { "/" } else { copy folder }
+}

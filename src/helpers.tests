@@ -1,0 +1,21 @@
+// What a deployment does to the disk. Relative paths start in the fake disk's /here.
+import file_details
+import io
+import system
+
+pub fn put_file(path: Str, contents: Str) {
+  make_parent(path)
+  io.save(system.any_path(path), contents)
+}
+
+// Replaces a link in one step, as `ln -s` and then `mv -T` do.
+pub fn put_link(path: Str, target: Str) {
+  make_parent(path)
+  draft = system.any_path("{path}.new")
+  file_details.make_symlink(system.any_path(target), draft)
+  io.rename(draft, system.any_path(path))
+}
+
+fn make_parent(path: Str) {
+  if path.cut_last('/') is (folder, some(_)) { io.make_folders(system.any_path(folder)) }
+}
