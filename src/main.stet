@@ -1,10 +1,10 @@
 // last-good show FILE
 import cli
 import io
+import system
 import ./disk
-import ./effective { Assignment }
-import ./problem { Place, Problem }
-import ./syntax
+import ./effective
+import ./includes
 
 // Keeps a service on the last settings that passed a checker.
 type Command =
@@ -12,39 +12,31 @@ type Command =
 
 Command is cli.Cli
 
+// Makes a path absolute, and keeps its links. That includes those that the shell took to reach the
+// working folder, so that after `cd /srv/current`, a swap of `current` still counts.
+fn absolute(path: Str) -> Text {
+  if path.starts_with("/") { return copy path }
+  if Env.get("PWD") is some(folder) and folder.starts_with("/") {
+    // A parent that isn't a shell may have left any path in PWD.
+    is_current = io.is_same_file("{folder}", ".") catch _ { false }
+    if is_current { return disk.join(folder, path) }
+  }
+
+  disk.join(io.real_path("."), path)
+}
+
 fn show(file: cli.File) -> u8 {
-  var view = disk.View.new()
-  (real, contents) = {
-    found = view.find_file(io.real_path("."), file.text())
-    (found, view.read(found))
-  } catch e {
-    return io.report(1, "last-good: {e}")
-  }
+  reading = includes.read(absolute(file.text()))
+  for problem in reading.problems { io.print_error(problem.line()) }
+  if not reading.problems.is_empty() { return 1 }
 
-  var assignments = List<Assignment>(), problems = List<Problem>()
-  syntax.each_line(contents, (number, text) => {
-    place = Place { file: real, line: number }
-    line = syntax.parse(text) catch mistake {
-      problems.push(Problem { place, message: mistake.message })
-      return
-    }
-
-    if line is :set(name, value) { assignments.push(Assignment { name, value, place }) }
-  })
-
-  for problem in problems { io.print_error(problem.line()) }
-  if not problems.is_empty() { return 1 }
-
-  io.write_stdout(effective.render(effective.combine(assignments).values)) catch e {
-    return io.report(1, "last-good: {e}")
-  }
-
+  io.write_stdout(effective.render(reading.settings.values))
   0
 }
 
 fn main() -> u8 {
   command = cli.read<Command>("last-good") catch e { return cli.report(e) }
   match command {
-    :show(file) => show(file)
+    :show(file) => show(file) catch e { io.report(2, "last-good: {e}") }
   }
 }

@@ -1,0 +1,90 @@
+// Reads a settings file and all that it includes. It carries on past every problem, so that the
+// trail still has the links to each file that can be reached.
+import ./disk { Trail, View }
+import ./effective { Assignment, Settings }
+import ./problem { Place, Problem }
+import ./syntax
+
+// The settings only mean something if there are no problems.
+pub data Reading { settings: Settings, problems: List<Problem>, trail: Trail }
+
+type Work = assign(Assignment) | report(Problem) | include(Include) | finish(file: Text)
+
+// `folder` is where a relative path starts. Only the top file has no `place`.
+data Include { folder: Text, path: Text, is_optional: Bool = false, place: Place? }
+
+type Progress = started | finished
+
+// A Reader goes backward, from the last line to the first. So when it meets a file for a second
+// time, each of that file's values is already overridden by itself, and the file can be skipped.
+// Going forward, 30 files that each include the next one twice would take a billion steps.
+type Reader {
+  view: View,
+  pending: List<Work>,
+  files: Map<Text, Progress> = Map(),
+  assignments: List<Assignment> = [],
+  problems: List<Problem> = [],
+}
+
+// `top` is an absolute path, and may have links in it.
+pub fn read(top: Str) -> Reading {
+  first = Include { folder: "/", path: top, place: none }
+  var reader = Reader { view: View.new(), pending: [:include(first)] }
+  while reader.pending.pop() is some(work) {
+    match take work {
+      :assign(assignment) => reader.assignments.push(assignment)
+      :report(problem) => reader.problems.push(problem)
+      :include(include) => reader.include(include)
+      :finish(file) => reader.files[file] = :finished
+    }
+  }
+
+  reader.assignments.reverse()
+  reader.problems.reverse()
+  settings = effective.combine(reader.assignments)
+  Reading { settings, problems: reader.problems, trail: reader.view.trail }
+}
+
+fn Reader.include(edit self, include: Include) {
+  @include_file(include) catch reason {
+    // A link that leads nowhere is a broken deployment, so being optional doesn't excuse it.
+    if reason is :missing(_) and include.is_optional { return }
+    @problems.push(include.problem("{reason}"))
+  }
+}
+
+fn Reader.include_file(edit self, include: Include) {
+  file = @view.find_file(include.folder, include.path)
+  match @files.get(file) {
+    some(:finished) => {}
+    some(:started) => @problems.push(include.problem("{file} would include itself"))
+    none => {
+      contents = @view.read(file)
+      @files[file] = :started
+      @pending.push(:finish(file))
+      @add_lines(file, contents)
+    }
+  }
+}
+
+fn Reader.add_lines(edit self, file: Str, contents: [u8]) {
+  syntax.each_line(contents, (number, text) => {
+    place = Place { file, line: number }
+    line = syntax.parse(text) catch mistake {
+      @pending.push(:report(Problem { place, message: mistake.message }))
+      return
+    }
+
+    match take line {
+      :blank => {}
+      :set(name, value) => @pending.push(:assign(Assignment { name, value, place }))
+      :include(path, is_optional) => {
+        @pending.push(:include(Include { folder: disk.parent(file), path, is_optional, place }))
+      }
+    }
+  })
+}
+
+fn Include.problem(self, reason: Str) -> Problem {
+  Problem { place: @place, message: "can't read {@path}: {reason}" }
+}
