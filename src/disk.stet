@@ -3,6 +3,7 @@
 //
 // A "real" path here is absolute, and has no link, . or .. in it.
 import file_details
+import glob
 import io
 import system
 
@@ -11,6 +12,7 @@ const max_links = 40  // Linux gives up on a path after this many.
 // Something on the disk that a reading depends on. Its paths are real.
 pub type Step =
   | lookup(folder: Text, name: Text)  // whether or not the name exists
+  | listing(folder: Text, pattern: Text)
   | contents(file: Text)
 
 // Steps in the order that they were taken, so a folder's own lookup comes before those inside it.
@@ -50,6 +52,25 @@ pub fn View.find_file(edit self, start: Str, path: Str) -> Text {
   (real, entry) = @resolve(start, path)
   if entry is not :file { fail Unreadable.not_file(real) }
   real
+}
+
+// Like `find_file`, for a folder.
+pub fn View.find_folder(edit self, start: Str, path: Str) -> Text {
+  (real, entry) = @resolve(start, path)
+  if entry is not :folder { fail Unreadable.not_folder(real) }
+  real
+}
+
+// Returns the names in a real folder that match a pattern, sorted.
+pub fn View.list(edit self, folder: Str, pattern: Str) -> List<Text> {
+  @trail.add(:listing(folder, pattern))
+  names = io.list_names(path_of(folder)) catch e { fail Unreadable.failed(folder, e.reason) }
+  names.filter(name => matches(pattern, name))
+}
+
+// As in a shell, a wildcard skips hidden names, which editors and deployments use for drafts.
+pub fn matches(pattern: Str, name: Str) -> Bool {
+  (pattern.starts_with(".") or not name.starts_with(".")) and glob.matches_wildcard(pattern, name)
 }
 
 pub fn View.read(edit self, file: Str) -> List<u8> {

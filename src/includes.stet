@@ -1,6 +1,6 @@
 // Reads a settings file and all that it includes. It carries on past every problem, so that the
 // trail still has the links to each file that can be reached.
-import ./disk { Trail, View }
+import ./disk { Trail, Unreadable, View }
 import ./effective { Assignment, Settings }
 import ./problem { Place, Problem }
 import ./syntax
@@ -8,7 +8,12 @@ import ./syntax
 // The settings only mean something if there are no problems.
 pub data Reading { settings: Settings, problems: List<Problem>, trail: Trail }
 
-type Work = assign(Assignment) | report(Problem) | include(Include) | finish(file: Text)
+type Work =
+  | assign(Assignment)
+  | report(Problem)
+  | include(Include)
+  | include_matches(Include)
+  | finish(file: Text)
 
 // `folder` is where a relative path starts. Only the top file has no `place`.
 data Include { folder: Text, path: Text, is_optional: Bool = false, place: Place? }
@@ -34,7 +39,8 @@ pub fn read(top: Str) -> Reading {
     match take work {
       :assign(assignment) => reader.assignments.push(assignment)
       :report(problem) => reader.problems.push(problem)
-      :include(include) => reader.include(include)
+      :include(include) => reader.include_file(include) catch e { reader.skip(include, e) }
+      :include_matches(include) => reader.expand(include) catch e { reader.skip(include, e) }
       :finish(file) => reader.files[file] = :finished
     }
   }
@@ -45,11 +51,17 @@ pub fn read(top: Str) -> Reading {
   Reading { settings, problems: reader.problems, trail: reader.view.trail }
 }
 
-fn Reader.include(edit self, include: Include) {
-  @include_file(include) catch reason {
-    // A link that leads nowhere is a broken deployment, so being optional doesn't excuse it.
-    if reason is :missing(_) and include.is_optional { return }
-    @problems.push(include.problem("{reason}"))
+fn Reader.skip(edit self, include: Include, reason: Unreadable) {
+  // A link that leads nowhere is a broken deployment, so being optional doesn't excuse it.
+  if reason is :missing(_) and include.is_optional { return }
+  @problems.push(include.problem("{reason}"))
+}
+
+fn Reader.expand(edit self, include: Include) {
+  name_start = if include.path.find_last('/') is some(slash) { slash + 1 } else { 0 }
+  folder = @view.find_folder(include.folder, include.path[..name_start])
+  for name in @view.list(folder, include.path[name_start..]) {
+    @pending.push(:include(Include { folder, path: name, place: include.place }))
   }
 }
 
@@ -79,7 +91,9 @@ fn Reader.add_lines(edit self, file: Str, contents: [u8]) {
       :blank => {}
       :set(name, value) => @pending.push(:assign(Assignment { name, value, place }))
       :include(path, is_optional) => {
-        @pending.push(:include(Include { folder: disk.parent(file), path, is_optional, place }))
+        is_pattern = syntax.has_wildcard(path)
+        include = Include { folder: disk.parent(file), path, is_optional, place }
+        @pending.push(if is_pattern { :include_matches(include) } else { :include(include) })
       }
     }
   })

@@ -55,6 +55,31 @@ test "an optional file may be missing, but not broken" {
   expect outcome().ends_with("leads to /here/local/b.conf, which doesn't exist")
 }
 
+test "a pattern includes the files that match, in order, apart from hidden ones" {
+  put_file("app.conf", "include conf.d/*.conf")
+  put_file("conf.d/20-site.conf", "a = site")
+  put_file("conf.d/10-base.conf", "a = base\nb = base")
+  put_file("conf.d/.30-draft.conf", "oops")
+  put_file("conf.d/30-old.conf~", "oops")
+  put_file("available/c", "c = linked")
+  put_link("conf.d/*.conf", "../available/c")
+  expect outcome() == "a = site\nb = base\nc = linked\n"
+}
+
+test "a pattern needn't match anything, but its folder has to exist unless it's optional" {
+  put_file("app.conf", "include *.extra\ninclude /*.extra\ninclude-optional local/*")
+  expect outcome() == ""
+
+  put_file("app.conf", "include conf.d/*")
+  expect outcome() == "/here/app.conf:1: can't read conf.d/*: /here/conf.d doesn't exist"
+}
+
+test "a file's name can't add a line to a report" {
+  put_file("app.conf", "include conf.d/*")
+  put_file("conf.d/a\nb", "oops")
+  expect outcome() == `/here/conf.d/a\x0ab:1: expected NAME = VALUE, or include PATH`
+}
+
 test "files that each include the next one twice are read at once" {
   put_file("app.conf", "include 0")
   for n in 0..60 { put_file("{n}", "include {n + 1}\na = {n}\ninclude {n + 1}") }

@@ -7,6 +7,7 @@ pub table Mistake | message: Str {
   reserved_name   | "write include PATH, with no ="
   no_value        | "nothing follows. Write \"\" for an empty value, and quote one that begins with #"
   unclosed_quote  | "a quote isn't closed"
+  wild_folder     | "only the last name of a path may have * or ?"
   not_utf8        | "the line isn't UTF-8"
   control_byte    | "the line has a control character"
 }
@@ -43,8 +44,11 @@ pub fn parse(raw_line: [u8]) -> Line {
 
   path = without_quotes(parse_value(rest.trim()))
   if path.is_empty() { fail Mistake.unknown_line }
+  if path.cut_last('/') is (folder, some(_)) and has_wildcard(folder) { fail Mistake.wild_folder }
   :include(path, is_optional: name == "include-optional")
 }
+
+pub fn has_wildcard(path: Str) -> Bool { path.has('*') or path.has('?') }
 
 // A value keeps its quotes and backslashes, since only the service knows what they mean.
 fn parse_value(text: [u8]) -> Text {

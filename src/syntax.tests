@@ -24,6 +24,7 @@ expect parse("my port = 80") fails :unknown_line
 expect parse("include/etc/a") fails :unknown_line
 expect parse(`include ""`) fails :unknown_line
 expect parse("include = db.conf") fails :reserved_name
+expect parse("include */db.conf") fails :wild_folder
 expect parse("include") fails :no_value
 expect parse("port =") fails :no_value
 expect parse("color=#fff") fails :no_value
