@@ -1,0 +1,116 @@
+// Watches the steps of a trail with inotify. A link can't be watched itself, since a swap replaces
+// it, so each name is watched through the folder that holds it.
+import system
+import tasks
+import unix
+import ./disk { Step, Trail }
+
+// What matters about one watched folder. A change to a watched folder or file itself always does.
+data Interest { names: Set<Text> = Set(), patterns: Set<Text> = Set() }
+
+// A path that can't be watched. The reason is :full if the system has run out of watches.
+pub data Gap { path: Text, reason: system.FsError }
+
+pub type Watches {
+  watcher: unix.Watcher? = none,
+  ids: Map<Text, Int> = Map(),  // Two paths have one id if they name the same file or folder.
+  interests: Map<Int, Interest> = Map(),
+  pub readonly gap: Gap? = none,  // If there is one, changes can only be found by reading again.
+}
+
+pub fn Watches.new() -> Watches { Watches {} }
+
+// Watches this trail in place of the last one. A folder is watched before those inside it, so if
+// one is replaced meanwhile, that's either reported or the new one is watched.
+pub fn Watches.follow(edit self, trail: Trail) {
+  earlier = replace(edit @interests, Map())
+  @ids.clear()
+  @gap = none
+  for step in trail {
+    match step {
+      :lookup(folder, name) => if @add(folder) is some(id) { @interests[id].names.add(name) }
+      :listing(folder, pattern) => {
+        if @add(folder) is some(id) { @interests[id].patterns.add(pattern) }
+      }
+      // Its folder isn't told of a write through another hard link, or through a bind mount.
+      :contents(file) => _ = @add(file)
+    }
+  }
+
+  watcher = @watcher else return
+  for id, _ in earlier {
+    // This fails if the system has already ended the watch, as it does for a removed folder.
+    if not @interests.has(id) { _ = Watch.remove(watcher, id) }
+  }
+}
+
+fn Watches.add(edit self, path: Str) -> Int? {
+  if @ids.get(path) is some(id) { return id }
+
+  id = @start_watch(path) catch reason {
+    // A path that has just gone is reported by the folder above it when it comes back.
+    if reason is not :missing | :not_folder and @gap is none { @gap = Gap { path, reason } }
+    return none
+  }
+
+  @ids[path] = id
+  _ = @interests.get_or_insert(id, Interest {})
+  id
+}
+
+fn Watches.start_watch(edit self, path: Str) -> Int {
+  if @watcher is none {
+    @watcher = match Watch.open() {
+      :ok(opened) => opened
+      :failed(reason) => fail reason
+    }
+  }
+
+  match Watch.add(@watcher else panic("it was just opened"), disk.path_of(path)) {
+    :ok(id) => id
+    :failed(reason) => fail reason
+  }
+}
+
+// Returns true as soon as a step may have changed, or false after `limit` or a cancel.
+pub fn Watches.wait_for_change(edit self, limit: Duration) -> Bool {
+  tasks.limit_waits(limit, () => {
+    while @next_changes() is some(changes) {
+      if changes.any(change => @is_relevant(change)) { return true }
+    }
+
+    false
+  })
+}
+
+// Lets `time` pass, and drops the changes that come meanwhile. The caller has to read again.
+pub fn Watches.pause(edit self, time: Duration) {
+  tasks.limit_waits(time, () => while @next_changes() is not none {})
+}
+
+// Returns none once the wait is timed out or canceled.
+fn Watches.next_changes(edit self) -> List<unix.Change>? {
+  watcher = @watcher else {
+    _ = tasks.sleep(forever)
+    return none
+  }
+
+  match Watch.read(watcher) {
+    :ok(changes) => changes
+    :timed_out | :canceled => none
+    :failed(_) | :malformed => {
+      self = Watches.new()  // The next `follow` starts over.
+      [unix.Change { id: -1, kind: :events_lost }]
+    }
+  }
+}
+
+fn Watches.is_relevant(self, change: unix.Change) -> Bool {
+  if change.kind is :events_lost { return true }
+
+  interest = @interests.get(change.id) else return false
+  name = system.decode_file_name(change.name)
+  name.is_empty()
+    or interest.names.has(name)
+    or interest.patterns.any(pattern => disk.matches(pattern, name))
+}
