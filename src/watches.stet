@@ -1,9 +1,13 @@
 // Watches the steps of a trail with inotify. A link can't be watched itself, since a swap replaces
 // it, so each name is watched through the folder that holds it.
+import io
 import system
 import tasks
 import unix
 import ./disk { Step, Trail }
+
+// Some writes are never followed by a close, such as a truncate by path.
+const longest_pause_in_writing = 30s
 
 // What matters about one watched folder. A change to a watched folder or file itself always does.
 data Interest { names: Set<Text> = Set(), patterns: Set<Text> = Set() }
@@ -15,6 +19,9 @@ pub type Watches {
   watcher: unix.Watcher? = none,
   ids: Map<Text, Int> = Map(),  // Two paths have one id if they name the same file or folder.
   interests: Map<Int, Interest> = Map(),
+  // When each file was written to, if it hasn't been closed since. The key is a change's id and
+  // name.
+  unclosed: Map<(Int, Text), MonotonicTime> = Map(),
   pub readonly gap: Gap? = none,  // If there is one, changes can only be found by reading again.
 }
 
@@ -36,6 +43,9 @@ pub fn Watches.follow(edit self, trail: Trail) {
       :contents(file) => _ = @add(file)
     }
   }
+
+  now = Clock.monotonic()
+  @unclosed.retain((_, written_at) => now - written_at < longest_pause_in_writing)
 
   watcher = @watcher else return
   for id, _ in earlier {
@@ -96,13 +106,41 @@ fn Watches.next_changes(edit self) -> List<unix.Change>? {
   }
 
   match Watch.read(watcher) {
-    :ok(changes) => changes
+    :ok(changes) => {
+      for change in changes { @note_writing(change) }
+      changes
+    }
     :timed_out | :canceled => none
     :failed(_) | :malformed => {
       self = Watches.new()  // The next `follow` starts over.
       [unix.Change { id: -1, kind: :events_lost }]
     }
   }
+}
+
+fn Watches.note_writing(edit self, change: unix.Change) {
+  key = (change.id, system.decode_file_name(change.name))
+  match change.kind {
+    :written => if @is_relevant(change) { @unclosed[key] = Clock.monotonic() }
+    :closed_after_write | :created | :removed | :moved_away | :moved_here | :watch_ended => {
+      _ = @unclosed.swap_remove(key)
+    }
+    :metadata_changed | :events_lost | :unreadable => {}
+  }
+}
+
+// Whether some program is partway through writing a file of the trail. Linux only says so for this
+// user's own files, so for the others it goes by the writes and closes that have been reported.
+pub fn Watches.is_being_written(self, file: Str) -> Bool {
+  is_open: Bool? = io.is_open_for_writing(disk.path_of(file)) catch _ { none }
+  if is_open is some(answer) { return answer }
+
+  name = file.cut_last('/').1 else panic("a real path has a slash")
+  @is_unclosed(file, "") or @is_unclosed(disk.parent(file), name)
+}
+
+fn Watches.is_unclosed(self, watched: Str, name: Str) -> Bool {
+  @ids.get(watched) is some(id) and @unclosed.has((id, copy name))
 }
 
 fn Watches.is_relevant(self, change: unix.Change) -> Bool {

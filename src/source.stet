@@ -1,0 +1,77 @@
+// The operator's settings files over time. It only hands out a reading once the files have settled,
+// since a deployment takes several steps and a file can be caught half written.
+import tasks
+import ./disk { Trail }
+import ./includes { Reading }
+import ./problem { Problem }
+import ./watches { Gap, Watches }
+
+// How soon to read again when no watch can be relied on to say that it's time.
+pub const poll_interval = 1s
+
+// After this many readings that disagree, the operator is told that the files won't settle.
+const max_readings = 20
+
+pub type Source { top: Text, settle_time: Duration, watches: Watches, needs_polling: Bool = false }
+
+pub fn Source.new(top: Str, settle_time: Duration) -> Source {
+  Source { top, settle_time, watches: Watches.new() }
+}
+
+// Reads until two readings agree that are `settle_time` apart. Returns none if it's canceled.
+pub fn Source.read_settled(edit self) -> Reading? {
+  var earlier = includes.read(@top)
+  for _ in 1..max_readings {
+    @watches.pause(@settle_time)
+    if tasks.is_canceled() { return none }
+
+    // The watches have to come after the pause and before the reading. Then, if the trail is still
+    // the same, any change that the reading misses is left for `wait_for_change` to find.
+    @follow(earlier.trail)
+    unfinished = @unfinished_files(earlier.trail)
+    reading = includes.read(@top)
+    if agree(earlier, reading) {
+      @needs_polling = @watches.gap is not none or not unfinished.is_empty()
+      return if unfinished.is_empty() {
+        reading
+      } else {
+        Reading { ..reading, problems: unfinished }
+      }
+    }
+
+    earlier = reading
+  }
+
+  @needs_polling = true
+  restless = Problem { place: none, message: "{@top} or a file that it includes keeps changing" }
+  Reading { ..earlier, problems: [restless] }
+}
+
+// Lines may have moved, so a file whose comments change all the time doesn't hold up the others.
+fn agree(earlier: Reading, later: Reading) -> Bool {
+  earlier.settings.values == later.settings.values
+    and earlier.problems == later.problems
+    and earlier.trail == later.trail
+}
+
+fn Source.follow(edit self, trail: Trail) {
+  had_gap = @watches.gap is not none
+  @watches.follow(trail)
+  if not had_gap and @watches.gap is some(Gap { path, reason }) {
+    why: LogLine = if reason is :full { "no inotify watches are left" } else { "{reason}" }
+    Log.line("can't watch {path} ({why}), so reading the settings every {poll_interval}")
+  }
+}
+
+fn Source.unfinished_files(self, trail: Trail) -> List<Problem> {
+  trail.filter_map(step => if step is :contents(file) and @watches.is_being_written(file) {
+    Problem { place: none, message: "{file} is still open for writing" }
+  } else {
+    none
+  })
+}
+
+// Returns when the last settled reading may be out of date, or after `limit` at the latest.
+pub fn Source.wait_for_change(edit self, limit: Duration) {
+  _ = @watches.wait_for_change(if @needs_polling { min(limit, poll_interval) } else { limit })
+}

@@ -1,0 +1,130 @@
+import io
+import sim
+import system { Disks, FakeDisk, FakeLog }
+import unix { FakeWatch }
+import ./effective
+import ./helpers { put_file, put_link }
+
+with Fs, Disk, Disks, FileInfo, FileControl = FakeDisk.new(),
+  Watch = FakeWatch.new(),
+  Log = FakeLog.new()
+
+// Returns the settings or the problem that app.conf settled on each time, while `edits` ran.
+fn outcomes_during(edits: concurrent fn()) -> List<Text> {
+  var source = Source.new("/here/app.conf", 200ms), outcomes = List<Text>()
+  tasks.cancel_when(
+    () => while source.read_settled() is some(reading) {
+      outcomes.push(reading.problems.first()?.line() else effective.render(reading.settings.values))
+      source.wait_for_change(forever)
+    },
+    () => {
+      sleep(1s)
+      edits()
+      sleep(1m)
+    },
+  )
+
+  outcomes.dedup()
+  outcomes
+}
+
+fn sleep(time: Duration) { _ = tasks.sleep(time) }
+
+fn save(path: Str, contents: Str) {
+  put_file(path, contents) catch e { panic("{e}") }
+}
+
+fn link(path: Str, target: Str) {
+  put_link(path, target) catch e { panic("{e}") }
+}
+
+test "the steps of a quick deployment are taken as one" {
+  put_file("app.conf", "a = 1")
+  outcomes = outcomes_during(() => {
+    save("app.conf", "a = 2\ninclude new.conf")
+    sleep(50ms)
+    save("new.conf", "b = 2")
+  })
+
+  expect outcomes == ["a = 1\n", "a = 2\nb = 2\n"]
+}
+
+fn write_slowly() {
+  file = io.open_to_write("app.conf")
+  file.resize(0)
+  file.add("a = 2\n")
+  sleep(10s)
+  file.add("b = 2\n")
+}
+
+test "half of a file isn't used, whoever owns it" {
+  put_file("app.conf", "a = 1\nb = 1")
+  Fs.user = each(0, 1000)  // The file is root's.
+  outcomes = outcomes_during(() => write_slowly() catch e { panic("{e}") })
+  expect outcomes
+    == ["a = 1\nb = 1\n", "/here/app.conf is still open for writing", "a = 2\nb = 2\n"]
+}
+
+test "a write that's never closed only holds up another user's file for a while" {
+  put_file("app.conf", "a = 1")
+  Fs.user = 1000
+  outcomes = outcomes_during(() => Watch.after(0s, :written, "app.conf"))
+  expect outcomes == ["a = 1\n", "/here/app.conf is still open for writing", "a = 1\n"]
+}
+
+test "values that never settle are reported, and the last of them is used" {
+  put_file("app.conf", "a = 0")
+  outcomes = outcomes_during(
+    () => for n in 1..=50 {
+      save("app.conf", "a = {n}")
+      sleep(100ms)
+    }
+  )
+  expect outcomes
+    == ["a = 0\n", "/here/app.conf or a file that it includes keeps changing", "a = 50\n"]
+}
+
+test "comments that never settle hold nothing up" {
+  put_file("app.conf", "a = 0")
+  outcomes = outcomes_during(
+    () => for n in 1..=50 {
+      save("app.conf", "# Another line\n".repeat(n) + "a = 1")
+      sleep(100ms)
+    }
+  )
+  expect outcomes == ["a = 0\n", "a = 1\n"]
+}
+
+test "without watches, changes are found by reading again" {
+  put_file("app.conf", "a = 1")
+  Fs.max_watches = 0
+  expect outcomes_during(() => save("app.conf", "a = 2")) == ["a = 1\n", "a = 2\n"]
+  expect Log.lines.size == 1 and Log.lines[0].contains("no inotify watches are left")
+}
+
+type Pause = Int where 0 <= it <= 500
+type Pauses = List<Pause> where it.size <= 6
+
+test "whenever links are swapped, releases aren't mixed and the last one is found" (
+  pauses: Pauses,
+) {
+  put_file("app.conf", "include current/a\ninclude current/b")
+  for release in 0..=pauses.size {
+    for name in ["a", "b"] { put_file("v{release}/{name}", "{name} = {release}") }
+  }
+
+  put_link("current", "v0")
+  outcomes = simulate(
+    only: [],
+    () => outcomes_during(
+      () => for at, pause in pauses {
+        sleep(1ms * pause)
+        link("current", "v{at + 1}")
+      }
+    ),
+  )
+
+  releases = List.filled_by(pauses.size + 1, release => "a = {release}\nb = {release}\n")
+  expect outcomes.all(outcome => releases.has(outcome))
+  expect outcomes.last() == releases.last()
+}
