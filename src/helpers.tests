@@ -1,7 +1,9 @@
-// What a deployment does to the disk. Relative paths start in the fake disk's /here.
+// Helpers for several modules' tests. Relative paths start in the fake disk's /here.
 import file_details
 import io
 import system
+import ./effective { Assignment, Settings }
+import ./problem { Place }
 
 pub fn put_file(path: Str, contents: Str) {
   make_parent(path)
@@ -18,4 +20,11 @@ pub fn put_link(path: Str, target: Str) {
 
 fn make_parent(path: Str) {
   if path.cut_last('/') is (folder, some(_)) { io.make_folders(system.any_path(folder)) }
+}
+
+// The settings of a file named f that has these lines.
+pub fn settings_of(pairs: [(Str, Str)]) -> Settings {
+  effective.combine(List.filled_by(pairs.size, at => {
+    Assignment { name: pairs[at].0, value: pairs[at].1, place: Place { file: "f", line: at + 1 } }
+  }))
 }

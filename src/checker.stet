@@ -1,0 +1,64 @@
+// Runs the team's checker. This is the only module that can make an Approved.
+import exec
+import io
+import system
+import ./effective { Settings }
+
+// A checker may print any amount, and this much of it is kept for the report.
+const max_kept_output = 1 << 20
+
+pub data Checker { program: Setting, time_limit: Duration }
+
+// Settings that passed the checker, and the very text that it was given.
+pub type Approved { pub readonly settings: Settings, pub readonly text: Text }
+
+pub type Verdict = approved(Approved) | rejected(reason: Text, output: Text)
+
+// Writes the settings to `candidate`, and runs the checker on that file. Fails if it can't be
+// written. Anything but a clean exit with 0 is a rejection.
+pub fn Checker.check(self, settings: Settings, candidate: Path) -> Verdict {
+  claim before Checker.run(_, file, _) {
+    last io.save(saved_at, text, _) returned _
+      and text == effective.render(settings.values).bytes
+      and identical(saved_at, file)
+  }
+
+  claim if succeeds {
+    (result is :approved(_)) == (last Checker.run returned :exited(0))
+  }
+
+  claim if succeeds and result is :approved(approved) {
+    identical(approved.settings, settings) and approved.text == effective.render(settings.values)
+  }
+
+  text = effective.render(settings.values)
+  io.save(candidate, text, durable: false)
+
+  var output = List<u8>()
+  reason = match @run(candidate, edit output) {
+    :exited(0) => return :approved(Approved { settings, text })
+    :exited(code) => "the checker exited with {code}"
+    :killed(signal) => "the checker was killed by signal {signal}"
+    :timed_out => "the checker took longer than {@time_limit}"
+    :needs_terminal => "the checker tried to use the terminal"
+    :not_runnable => "the checker isn't a program that can be run"
+    :failed(cause) => "the checker couldn't be run: {cause}"
+    :too_large | :canceled => "the checker was stopped"
+  }
+
+  :rejected(reason, output.utf8_lossy())
+}
+
+fn Checker.run(self, file: Path, edit output: List<u8>) -> exec.ExitStatus {
+  // In a tree, nothing that the checker starts outlives it.
+  options = exec.Start { error: :same_as_output, group: :tree(0s), has_side_effects: false }
+  result = exec.run_streaming(@command(file), options, timeout: @time_limit, chunk => {
+    output.extend(chunk.first_items(max(max_kept_output - output.size, 0)))
+  }) catch e {
+    e.result
+  }
+
+  result.status
+}
+
+pub fn Checker.command(self, file: Path) -> Command { "{@program} {exec.any_argument(file)}" }

@@ -1,0 +1,70 @@
+// The watcher's own folder, where the settings are published. Only what's Approved can go there.
+import io
+import system
+import ./checker { Approved }
+import ./disk
+import ./effective { Settings }
+
+pub const candidate_name = "candidate.conf"
+const published_name = "settings.conf"
+const report_name = "rejected.txt"
+const lock_name = "last-good.lock"
+
+pub unique type Output { folder: Path, pub readonly real_folder: Text, lock: io.Lock }
+
+// Settings that are safely in the published file. Only this module can make one.
+pub type Published { pub readonly settings: Settings }
+
+pub type Unavailable = in_use | has_other_file(name: Text)
+
+// Creates the folder if it's missing, and keeps other watchers out of it.
+pub fn Output.open(folder: Path) -> Output {
+  io.make_folders(folder)
+
+  // The lock file also marks the folder as a watcher's. Without it, these names are someone else's.
+  names = io.list_names(folder)
+  if not names.has(lock_name) {
+    for name in [published_name, candidate_name, report_name] {
+      if names.has(name) { fail Unavailable.has_other_file(name) }
+    }
+  }
+
+  lock = io.lock("{folder}/{lock_name}", 0s) catch io.Error { reason: :busy, .. } {
+    fail Unavailable.in_use
+  }
+
+  io.sync(folder)
+  Output { folder, real_folder: io.real_path(folder), lock }
+}
+
+pub fn Output.candidate(self) -> Path { @file(candidate_name) }
+pub fn Output.published(self) -> Text { disk.join(@real_folder, published_name) }
+
+// A link at one of these names could lead a save to the operator's own files, and `inside` won't
+// follow it.
+fn Output.file(self, name: Str) -> Path { @folder.inside(name) else panic("it's a plain name") }
+
+// Replaces the published file in one step. After a failure it has the old text or the new.
+pub fn Output.publish(self, approved: Approved) -> Published {
+  claim before io.save(_, text, is_durable) { text == approved.text.bytes and is_durable }
+  claim if succeeds {
+    io.save returned _ and identical(result.settings, approved.settings)
+  }
+
+  io.save(@file(published_name), approved.text)
+  Published { settings: approved.settings }
+}
+
+// Whether the published file has exactly this text. If it can't be read, it needs publishing again.
+pub fn Output.holds(self, text: Str) -> Bool {
+  (io.read(@file(published_name), max_bytes: text.size) == text.bytes) catch _ { false }
+}
+
+// With none, removes the report.
+pub fn Output.set_report(self, report: Text?) {
+  if report is some(text) {
+    io.save(@file(report_name), text, durable: false)
+  } else {
+    io.remove(@file(report_name), durable: false)
+  }
+}

@@ -1,0 +1,48 @@
+import exec { FakeExec, FakeStreams, Script, Scripts }
+import system { FakeDisk }
+import ./checker { Checker }
+import ./helpers { put_file, put_link, settings_of }
+
+with Fs, Disk, FileInfo, FileControl = FakeDisk.new(),
+  Exec, Scripts = FakeExec.new(),
+  Net = FakeStreams.new()
+
+fn publish_port(output: Output, port: Str) {
+  Exec.register("check", Script {})
+  verdict = Checker { program: "check", time_limit: 1s }.check(
+    settings_of([("port", port)]),
+    output.candidate(),
+  )
+  :approved(approved) = verdict else panic("this checker passes everything")
+  _ = output.publish(approved)
+}
+
+test "only one watcher can use a folder" {
+  first = Output.open("out")
+  expect Output.open("out") fails Unavailable.in_use
+  publish_port(first, "80")
+  _ = take first
+  expect Output.open("out").holds("port = 80\n")
+}
+
+test "someone else's settings.conf isn't taken over" {
+  put_file("etc/settings.conf", "# Mine")
+  expect Output.open("etc") fails Unavailable.has_other_file("settings.conf")
+}
+
+test "a link in the folder doesn't lead a save to another file" {
+  output = Output.open("out")
+  put_file("app.conf", "# Mine")
+  put_link(each("out/settings.conf", "out/candidate.conf"), "../app.conf")
+  expect publish_port(output, "80") fails io.Error { reason: :denied, .. }
+  expect Fs.files["app.conf"] == "# Mine"
+}
+
+test "a power failure leaves the old settings or the new, in a folder that can be used again" {
+  publish_port(Output.open("out"), "80")
+  Fs.power_loss_after = each(0..12)
+  publish_port(Output.open("out"), "81") catch _ {}
+  Disk.restart(each(0..10))
+  output = Output.open("out")
+  expect output.holds("port = 80\n") or output.holds("port = 81\n")
+}

@@ -1,0 +1,44 @@
+// The program that uses the settings. Starting it and signaling it both take a Published.
+import exec
+import system
+import unix
+import ./effective { Settings }
+import ./output { Published }
+
+pub data Service {
+  program: Setting,
+  arguments: List<Text>,
+  reload_signal: unix.SignalKind,
+  stop_time: Duration,  // between SIGTERM and SIGKILL
+}
+
+pub fn Service.command(self) -> Command { exec.any_program(@program, @arguments) }
+
+// `file` is where the settings are published.
+pub fn Service.start(self, _first: Published, file: Str) -> exec.StartResult {
+  options = exec.Start {
+    output: :inherit,
+    error: :inherit,
+    settings: [exec.any_env("LAST_GOOD_SETTINGS", file)],
+    // However the watcher ends, the service and its workers are asked to stop, and none is left.
+    group: :tree(0s),
+    parent_death_signal: :term,
+    ends_group: :after(@stop_time),
+  }
+
+  exec.start(@command(), options)
+}
+
+pub type Reload = not_needed | sent | failed(system.FsError)
+
+// Signals the service if its values have changed. `live` is what it was last told to load.
+pub fn Service.reload(self, child: exec.Child, edit live: Settings, next: Published) -> Reload {
+  claim Exec.signal.calls.size == if (old live).values == next.settings.values { 0 } else { 1 }
+  claim before Exec.signal(_, kind, is_for_group) { kind == @reload_signal and not is_for_group }
+  claim identical(live, if Exec.signal returned :failed(_) { old live } else { next.settings })
+
+  is_needed = live.values != next.settings.values
+  if is_needed and Exec.signal(child, @reload_signal, false) is :failed(e) { return :failed(e) }
+  live = next.settings
+  if is_needed { :sent } else { :not_needed }
+}
