@@ -1,0 +1,85 @@
+// Says why settings were rejected. The checker only sees the combined file, so this traces its
+// complaints back to the lines that the operator wrote.
+import ./effective { Settings }
+import ./output { candidate_name }
+import ./problem { Problem }
+
+// The text of a report, with a line for the reason and one for each problem.
+pub fn render(reason: Str, problems: [Problem]) -> Text {
+  var text = "rejected: {reason}\n"
+  for problem in problems { text.add("{problem.line()}\n") }
+  text
+}
+
+// Makes a problem of each line that the checker printed. If none of them points to a setting, the
+// lines that differ from the last good settings are added as the likely cause.
+pub fn explain(printed: Str, rejected: Settings, last_good: read Settings?) -> List<Problem> {
+  names = effective.names_in_order(rejected.values)
+  var problems = printed.lines()
+    .filter(line => not line.is_blank())
+    .map(line => trace_back(line, rejected, names))
+  if problems.all(problem => problem.place is none) {
+    problems.append(differences(rejected, last_good))
+  }
+
+  problems
+}
+
+// `names` has the name on each line of the candidate.
+fn trace_back(line: Str, settings: Settings, names: [Text]) -> Problem {
+  if line_reference(line) is some((number, message)) and names.get(number - 1) is some(name) {
+    return Problem { place: settings.places[name], message: "{name}: {message}" }
+  }
+
+  if line.cut(':') is (name, some(_)) and settings.places.get(name) is some(place) {
+    return Problem { place, message: line }
+  }
+
+  Problem { place: none, message: "checker: {line}" }
+}
+
+// Finds the number of a candidate's line in a complaint, and returns it with what's left to say.
+fn line_reference(line: Str) -> (Int, Str)? {
+  if line.cut_text(candidate_name) is (before, some(after)) {
+    (number, rest) = try leading_number(after.trim_start_chars(separators).trim_prefix("line "))
+    is_at_start = not before.has(' ')
+    return (number, if is_at_start { rest.trim_start_chars(separators) } else { line })
+  }
+
+  // A time of day isn't a line number.
+  (number, rest) = try leading_number(line.trim_prefix("line "))
+  message = try rest.strip_prefix(":")
+  if leading_number(message) is some((_, more)) and more.starts_with(":") { return none }
+  (number, message.trim())
+}
+
+const separators = ascii_set(":,\"' ")
+const digits = ascii_set("0123456789")
+
+fn leading_number(text: Str) -> (Int, Str)? {
+  end = text.skip(0, digits)
+  (try text[..end].to_int(), text[end..])
+}
+
+// Values are left out, since they may be secrets.
+fn differences(rejected: Settings, last_good: read Settings?) -> List<Problem> {
+  var problems = List<Problem>()
+  for name, value in rejected.values {
+    place = rejected.places[name]
+    match last_good?.values.get(name) {
+      none => problems.push(Problem { place, message: "{name} is new" })
+      some(had) => if had != value {
+        problems.push(Problem { place, message: "{name} has changed" })
+      }
+    }
+  }
+
+  earlier = last_good else return problems
+  for name, place in earlier.places {
+    if not rejected.values.has(name) {
+      problems.push(Problem { place, message: "{name} was set here, and is now missing" })
+    }
+  }
+
+  problems
+}

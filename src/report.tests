@@ -1,0 +1,41 @@
+import ./helpers { settings_of }
+
+// The candidate has host on line 1 and port on line 2. They came from lines 3 and 2.
+fn rejected() -> Settings { settings_of([("port", "80"), ("port", "0"), ("host", "a")]) }
+
+fn first_problem(printed: Str) -> Text { explain(printed, rejected(), none)[0].line() }
+
+test first_problem {
+  "out/candidate.conf:2: too low"     => "f:2: port: too low"
+  `out/candidate.conf:1: no host "a"` => `f:3: host: no host "a"`
+  "2:port = 0"                        => "f:2: port: port = 0"
+  "line 1: unknown"                   => "f:3: host: unknown"
+  "port: too low"                     => "f:2: port: too low"
+  "bad port in out/candidate.conf:2"  => "f:2: port: bad port in out/candidate.conf:2"
+  `File "candidate.conf", line 2`     => `f:2: port: File "candidate.conf", line 2`
+  `File "check.py", line 2`           => `checker: File "check.py", line 2`
+  "01:30:00 starting"                 => "checker: 01:30:00 starting"
+  "candidate.conf:0: empty"           => "checker: candidate.conf:0: empty"
+  "candidate.conf:3: no end"          => "checker: candidate.conf:3: no end"
+  "99999999999999999999: what"        => "checker: 99999999999999999999: what"
+}
+
+test "if the checker names no line, the changed ones are named" {
+  last_good = settings_of([("host", "a"), ("port", "80"), ("user", "ann")])
+  expect render("no", explain("it won't do\n\n", rejected(), last_good)) == """
+    rejected: no
+    checker: it won't do
+    f:2: port has changed
+    f:3: user was set here, and is now missing
+
+    """
+  expect render("no", explain("", rejected(), none))
+    == "rejected: no\nf:2: port is new\nf:3: host is new\n"
+  expect explain("port: too low", rejected(), last_good).size == 1
+}
+
+test "whatever the checker prints, some line is named" (printed: Text, number: Int) {
+  for text in [printed, "candidate.conf:{number}{printed}"] {
+    expect explain(text, rejected(), none).any(problem => problem.place is not none)
+  }
+}
