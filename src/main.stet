@@ -1,16 +1,56 @@
+// last-good run --settings FILE --check PROGRAM --out FOLDER SERVICE [ARGUMENT...]
 // last-good show FILE
 import cli
 import io
+import sockets
 import system
+import unix
+import ./checker { Checker }
 import ./disk
 import ./effective
 import ./includes
+import ./output { Output }
+import ./service { Service }
+import ./source { Source }
+import ./watcher { Watcher }
 
 // Keeps a service on the last settings that passed a checker.
 type Command =
+  | run(Run)              // start a service, and reload it whenever its settings change
   | show(file: cli.File)  // print the effective settings
 
+data Run {
+  settings: cli.File,             // the file that includes the others
+  check: cli.Setting,             // a program that's given a file, and exits with 0 if it's good
+  out: cli.File,                  // the folder to publish settings.conf in
+  signal: ReloadSignal = :hup,    // what makes the service reload
+  settle: Interval = 200ms,       // how long the files have to stay the same
+  rescan: Interval = 30s,         // how often to read them even if no change is reported
+  check_timeout: Interval = 30s,  // how long the checker may take
+  warm_up: Interval = 5s,         // how long the service needs before it can be signaled
+  stop_timeout: Interval = 10s,   // how long it gets between SIGTERM and SIGKILL
+  service: cli.Setting,
+  arguments: cli.Rest,
+}
+
+type Interval = Duration where 1ms <= it <= 24h, "has to be from 1ms to 24h"
+
+table ReloadSignal | kind: unix.SignalKind {
+  hup              | :hup
+  usr1             | :usr1
+  usr2             | :usr2
+}
+
 Command is cli.Cli
+
+Run is cli.Cli {
+  settings as "--settings FILE"
+  check as "--check PROGRAM"
+  out as "--out FOLDER"
+  signal as "--signal"
+  service as "SERVICE"
+  arguments as "ARGUMENT"
+}
 
 // Makes a path absolute, and keeps its links. That includes those that the shell took to reach the
 // working folder, so that after `cd /srv/current`, a swap of `current` still counts.
@@ -34,9 +74,40 @@ fn show(file: cli.File) -> u8 {
   0
 }
 
+fn run(options: Run) -> u8 {
+  checker = Checker { program: options.check.setting(), time_limit: options.check_timeout }
+  service = Service {
+    program: options.service.setting(),
+    arguments: options.arguments.texts(),
+    reload_signal: options.signal.kind,
+    warm_up_time: options.warm_up,
+    stop_time: options.stop_timeout,
+  }
+
+  output = Output.open(options.out.path())
+  source = Source.new(absolute(options.settings.text()), options.settle)
+  var watcher = Watcher.new(source, checker, output, service, options.rescan)
+
+  // The extra time is for stopping a checker, and for seeing a killed service go.
+  grace = options.stop_timeout + 15s
+  (end, received) = sockets.until_signal([:term, :int, :quit], grace, () => watcher.run())
+  if received is some(signal) { Signals.exit_with_signal(signal) }
+  match end {
+    some(:exited(code)) => io.report(u8(code), "the service exited with {code}")
+    some(:killed(signal)) =>
+      io.report(u8(128 + signal), "the service was killed by signal {signal}")
+    some(:gone | :timed_out) => io.report(1, "the service wasn't seen to end")
+    none => 0
+  }
+}
+
 fn main() -> u8 {
+  system.private_file_modes()  // The settings may have secrets from files that few can read.
   command = cli.read<Command>("last-good") catch e { return cli.report(e) }
   match command {
-    :show(file) => show(file) catch e { io.report(2, "last-good: {e}") }
+    :run(options) => run(options)
+    :show(file) => show(file)
+  } catch e {
+    io.report(2, "last-good: {e}")
   }
 }

@@ -1,13 +1,171 @@
-// These tests run the real main on a simulated machine.
-import server/scenarios { CommandResult, run_command }
+// These tests run the real main on a simulated machine, with a checker and a service of their own.
+import sockets
+import tasks
+import server/scenarios { CommandResult, HostProcess, read_file, run_command, start_command, wait }
+import ./helpers { put_file, put_link }
 
-test "show prints the effective settings, and names each bad line" with scenarios {
-  files: [(Str, [u8])] = [("good", "port=1\nport=80 # the web\n"), ("bad", "# a comment\nport\n")]
-  scenarios.run(main, autostart: false, files: files, () => {
-    expect run_command("show good") == CommandResult { stdout: "port = 80\n" }
-    expect run_command("show bad") == CommandResult {
-      exit_code: 1,
-      stderr: "/here/bad:2: expected NAME = VALUE, or include PATH\n",
+// What the other programs have seen.
+shared port Seen = Sightings { add_load, loads, add_check, checks }
+
+type Sightings { loaded: List<Text> = [], checked: List<Text> = [] }
+
+fn Sightings.add_load(edit self, take text: Text) { @loaded.push(text) }
+fn Sightings.loads(self) -> List<Text> { @loaded }
+fn Sightings.add_check(edit self, take text: Text) { @checked.push(text) }
+fn Sightings.checks(self) -> List<Text> { @checked }
+
+with Seen = Sightings {}
+
+// Rejects any line with "bad" in it, and takes ten seconds over "slow".
+fn fake_checker() -> u8 {
+  [file] = Env.args() else panic("a checker is given one file")
+  text = io.read_text("{file}")
+  if text.contains("slow") { _ = tasks.sleep(10s) }
+  for at, line in text.lines() {
+    if line.contains("bad") { return io.report(1, "{file}:{at + 1}: that's bad") }
+  }
+
+  Seen.add_check(text)
+  0
+}
+
+// Loads its settings at the start and at each SIGHUP, and exits with 7 if they say "quit".
+fn fake_service() -> u8 {
+  file = Env.get("LAST_GOOD_SETTINGS") else panic("the service is told where its settings are")
+  _ = tasks.sleep(500ms)  // A SIGHUP would kill it in this time.
+  sockets.receive_signals([:hup], signals => {
+    loop {
+      text = io.read_text("{file}")
+      expect Seen.checks().has(text)  // The service only ever gets what the checker passed.
+      Seen.add_load(text)
+      if text.contains("quit") { return 7 }
+      if signals.next() is none { return 0 }
     }
+  })
+}
+
+fn other_program(name: Str) -> u8 {
+  match name {
+    "checker" => fake_checker()
+    "service" => fake_service()
+    else => panic("there's no program named {name}")
+  } catch _ {
+    99
+  }
+}
+
+// The machine has two releases, and `current` leads to the first.
+fn with_machine(scene: fn()) {
+  files: [(Str, [u8])] = [
+    ("app.conf", "port = 1\ninclude current/site.conf\n"),
+    ("v1/site.conf", "port = 80\n"),
+    ("v2/site.conf", "port = 81\n"),
+  ]
+  scenarios.run(main, autostart: false, files: files, other_programs: other_program, () => {
+    link("current", "v1")
+    scene()
+  })
+}
+
+// The rescan is too late to hide a change that no watch reported.
+const run_line =
+  "run --settings app.conf --check checker --out out --warm-up 1s --rescan 24h service"
+
+fn start_watcher() -> HostProcess {
+  process = start_command(run_line)
+  wait(3s)
+  process
+}
+
+fn save(path: Str, contents: Str) {
+  put_file(path, contents) catch e { panic("{e}") }
+}
+
+fn link(path: Str, target: Str) {
+  put_link(path, target) catch e { panic("{e}") }
+}
+
+// Waits for the watcher to catch up, and returns all that the service has loaded.
+fn loads() -> List<Text> {
+  wait(3s)
+  Seen.loads()
+}
+
+test "show prints the effective settings, or names each bad line" with scenarios {
+  with_machine(() => {
+    expect run_command("show app.conf") == CommandResult { stdout: "port = 80\n" }
+    save("v1/site.conf", "# a comment\nport\n")
+    expect run_command("show app.conf") == CommandResult {
+      exit_code: 1,
+      stderr: "/here/v1/site.conf:2: expected NAME = VALUE, or include PATH\n",
+    }
+  })
+}
+
+test "a swapped link reloads the service, and a comment or an overridden value doesn't"
+    with scenarios {
+  with_machine(() => {
+    _ = start_watcher()
+    save("app.conf", "# The default\nport = 2\ninclude current/site.conf # the release\n")
+    expect loads() == ["port = 80\n"] and Seen.checks().size == 1
+
+    link("current", "v2")
+    expect loads() == ["port = 80\n", "port = 81\n"]
+  })
+}
+
+test "rejected settings are reported, and the last good ones stay" with scenarios {
+  with_machine(() => {
+    watcher = start_watcher()
+    save("v1/site.conf", "port = 80\n\nhost = bad\n")
+    expect loads() == ["port = 80\n"] and read_file("out/settings.conf") == "port = 80\n"
+    report = "rejected: the checker exited with 1\n/here/v1/site.conf:3: host: that's bad\n"
+    expect read_file("out/rejected.txt") == report and watcher.stderr().ends_with(report)
+
+    save("v1/site.conf", "port = 80\n")
+    expect loads() == ["port = 80\n"] and read_file("out/rejected.txt") is none
+  })
+}
+
+test "a link that's retargeted while the settings are broken is noticed" with scenarios {
+  with_machine(() => {
+    _ = start_watcher()
+    link("current", "blue")
+    link("blue", "v3")
+    expect loads() == ["port = 80\n"]
+    expect read_file("out/rejected.txt")?.contains("app.conf:2: can't read current/site") == true
+
+    link("blue", "v2")
+    expect loads() == ["port = 80\n", "port = 81\n"]
+  })
+}
+
+test "a change during the warm-up or a slow check isn't lost" with scenarios {
+  with_machine(() => {
+    _ = start_command(run_line)
+    wait(300ms)
+    save("v1/site.conf", "port = slow")
+    wait(5s)
+    link("current", "v2")
+    wait(10s)
+    expect loads() == ["port = 80\n", "port = slow\n", "port = 81\n"]
+  })
+}
+
+test "the watcher ends with its service, and the service with its watcher" with scenarios {
+  with_machine(() => {
+    stopped = start_watcher()
+    stopped.signal(:term)
+    expect stopped.wait_for_exit(1s) == 143
+    expect stopped.stderr().ends_with("the service was killed by signal 15\n")
+
+    watcher = start_watcher()
+    expect run_command(run_line) == CommandResult {
+      exit_code: 2,
+      stderr: "last-good: another watcher is using the --out folder\n",
+    }
+
+    save("app.conf", "do = quit")
+    expect watcher.wait_for_exit(3s) == 7
   })
 }

@@ -17,6 +17,15 @@ pub type Published { pub readonly settings: Settings }
 
 pub type Unavailable = in_use | has_other_file(name: Text)
 
+pub Unavailable is Shown {
+  fn text(self) -> LogLine {
+    match self {
+      :in_use => "another watcher is using the --out folder"
+      :has_other_file(name) => "the --out folder has a {name} that no watcher wrote"
+    }
+  }
+}
+
 // Creates the folder if it's missing, and keeps other watchers out of it.
 pub fn Output.open(folder: Path) -> Output {
   io.make_folders(folder)

@@ -9,6 +9,8 @@ pub data Service {
   program: Setting,
   arguments: List<Text>,
   reload_signal: unix.SignalKind,
+  // A service that's signaled before it has set up its handler is killed.
+  warm_up_time: Duration,
   stop_time: Duration,  // between SIGTERM and SIGKILL
 }
 
@@ -29,16 +31,25 @@ pub fn Service.start(self, _first: Published, file: Str) -> exec.StartResult {
   exec.start(@command(), options)
 }
 
-pub type Reload = not_needed | sent | failed(system.FsError)
+pub data CannotSignal { reason: system.FsError }
 
-// Signals the service if its values have changed. `live` is what it was last told to load.
-pub fn Service.reload(self, child: exec.Child, edit live: Settings, next: Published) -> Reload {
+pub CannotSignal is Shown {
+  fn text(self) -> LogLine { "the service can't be signaled: {@reason}" }
+}
+
+// Signals the service if its values have changed, and returns whether they had. `live` is what it
+// was last told to load.
+pub fn Service.reload(self, child: exec.Child, edit live: Settings, next: Published) -> Bool {
   claim Exec.signal.calls.size == if (old live).values == next.settings.values { 0 } else { 1 }
   claim before Exec.signal(_, kind, is_for_group) { kind == @reload_signal and not is_for_group }
-  claim identical(live, if Exec.signal returned :failed(_) { old live } else { next.settings })
+  claim fails == Exec.signal returned :failed(_)
+  claim identical(live, if fails { old live } else { next.settings })
 
-  is_needed = live.values != next.settings.values
-  if is_needed and Exec.signal(child, @reload_signal, false) is :failed(e) { return :failed(e) }
+  has_changed = live.values != next.settings.values
+  if has_changed and Exec.signal(child, @reload_signal, false) is :failed(reason) {
+    fail CannotSignal { reason }
+  }
+
   live = next.settings
-  if is_needed { :sent } else { :not_needed }
+  has_changed
 }

@@ -1,0 +1,167 @@
+// The main loop: read the settings, check them, publish them, and tell the service.
+import exec
+import io
+import tasks
+import ./checker { Checker }
+import ./effective { Settings }
+import ./includes { Reading }
+import ./output { Output, Published }
+import ./report
+import ./service { Service }
+import ./source { Source }
+
+// The log gets this many lines of a report, and the report's file has them all.
+const max_logged_lines = 20
+
+// How soon to try again after a failure that's no fault of the settings, such as a full disk.
+const retry_time = 2s
+
+pub unique type Watcher {
+  source: Source,
+  checker: Checker,
+  output: Output,
+  service: Service,
+  rescan_time: Duration,
+  rejection: Text? = none,  // the report on the current settings
+  failure: Text? = none,    // why they couldn't be taken up, if it's no fault of theirs
+}
+
+pub data CannotStart { reason: LogLine }
+
+pub CannotStart is Shown {
+  fn text(self) -> LogLine { "can't start the service: {@reason}" }
+}
+
+pub fn Watcher.new(
+  take source: Source,
+  take checker: Checker,
+  take output: Output,
+  take service: Service,
+  rescan_time: Duration,
+) -> Watcher {
+  Watcher { source, checker, output, service, rescan_time }
+}
+
+// Runs until the service ends, or until the task is canceled, which stops the service. Returns how
+// the service ended, or none if it never started.
+pub fn Watcher.run(edit self) -> exec.StopResult? {
+  first = try @wait_for_good_settings()
+  child = match @service.start(first, @output.published()) {
+    :started(started) => started
+    :not_runnable => fail CannotStart { reason: "it isn't a program" }
+    :failed(e) => fail CannotStart { reason: "{e}" }
+  }
+
+  Log.line("started the service with {first.settings.values.size.with_noun("value", "values")}")
+  (_, end) =
+    tasks.race(() => @keep_up_to_date(child, first.settings), () => exec.wait_for_end(child))
+  if end is not :timed_out { return end }
+
+  Log.line("stopping the service")
+  exec.stop(child, :term, @service.stop_time)
+}
+
+fn Watcher.wait_for_good_settings(edit self) -> Published? {
+  while @source.read_settled() is some(reading) {
+    outcome = @publish_if_good(reading, none) catch e {
+      @set_failure("{e}")
+      @wait_for_change()
+      continue
+    }
+
+    @set_failure(none)
+    match take outcome {
+      :published(published) => {
+        @set_rejection(none)
+        return published
+      }
+      :rejected(rejection) => @set_rejection(rejection)
+    }
+
+    @wait_for_change()
+  }
+
+  none
+}
+
+fn Watcher.keep_up_to_date(edit self, child: exec.Child, take first: Settings) {
+  var live = first
+  _ = tasks.sleep(@service.warm_up_time)
+  loop {
+    @wait_for_change()
+    reading = @source.read_settled() else return
+    rejection = @update(child, edit live, reading) catch e {
+      @set_failure("{e}")
+      continue
+    }
+
+    @set_failure(none)
+    @set_rejection(rejection)
+  }
+}
+
+fn Watcher.wait_for_change(edit self) {
+  @source.wait_for_change(if @failure is none { @rescan_time } else { retry_time })
+}
+
+// Brings the service up to date with a reading, or returns the report on why it's rejected.
+fn Watcher.update(self, child: exec.Child, edit live: Settings, reading: Reading) -> Text? {
+  // The published file may differ from what the service has, as after a save that failed late.
+  is_unchanged = reading.problems.is_empty() and reading.settings.values == live.values
+  if is_unchanged and @output.holds(effective.render(live.values)) {
+    live = reading.settings  // Its lines may have moved.
+    return none
+  }
+
+  match @publish_if_good(reading, live) {
+    :rejected(rejection) => return rejection
+    :published(published) => if @service.reload(child, edit live, published) {
+      Log.line("published new values, and signaled the service")
+    } else {
+      Log.line("restored the published file")
+    }
+  }
+
+  none
+}
+
+type Outcome = published(Published) | rejected(report: Text)
+
+fn Watcher.publish_if_good(self, reading: Reading, live: read Settings?) -> Outcome {
+  if not reading.problems.is_empty() {
+    return :rejected(report.render("the settings can't be read", reading.problems))
+  }
+
+  match @checker.check(reading.settings, @output.candidate()) {
+    :approved(approved) => :published(@output.publish(approved))
+    :rejected(reason, printed) => {
+      :rejected(report.render(reason, report.explain(printed, reading.settings, live)))
+    }
+  }
+}
+
+// Rejected settings are checked again at each rescan, so a report is only logged when it's news.
+fn Watcher.set_rejection(edit self, rejection: Text?) {
+  if tasks.is_canceled() { return }  // A checker that was stopped says nothing about the settings.
+
+  @output.set_report(rejection) catch e { Log.line("can't update the report: {e}") }
+  if rejection == @rejection { return }
+
+  @rejection = rejection
+  if rejection is some(text) { log_report(text) } else { Log.line("the settings are good again") }
+}
+
+fn log_report(text: Str) {
+  lines = text.lines()
+  for line in lines.first_items(max_logged_lines) { io.print_error(line) }
+  if lines.size > max_logged_lines { Log.line("and {lines.size - max_logged_lines} more") }
+}
+
+fn Watcher.set_failure(edit self, failure: Text?) {
+  if tasks.is_canceled() or failure == @failure { return }
+
+  @failure = failure
+  if failure is some(text) {
+    io.print_error("can't update the settings, and will retry: {text}")
+  }
+}
