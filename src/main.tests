@@ -169,3 +169,41 @@ test "the watcher ends with its service, and the service with its watcher" with 
     expect watcher.wait_for_exit(3s) == 7
   })
 }
+
+test "with no good settings yet, the service waits for some" with scenarios {
+  with_machine(() => {
+    link("current", "v3")
+    _ = start_watcher()
+    expect loads() == [] and read_file("out/settings.conf") is none
+
+    save("v3/site.conf", "port = 83")
+    expect loads() == ["port = 83\n"]
+  })
+}
+
+fn stop(watcher: HostProcess) {
+  watcher.signal(:term)
+  expect watcher.wait_for_exit(1m) is not none
+}
+
+test "a restart with broken settings uses the last good ones" with scenarios {
+  with_machine(() => {
+    stop(start_watcher())
+    save("v1/site.conf", each("oops", "port = bad"))
+    _ = start_watcher()
+    expect loads() == ["port = 80\n", "port = 80\n"] and read_file("out/rejected.txt") is not none
+
+    save("v1/site.conf", "port = 80")
+    expect loads().size == 2 and read_file("out/rejected.txt") is none
+  })
+}
+
+test "a restart doesn't trust a published file that someone has spoiled" with scenarios {
+  with_machine(() => {
+    stop(start_watcher())
+    save("v1/site.conf", "oops")
+    save("out/settings.conf", each("oops", "port = bad\n"))
+    _ = start_watcher()
+    expect loads() == ["port = 80\n"]
+  })
+}

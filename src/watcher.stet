@@ -63,25 +63,38 @@ pub fn Watcher.run(edit self) -> exec.StopResult? {
 
 fn Watcher.wait_for_good_settings(edit self) -> Published? {
   while @source.read_settled() is some(reading) {
-    outcome = @publish_if_good(reading, none) catch e {
+    first: Published? = {
+      found = @first_settings(reading)
+      @set_failure(none)
+      found
+    } catch e {
       @set_failure("{e}")
-      @wait_for_change()
-      continue
+      none
     }
 
-    @set_failure(none)
-    match take outcome {
-      :published(published) => {
-        @set_rejection(none)
-        return published
-      }
-      :rejected(rejection) => @set_rejection(rejection)
-    }
-
+    if first is not none and not tasks.is_canceled() { return first }
     @wait_for_change()
   }
 
   none
+}
+
+// If the operator's settings are broken, the service starts on those that an earlier run published.
+// They're checked again, since the checker or the file may have changed meanwhile.
+fn Watcher.first_settings(edit self, reading: Reading) -> Published? {
+  earlier = includes.read(@output.published())
+  last_good: Settings? = if earlier.problems.is_empty() { earlier.settings } else { none }
+  match @publish_if_good(reading, last_good) {
+    :published(published) => {
+      @set_rejection(none)
+      return published
+    }
+    :rejected(rejection) => @set_rejection(rejection)
+  }
+
+  :published(published) = @publish_if_good(earlier, none) else return none
+  Log.line("using the last good settings, from an earlier run")
+  published
 }
 
 fn Watcher.keep_up_to_date(edit self, child: exec.Child, take first: Settings) {
