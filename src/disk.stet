@@ -24,6 +24,7 @@ pub type Unreadable =
   | link_loop(link: Text)
   | not_folder(path: Text)
   | not_file(path: Text)
+  | off_limits(folder: Text)
   | failed(path: Text, reason: system.FsError)
 
 pub Unreadable is Shown {
@@ -34,6 +35,7 @@ pub Unreadable is Shown {
       :link_loop(link) => "the link {link} is in a loop, or a chain of over {max_links}"
       :not_folder(path) => "{path} isn't a folder"
       :not_file(path) => "{path} isn't a regular file"
+      :off_limits(folder) => "{folder} is the --out folder, so it can't hold settings files"
       :failed(path, reason) => "{path}: {reason}"
     }
   }
@@ -43,9 +45,14 @@ type Entry = missing | folder | file | link(target: Text) | special
 
 // The disk as one reading of the settings sees it. Each name is only looked up once, so a link
 // that's swapped partway through leads to the same release for every file.
-pub type View { entries: Map<Text, Entry> = Map(), pub readonly trail: Trail = Set() }
+pub type View {
+  off_limits: Text?,
+  entries: Map<Text, Entry> = Map(),
+  pub readonly trail: Trail = Set(),
+}
 
-pub fn View.new() -> View { View {} }
+// Nothing can be reached through the real folder `off_limits`.
+pub fn View.new(take off_limits: Text? = none) -> View { View { off_limits } }
 
 // Returns the real path of the regular file that `path` leads to from the real folder `start`.
 pub fn View.find_file(edit self, start: Str, path: Str) -> Text {
@@ -63,6 +70,7 @@ pub fn View.find_folder(edit self, start: Str, path: Str) -> Text {
 
 // Returns the names in a real folder that match a pattern, sorted.
 pub fn View.list(edit self, folder: Str, pattern: Str) -> List<Text> {
+  if @off_limits == folder { fail Unreadable.off_limits(folder) }
   @trail.add(:listing(folder, pattern))
   names = io.list_names(path_of(folder)) catch e { fail Unreadable.failed(folder, e.reason) }
   names.filter(name => matches(pattern, name))
@@ -117,6 +125,7 @@ fn names_backward(path: Str, link: Text?) -> List<Pending> {
 }
 
 fn View.look_up(edit self, folder: Str, name: Str) -> Entry {
+  if @off_limits == folder { fail Unreadable.off_limits(folder) }
   path = join(folder, name)
   if @entries.get(path) is some(known) { return known }
 

@@ -31,10 +31,11 @@ type Reader {
   problems: List<Problem> = [],
 }
 
-// `top` is an absolute path, and may have links in it.
-pub fn read(top: Str) -> Reading {
+// `top` is an absolute path, and may have links in it. Nothing is read from the real folder
+// `out`, since settings that included what's published could never drop a name.
+pub fn read(top: Str, out: Text? = none) -> Reading {
   first = Include { folder: "/", path: top, place: none }
-  var reader = Reader { view: View.new(), pending: [:include(first)] }
+  var reader = Reader { view: View.new(out), pending: [:include(first)] }
   while reader.pending.pop() is some(work) {
     match take work {
       :assign(assignment) => reader.assignments.push(assignment)

@@ -85,7 +85,7 @@ fn run(options: Run) -> u8 {
   }
 
   output = Output.open(options.out.path())
-  source = Source.new(absolute(options.settings.text()), options.settle)
+  source = Source.new(absolute(options.settings.text()), output.real_folder, options.settle)
   var watcher = Watcher.new(source, checker, output, service, options.rescan)
 
   // The extra time is for stopping a checker, and for seeing a killed service go.

@@ -69,7 +69,7 @@ fn with_machine(scene: fn()) {
 
 // The rescan is too late to hide a change that no watch reported.
 const run_line =
-  "run --settings app.conf --check checker --out out --warm-up 1s --rescan 24h service"
+  "run --settings app.conf --check checker --out out --warm-up 1s --rescan 5m service"
 
 fn start_watcher() -> HostProcess {
   process = start_command(run_line)
@@ -205,5 +205,35 @@ test "a restart doesn't trust a published file that someone has spoiled" with sc
     save("out/settings.conf", each("oops", "port = bad\n"))
     _ = start_watcher()
     expect loads() == ["port = 80\n"]
+  })
+}
+
+test "the settings can't include what's published" with scenarios {
+  with_machine(() => {
+    _ = start_watcher()
+    link("live", "out/settings.conf")
+    save("app.conf", each("include live\nhost = a", "include-optional out/*.conf\nhost = a"))
+    expect loads() == ["port = 80\n"]
+    expect read_file("out/rejected.txt")?.contains("/here/out is the --out folder") == true
+  })
+}
+
+test "an output folder that's damaged is put right, with no signal" with scenarios {
+  with_machine(() => {
+    watcher = start_watcher()
+    match each(0..3) {
+      0 => io.remove_tree("out")
+      1 => io.remove("out/last-good.lock")
+      else => io.save("out/settings.conf", "port = 80\nhost = bad\n")
+    } catch e {
+      panic("{e}")
+    }
+
+    wait(5m)
+    expect loads() == ["port = 80\n"] and read_file("out/settings.conf") == "port = 80\n"
+    expect run_command(run_line).exit_code == 2
+    stop(watcher)
+    _ = start_watcher()
+    expect loads().size == 2
   })
 }

@@ -26,24 +26,33 @@ pub Unavailable is Shown {
   }
 }
 
-// Creates the folder if it's missing, and keeps other watchers out of it.
 pub fn Output.open(folder: Path) -> Output {
-  io.make_folders(folder)
-
   // The lock file also marks the folder as a watcher's. Without it, these names are someone else's.
-  names = io.list_names(folder)
+  names = io.list_names(folder) catch io.Error { reason: :missing, .. } { [] }
   if not names.has(lock_name) {
     for name in [published_name, candidate_name, report_name] {
       if names.has(name) { fail Unavailable.has_other_file(name) }
     }
   }
 
+  lock = claim_folder(folder)
+  Output { folder, real_folder: io.real_path(folder), lock }
+}
+
+// Takes the folder again if someone has emptied or removed it.
+pub fn Output.reclaim(edit self) {
+  if not io.exists("{@folder}/{lock_name}") { @lock = claim_folder(@folder) }
+}
+
+// Creates the folder if it's missing, and keeps other watchers out of it.
+fn claim_folder(folder: Path) -> io.Lock {
+  io.make_folders(folder)
   lock = io.lock("{folder}/{lock_name}", 0s) catch io.Error { reason: :busy, .. } {
     fail Unavailable.in_use
   }
 
   io.sync(folder)
-  Output { folder, real_folder: io.real_path(folder), lock }
+  lock
 }
 
 pub fn Output.candidate(self) -> Path { @file(candidate_name) }

@@ -12,15 +12,22 @@ pub const poll_interval = 1s
 // After this many readings that disagree, the operator is told that the files won't settle.
 const max_readings = 20
 
-pub type Source { top: Text, settle_time: Duration, watches: Watches, needs_polling: Bool = false }
+pub type Source {
+  top: Text,
+  out: Text,
+  settle_time: Duration,
+  watches: Watches,
+  needs_polling: Bool = false,
+}
 
-pub fn Source.new(top: Str, settle_time: Duration) -> Source {
-  Source { top, settle_time, watches: Watches.new() }
+// `top` and `out` are as for `includes.read`.
+pub fn Source.new(top: Str, out: Str, settle_time: Duration) -> Source {
+  Source { top, out, settle_time, watches: Watches.new() }
 }
 
 // Reads until two readings agree that are `settle_time` apart. Returns none if it's canceled.
 pub fn Source.read_settled(edit self) -> Reading? {
-  var earlier = includes.read(@top)
+  var earlier = includes.read(@top, @out)
   for _ in 1..max_readings {
     @watches.pause(@settle_time)
     if tasks.is_canceled() { return none }
@@ -29,7 +36,7 @@ pub fn Source.read_settled(edit self) -> Reading? {
     // the same, any change that the reading misses is left for `wait_for_change` to find.
     @follow(earlier.trail)
     unfinished = @unfinished_files(earlier.trail)
-    reading = includes.read(@top)
+    reading = includes.read(@top, @out)
     if agree(earlier, reading) {
       @needs_polling = @watches.gap is not none or not unfinished.is_empty()
       return if unfinished.is_empty() {

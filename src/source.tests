@@ -11,7 +11,7 @@ with Fs, Disk, Disks, FileInfo, FileControl = FakeDisk.new(),
 
 // Returns the settings or the problem that app.conf settled on each time, while `edits` ran.
 fn outcomes_during(edits: concurrent fn()) -> List<Text> {
-  var source = Source.new("/here/app.conf", 200ms), outcomes = List<Text>()
+  var source = Source.new("/here/app.conf", "/here/out", 200ms), outcomes = List<Text>()
   tasks.cancel_when(
     () => while source.read_settled() is some(reading) {
       outcomes.push(reading.problems.first()?.line() else effective.render(reading.settings.values))

@@ -52,7 +52,7 @@ pub fn Watcher.run(edit self) -> exec.StopResult? {
     :failed(e) => fail CannotStart { reason: "{e}" }
   }
 
-  Log.line("started the service with {first.settings.values.size.with_noun("value", "values")}")
+  Log.line("started the service")
   (_, end) =
     tasks.race(() => @keep_up_to_date(child, first.settings), () => exec.wait_for_end(child))
   if end is not :timed_out { return end }
@@ -82,6 +82,7 @@ fn Watcher.wait_for_good_settings(edit self) -> Published? {
 // If the operator's settings are broken, the service starts on those that an earlier run published.
 // They're checked again, since the checker or the file may have changed meanwhile.
 fn Watcher.first_settings(edit self, reading: Reading) -> Published? {
+  @output.reclaim()
   earlier = includes.read(@output.published())
   last_good: Settings? = if earlier.problems.is_empty() { earlier.settings } else { none }
   match @publish_if_good(reading, last_good) {
@@ -118,7 +119,9 @@ fn Watcher.wait_for_change(edit self) {
 }
 
 // Brings the service up to date with a reading, or returns the report on why it's rejected.
-fn Watcher.update(self, child: exec.Child, edit live: Settings, reading: Reading) -> Text? {
+fn Watcher.update(edit self, child: exec.Child, edit live: Settings, reading: Reading) -> Text? {
+  @output.reclaim()
+
   // The published file may differ from what the service has, as after a save that failed late.
   is_unchanged = reading.problems.is_empty() and reading.settings.values == live.values
   if is_unchanged and @output.holds(effective.render(live.values)) {
