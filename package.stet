@@ -7,6 +7,6 @@ limits src/main.stet
   may edit $--out
   // The operator gives the whole command line of the service.
   may run anything
-  only src/checker, src/service, src/watcher may use programs
+  only src/main, src/checker, src/service, src/watcher may use programs
   only src/disk may use system.any_path
   only src/service may use exec.any_program

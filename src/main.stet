@@ -1,6 +1,7 @@
 // last-good run --settings FILE --check PROGRAM --out FOLDER SERVICE [ARGUMENT...]
 // last-good show FILE
 import cli
+import exec
 import io
 import sockets
 import system
@@ -84,13 +85,26 @@ fn run(options: Run) -> u8 {
     stop_time: options.stop_timeout,
   }
 
+  // A mistyped name would otherwise only show once the settings were good, or look like their
+  // fault.
+  exec.check_exists(checker.command(options.settings.path())) catch e {
+    return io.report(2, "last-good: can't run the checker {options.check.text()}: {e}")
+  }
+
+  exec.check_exists(service.command()) catch e {
+    return io.report(2, "last-good: can't run the service {options.service.text()}: {e}")
+  }
+
   output = Output.open(options.out.path())
   source = Source.new(absolute(options.settings.text()), output.real_folder, options.settle)
   var watcher = Watcher.new(source, checker, output, service, options.rescan)
 
   // The extra time is for stopping a checker, and for seeing a killed service go.
   grace = options.stop_timeout + 15s
-  (end, received) = sockets.until_signal([:term, :int, :quit], grace, () => watcher.run())
+  (end, received) = sockets.until_signal([:term, :int, :quit], grace, () => {
+    sockets.receive_signals([:hup], rescan_requests => watcher.run(rescan_requests))
+  })
+
   if received is some(signal) { Signals.exit_with_signal(signal) }
   match end {
     some(:exited(code)) => io.report(u8(code), "the service exited with {code}")

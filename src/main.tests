@@ -237,3 +237,28 @@ test "an output folder that's damaged is put right, with no signal" with scenari
     expect loads().size == 2
   })
 }
+
+test "SIGHUP makes the watcher look again, and doesn't reach the service" with scenarios {
+  with_machine(() => {
+    watcher = start_watcher()
+    save("out/settings.conf", "")  // No watch reports this.
+    watcher.signal(:hup)
+    expect loads() == ["port = 80\n"] and read_file("out/settings.conf") == "port = 80\n"
+  })
+}
+
+test "a checker or a service that doesn't exist is refused at once" with scenarios {
+  with_machine(() => {
+    Exec.only_scripts = true
+    expect run_command(run_line) == CommandResult {
+      exit_code: 2,
+      stderr: "last-good: can't run the checker checker: no such file or folder\n",
+    }
+
+    Exec.register("checker", exec.Script {})
+    expect run_command(run_line) == CommandResult {
+      exit_code: 2,
+      stderr: "last-good: can't run the service service: no such file or folder\n",
+    }
+  })
+}

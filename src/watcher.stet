@@ -1,6 +1,7 @@
 // The main loop: read the settings, check them, publish them, and tell the service.
 import exec
 import io
+import sockets { SignalQueue }
 import tasks
 import ./checker { Checker }
 import ./effective { Settings }
@@ -44,8 +45,8 @@ pub fn Watcher.new(
 
 // Runs until the service ends, or until the task is canceled, which stops the service. Returns how
 // the service ended, or none if it never started.
-pub fn Watcher.run(edit self) -> exec.StopResult? {
-  first = try @wait_for_good_settings()
+pub fn Watcher.run(edit self, rescan_requests: SignalQueue) -> exec.StopResult? {
+  first = try @wait_for_good_settings(rescan_requests)
   child = match @service.start(first, @output.published()) {
     :started(started) => started
     :not_runnable => fail CannotStart { reason: "it isn't a program" }
@@ -53,15 +54,17 @@ pub fn Watcher.run(edit self) -> exec.StopResult? {
   }
 
   Log.line("started the service")
-  (_, end) =
-    tasks.race(() => @keep_up_to_date(child, first.settings), () => exec.wait_for_end(child))
+  (_, end) = tasks.race(
+    () => @keep_up_to_date(child, first.settings, rescan_requests),
+    () => exec.wait_for_end(child),
+  )
   if end is not :timed_out { return end }
 
   Log.line("stopping the service")
   exec.stop(child, :term, @service.stop_time)
 }
 
-fn Watcher.wait_for_good_settings(edit self) -> Published? {
+fn Watcher.wait_for_good_settings(edit self, rescan_requests: SignalQueue) -> Published? {
   while @source.read_settled() is some(reading) {
     first: Published? = {
       found = @first_settings(reading)
@@ -73,7 +76,7 @@ fn Watcher.wait_for_good_settings(edit self) -> Published? {
     }
 
     if first is not none and not tasks.is_canceled() { return first }
-    @wait_for_change()
+    @wait_for_change(rescan_requests)
   }
 
   none
@@ -98,11 +101,16 @@ fn Watcher.first_settings(edit self, reading: Reading) -> Published? {
   published
 }
 
-fn Watcher.keep_up_to_date(edit self, child: exec.Child, take first: Settings) {
+fn Watcher.keep_up_to_date(
+  edit self,
+  child: exec.Child,
+  take first: Settings,
+  rescan_requests: SignalQueue,
+) {
   var live = first
   _ = tasks.sleep(@service.warm_up_time)
   loop {
-    @wait_for_change()
+    @wait_for_change(rescan_requests)
     reading = @source.read_settled() else return
     rejection = @update(child, edit live, reading) catch e {
       @set_failure("{e}")
@@ -114,8 +122,9 @@ fn Watcher.keep_up_to_date(edit self, child: exec.Child, take first: Settings) {
   }
 }
 
-fn Watcher.wait_for_change(edit self) {
-  @source.wait_for_change(if @failure is none { @rescan_time } else { retry_time })
+fn Watcher.wait_for_change(edit self, rescan_requests: SignalQueue) {
+  limit = if @failure is none { @rescan_time } else { retry_time }
+  tasks.cancel_when(() => @source.wait_for_change(limit), () => _ = rescan_requests.next())
 }
 
 // Brings the service up to date with a reading, or returns the report on why it's rejected.
