@@ -14,6 +14,7 @@ pub fn put_file(path: Str, contents: Str) {
 pub fn put_link(path: Str, target: Str) {
   make_parent(path)
   draft = system.any_path("{path}.new")
+  io.remove(draft)  // A simulated power failure may have left one.
   file_details.make_symlink(system.any_path(target), draft)
   io.rename(draft, system.any_path(path))
 }

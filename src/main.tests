@@ -1,7 +1,9 @@
 // These tests run the real main on a simulated machine, with a checker and a service of their own.
 import sockets
 import tasks
-import server/scenarios { CommandResult, HostProcess, read_file, run_command, start_command, wait }
+import server/scenarios {
+  CommandResult, HostProcess, read_file, run_command, set_disk_fault, start_command, wait,
+}
 import ./helpers { put_file, put_link }
 
 // What the other programs have seen.
@@ -261,4 +263,113 @@ test "a checker or a service that doesn't exist is refused at once" with scenari
       stderr: "last-good: can't run the service service: no such file or folder\n",
     }
   })
+}
+
+test "a change that meets a full or failing disk is applied once the disk recovers" with scenarios {
+  with_machine(() => {
+    watcher = start_watcher()
+    link("current", "v2")
+    set_disk_fault(each(:full, :error))
+    wait(1m)
+    expect Seen.loads() == ["port = 80\n"]
+    expect watcher.stderr().count("can't update the settings") == 1
+
+    set_disk_fault(:ok)
+    expect loads() == ["port = 80\n", "port = 81\n"]
+  })
+}
+
+test "a signal that can't be sent is sent again" with scenarios {
+  with_machine(() => {
+    watcher = start_watcher()
+    Exec.signal.answer_next(:failed(:denied))
+    link("current", "v2")
+    wait(1s)
+    expect Seen.loads().size == 1 and watcher.stderr().contains("the service can't be signaled")
+    expect loads() == ["port = 80\n", "port = 81\n"]
+  })
+}
+
+// `fake_service` expects all that it loads to have passed the checker.
+test "whatever fails, the service only gets checked settings, and ends up with the latest"
+    with scenarios {
+  with_machine(() => {
+    save("v3/site.conf", "port = bad")
+    watcher = start_watcher()
+    simulate(
+      () => for release in ["v3", "v2"] {
+        put_link("current", release) catch _ {}
+        wait(1s)
+      }
+    )
+
+    expect read_file("out/settings.conf") is some("port = 80\n" | "port = 81\n")
+    link("current", "v2")
+    if watcher.exit_code() is not none { _ = start_watcher() }
+    wait(6m)
+    expect Seen.loads().last() == "port = 81\n" and read_file("out/rejected.txt") is none
+  })
+}
+
+type Release = v1 | v2 | gone
+type Value = one | two | bad
+
+type Deploy =
+  | swap(Release)
+  | set_default(Value)
+  | set_port(Release, Value?)
+  | add_comment
+  | toggle_typo
+  | restart
+
+type Deploys = List<Deploy> where it.size <= 8
+
+test "the service's loads match a model of the spec" (deploys: Deploys) with scenarios {
+  with_machine(() => {
+    var current = Release.v1, default = Value.one, comments = 0, has_typo = false
+    var ports: [Value?; 2] = [none, :two]
+    var expected = List<Text>(), watcher: HostProcess? = none
+    for deploy in [Deploy.restart] + deploys {
+      match deploy {
+        :swap(release) => current = release
+        :set_default(value) => default = value
+        :set_port(release, value) => if release is not :gone { ports[Int(release)] = value }
+        :add_comment => comments += 1
+        :toggle_typo => has_typo = not has_typo
+        :restart => if watcher.take() is some(running) { stop(running) }
+      }
+
+      // Only what differs is written, so that each deploy has to be noticed by its own watch.
+      top = "# A comment\n".repeat(comments) + "port = {default.name}\ninclude current/site.conf\n"
+      save_if_different("app.conf", if has_typo { "oops\n{top}" } else { top })
+      for at, port in ports {
+        save_if_different("v{at + 1}/site.conf", port.map(value => "port = {value.name}") else "")
+      }
+
+      if deploy is :swap(_) { link("current", current.name) }
+      if watcher is none { watcher = start_watcher() }
+
+      effective: Value? = if has_typo or current is :gone {
+        none
+      } else {
+        ports[Int(current)] else default
+      }
+
+      is_good = effective is some(:one | :two)
+      last_good = if is_good {
+        "port = {effective?.name else ""}\n"
+      } else {
+        expected[expected.size - 1]
+      }
+
+      if deploy is :restart or expected.last() != last_good { expected.push(last_good) }
+
+      expect loads() == expected
+      expect (read_file("out/rejected.txt") is none) == is_good
+    }
+  })
+}
+
+fn save_if_different(path: Str, contents: Str) {
+  if read_file(path) != contents { save(path, contents) }
 }
