@@ -1,0 +1,44 @@
+# Shared by the scripts, which run the built program, $PROGRAM, in an empty folder.
+
+# wait_for TEST...: waits up to a minute for the test to pass.
+wait_for() {
+  for _ in $(seq 1200); do
+    if "$@"; then return; fi
+    sleep 0.05
+  done
+  echo "still not true: $*"
+  cat log
+  exit 1
+}
+
+# swap TARGET LINK: retargets a link in one step.
+swap() { ln -s "$1" "$2.new"; mv -T "$2.new" "$2"; }
+
+reports() { grep -qsF -- "$1" out/rejected.txt; }
+is_accepted() { [ ! -e out/rejected.txt ]; }
+has_loaded() { [ "$(tail -n 1 loads 2> /dev/null)" = "$1" ]; }
+
+# The checker names each line with "bad" in it.
+cat > check <<'END'
+#!/bin/sh
+! grep -Hn bad "$1"
+END
+
+# The service adds a line to the file loads each time that it loads its settings.
+cat > service <<'END'
+#!/bin/sh
+load() { paste -s -d ';' "$LAST_GOOD_SETTINGS" >> loads; }
+trap load HUP USR1
+trap 'sleep 0.3; touch stopped; exit 0' TERM
+echo $$ "$(umask)" "$@" > started
+load
+while :; do sleep 1 & wait $!; done
+END
+chmod +x check service
+
+# start_watcher ARGUMENT...: the rescan is too late to hide a change that no watch reported.
+start_watcher() {
+  "$PROGRAM" run --check ./check --out out --warm-up 500ms --rescan 1h "$@" 2>> log &
+  watcher=$!
+  trap 'kill $watcher 2> /dev/null || true; wait' EXIT
+}
