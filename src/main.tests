@@ -373,3 +373,13 @@ test "the service's loads match a model of the spec" (deploys: Deploys) with sce
 fn save_if_different(path: Str, contents: Str) {
   if read_file(path) != contents { save(path, contents) }
 }
+
+test "the output folder stays where the service was told, if a link to it is swapped"
+    with scenarios {
+  with_machine(() => {
+    _ = start_command(run_line.replace("--out out", "--out current/out"))
+    wait(3s)
+    link("current", "v2")
+    expect loads() == ["port = 80\n", "port = 81\n"]
+  })
+}

@@ -36,7 +36,10 @@ pub fn Output.open(folder: Path) -> Output {
   }
 
   lock = claim_folder(folder)
-  Output { folder, real_folder: io.real_path(folder), lock }
+
+  // The service is told the path once, so publishing mustn't follow a link that's swapped later.
+  real_folder = io.real_path(folder)
+  Output { folder: disk.path_of(real_folder), real_folder, lock }
 }
 
 // Takes the folder again if someone has emptied or removed it.
