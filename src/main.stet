@@ -15,6 +15,11 @@ import ./service { Service }
 import ./source { Source }
 import ./watcher { Watcher }
 
+// Nothing is published but what the checker has just approved.
+claim before Output.publish(_, approved) {
+  last Checker.check returned :approved(latest) and identical(latest, approved)
+}
+
 // Keeps a service on the last settings that passed a checker.
 type Command =
   | run(Run)              // start a service, and reload it whenever its settings change

@@ -42,6 +42,7 @@ pub CannotSignal is Shown {
 pub fn Service.reload(self, child: exec.Child, edit live: Settings, next: Published) -> Bool {
   claim Exec.signal.calls.size == if (old live).values == next.settings.values { 0 } else { 1 }
   claim before Exec.signal(_, kind, is_for_group) { kind == @reload_signal and not is_for_group }
+  claim if succeeds { result == Exec.signal called }
   claim fails == Exec.signal returned :failed(_)
   claim identical(live, if fails { old live } else { next.settings })
 

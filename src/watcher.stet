@@ -129,6 +129,30 @@ fn Watcher.wait_for_change(edit self, rescan_requests: SignalQueue) {
 
 // Brings the service up to date with a reading, or returns the report on why it's rejected.
 fn Watcher.update(edit self, child: exec.Child, edit live: Settings, reading: Reading) -> Text? {
+  // The service is only asked to reload once these very settings are published.
+  claim before Service.reload(_, _, told, next) {
+    identical(told, old live)
+      and identical(next.settings, reading.settings)
+      and last Output.publish returned published
+      and identical(published, next)
+  }
+
+  // Settings that can't be read are rejected, and rejected settings change nothing.
+  claim if succeeds and not reading.problems.is_empty() { result is not none }
+  claim if succeeds and result is not none {
+    Output.publish never called and Service.reload never called and identical(live, old live)
+  }
+
+  // Nothing else is rejected unless the checker says so, and an accepted change is always signaled.
+  claim if succeeds and result is not none {
+    not reading.problems.is_empty() or Checker.check returned :rejected(_, _)
+  }
+
+  claim if succeeds and result is none {
+    identical(live, reading.settings)
+      and (reading.settings.values == (old live).values or Service.reload returned true)
+  }
+
   @output.reclaim()
 
   // The published file may differ from what the service has, as after a save that failed late.
