@@ -1,0 +1,40 @@
+#!/bin/sh
+# Far more settings than a team would have: 5,000 files that each include the next, through a link,
+# and 500,000 values.
+set -eu
+. "$(dirname "$0")/common.sh"
+
+mkdir v1 v2
+awk 'BEGIN {
+  for (n = 0; n < 5000; n++) {
+    file = "v1/" n ".conf"
+    for (key = 0; key < 100; key++) print "part" n ".key" key " = " key > file
+    print "include " (n + 1) ".conf" > file
+    close(file)
+  }
+}'
+echo 'include ../current/last.conf' > v1/5000.conf
+echo 'z = 1' > v1/last.conf
+echo 'z = 2' > v2/last.conf
+ln -s v1 current
+
+ends_with() { [ "$(tail -n 1 out/settings.conf 2> /dev/null)" = "$1" ]; }
+has_loads() { [ "$(wc -l < loads)" = "$1" ]; }
+
+start_watcher --settings v1/0.conf ./service
+wait_for test -s loads
+[ "$(wc -l < out/settings.conf)" = 500001 ]
+
+swap v2 current
+wait_for ends_with 'z = 2'
+wait_for has_loads 2
+
+echo 'part7.key7 = bad' >> v1/7.conf
+wait_for reports 'v1/7.conf:102: part7.key7'
+
+# A checker may print without end.
+printf '#!/bin/sh\nyes | head -c 200000000\nexit 3\n' > check
+touch v1/7.conf
+wait_for reports 'the checker exited with 3'
+reports 'v1/7.conf:102: part7.key7 has changed'
+has_loads 2
