@@ -7,7 +7,7 @@ import ./effective { Settings }
 
 pub const candidate_name = "candidate.conf"
 const published_name = "settings.conf"
-const report_name = "rejected.txt"
+pub const report_name = "rejected.txt"
 const lock_name = "last-good.lock"
 
 pub unique type Output { folder: Path, pub readonly real_folder: Text, lock: io.Lock }

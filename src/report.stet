@@ -1,14 +1,28 @@
 // Says why settings were rejected. The checker only sees the combined file, so this traces its
 // complaints back to the lines that the operator wrote.
 import ./effective { Settings }
-import ./output { candidate_name }
+import ./output { candidate_name, report_name }
 import ./problem { Problem }
+
+const logged_lines_at_each_end = 10
 
 // The text of a report, with a line for the reason and one for each problem.
 pub fn render(reason: Str, problems: [Problem]) -> Text {
   var text = "rejected: {reason}\n"
   for problem in problems { text.add("{problem.line()}\n") }
   text
+}
+
+// A report as it's logged. The end is kept too, since the changed lines follow the checker's
+// output.
+pub fn shorten(report: Str) -> Text {
+  lines = report.lines()
+  left_out = lines.size - 2 * logged_lines_at_each_end
+  if left_out <= 1 { return lines.join("\n") }
+
+  start = lines.first_items(logged_lines_at_each_end).join("\n")
+  end = lines.last_items(logged_lines_at_each_end).join("\n")
+  "{start}\n({left_out} more lines are in {report_name})\n{end}"
 }
 
 // Makes a problem of each line that the checker printed. If none of them points to a setting, the

@@ -39,3 +39,9 @@ test "whatever the checker prints, some line is named" (printed: Text, number: I
     expect explain(text, rejected(), none).any(problem => problem.place is not none)
   }
 }
+
+test "a checker that prints a lot doesn't push the changed lines out of the log" {
+  logged = shorten(render("no", explain("noise\n".repeat(100), rejected(), none)))
+  expect logged.lines().size == 21 and logged.contains("(83 more lines are in rejected.txt)")
+  expect logged.starts_with("rejected: no\n") and logged.ends_with("f:3: host is new")
+}

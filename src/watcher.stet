@@ -11,9 +11,6 @@ import ./report
 import ./service { Service }
 import ./source { Source }
 
-// The log gets this many lines of a report, and the report's file has them all.
-const max_logged_lines = 20
-
 // How soon to try again after a failure that's no fault of the settings, such as a full disk.
 const retry_time = 2s
 
@@ -197,13 +194,11 @@ fn Watcher.set_rejection(edit self, rejection: Text?) {
   if rejection == @rejection { return }
 
   @rejection = rejection
-  if rejection is some(text) { log_report(text) } else { Log.line("the settings are good again") }
-}
-
-fn log_report(text: Str) {
-  lines = text.lines()
-  for line in lines.first_items(max_logged_lines) { io.print_error(line) }
-  if lines.size > max_logged_lines { Log.line("and {lines.size - max_logged_lines} more") }
+  if rejection is some(text) {
+    io.print_error(report.shorten(text))
+  } else {
+    Log.line("the settings are good again")
+  }
 }
 
 fn Watcher.set_failure(edit self, failure: Text?) {
