@@ -16,3 +16,21 @@ SPEC.md is a brief, so these were decided here. Each is the owner's to overrule.
 5. When settings are rejected, I'm told the file and the line.
 6. My service never gets a mix of two releases from one swap of a link.
 7. The watcher never changes my own settings files.
+
+## Other rules
+- A value can't be empty, so write `""`. It has to be UTF-8 with no control characters, and its quotes have to close. A single quote only counts at its start.
+- `include` and `include-optional` can't be names. Only the last name of a path may have `*` or `?`.
+- A file may be included many times, but not by itself. An include has to lead to a regular file.
+- `include-optional` doesn't excuse a link that leads nowhere, or a file that can't be read. A pattern may match nothing.
+- A relative `--settings` path starts at `$PWD`, so the links that the shell took to get there are watched too.
+- Settings are used once two readings agree that are `--settle` apart. After 20 that don't, they're reported as still changing.
+- Settings are rejected while one of their files is open for writing. For another user's file, that's only known from writes seen since it was first watched, and for 30 s after the last.
+- Changes that inotify doesn't report, such as a mount or an edit from another NFS client, are found within `--rescan`. If a path can't be watched, the settings are read every second.
+- Settings that the checker rejected are checked again at each rescan, and whenever a file is touched. A report is only logged when it changes, and a long one is logged without its middle.
+- A checker that crashes, can't be run or outlasts `--check-timeout` rejects the settings. The first 1 MiB of its output is kept.
+- A check that's under way isn't abandoned for a newer change, which is taken up next.
+- If publishing or signaling fails, it's tried again every 2 s. The service doesn't start until settings can be published.
+- No settings file, nor any link on the way to one, may be in the `--out` folder. The watcher won't start in a folder whose settings.conf, candidate.conf or rejected.txt isn't a watcher's.
+- `--out` is resolved once, at the start. If its settings.conf is changed or removed, it's restored at the next rescan that finds good settings, with no signal.
+- The watcher exits with 2 if it can't start, and with 128 plus the signal's number if the service is killed. If it's told to stop, it ends by that signal.
+- If the watcher is killed, the service gets SIGTERM, and SIGKILL after `--stop-timeout`.
