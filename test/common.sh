@@ -16,6 +16,7 @@ swap() { ln -s "$1" "$2.new"; mv -T "$2.new" "$2"; }
 
 reports() { grep -qsF -- "$1" out/rejected.txt; }
 is_accepted() { [ ! -e out/rejected.txt ]; }
+has_loads() { [ "$(wc -l < loads)" = "$1" ]; }
 has_loaded() { [ "$(tail -n 1 loads 2> /dev/null)" = "$1" ]; }
 
 # The checker names each line with "bad" in it.

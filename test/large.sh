@@ -19,7 +19,6 @@ echo 'z = 2' > v2/last.conf
 ln -s v1 current
 
 ends_with() { [ "$(tail -n 1 out/settings.conf 2> /dev/null)" = "$1" ]; }
-has_loads() { [ "$(wc -l < loads)" = "$1" ]; }
 
 start_watcher --settings v1/0.conf ./service
 wait_for test -s loads

@@ -63,11 +63,11 @@ wait_for reports "pipe.conf isn't a regular file"
 # If the watcher is killed, the service still gets to stop in good order.
 kill -KILL $watcher
 wait_for test -e stopped
-rm stopped started
+rm stopped
 
 # The settings are still broken, so the next run starts on the last good ones.
 start_watcher --settings app.conf --signal usr1 ./service
-wait_for test -e started
+wait_for has_loads 7
 rm conf.d/*
 wait_for has_loaded 'port = 84'
 kill -TERM $watcher
