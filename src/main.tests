@@ -305,8 +305,10 @@ test "whatever fails, the service only gets checked settings, and ends up with t
 
     expect read_file("out/settings.conf") is some("port = 80\n" | "port = 81\n")
     link("current", "v2")
-    if watcher.exit_code() is not none { _ = start_watcher() }
+
+    // A watcher that was held up may only now find that its service was killed, and exit.
     wait(6m)
+    if watcher.exit_code() is not none { _ = start_watcher() }
     expect Seen.loads().last() == "port = 81\n" and read_file("out/rejected.txt") is none
   })
 }
