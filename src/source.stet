@@ -27,6 +27,31 @@ pub fn Source.new(top: Str, out: Str, settle_time: Duration) -> Source {
 
 // Reads until two readings agree that are `settle_time` apart. Returns none if it's canceled.
 pub fn Source.read_settled(edit self) -> Reading? {
+  // What's handed out is the latest reading, and a broken one is never passed off as good.
+  claim if result is some(settled) {
+    last includes.read(top, out) returned latest
+      and top == @top
+      and out == @out
+      and identical(settled.settings, latest.settings)
+      and identical(settled.trail, latest.trail)
+      and (latest.problems.is_empty() or not settled.problems.is_empty())
+  }
+
+  // Unless the files are going to be polled, that reading's own trail is the one that's watched.
+  claim if result is some(settled) and not @needs_polling {
+    @watches.gap is none and last Watches.follow(_, watched) returned _ and watched == settled.trail
+  }
+
+  // No change slips in between: the files are read again after the watches move, and after any
+  // events are dropped.
+  claim if result is not none {
+    after Watches.follow returned _ { includes.read called }
+  }
+
+  claim if result is not none {
+    after Watches.pause returned _ { includes.read called }
+  }
+
   var earlier = includes.read(@top, @out)
   for _ in 1..max_readings {
     @watches.pause(@settle_time)
@@ -80,5 +105,9 @@ fn Source.unfinished_files(self, trail: Trail) -> List<Problem> {
 
 // Returns when the last settled reading may be out of date, or after `limit` at the latest.
 pub fn Source.wait_for_change(edit self, limit: Duration) {
+  claim before Watches.wait_for_change(_, time) {
+    time <= limit and (time <= 1s or not (old self).needs_polling)
+  }
+
   _ = @watches.wait_for_change(if @needs_polling { min(limit, poll_interval) } else { limit })
 }

@@ -49,6 +49,21 @@ test "the steps of a quick deployment are taken as one" {
   expect outcomes == ["a = 1\n", "a = 2\nb = 2\n"]
 }
 
+test "a release with the same values is watched, if it's swapped in while the files settle" {
+  put_file("app.conf", "include current/site.conf")
+  for release in ["v1", "v2"] { put_file("{release}/site.conf", "a = 1") }
+  put_link("current", "v1")
+  outcomes = outcomes_during(() => {
+    save("v1/site.conf", "a = 1  # This starts a reading.")
+    sleep(100ms)
+    link("current", "v2")
+    sleep(10s)
+    save("v2/site.conf", "a = 2")
+  })
+
+  expect outcomes == ["a = 1\n", "a = 2\n"]
+}
+
 fn write_slowly() {
   file = io.open_to_write("app.conf")
   file.resize(0)
