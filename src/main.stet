@@ -81,6 +81,13 @@ fn show(file: cli.File) -> u8 {
 }
 
 fn run(options: Run) -> u8 {
+  // A reload sends the signal that --signal names. Any other signal is to stop a program.
+  claim before Service.reload(service, _, _, _) {
+    service.reload_signal.name == options.signal.name
+  }
+
+  claim never uses Exec.signal except [Service.reload, exec.stop, Checker.run]
+
   checker = Checker { program: options.check.setting(), time_limit: options.check_timeout }
   service = Service {
     program: options.service.setting(),

@@ -31,11 +31,18 @@ fn fake_checker() -> u8 {
   0
 }
 
-// Loads its settings at the start and at each SIGHUP, and exits with 7 if they say "quit".
+// Loads its settings at the start and at each signal, and exits with 7 if they say "quit". Its
+// signal is SIGHUP unless its argument names another, and the others kill it.
 fn fake_service() -> u8 {
   file = Env.get("LAST_GOOD_SETTINGS") else panic("the service is told where its settings are")
-  _ = tasks.sleep(500ms)  // A SIGHUP would kill it in this time.
-  sockets.receive_signals([:hup], signals => {
+  signal: unix.SignalKind = match Env.args().first().map(name => "{name}") else "hup" {
+    "usr1" => :usr1
+    "usr2" => :usr2
+    else => :hup
+  }
+
+  _ = tasks.sleep(500ms)  // Even its own signal would kill it in this time.
+  sockets.receive_signals([signal], signals => {
     loop {
       text = io.read_text("{file}")
       expect Seen.checks().has(text)  // The service only ever gets what the checker passed.
@@ -73,8 +80,8 @@ fn with_machine(scene: fn()) {
 const run_line =
   "run --settings app.conf --check checker --out out --warm-up 1s --rescan 5m service"
 
-fn start_watcher() -> HostProcess {
-  process = start_command(run_line)
+fn start_watcher(line: Str = run_line) -> HostProcess {
+  process = start_command(line)
   wait(3s)
   process
 }
@@ -113,6 +120,15 @@ test "a swapped link reloads the service, and a comment or an overridden value d
 
     link("current", "v2")
     expect loads() == ["port = 80\n", "port = 81\n"]
+  })
+}
+
+test "the service gets the signal that --signal names" with scenarios {
+  with_machine(() => {
+    name = each("hup", "usr1", "usr2")
+    watcher = start_watcher(run_line.replace("service", "--signal {name} service {name}"))
+    link("current", "v2")
+    expect loads() == ["port = 80\n", "port = 81\n"] and watcher.exit_code() is none
   })
 }
 
@@ -379,8 +395,7 @@ fn save_if_different(path: Str, contents: Str) {
 test "the output folder stays where the service was told, if a link to it is swapped"
     with scenarios {
   with_machine(() => {
-    _ = start_command(run_line.replace("--out out", "--out current/out"))
-    wait(3s)
+    _ = start_watcher(run_line.replace("--out out", "--out current/out"))
     link("current", "v2")
     expect loads() == ["port = 80\n", "port = 81\n"]
   })
