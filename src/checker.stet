@@ -50,15 +50,36 @@ pub fn Checker.check(self, settings: Settings, candidate: Path) -> Verdict {
 }
 
 fn Checker.run(self, file: Path, edit output: List<u8>) -> exec.ExitStatus {
-  // In a tree, nothing that the checker starts outlives it.
-  options = exec.Start { error: :same_as_output, group: :tree(0s), has_side_effects: false }
-  result = exec.run_streaming(@command(file), options, timeout: @time_limit, chunk => {
-    output.extend(chunk.first_items(max(max_kept_output - output.size, 0)))
-  }) catch e {
-    e.result
+  // The checker is run once, on this file, and the status is that run's.
+  claim never uses programs except [exec.run_streaming]
+  claim exec.run_streaming.calls.size == 1
+  claim before exec.run_streaming(command, _, timeout, _, _, _) {
+    identical(command, @command(file)) and timeout == @time_limit
   }
 
-  result.status
+  claim every exec.run_streaming returned finished { result == finished.status }
+  claim exec.run_streaming never failed
+    or any collect_output failed error { result == error.result.status }
+
+  finished = collect_output(@command(file), @time_limit, edit output) catch e { e.result }
+  finished.status
 }
 
-pub fn Checker.command(self, file: Path) -> Command { "{@program} {exec.any_argument(file)}" }
+// A claim can't read the failure of `run_streaming`, which is generic, but it can read this one's.
+fn collect_output(command: Command, timeout: Duration, edit output: List<u8>) -> exec.RunResult {
+  // In a tree, nothing that the checker starts outlives it.
+  options = exec.Start { error: :same_as_output, group: :tree(0s), has_side_effects: false }
+  exec.run_streaming(command, options, timeout, on_output: chunk => {
+    output.extend(chunk.first_items(max(max_kept_output - output.size, 0)))
+  })
+}
+
+pub fn Checker.command(self, file: Path) -> Command {
+  // A Command with no words can't be started. A path that looks like an option gets a ./ in front.
+  // The prover doesn't follow how quoted text becomes a Command.
+  tested claim result.words().is_empty()
+    or result.words() == ["{@program}", file.display()]
+    or result.words() == ["{@program}", "./{file.display()}"]
+
+  "{@program} {exec.any_argument(file)}"
+}

@@ -1,5 +1,6 @@
 import exec { FakeExec, FakeStreams, Script, Scripts }
 import system { FakeDisk }
+import tasks
 import ./helpers { settings_of }
 
 with Fs, Disk, FileInfo, FileControl = FakeDisk.new(),
@@ -23,6 +24,15 @@ test "a checker that fails, hangs or can't be run approves nothing" {
     == :rejected("the checker took longer than 30s", "hm")
   expect verdict_of(Script { runnable: false })
     == :rejected("the checker isn't a program that can be run", "")
+}
+
+test "a checker that's stopped partway approves nothing, though it would have exited with 0" {
+  var verdict: Verdict? = none
+  tasks.cancel_when(
+    () => verdict = verdict_of(Script { steps: [:sleep(2s)], ignores_signals: each(false, true) }),
+    () => _ = tasks.sleep(1s),
+  )
+  expect verdict == :rejected("the checker was stopped", "")
 }
 
 test "an earlier candidate isn't checked in place of one that can't be written" {
