@@ -17,6 +17,7 @@ pub type Verdict = approved(Approved) | rejected(reason: Text, output: Text)
 // Writes the settings to `candidate`, and runs the checker on that file. Fails if it can't be
 // written. Anything but a clean exit with 0 is a rejection.
 pub fn Checker.check(self, settings: Settings, candidate: Path) -> Verdict {
+  claim before io.save(path, _, _) { path == candidate }
   claim before Checker.run(_, file, _) {
     last io.save(saved_at, text, _) returned _
       and text == effective.render(settings.values).bytes

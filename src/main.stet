@@ -20,6 +20,21 @@ claim before Output.publish(_, approved) {
   last Checker.check returned :approved(latest) and identical(latest, approved)
 }
 
+// Apart from making and locking the output folder, and whatever other programs do, files are only
+// changed by the saves and the removal that `Watcher.run` makes claims about.
+claim never uses files except [files.read, Output.open, Watcher.run]
+
+claim never uses files except [
+  files.read,
+  io.save,
+  io.remove,
+  output.claim_folder,
+  exec.start,
+  exec.run_streaming,
+]
+
+claim never uses io.save except [Checker.check, Output.publish, Output.set_report]
+
 // Keeps a service on the last settings that passed a checker.
 type Command =
   | run(Run)              // start a service, and reload it whenever its settings change

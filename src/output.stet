@@ -11,6 +11,12 @@ pub const report_name = "rejected.txt"
 const lock_name = "last-good.lock"
 
 pub unique type Output { folder: Path, pub readonly real_folder: Text, lock: io.Lock }
+  claim @folder == disk.path_of(@real_folder)
+
+// Whether `path` is the file with this name in a real folder, and can't follow a link out of it.
+pub spec fn is_file_in(real_folder: Str, name: Str, path: Path) -> Bool {
+  disk.path_of(real_folder).inside(name) is some(inside) and inside == path
+}
 
 // Settings that are safely in the published file. Only this module can make one.
 pub type Published { pub readonly settings: Settings }
@@ -59,7 +65,7 @@ fn claim_folder(folder: Path) -> io.Lock {
 }
 
 pub fn Output.candidate(self) -> Path { @file(candidate_name) }
-pub fn Output.published(self) -> Text { disk.join(@real_folder, published_name) }
+pub fn Output.published(self) -> Text { @file(published_name).display() }
 
 // A link at one of these names could lead a save to the operator's own files, and `inside` won't
 // follow it.
@@ -68,6 +74,10 @@ fn Output.file(self, name: Str) -> Path { @folder.inside(name) else panic("it's 
 // Replaces the published file in one step. After a failure it has the old text or the new.
 pub fn Output.publish(self, approved: Approved) -> Published {
   claim before io.save(_, text, is_durable) { text == approved.text.bytes and is_durable }
+  claim before io.save(path, _, _) {
+    is_file_in(@real_folder, "settings.conf", path) and path.display() == @published()
+  }
+
   claim if succeeds {
     io.save returned _ and identical(result.settings, approved.settings)
   }
@@ -83,6 +93,16 @@ pub fn Output.holds(self, text: Str) -> Bool {
 
 // With none, removes the report.
 pub fn Output.set_report(self, report: Text?) {
+  claim before io.save(path, text, _) {
+    is_file_in(@real_folder, "rejected.txt", path) and report?.bytes == text
+  }
+
+  claim before io.remove(path, _) {
+    is_file_in(@real_folder, "rejected.txt", path) and report is none
+  }
+
+  claim if succeeds { io.save returned _ or io.remove returned _ }
+
   if report is some(text) {
     io.save(@file(report_name), text, durable: false)
   } else {

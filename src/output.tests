@@ -25,9 +25,17 @@ test "only one watcher can use a folder" {
   expect Output.open("out").holds("port = 80\n")
 }
 
-test "someone else's settings.conf isn't taken over" {
-  put_file("etc/settings.conf", "# Mine")
-  expect Output.open("etc") fails Unavailable.has_other_file("settings.conf")
+test "someone else's file isn't taken over" {
+  name = each("settings.conf", "candidate.conf", "rejected.txt")
+  put_file("etc/{name}", "# Mine")
+  expect Output.open("etc") fails Unavailable.has_other_file(name)
+}
+
+test "the service is told the real path of the published file" {
+  put_file("v1/app.conf", "")
+  put_link("current", "v1")
+  expect Output.open("current/out").published() == "/here/v1/out/settings.conf"
+  expect Output.open("/").published() == "/settings.conf"
 }
 
 test "a link in the folder doesn't lead a save to another file" {
@@ -35,6 +43,15 @@ test "a link in the folder doesn't lead a save to another file" {
   put_file("app.conf", "# Mine")
   put_link(each("out/settings.conf", "out/candidate.conf"), "../app.conf")
   expect publish_port(output, "80") fails io.Error { reason: :denied, .. }
+  expect Fs.files["app.conf"] == "# Mine"
+}
+
+test "a link in the report's place doesn't lead to another file being saved or removed" {
+  output = Output.open("out")
+  put_file("app.conf", "# Mine")
+  put_link("out/rejected.txt", "../app.conf")
+  expect output.set_report("rejected") fails io.Error { reason: :denied, .. }
+  output.set_report(none)
   expect Fs.files["app.conf"] == "# Mine"
 }
 

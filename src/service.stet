@@ -18,6 +18,12 @@ pub fn Service.command(self) -> Command { exec.any_program(@program, @arguments)
 
 // `file` is where the settings are published.
 pub fn Service.start(self, _first: Published, file: Str) -> exec.StartResult {
+  claim before exec.start(_, options) {
+    options.settings is [variable]
+      and variable.name == "LAST_GOOD_SETTINGS"
+      and variable.value == file
+  }
+
   options = exec.Start {
     output: :inherit,
     error: :inherit,

@@ -43,6 +43,26 @@ pub fn Watcher.new(
 // Runs until the service ends, or until the task is canceled, which stops the service. Returns how
 // the service ended, or none if it never started.
 pub fn Watcher.run(edit self, rescan_requests: SignalQueue) -> exec.StopResult? {
+  spec out = (old self).output
+
+  // The service is told the path that every publish saves at, and doesn't start before the first.
+  claim before Service.start(_, _, told) { told == out.published() and Output.publish returned _ }
+  claim before Output.publish(used, _) { used.published() == out.published() }
+
+  // Settings that haven't been checked yet go in another file.
+  claim before Checker.check(_, _, file) {
+    output.is_file_in(out.real_folder, "candidate.conf", file)
+  }
+
+  // Only the watcher's own three files are ever saved, and only the report is removed.
+  claim before io.save(path, _, _) {
+    output.is_file_in(out.real_folder, "settings.conf", path)
+      or output.is_file_in(out.real_folder, "candidate.conf", path)
+      or output.is_file_in(out.real_folder, "rejected.txt", path)
+  }
+
+  claim before io.remove(path, _) { output.is_file_in(out.real_folder, "rejected.txt", path) }
+
   first = try @wait_for_good_settings(rescan_requests)
   child = match @service.start(first, @output.published()) {
     :started(started) => started
