@@ -256,6 +256,22 @@ test "an output folder that's damaged is put right, with no signal" with scenari
   })
 }
 
+test "an output folder that's replaced by a link to the operator's files isn't taken over"
+    with scenarios {
+  with_machine(() => {
+    save("etc/settings.conf", "port = 80  # Mine")
+    watcher = start_watcher(run_line.replace("app.conf", "etc/settings.conf"))
+    io.remove_tree("out") catch e { panic("{e}") }
+    link("out", "etc")
+    wait(5m)
+    expect read_file("etc/settings.conf") == "port = 80  # Mine"
+    expect watcher.stderr().contains("has a settings.conf that no watcher wrote")
+
+    io.remove("out") catch e { panic("{e}") }
+    expect loads() == ["port = 80\n"] and read_file("out/settings.conf") == "port = 80\n"
+  })
+}
+
 test "SIGHUP makes the watcher look again, and doesn't reach the service" with scenarios {
   with_machine(() => {
     watcher = start_watcher()

@@ -33,14 +33,7 @@ pub Unavailable is Shown {
 }
 
 pub fn Output.open(folder: Path) -> Output {
-  // The lock file also marks the folder as a watcher's. Without it, these names are someone else's.
-  names = io.list_names(folder) catch io.Error { reason: :missing, .. } { [] }
-  if not names.has(lock_name) {
-    for name in [published_name, candidate_name, report_name] {
-      if names.has(name) { fail Unavailable.has_other_file(name) }
-    }
-  }
-
+  refuse_other_files(folder)
   lock = claim_folder(folder)
 
   // The service is told the path once, so publishing mustn't follow a link that's swapped later.
@@ -48,9 +41,23 @@ pub fn Output.open(folder: Path) -> Output {
   Output { folder: disk.path_of(real_folder), real_folder, lock }
 }
 
+fn refuse_other_files(folder: Path) {
+  // The lock file also marks the folder as a watcher's. Without it, these names are someone else's.
+  names = io.list_names(folder) catch io.Error { reason: :missing, .. } { [] }
+  if not names.has(lock_name) {
+    for name in [published_name, candidate_name, report_name] {
+      if names.has(name) { fail Unavailable.has_other_file(name) }
+    }
+  }
+}
+
 // Takes the folder again if someone has emptied or removed it.
 pub fn Output.reclaim(edit self) {
-  if not io.exists("{@folder}/{lock_name}") { @lock = claim_folder(@folder) }
+  if io.exists("{@folder}/{lock_name}") { return }
+
+  // If a link has taken its place, the files there aren't the ones that this watcher wrote.
+  if io.exists(@folder) and io.real_path(@folder) != @real_folder { refuse_other_files(@folder) }
+  @lock = claim_folder(@folder)
 }
 
 // Creates the folder if it's missing, and keeps other watchers out of it.
