@@ -322,6 +322,35 @@ test "a signal that can't be sent is sent again" with scenarios {
   })
 }
 
+test "a bad edit doesn't cost the service a signal that it's still owed" with scenarios {
+  with_machine(() => {
+    _ = start_watcher()
+    for _ in 0..each(1, 3) { Exec.signal.answer_next(:failed(:denied)) }
+    link("current", "v2")
+    wait(1s)
+    expect Seen.loads().size == 1 and read_file("out/settings.conf") == "port = 81\n"
+
+    save("v2/site.conf", each("oops", "port = bad"))
+    wait(1s)
+    expect read_file("out/rejected.txt")?.contains("/here/v2/site.conf:1: ") == true
+    wait(10m)
+    expect Seen.loads() == ["port = 80\n", "port = 81\n"]
+  })
+}
+
+test "a signal that's owed is dropped if the values change back" with scenarios {
+  with_machine(() => {
+    _ = start_watcher()
+    Exec.signal.answer_next(:failed(:denied))
+    link("current", "v2")
+    wait(1s)
+    link("current", "v1")
+    wait(1s)
+    save("v1/site.conf", "oops")
+    expect loads() == ["port = 80\n"] and read_file("out/settings.conf") == "port = 80\n"
+  })
+}
+
 // `fake_service` expects all that it loads to have passed the checker.
 test "whatever fails, the service only gets checked settings, and ends up with the latest"
     with scenarios {

@@ -125,17 +125,25 @@ fn Watcher.keep_up_to_date(
   rescan_requests: SignalQueue,
 ) {
   var live = first
+  var unsignaled: Reading? = none  // It was published, but something failed before the signal.
   _ = tasks.sleep(@service.warm_up_time)
   loop {
     @wait_for_change(rescan_requests)
     reading = @source.read_settled() else return
-    rejection = @update(child, edit live, reading) catch e {
-      @set_failure("{e}")
-      continue
-    }
+    {
+      rejection = @update(child, edit live, reading)
+      @set_rejection(rejection)
 
-    @set_failure(none)
-    @set_rejection(rejection)
+      // A bad edit leaves those values published, so the service is still owed its signal.
+      if rejection is not none and unsignaled is some(owed) { _ = @update(child, edit live, owed) }
+      unsignaled = none
+      @set_failure(none)
+    } catch e {
+      @set_failure("{e}")
+      if reading.problems.is_empty() and @output.holds(effective.render(reading.settings.values)) {
+        unsignaled = reading
+      }
+    }
   }
 }
 
