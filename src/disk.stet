@@ -41,14 +41,42 @@ pub Unreadable is Shown {
   }
 }
 
-type Entry = missing | folder | file | link(target: Text) | special
+pub type Entry = missing | folder | file | link(target: Text) | special
 
 // The disk as one reading of the settings sees it. Each name is only looked up once, so a link
 // that's swapped partway through leads to the same release for every file.
 pub type View {
   off_limits: Text?,
-  entries: Map<Text, Entry> = Map(),
+  entries: Map<(Text, Text), Entry> = Map(),  // by folder and name
   pub readonly trail: Trail = Set(),
+}
+  claim every key, _ in @entries { @trail.has(:lookup(key.0, key.1)) }
+
+// Whether the trail has each name that's been looked up, each folder that's been listed and each
+// file that's been read, even if that failed. What's off limits is refused without a look.
+pub spec fn has_every_step(trail: Trail) -> Bool {
+  every View.look_up(_, folder, name) returned _ { trail.has(:lookup(folder, name)) }
+    and every View.look_up(_, folder, name) failed reason {
+      reason is :off_limits(_) or trail.has(:lookup(folder, name))
+    }
+    and every View.list(_, folder, pattern) returned _ { trail.has(:listing(folder, pattern)) }
+    and every View.list(_, folder, pattern) failed reason {
+      reason is :off_limits(_) or trail.has(:listing(folder, pattern))
+    }
+    and every View.read(_, file) returned _ { trail.has(:contents(file)) }
+    and every View.read(_, file) failed _ { trail.has(:contents(file)) }
+}
+
+// Whether this view has every step so far, and remembers the answer that each name was given.
+pub spec fn View.is_complete(self) -> Bool {
+  has_every_step(@trail)
+    and every View.look_up(_, folder, name) returned entry { @entries.get((folder, name)) == entry }
+}
+
+// Whether this view has all the steps and answers that an earlier one had.
+pub spec fn View.extends(self, earlier: View) -> Bool {
+  every step in earlier.trail { @trail.has(step) }
+    and every key, entry in earlier.entries { @entries.get(key) == entry }
 }
 
 // Nothing can be reached through the real folder `off_limits`.
@@ -70,6 +98,9 @@ pub fn View.find_folder(edit self, start: Str, path: Str) -> Text {
 
 // Returns the names in a real folder that match a pattern, sorted.
 pub fn View.list(edit self, folder: Str, pattern: Str) -> List<Text> {
+  claim @extends(old self) and (fails :off_limits(_) or @trail.has(:listing(folder, pattern)))
+  claim before io.list_names(path) { path == path_of(folder) }
+
   if @off_limits == folder { fail Unreadable.off_limits(folder) }
   @trail.add(:listing(folder, pattern))
   names = io.list_names(path_of(folder)) catch e { fail Unreadable.failed(folder, e.reason) }
@@ -82,6 +113,9 @@ pub fn matches(pattern: Str, name: Str) -> Bool {
 }
 
 pub fn View.read(edit self, file: Str) -> List<u8> {
+  claim @extends(old self) and @trail.has(:contents(file))
+  claim before file_details.open_regular_file(path) { path == path_of(file) }
+
   @trail.add(:contents(file))
   file_details.open_regular_file(path_of(file)).read_all() catch e {
     fail Unreadable.failed(file, e.reason)
@@ -92,10 +126,14 @@ pub fn View.read(edit self, file: Str) -> List<u8> {
 data Pending { name: Text, link: Text? }
 
 fn View.resolve(edit self, start: Str, path: Str) -> (Text, Entry) {
+  claim @extends(old self) and @is_complete()
+
   var real: Text = if path.starts_with("/") { "/" } else { start }
   var entry = Entry.folder, links_followed = 0
   var pending = names_backward(path, none)
   while pending.pop() is some(next) {
+    invariant @extends(old self) and @is_complete()
+
     if entry is not :folder { fail Unreadable.not_folder(real) }
     if next.name is "" | "." { continue }
     if next.name == ".." {
@@ -125,13 +163,18 @@ fn names_backward(path: Str, link: Text?) -> List<Pending> {
 }
 
 fn View.look_up(edit self, folder: Str, name: Str) -> Entry {
-  if @off_limits == folder { fail Unreadable.off_limits(folder) }
-  path = join(folder, name)
-  if @entries.get(path) is some(known) { return known }
+  claim @extends(old self) and (fails :off_limits(_) or @trail.has(:lookup(folder, name)))
+  claim if succeeds { @entries.get((folder, name)) == result }
+  claim before entry_at(path) { path == path_of(join(folder, name)) }
 
+  if @off_limits == folder { fail Unreadable.off_limits(folder) }
+  key = (copy folder, copy name)
+  if @entries.get(key) is some(known) { return known }
+
+  path = join(folder, name)
   @trail.add(:lookup(folder, name))
   entry = entry_at(path_of(path)) catch e { fail Unreadable.failed(path, e.reason) }
-  @entries[path] = entry
+  @entries[key] = entry
   entry
 }
 

@@ -34,9 +34,22 @@ type Reader {
 // `top` is an absolute path, and may have links in it. Nothing is read from the real folder
 // `out`, since settings that included what's published could never drop a name.
 pub fn read(top: Str, out: Text? = none) -> Reading {
+  // The trail has all that the reading depends on, whatever problems it has.
+  claim never uses files except [View.look_up, View.list, View.read]
+  claim disk.has_every_step(result.trail)
+
+  // A name only gets one answer, so a link leads to the same release for every file.
+  claim every View.look_up(_, folder, name) returned first {
+    every View.look_up(_, other_folder, other_name) returned second {
+      if (folder, name) == (other_folder, other_name) { first == second }
+    }
+  }
+
   first = Include { folder: "/", path: top, place: none }
   var reader = Reader { view: View.new(out), pending: [:include(first)] }
   while reader.pending.pop() is some(work) {
+    invariant reader.view.is_complete()
+
     match take work {
       :assign(assignment) => reader.assignments.push(assignment)
       :report(problem) => reader.problems.push(problem)
@@ -59,6 +72,8 @@ fn Reader.skip(edit self, include: Include, reason: Unreadable) {
 }
 
 fn Reader.expand(edit self, include: Include) {
+  claim @view.extends((old self).view) and @view.is_complete()
+
   name_start = if include.path.find_last('/') is some(slash) { slash + 1 } else { 0 }
   folder = @view.find_folder(include.folder, include.path[..name_start])
   for name in @view.list(folder, include.path[name_start..]) {
@@ -67,6 +82,8 @@ fn Reader.expand(edit self, include: Include) {
 }
 
 fn Reader.include_file(edit self, include: Include) {
+  claim @view.extends((old self).view) and @view.is_complete()
+
   file = @view.find_file(include.folder, include.path)
   match @files.get(file) {
     some(:finished) => {}

@@ -1,3 +1,4 @@
+import file_details
 import system { FakeDisk }
 import ./effective { Values }
 import ./helpers { put_file, put_link }
@@ -72,6 +73,30 @@ test "a pattern needn't match anything, but its folder has to exist unless it's 
 
   put_file("app.conf", "include conf.d/*")
   expect outcome() == "/here/app.conf:1: can't read conf.d/*: /here/conf.d doesn't exist"
+}
+
+test "a folder that can't be listed isn't taken for an empty one" {
+  put_file("app.conf", "include-optional conf.d/*")
+  put_file("conf.d/a", "a = 1")
+  file_details.chmod("conf.d", 0o300)
+  expect outcome() == "/here/app.conf:1: can't read conf.d/*: /here/conf.d: access is denied"
+
+  put_file("plain", "")
+  put_file("app.conf", "include-optional plain/*")
+  expect outcome() == "/here/app.conf:1: can't read plain/*: /here/plain isn't a folder"
+}
+
+test "a pattern that starts with a dot matches hidden files" {
+  put_file("app.conf", "include conf.d/.*.conf")
+  put_file("conf.d/.a.conf", "a = 1")
+  expect outcome() == "a = 1\n"
+}
+
+test "nothing is read or listed in the output folder" {
+  put_file("app.conf", "include-optional {each("out/a", "out/gone", "out/*.none", "out/in/a")}")
+  for path in ["out/a", "out/in/a"] { put_file(path, "a = 1") }
+  expect read("/here/app.conf", "/here/out").problems is [problem]
+    and problem.message.ends_with("/here/out is the --out folder, so it can't hold settings files")
 }
 
 test "a file's name can't add a line to a report" {
