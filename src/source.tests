@@ -1,3 +1,4 @@
+import file_details
 import io
 import sim
 import system { Disks, FakeDisk, FakeLog }
@@ -49,6 +50,17 @@ test "the steps of a quick deployment are taken as one" {
   expect outcomes == ["a = 1\n", "a = 2\nb = 2\n"]
 }
 
+test "a mistake that's put right within the settle time isn't reported" {
+  put_file("app.conf", "a = 1")
+  outcomes = outcomes_during(
+    () => for contents in ["a = 1  # This starts a reading.", "a = 1\nb", "a = 1\nb = 2"] {
+      save("app.conf", contents)
+      sleep(150ms)
+    }
+  )
+  expect outcomes == ["a = 1\n", "a = 1\nb = 2\n"]
+}
+
 test "a release with the same values is watched, if it's swapped in while the files settle" {
   put_file("app.conf", "include current/site.conf")
   for release in ["v1", "v2"] { put_file("{release}/site.conf", "a = 1") }
@@ -64,8 +76,8 @@ test "a release with the same values is watched, if it's swapped in while the fi
   expect outcomes == ["a = 1\n", "a = 2\n"]
 }
 
-fn write_slowly() {
-  file = io.open_to_write("app.conf")
+fn write_slowly(path: Path) {
+  file = io.open_to_write(path)
   file.resize(0)
   file.add("a = 2\n")
   sleep(10s)
@@ -75,9 +87,25 @@ fn write_slowly() {
 test "half of a file isn't used, whoever owns it" {
   put_file("app.conf", "a = 1\nb = 1")
   Fs.user = each(0, 1000)  // The file is root's.
-  outcomes = outcomes_during(() => write_slowly() catch e { panic("{e}") })
+  outcomes = outcomes_during(() => write_slowly("app.conf") catch e { panic("{e}") })
   expect outcomes
     == ["a = 1\nb = 1\n", "/here/app.conf is still open for writing", "a = 2\nb = 2\n"]
+}
+
+test "half of another user's file isn't used if the file is new" {
+  put_file("app.conf", "include-optional new.conf")
+  Fs.user = 1000
+  Fs.mapped_user = 2000
+  outcomes = outcomes_during(() => write_slowly("new.conf") catch e { panic("{e}") })
+  expect outcomes == ["", "/here/new.conf is still open for writing", "a = 2\nb = 2\n"]
+}
+
+test "half of another user's file isn't used if it's written through another hard link" {
+  put_file("other/name", "a = 1")
+  file_details.make_hard_link("other/name", "app.conf")
+  Fs.user = 1000
+  outcomes = outcomes_during(() => write_slowly("other/name") catch e { panic("{e}") })
+  expect outcomes == ["a = 1\n", "/here/app.conf is still open for writing", "a = 2\nb = 2\n"]
 }
 
 test "a write that's never closed only holds up another user's file for a while" {

@@ -24,24 +24,52 @@ pub type Watches {
   unclosed: Map<(Int, Text), MonotonicTime> = Map(),
   pub readonly gap: Gap? = none,  // If there is one, changes can only be found by reading again.
 }
+  claim every _, id in @ids { @interests.has(id) }
+
+// The folder or the file that has to be watched for a step.
+spec fn watched_path(step: Step) -> Text {
+  match step {
+    :lookup(path, _) | :listing(path, _) | :contents(path) => path
+  }
+}
+
+// Whether a step's path is watched, and its name or its pattern is among those that matter there.
+spec fn Watches.covers(self, step: Step) -> Bool {
+  id = @ids.get(watched_path(step)) else return false
+  interest = @interests.get(id) else return false
+  match step {
+    :lookup(_, name) => interest.names.has(name)
+    :listing(_, pattern) => interest.patterns.has(pattern)
+    :contents(_) => true
+  }
+}
+
+spec fn has_gone(path: Text) -> Bool {
+  Watches.start_watch(path: path) failed :missing
+    or Watches.start_watch(path: path) failed :not_folder
+}
 
 pub fn Watches.new() -> Watches { Watches {} }
 
 // Watches this trail in place of the last one. A folder is watched before those inside it, so if
 // one is replaced meanwhile, that's either reported or the new one is watched.
 pub fn Watches.follow(edit self, trail: Trail) {
+  // Each step is watched, unless its path has just gone or there's a gap to say that it isn't.
+  claim if @gap is none {
+    every step in trail { @covers(step) or has_gone(watched_path(step)) }
+  }
+
   earlier = replace(edit @interests, Map())
   @ids.clear()
   @gap = none
   for step in trail {
-    match step {
-      :lookup(folder, name) => if @add(folder) is some(id) { @interests[id].names.add(name) }
-      :listing(folder, pattern) => {
-        if @add(folder) is some(id) { @interests[id].patterns.add(pattern) }
+    invariant if @gap is none {
+      every done in trail {
+        _rest.has(done) or @covers(done) or has_gone(watched_path(done))
       }
-      // Its folder isn't told of a write through another hard link, or through a bind mount.
-      :contents(file) => _ = @add(file)
     }
+
+    @add_step(step)
   }
 
   now = Clock.monotonic()
@@ -51,6 +79,23 @@ pub fn Watches.follow(edit self, trail: Trail) {
   for id, _ in earlier {
     // This fails if the system has already ended the watch, as it does for a removed folder.
     if not @interests.has(id) { _ = Watch.remove(watcher, id) }
+  }
+}
+
+fn Watches.add_step(edit self, step: Step) {
+  claim if @gap is none {
+    (old self).gap is none and (@covers(step) or has_gone(watched_path(step)))
+  }
+
+  claim every other: Step { not (old self).covers(other) or @covers(other) }
+
+  match step {
+    :lookup(folder, name) => if @add(folder) is some(id) { @interests[id].names.add(name) }
+    :listing(folder, pattern) => {
+      if @add(folder) is some(id) { @interests[id].patterns.add(pattern) }
+    }
+    // Its folder isn't told of a write through another hard link, or through a bind mount.
+    :contents(file) => _ = @add(file)
   }
 }
 
@@ -69,6 +114,9 @@ fn Watches.add(edit self, path: Str) -> Int? {
 }
 
 fn Watches.start_watch(edit self, path: Str) -> Int {
+  claim before Watch.add(_, watched) { watched == disk.path_of(path) }
+  claim if succeeds { Watch.add returned :ok(result) }
+
   if @watcher is none {
     @watcher = match Watch.open() {
       :ok(opened) => opened
@@ -143,7 +191,24 @@ fn Watches.is_unclosed(self, watched: Str, name: Str) -> Bool {
   @ids.get(watched) is some(id) and @unclosed.has((id, copy name))
 }
 
+// Whether a change that's reported by a step's watch is about that step, or its whole folder.
+spec fn touches(change: unix.Change, step: Step) -> Bool {
+  changed = system.decode_file_name(change.name)
+  changed.is_empty() or match step {
+    :lookup(_, name) => changed == name
+    :listing(_, pattern) => disk.matches(pattern, changed)
+    :contents(_) => false
+  }
+}
+
 fn Watches.is_relevant(self, change: unix.Change) -> Bool {
+  // No change to a watched step is ignored, whatever its kind.
+  claim every step: Step {
+    if @covers(step) and @ids.get(watched_path(step)) == change.id and touches(change, step) {
+      result
+    }
+  }
+
   if change.kind is :events_lost { return true }
 
   interest = @interests.get(change.id) else return false

@@ -71,6 +71,20 @@ test "running out of watches leaves a gap, until there are enough" {
   expect watches.gap is none
 }
 
+test "a path that may not be watched leaves a gap, and one that has just gone doesn't" {
+  reason: system.FsError = each(:denied, :missing, :not_folder)
+  Watch.add.answer_next(:failed(reason))
+  expect (watch_settings().gap == Gap { path: "/", reason }) == (reason is :denied)
+}
+
+test "a watcher that can't be read is replaced" {
+  var watches = watch_settings()
+  Watch.read.answer_next(:failed(:other))
+  watches.pause(1s)
+  watches.follow(includes.read("/here/app.conf").trail)
+  expect Watch.open.calls.size == 2
+}
+
 test "lost events count as a change" {
   var watches = watch_settings()
   Watch.read.answer_next(each(:failed(:other), :ok([unix.Change { id: -1, kind: :events_lost }])))
