@@ -47,6 +47,38 @@ pub proof fn only_winning_values_count(before: [Assignment], after: [Assignment]
   }
 }
 
+// Adding or removing a line has no effect if a later line overrides it.
+pub proof fn overridden_lines_do_not_count(longer: [Assignment], shorter: [Assignment], at: Int) {
+  require 0 <= at < longer.size and shorter == longer.without(at)
+  require is_set(longer[at + 1..], longer[at].name)
+
+  claim combine(longer).values == combine(shorter).values
+
+  prove every name: Text { winner(longer, name) == winner(shorter, name) } by {
+    same_winner_without(longer, at, name)
+  }
+}
+
+// Two lists of any lengths have the same effect exactly if each name ends up with the same value.
+// So a value that wins can't be changed, added or removed unnoticed.
+pub proof fn every_winning_value_counts(before: [Assignment], after: [Assignment]) {
+  claim (combine(before).values == combine(after).values)
+    == every name: Text { winner(before, name)?.value == winner(after, name)?.value }
+}
+
+proof fn same_winner_without(assignments: [Assignment], at: Int, name: Text) {
+  require 0 <= at < assignments.size
+  require assignments[at].name != name or is_set(assignments[at + 1..], name)
+
+  claim winner(assignments, name) == winner(assignments.without(at), name)
+
+  last = assignments.size - 1
+  if at < last and assignments[last].name != name {
+    same_winner_without(assignments[..last], at, name)
+    prove assignments[..last].without(at) == assignments.without(at)[..last - 1]
+  }
+}
+
 spec fn is_set(assignments: [Assignment], name: Text) -> Bool {
   any assignment in assignments { assignment.name == name }
 }

@@ -118,6 +118,11 @@ test "a swapped link reloads the service, and a comment or an overridden value d
     save("app.conf", "# The default\nport = 2\ninclude current/site.conf # the release\n")
     expect loads() == ["port = 80\n"] and Seen.checks().size == 1
 
+    for lines in ["port = 2\nport = 3\n", ""] {
+      save("app.conf", "{lines}include current/site.conf\n")
+      expect loads() == ["port = 80\n"] and Seen.checks().size == 1
+    }
+
     link("current", "v2")
     expect loads() == ["port = 80\n", "port = 81\n"]
   })
