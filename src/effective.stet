@@ -3,11 +3,18 @@ import ./problem { Place }
 
 // One `name = value` line.
 pub data Assignment { name: Text, value: Text, place: Place }
+  where not name.has('\n') and not value.has('\n')
 
 // All that a service sees. Two of these are equal whatever order their names were set in.
 pub type Values = Map<Text, Text>
 
 pub type Settings { pub readonly values: Values, pub readonly places: Map<Text, Place> }
+  claim every name: Text { @values.has(name) == @places.has(name) }
+  claim has_no_line_breaks(@values)
+
+spec fn has_no_line_breaks(values: Values) -> Bool {
+  every name, value in values { not name.has('\n') and not value.has('\n') }
+}
 
 // The assignment that a reader would find by searching up from the end.
 pub spec fn winner(assignments: [Assignment], name: Text) -> Assignment? {
@@ -23,6 +30,7 @@ pub fn combine(assignments: [Assignment]) -> Settings {
   for at, assignment in assignments {
     invariant every name: Text { values.get(name) == winner(assignments[..at], name)?.value }
     invariant every name: Text { places.get(name) == winner(assignments[..at], name)?.place }
+    invariant has_no_line_breaks(values)
 
     values[assignment.name] = assignment.value
     places[assignment.name] = assignment.place
@@ -104,11 +112,49 @@ proof fn same_winner_among_first(
 }
 
 // The names in the order that they're published, so the first one is on line 1.
-pub fn names_in_order(values: Values) -> List<Text> { values.keys().sorted() }
+pub fn names_in_order(values: Values) -> List<Text> {
+  claim is_permutation(result, values.keys()) and result.is_sorted()
+
+  values.keys().sorted()
+}
+
+// The line that publishes a value, without its line break.
+pub spec fn line_of(name: Text, value: Text?) -> [u8] { name.bytes + " = " + (value else "").bytes }
 
 // The published file. It has no comments, so that the same values always give the same bytes.
 pub fn render(values: Values) -> Text {
+  // It has a whole line for each value, in the order of `names_in_order`, and nothing else.
+  claim if has_no_line_breaks(values) {
+    result.bytes.parts('\n')
+      == names_in_order(values).map(name => line_of(name, values.get(name))) + [[]]
+  }
+
+  names = names_in_order(values)
   var text = ""
-  for name in names_in_order(values) { text.add("{name} = {values[name]}\n") }
+  for at, name in names {
+    invariant text.is_empty() or text.bytes.last() == '\n'
+    invariant if has_no_line_breaks(values) {
+      text.bytes.parts('\n') == names[..at].map(done => line_of(done, values.get(done))) + [[]]
+    }
+
+    spec earlier = text
+    text.add("{name} = {values[name]}\n")
+    proof add_line(earlier.bytes, line_of(name, values.get(name)))
+  }
+
   text
+}
+
+proof fn add_line(text: [u8], line: [u8]) {
+  spec lines = text.parts('\n')
+  claim if (text.is_empty() or text.last() == '\n') and not line.has('\n') {
+    (text + line + ['\n']).parts('\n') == lines[..lines.size - 1] + [line, []]
+  }
+
+  parts_join(text + line, '\n', [])
+  parts_join(text, '\n', line)
+  if text.size > 0 {
+    parts_join(text[..text.size - 1], '\n', line)
+    parts_join(text[..text.size - 1], '\n', [])
+  }
 }
