@@ -18,11 +18,13 @@ fn Sightings.checks(self) -> List<Text> { @checked }
 
 with Seen = Sightings {}
 
-// Rejects any line with "bad" in it, and takes ten seconds over "slow".
+// Rejects any line with "bad" in it, rejects "odd" without saying where, and takes ten seconds over
+// "slow".
 fn fake_checker() -> u8 {
   [file] = Env.args() else panic("a checker is given one file")
   text = io.read_text("{file}")
   if text.contains("slow") { _ = tasks.sleep(10s) }
+  if text.contains("odd") { return 1 }
   for at, line in text.lines() {
     if line.contains("bad") { return io.report(1, "{file}:{at + 1}: that's bad") }
   }
@@ -147,6 +149,45 @@ test "rejected settings are reported, and the last good ones stay" with scenario
 
     save("v1/site.conf", "port = 80\n")
     expect loads() == ["port = 80\n"] and read_file("out/rejected.txt") is none
+  })
+}
+
+test "if the checker names no line, the report has just those that changed, where they are now"
+    with scenarios {
+  with_machine(() => {
+    save("v1/site.conf", "user = ann\nport = 80")
+    _ = start_watcher()
+    save("v1/site.conf", "# This moves the lines.\nuser = ann\nport = 80")
+    wait(3s)
+    save("v1/site.conf", "port = 80\nhost = odd")
+    wait(3s)
+    expect read_file("out/rejected.txt") == """
+      rejected: the checker exited with 1
+      /here/v1/site.conf:2: host is new
+      /here/v1/site.conf:2: user was set here, and is now missing
+
+      """
+  })
+}
+
+test "after a restart, the report has just the lines that differ from what's published"
+    with scenarios {
+  with_machine(() => {
+    stop(start_watcher())
+    save("v1/site.conf", "port = 80\nhost = odd")
+    _ = start_watcher()
+    expect read_file("out/rejected.txt")
+      == "rejected: the checker exited with 1\n/here/v1/site.conf:2: host is new\n"
+  })
+}
+
+test "a report is logged once, even if it can't be saved" with scenarios {
+  with_machine(() => {
+    watcher = start_watcher()
+    save("v1/site.conf", "oops")
+    set_disk_fault(each(:ok, :full))
+    wait(20m)
+    expect watcher.stderr().count("/here/v1/site.conf:1: expected NAME") == 1
   })
 }
 

@@ -28,12 +28,30 @@ pub fn shorten(report: Str) -> Text {
 // Makes a problem of each line that the checker printed. If none of them points to a setting, the
 // lines that differ from the last good settings are added as the likely cause.
 pub fn explain(printed: Str, rejected: Settings, last_good: read Settings?) -> List<Problem> {
+  // A complaint about line N is blamed on the setting that's on line N of what the checker read.
+  spec said = printed.lines().filter(line => not line.is_blank())
+  spec candidate = effective.render(rejected.values).bytes.parts('\n')
+  claim result.size >= said.size
+  claim every at, line in said {
+    if line_reference(line) is some((number, _)) and 1 <= number <= rejected.values.size {
+      name = effective.names_in_order(rejected.values)[number - 1]
+      candidate[number - 1] == effective.line_of(name, rejected.values.get(name))
+        and rejected.places.get(name) is some(place)
+        and result[at].place == place
+    }
+  }
+
+  // Whatever the checker prints, some line is named, unless no value differs from the last good.
+  claim any problem in result { problem.place is not none }
+    or every name: Text { rejected.values.get(name) == last_good?.values.get(name) }
+
   names = effective.names_in_order(rejected.values)
   var problems = printed.lines()
     .filter(line => not line.is_blank())
     .map(line => trace_back(line, rejected, names))
   if problems.all(problem => problem.place is none) {
     problems.append(differences(rejected, last_good))
+    prove problems.size == said.size or problems[said.size].place is not none
   }
 
   problems
@@ -41,6 +59,10 @@ pub fn explain(printed: Str, rejected: Settings, last_good: read Settings?) -> L
 
 // `names` has the name on each line of the candidate.
 fn trace_back(line: Str, settings: Settings, names: [Text]) -> Problem {
+  claim if line_reference(line) is some((number, _)) and 1 <= number <= names.size {
+    settings.places.get(names[number - 1]) is some(place) and result.place == place
+  }
+
   if line_reference(line) is some((number, message)) and names.get(number - 1) is some(name) {
     return Problem { place: settings.places[name], message: "{name}: {message}" }
   }
@@ -77,8 +99,17 @@ fn leading_number(text: Str) -> (Int, Str)? {
 
 // Values are left out, since they may be secrets.
 fn differences(rejected: Settings, last_good: read Settings?) -> List<Problem> {
+  claim every problem in result { problem.place is not none }
+  claim if result.is_empty() {
+    every name: Text { rejected.values.get(name) == last_good?.values.get(name) }
+  }
+
   var problems = List<Problem>()
   for name, value in rejected.values {
+    invariant if problems.is_empty() {
+      every done, its in rejected.values { _rest.has(done) or last_good?.values.get(done) == its }
+    }
+
     place = rejected.places[name]
     match last_good?.values.get(name) {
       none => problems.push(Problem { place, message: "{name} is new" })
@@ -90,6 +121,11 @@ fn differences(rejected: Settings, last_good: read Settings?) -> List<Problem> {
 
   earlier = last_good else return problems
   for name, place in earlier.places {
+    invariant if problems.is_empty() {
+      every kept, its in rejected.values { earlier.values.get(kept) == its }
+        and every done, _ in earlier.places { _rest.has(done) or rejected.values.has(done) }
+    }
+
     if not rejected.values.has(name) {
       problems.push(Problem { place, message: "{name} was set here, and is now missing" })
     }

@@ -202,6 +202,13 @@ fn Watcher.update(edit self, child: exec.Child, edit live: Settings, reading: Re
 type Outcome = published(Published) | rejected(report: Text)
 
 fn Watcher.publish_if_good(self, reading: Reading, live: read Settings?) -> Outcome {
+  // Complaints are traced through the very settings that the checker was given.
+  claim before report.explain(printed, blamed, _) {
+    last Checker.check(_, checked, _) returned :rejected(_, said)
+      and identical(checked, blamed)
+      and said == printed
+  }
+
   if not reading.problems.is_empty() {
     return :rejected(report.render("the settings can't be read", reading.problems))
   }
