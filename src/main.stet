@@ -1,5 +1,7 @@
 // last-good run --settings FILE --check PROGRAM --out FOLDER SERVICE [ARGUMENT...]
 // last-good show FILE
+must only panic explicitly  // If the watcher crashed on a bad edit, the service would stop too.
+
 import cli
 import exec
 import io
@@ -134,12 +136,16 @@ fn run(options: Run) -> u8 {
 
   if received is some(signal) { Signals.exit_with_signal(signal) }
   match end {
-    some(:exited(code)) => io.report(u8(code), "the service exited with {code}")
+    some(:exited(code)) => io.report(exit_code(0, code), "the service exited with {code}")
     some(:killed(signal)) =>
-      io.report(u8(128 + signal), "the service was killed by signal {signal}")
+      io.report(exit_code(128, signal), "the service was killed by signal {signal}")
     some(:gone | :timed_out) => io.report(1, "the service wasn't seen to end")
     none => 0
   }
+}
+
+fn exit_code(base: u8, number: Int) -> u8 {
+  u8.of(number)?.checked_add(base) else panic("Linux's exit codes and signal numbers are small")
 }
 
 fn main() -> u8 {

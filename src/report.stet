@@ -59,6 +59,7 @@ pub fn explain(printed: Str, rejected: Settings, last_good: read Settings?) -> L
 
 // `names` has the name on each line of the candidate.
 fn trace_back(line: Str, settings: Settings, names: [Text]) -> Problem {
+  proved require every name in names { settings.places.has(name) }
   claim if line_reference(line) is some((number, _)) and 1 <= number <= names.size {
     settings.places.get(names[number - 1]) is some(place) and result.place == place
   }
