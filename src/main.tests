@@ -216,6 +216,48 @@ test "a change during the warm-up or a slow check isn't lost" with scenarios {
   })
 }
 
+test "--settle and --check-timeout are kept to" with scenarios {
+  with_machine(() => {
+    _ = start_watcher(run_line.replace("service", "--settle 2s --check-timeout 4s service"))
+    link("current", "v2")
+    wait(1500ms)
+    expect Seen.loads() == ["port = 80\n"] and loads() == ["port = 80\n", "port = 81\n"]
+
+    save("v2/site.conf", "port = slow")
+    wait(7s)
+    expect read_file("out/rejected.txt")?.contains("the checker took longer than 4s") == true
+  })
+}
+
+test "a service that ignores SIGTERM gets all of --stop-timeout" with scenarios {
+  with_machine(() => {
+    Exec.register("stubborn", exec.Script { steps: [:sleep(1h)], ignores_signals: true })
+    watcher = start_watcher(run_line.replace("service", "--stop-timeout 20s stubborn"))
+    watcher.signal(:term)
+    expect watcher.wait_for_exit(19s) is none and watcher.wait_for_exit(2s) == 143
+  })
+}
+
+test "a check that's cut short by a stop isn't published or reported" with scenarios {
+  with_machine(() => {
+    watcher = start_watcher()
+    save("v1/site.conf", "port = slow")
+    wait(3s)
+    stop(watcher)
+    expect read_file("out/settings.conf") == "port = 80\n" and read_file("out/rejected.txt") is none
+    expect not watcher.stderr().contains("rejected")
+  })
+}
+
+test "the settings are found from $PWD only if that's the working folder" with scenarios {
+  with_machine(() => {
+    save("v2/app.conf", "port = 82")
+    expect run_command("PWD={each("/here", "/here/v2", "/gone", ".")} show app.conf").stdout
+      == "port = 80\n"
+    expect run_command("show /here/v2/app.conf").stdout == "port = 82\n"
+  })
+}
+
 test "the watcher ends with its service, and the service with its watcher" with scenarios {
   with_machine(() => {
     stopped = start_watcher()
@@ -354,6 +396,26 @@ test "a change that meets a full or failing disk is applied once the disk recove
 
     set_disk_fault(:ok)
     expect loads() == ["port = 80\n", "port = 81\n"]
+
+    link("current", "v1")
+    set_disk_fault(:full)
+    wait(1m)
+    expect watcher.stderr().count("can't update the settings") == 2
+  })
+}
+
+test "a service that's waiting to start does so as soon as its settings can be published"
+    with scenarios {
+  with_machine(() => {
+    save("v1/site.conf", "oops")
+    watcher = start_watcher()
+    io.remove_tree("out") catch e { panic("{e}") }
+    link("current", "v2")
+    set_disk_fault(:full)
+    expect loads() == [] and watcher.stderr().contains("can't update the settings")
+
+    set_disk_fault(:ok)
+    expect loads() == ["port = 81\n"]
   })
 }
 
@@ -437,7 +499,7 @@ test "the service's loads match a model of the spec" (deploys: Deploys) with sce
   with_machine(() => {
     var current = Release.v1, default = Value.one, comments = 0, has_typo = false
     var ports: [Value?; 2] = [none, :two]
-    var expected = List<Text>(), watcher: HostProcess? = none
+    var expected = List<Text>(), watcher: HostProcess? = none, written = Map<Text, Text>()
     for deploy in [Deploy.restart] + deploys {
       match deploy {
         :swap(release) => current = release
@@ -450,11 +512,12 @@ test "the service's loads match a model of the spec" (deploys: Deploys) with sce
 
       // Only what differs is written, so that each deploy has to be noticed by its own watch.
       top = "# A comment\n".repeat(comments) + "port = {default.name}\ninclude current/site.conf\n"
-      save_if_different("app.conf", if has_typo { "oops\n{top}" } else { top })
+      written["app.conf"] = if has_typo { "oops\n{top}" } else { top }
       for at, port in ports {
-        save_if_different("v{at + 1}/site.conf", port.map(value => "port = {value.name}") else "")
+        written["v{at + 1}/site.conf"] = port.map(value => "port = {value.name}") else ""
       }
 
+      for path, contents in written { save_if_different(path, contents) }
       if deploy is :swap(_) { link("current", current.name) }
       if watcher is none { watcher = start_watcher() }
 
@@ -475,6 +538,7 @@ test "the service's loads match a model of the spec" (deploys: Deploys) with sce
 
       expect loads() == expected
       expect (read_file("out/rejected.txt") is none) == is_good
+      expect written.all((path, contents) => read_file(path) == contents)
     }
   })
 }

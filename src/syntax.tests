@@ -30,6 +30,7 @@ expect parse("port =") fails :no_value
 expect parse("color=#fff") fails :no_value
 expect parse(`name = "ann`) fails :unclosed_quote
 expect parse("a = 1\rb = 2") fails :control_byte
+expect parse("a = 1\u{7f}") fails :control_byte
 
 test "only a comment may be in another encoding" {
   expect parse(concat(["city = Bern # caf", [0xe9]])) == :set("city", "Bern")
