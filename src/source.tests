@@ -94,9 +94,12 @@ test "half of a file isn't used, whoever owns it" {
 
 test "half of another user's file isn't used if the file is new" {
   put_file("app.conf", "include-optional new.conf")
-  Fs.user = 1000
-  Fs.mapped_user = 2000
-  outcomes = outcomes_during(() => write_slowly("new.conf") catch e { panic("{e}") })
+  outcomes = outcomes_during(() => {
+    save("new.conf", "")
+    Fs.user = 1000  // The file is root's.
+    write_slowly("new.conf") catch e { panic("{e}") }
+  })
+
   expect outcomes == ["", "/here/new.conf is still open for writing", "a = 2\nb = 2\n"]
 }
 
