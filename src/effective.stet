@@ -83,7 +83,6 @@ proof fn same_winner_without(assignments: [Assignment], at: Int, name: Text) {
   last = assignments.size - 1
   if at < last and assignments[last].name != name {
     same_winner_without(assignments[..last], at, name)
-    prove assignments[..last].without(at) == assignments.without(at)[..last - 1]
   }
 }
 
@@ -151,10 +150,5 @@ proof fn add_line(text: [u8], line: [u8]) {
     (text + line + ['\n']).parts('\n') == lines[..lines.size - 1] + [line, []]
   }
 
-  parts_join(text + line, '\n', [])
-  parts_join(text, '\n', line)
-  if text.size > 0 {
-    parts_join(text[..text.size - 1], '\n', line)
-    parts_join(text[..text.size - 1], '\n', [])
-  }
+  if text.size > 0 { parts_join(text[..text.size - 1], '\n', []) }
 }
