@@ -104,6 +104,7 @@ fn run(options: Run) -> u8 {
   }
 
   claim never uses Exec.signal except [Service.reload, exec.stop, Checker.run]
+  claim never uses Service.reload except [Watcher.update]
 
   checker = Checker { program: options.check.setting(), time_limit: options.check_timeout }
   service = Service {
