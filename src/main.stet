@@ -30,12 +30,15 @@ claim never uses files except [
   files.read,
   io.save,
   io.remove,
-  output.claim_folder,
+  io.make_folders,
+  io.lock,
+  io.sync,
   exec.start,
   exec.run_streaming,
 ]
 
 claim never uses io.save except [Checker.check, Output.publish, Output.set_report]
+claim never uses io.remove except [Output.set_report]
 
 // Keeps a service on the last settings that passed a checker.
 type Command =
