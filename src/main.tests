@@ -1,4 +1,5 @@
 // These tests run the real main on a simulated machine, with a checker and a service of their own.
+import sim
 import sockets
 import tasks
 import server/scenarios {
@@ -213,6 +214,40 @@ test "a change during the warm-up or a slow check isn't lost" with scenarios {
     link("current", "v2")
     wait(10s)
     expect loads() == ["port = 80\n", "port = slow\n", "port = 81\n"]
+  })
+}
+
+// Empties v1/site.conf and writes its first line. The file stays open until it's dropped.
+fn start_rewrite() -> io.File {
+  {
+    file = io.open_to_write("v1/site.conf")
+    file.resize(0)
+    file.add("host = a\n")
+    file
+  } catch e {
+    panic("{e}")
+  }
+}
+
+fn finish_rewrite(take file: io.File) {
+  file.add("port = 80\n") catch e { panic("{e}") }
+}
+
+test "half of a file isn't used, at whatever moment its rewrite starts" with scenarios {
+  with_machine(() => {
+    finish_rewrite(start_rewrite())
+    _ = start_watcher()
+
+    // One reading finds half of the file, and would agree with another that did.
+    first = start_rewrite()
+    wait(100ms)
+    finish_rewrite(first)
+
+    operation = each(1..=50)
+    (_, second) = sim.pause_at_file_operation(operation, 1m, () => wait(3s), _ => start_rewrite())
+    if operation == 50 { expect second is none }  // So no moment was left out.
+    if take second is some(file) { finish_rewrite(file) }
+    expect loads() == ["host = a\nport = 80\n"]
   })
 }
 

@@ -52,6 +52,14 @@ pub fn Source.read_settled(edit self) -> Reading? {
     after Watches.pause returned _ { includes.read called }
   }
 
+  // A file can only be known to be whole once it's been read, so that's when it has to be asked.
+  claim if result is some(settled) and settled.problems.is_empty() {
+    last Source.unfinished_files(_, asked) returned unfinished
+      and asked == settled.trail
+      and unfinished.is_empty()
+      and after includes.read returned _ { Source.unfinished_files called }
+  }
+
   var earlier = includes.read(@top, @out)
   for _ in 1..max_readings {
     @watches.pause(@settle_time)
