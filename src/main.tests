@@ -243,9 +243,9 @@ test "half of a file isn't used, at whatever moment its rewrite starts" with sce
     wait(100ms)
     finish_rewrite(first)
 
-    operation = each(1..=50)
+    operation = each(1..=80)
     (_, second) = sim.pause_at_file_operation(operation, 1m, () => wait(3s), _ => start_rewrite())
-    if operation == 50 { expect second is none }  // So no moment was left out.
+    if operation == 80 { expect second is none }  // So no moment was left out.
     if take second is some(file) { finish_rewrite(file) }
     expect loads() == ["host = a\nport = 80\n"]
   })

@@ -60,6 +60,13 @@ pub fn Source.read_settled(edit self) -> Reading? {
       and after includes.read returned _ { Source.unfinished_files called }
   }
 
+  claim if result is some(settled) and settled.problems.is_empty() {
+    last Source.rewritten_files(_, asked) returned rewritten
+      and asked == settled.trail
+      and rewritten.is_empty()
+      and after Source.unfinished_files returned _ { Source.rewritten_files called }
+  }
+
   var earlier = includes.read(@top, @out)
   for _ in 1..max_readings {
     @watches.pause(@settle_time)
@@ -68,14 +75,20 @@ pub fn Source.read_settled(edit self) -> Reading? {
     // The watches have to come after the pause and before the reading. Then, if the trail is still
     // the same, any change that the reading misses is left for `wait_for_change` to find.
     @follow(earlier.trail)
-    unfinished = @unfinished_files(earlier.trail)
+    var unfinished = @unfinished_files(earlier.trail)
     reading = includes.read(@top, @out)
     if agree(earlier, reading) {
-      @needs_polling = @watches.gap is not none or not unfinished.is_empty()
-      return if unfinished.is_empty() {
-        reading
-      } else {
-        Reading { ..reading, problems: unfinished }
+      // A writer that came during the reading either still has its file open, or has closed it
+      // and so been reported. That only holds if they're asked in this order.
+      if unfinished.is_empty() { unfinished = @unfinished_files(reading.trail) }
+      if not unfinished.is_empty() {
+        @needs_polling = true
+        return Reading { ..reading, problems: unfinished }
+      }
+
+      if @rewritten_files(reading.trail).is_empty() {
+        @needs_polling = @watches.gap is not none
+        return reading
       }
     }
 
@@ -106,6 +119,16 @@ fn Source.follow(edit self, trail: Trail) {
 fn Source.unfinished_files(self, trail: Trail) -> List<Problem> {
   trail.filter_map(step => if step is :contents(file) and @watches.is_being_written(file) {
     Problem { place: none, message: "{file} is still open for writing" }
+  } else {
+    none
+  })
+}
+
+// The files that have been written to since the last pause.
+fn Source.rewritten_files(edit self, trail: Trail) -> List<Text> {
+  @watches.catch_up()
+  trail.filter_map(step => if step is :contents(file) and @watches.was_written(file) {
+    copy file
   } else {
     none
   })

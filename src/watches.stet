@@ -9,6 +9,9 @@ import ./disk { Step, Trail }
 // Some writes are never followed by a close, such as a truncate by path.
 const longest_pause_in_writing = 30s
 
+// How long to spend on the changes that are already queued. A busy folder's never run out.
+const catch_up_time = 10ms
+
 // What matters about one watched folder. A change to a watched folder or file itself always does.
 data Interest { names: Set<Text> = Set(), patterns: Set<Text> = Set() }
 
@@ -22,6 +25,8 @@ pub type Watches {
   // When each file was written to, if it hasn't been closed since. The key is a change's id and
   // name.
   unclosed: Map<(Int, Text), MonotonicTime> = Map(),
+  written: Set<(Int, Text)> = Set(),  // the files that were written to since the last pause
+  has_changed: Bool = false,  // whether a step has, since the last pause or wait
   pub readonly gap: Gap? = none,  // If there is one, changes can only be found by reading again.
 }
   claim every _, id in @ids { @interests.has(id) }
@@ -132,63 +137,73 @@ fn Watches.start_watch(edit self, path: Str) -> Int {
 
 // Returns true as soon as a step may have changed, or false after `limit` or a cancel.
 pub fn Watches.wait_for_change(edit self, limit: Duration) -> Bool {
-  tasks.limit_waits(limit, () => {
-    while @next_changes() is some(changes) {
-      if changes.any(change => @is_relevant(change)) { return true }
-    }
-
-    false
-  })
+  tasks.limit_waits(limit, () => while not @has_changed and @note_next_changes() {})
+  replace(edit @has_changed, false)
 }
 
 // Lets `time` pass, and drops the changes that come meanwhile. The caller has to read again.
 pub fn Watches.pause(edit self, time: Duration) {
-  tasks.limit_waits(time, () => while @next_changes() is not none {})
+  tasks.limit_waits(time, () => while @note_next_changes() {})
+  @has_changed = false
+  @written.clear()
 }
 
-// Returns none once the wait is timed out or canceled.
-fn Watches.next_changes(edit self) -> List<unix.Change>? {
+// Takes note of the changes so far. They still count at the next `wait_for_change`.
+pub fn Watches.catch_up(edit self) {
+  tasks.limit_waits(catch_up_time, () => while @note_next_changes() {})
+}
+
+// Returns false once the wait is timed out or canceled.
+fn Watches.note_next_changes(edit self) -> Bool {
   watcher = @watcher else {
     _ = tasks.sleep(forever)
-    return none
+    return false
   }
 
   match Watch.read(watcher) {
-    :ok(changes) => {
-      for change in changes { @note_writing(change) }
-      changes
-    }
-    :timed_out | :canceled => none
-    :failed(_) | :malformed => {
-      self = Watches.new()  // The next `follow` starts over.
-      [unix.Change { id: -1, kind: :events_lost }]
-    }
+    :ok(changes) => for change in changes { @note(change) }
+    :timed_out | :canceled => return false
+    :failed(_) | :malformed => self = Watches { has_changed: true }  // `follow` starts over.
   }
+
+  true
 }
 
-fn Watches.note_writing(edit self, change: unix.Change) {
+fn Watches.note(edit self, change: unix.Change) {
+  claim if (old self).is_relevant(change) or old @has_changed { @has_changed }
+
   key = (change.id, system.decode_file_name(change.name))
-  match change.kind {
-    :written => if @is_relevant(change) { @unclosed[key] = Clock.monotonic() }
-    :closed_after_write | :created | :removed | :moved_away | :moved_here | :watch_ended => {
-      _ = @unclosed.swap_remove(key)
-    }
-    :metadata_changed | :events_lost | :unreadable => {}
+  if change.kind is :closed_after_write | :created | :removed | :moved_away | :moved_here
+      | :watch_ended {
+    _ = @unclosed.swap_remove(key)
   }
+
+  if not @is_relevant(change) { return }
+
+  @has_changed = true
+  if change.kind is :written { @unclosed[key] = Clock.monotonic() }
+
+  // A write through a mapping is only reported by its close.
+  if change.kind is :written | :closed_after_write { @written.add(key) }
 }
 
 // Whether some program is partway through writing a file of the trail. Linux only says so for this
 // user's own files, so for the others it goes by the writes and closes that have been reported.
 pub fn Watches.is_being_written(self, file: Str) -> Bool {
   is_open: Bool? = io.is_open_for_writing(disk.path_of(file)) catch _ { none }
-  if is_open is some(answer) { return answer }
-
-  name = file.cut_last('/').1 else panic("a real path has a slash")
-  @is_unclosed(file, "") or @is_unclosed(disk.parent(file), name)
+  is_open else @keys_of(file).any(key => @unclosed.has(key))
 }
 
-fn Watches.is_unclosed(self, watched: Str, name: Str) -> Bool {
-  @ids.get(watched) is some(id) and @unclosed.has((id, copy name))
+// Whether a write to a file of the trail has been noted since the last pause.
+pub fn Watches.was_written(self, file: Str) -> Bool { @keys_of(file).any(key => @written.has(key)) }
+
+// A write is reported by the file's own watch, and by its folder's.
+fn Watches.keys_of(self, file: Str) -> List<(Int, Text)> {
+  name = file.cut_last('/').1 else panic("a real path has a slash")
+  var keys = List<(Int, Text)>()
+  if @ids.get(file) is some(id) { keys.push((id, "")) }
+  if @ids.get(disk.parent(file)) is some(id) { keys.push((id, copy name)) }
+  keys
 }
 
 // Whether a change that's reported by a step's watch is about that step, or its whole folder.

@@ -46,6 +46,19 @@ test "a write through another hard link is noticed" {
   expect watches.wait_for_change(1s)
 }
 
+test "catching up tells of a write in place until the next pause, and loses no change" {
+  put_file("app.conf", "a = 1")
+  var watches = watch_settings()
+  is_in_place = each(false, true)
+  if is_in_place { io.open_to_write("app.conf").write_at(4, "2") } else { put_file("app.conf", "") }
+
+  watches.catch_up()
+  expect watches.was_written("/here/app.conf") == is_in_place
+  expect watches.wait_for_change(1s)
+  watches.pause(1s)
+  expect not watches.was_written("/here/app.conf")
+}
+
 test "an old release's watches are given back" {
   put_file("v0/app.conf", "")
   put_link("app.conf", "v0/app.conf")
