@@ -111,6 +111,21 @@ test "half of another user's file isn't used if it's written through another har
   expect outcomes == ["a = 1\n", "/here/app.conf is still open for writing", "a = 2\nb = 2\n"]
 }
 
+// As in `rm app.conf; generate > app.conf`, where the program takes a while to print anything.
+fn replace_slowly() {
+  io.remove("app.conf")
+  file = io.create_new("app.conf", replacing: none)
+  Fs.user = 1000  // The file is root's.
+  sleep(10s)
+  file.add("a = 2\n")
+}
+
+test "another user's new file isn't used before its first write" {
+  put_file("app.conf", "a = 1")
+  outcomes = outcomes_during(() => replace_slowly() catch e { panic("{e}") })
+  expect outcomes == ["a = 1\n", "/here/app.conf is still open for writing", "a = 2\n"]
+}
+
 test "a write that's never closed only holds up another user's file for a while" {
   put_file("app.conf", "a = 1")
   Fs.user = 1000
