@@ -111,19 +111,46 @@ test "half of another user's file isn't used if it's written through another har
   expect outcomes == ["a = 1\n", "/here/app.conf is still open for writing", "a = 2\nb = 2\n"]
 }
 
-// As in `rm app.conf; generate > app.conf`, where the program takes a while to print anything.
-fn replace_slowly() {
-  io.remove("app.conf")
-  file = io.create_new("app.conf", replacing: none)
-  Fs.user = 1000  // The file is root's.
-  sleep(10s)
-  file.add("a = 2\n")
+type Delivery = in_place | after_removal | after_backup | by_rename | by_hard_link
+
+// Root gives app.conf two lines, and takes a while before each. The watcher runs as `user`.
+fn deliver(delivery: Delivery, user: Int, delays: [Duration; 2]) {
+  if delivery is :after_removal { io.remove("app.conf") }
+  if delivery is :after_backup { io.rename("app.conf", "app.conf~") }
+
+  is_draft = delivery is :by_rename | :by_hard_link
+  path: Path = if is_draft { "draft" } else { "app.conf" }
+  file = io.open_to_write(path)
+  if delivery is :in_place { file.resize(0) }
+  Fs.user = user
+  for at, line in ["a = 2\n", "b = 2\n"] {
+    sleep(delays[at])
+    file.add(line)
+  }
+
+  _ = take file
+  Fs.user = 0
+  if delivery is :by_rename { io.rename("draft", "app.conf") }
+  if delivery is :by_hard_link {
+    io.remove("app.conf")
+    file_details.make_hard_link("draft", "app.conf")
+  }
+
+  Fs.user = user
 }
 
-test "another user's new file isn't used before its first write" {
+test "however a file is delivered, and by whom, it's used once it's whole and no sooner" {
   put_file("app.conf", "a = 1")
-  outcomes = outcomes_during(() => replace_slowly() catch e { panic("{e}") })
-  expect outcomes == ["a = 1\n", "/here/app.conf is still open for writing", "a = 2\n"]
+  (delivery, user) = (each(Delivery.all), each(0, 1000))
+  delays = [each(0s, 10s), each(0s, 10s)]
+  outcomes = outcomes_during(() => deliver(delivery, user, delays) catch e { panic("{e}") })
+
+  var expected: List<Text> = ["a = 1\n", "a = 2\nb = 2\n"]
+  if delays.has(10s) and delivery is not :by_rename | :by_hard_link {
+    expected.insert(1, "/here/app.conf is still open for writing")
+  }
+
+  expect outcomes == expected
 }
 
 test "a write that's never closed only holds up another user's file for a while" {
