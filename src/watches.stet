@@ -15,6 +15,9 @@ const catch_up_time = 10ms
 // What matters about one watched folder. A change to a watched folder or file itself always does.
 data Interest { names: Set<Text> = Set(), patterns: Set<Text> = Set() }
 
+// A file that hasn't been closed since it was created or written to.
+data Unclosed { since: MonotonicTime, is_written: Bool }
+
 // A path that can't be watched. The reason is :full if the system has run out of watches.
 pub data Gap { path: Text, reason: system.FsError }
 
@@ -22,9 +25,7 @@ pub type Watches {
   watcher: unix.Watcher? = none,
   ids: Map<Text, Int> = Map(),  // Two paths have one id if they name the same file or folder.
   interests: Map<Int, Interest> = Map(),
-  // When each file was written to, if it hasn't been closed since. The key is a change's id and
-  // name.
-  unclosed: Map<(Int, Text), MonotonicTime> = Map(),
+  unclosed: Map<(Int, Text), Unclosed> = Map(),  // by a change's id and name
   written: Set<(Int, Text)> = Set(),  // the files that were written to since the last pause
   has_changed: Bool = false,  // whether a step has, since the last pause or wait
   pub readonly gap: Gap? = none,  // If there is one, changes can only be found by reading again.
@@ -78,7 +79,7 @@ pub fn Watches.follow(edit self, trail: Trail) {
   }
 
   now = Clock.monotonic()
-  @unclosed.retain((_, written_at) => now - written_at < longest_pause_in_writing)
+  @unclosed.retain((_, file) => now - file.since < longest_pause_in_writing)
 
   watcher = @watcher else return
   for id, _ in earlier {
@@ -173,25 +174,35 @@ fn Watches.note(edit self, change: unix.Change) {
   claim if (old self).is_relevant(change) or old @has_changed { @has_changed }
 
   key = (change.id, system.decode_file_name(change.name))
-  if change.kind is :closed_after_write | :created | :removed | :moved_away | :moved_here
-      | :watch_ended {
+  if change.kind is :closed_after_write | :removed | :moved_away | :moved_here | :watch_ended {
     _ = @unclosed.swap_remove(key)
   }
 
   if not @is_relevant(change) { return }
 
   @has_changed = true
-  if change.kind is :written { @unclosed[key] = Clock.monotonic() }
+  if change.kind is :created | :written {
+    @unclosed[key] = Unclosed { since: Clock.monotonic(), is_written: change.kind is :written }
+  }
 
   // A write through a mapping is only reported by its close.
-  if change.kind is :written | :closed_after_write { @written.add(key) }
+  if change.kind is :created | :written | :closed_after_write { @written.add(key) }
 }
 
 // Whether some program is partway through writing a file of the trail. Linux only says so for this
 // user's own files, so for the others it goes by the writes and closes that have been reported.
 pub fn Watches.is_being_written(self, file: Str) -> Bool {
   is_open: Bool? = io.is_open_for_writing(disk.path_of(file)) catch _ { none }
-  is_open else @keys_of(file).any(key => @unclosed.has(key))
+  if is_open is some(answer) { return answer }
+
+  // A hard link is also created and never closed, but it has its contents from the start.
+  @keys_of(file).any(key => {
+    @unclosed.get(key) is some(unclosed) and (unclosed.is_written or may_be_empty(file))
+  })
+}
+
+fn may_be_empty(file: Str) -> Bool {
+  ((io.stat(disk.path_of(file))?.size else 0) == 0) catch _ { true }
 }
 
 // Whether a write to a file of the trail has been noted since the last pause.
