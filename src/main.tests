@@ -395,6 +395,48 @@ test "an output folder that's replaced by a link to the operator's files isn't t
   })
 }
 
+fn move(from: Path, to: Path) {
+  io.rename(from, to) catch e { panic("{e}") }
+}
+
+test "a folder of the operator's that's moved into --out's place isn't taken over" with scenarios {
+  with_machine(() => {
+    watcher = start_watcher()
+    save("etc/settings.conf", "port = 80  # Mine")
+    move("out", "old")
+    move("etc", "out")
+    wait(5m)
+    expect read_file("out/settings.conf") == "port = 80  # Mine"
+    expect watcher.stderr().contains("has a settings.conf that no watcher wrote")
+  })
+}
+
+test "a watcher that has lost --out to another leaves that one's settings alone" with scenarios {
+  with_machine(() => {
+    first = start_watcher()
+    move("out", "old")
+    second = start_watcher(run_line.replace("app.conf", "v2/site.conf"))
+    save("v1/site.conf", "port = 82")
+    expect loads() == ["port = 80\n", "port = 81\n"]
+    expect read_file("out/settings.conf") == "port = 81\n"
+    expect first.stderr().contains("another watcher is using the --out folder")
+
+    stop(second)
+    expect loads().last() == "port = 82\n"
+  })
+}
+
+test "what's published isn't included through a link that replaces --out" with scenarios {
+  with_machine(() => {
+    save("app.conf", "port = 80\ninclude v2/*.conf")
+    _ = start_watcher()
+    move("out", "old")
+    link("out", "v2")
+    save("app.conf", "host = a\ninclude v2/*.conf")
+    expect loads() == ["port = 81\n"] and read_file("v2/settings.conf") is none
+  })
+}
+
 test "SIGHUP makes the watcher look again, and doesn't reach the service" with scenarios {
   with_machine(() => {
     watcher = start_watcher()
