@@ -411,6 +411,32 @@ test "a folder of the operator's that's moved into --out's place isn't taken ove
   })
 }
 
+test "whenever and however the operator's folder takes --out's place, nothing in it changes"
+    with scenarios {
+  with_machine(() => {
+    name = each("settings.conf", "candidate.conf", "rejected.txt")
+    save("etc/{name}", "# Mine")
+
+    // A slow check is under way when the folder is replaced, and may end either way.
+    is_running = each(false, true)
+    if is_running { _ = start_watcher() }
+    save("v1/site.conf", each("port = slow", "port = slow\nhost = odd", "oops", "port = 80"))
+    if is_running { wait(3s) } else { _ = start_watcher() }
+
+    move("out", "old")
+    if each(false, true) { link("out", "etc") } else { move("etc", "out") }
+    wait(6m)
+    expect (io.list_names("out") catch e { panic("{e}") }) == [name]
+    expect read_file("out/{name}") == "# Mine"
+
+    // Once that's undone, the watcher carries on.
+    move("out", "theirs")
+    move("old", "out")
+    save("v1/site.conf", "port = 82")
+    expect loads().last() == "port = 82\n"
+  })
+}
+
 test "a watcher that has lost --out to another leaves that one's settings alone" with scenarios {
   with_machine(() => {
     first = start_watcher()
