@@ -31,7 +31,8 @@ SPEC.md is a brief, so these were decided here. Each is the owner's to overrule.
 - A checker that crashes, can't be run or outlasts `--check-timeout` rejects the settings. The first 1 MiB of its output is kept.
 - A check that's under way isn't abandoned for a newer change, which is taken up next.
 - If publishing or signaling fails, it's tried again every 2 s. Values that were published still get their signal if a bad edit comes meanwhile. The service doesn't start until settings can be published.
-- No settings file, nor any link on the way to one, may be in the `--out` folder. The watcher won't start in a folder whose settings.conf, candidate.conf or rejected.txt isn't a watcher's. If a link to such a folder later replaces `--out`, nothing is published until that's undone.
+- No settings file, nor any link on the way to one, may be in the `--out` folder. The watcher won't start in a folder whose settings.conf, candidate.conf or rejected.txt isn't a watcher's. A folder that has a last-good.lock counts as a watcher's.
+- If `--out` is later replaced by such a folder, by one that another watcher is using, or by a link to any other folder, nothing is published until that's undone.
 - `--out` is resolved once, at the start. If its settings.conf is changed or removed, it's restored at the next rescan that finds good settings, with no signal.
 - The watcher exits with 2 if it can't start, and with 128 plus the signal's number if the service is killed. If it's told to stop, it ends by that signal.
 - If the watcher is killed, the service gets SIGTERM, and SIGKILL after `--stop-timeout`.

@@ -424,13 +424,15 @@ test "whenever and however the operator's folder takes --out's place, nothing in
     if is_running { wait(3s) } else { _ = start_watcher() }
 
     move("out", "old")
-    if each(false, true) { link("out", "etc") } else { move("etc", "out") }
+    is_link = each(false, true)
+    if is_link { link("out", "etc") } else { move("etc", "out") }
     wait(6m)
-    expect (io.list_names("out") catch e { panic("{e}") }) == [name]
-    expect read_file("out/{name}") == "# Mine"
+    theirs = if is_link { "etc" } else { "out" }
+    expect (io.list_names("./{theirs}") catch e { panic("{e}") }) == [name]
+    expect read_file("{theirs}/{name}") == "# Mine"
 
     // Once that's undone, the watcher carries on.
-    move("out", "theirs")
+    move("out", "gone")
     move("old", "out")
     save("v1/site.conf", "port = 82")
     expect loads().last() == "port = 82\n"

@@ -1,4 +1,5 @@
 // The watcher's own folder, where the settings are published. Only what's Approved can go there.
+import file_details { Opened }
 import io
 import system
 import ./checker { Approved }
@@ -10,8 +11,11 @@ const published_name = "settings.conf"
 pub const report_name = "rejected.txt"
 const lock_name = "last-good.lock"
 
-pub unique type Output { folder: Path, pub readonly real_folder: Text, lock: io.Lock }
+pub unique type Output { folder: Path, pub readonly real_folder: Text, hold: Hold }
   claim @folder == disk.path_of(@real_folder)
+
+// The folder and the lock file that this watcher took, wherever their paths lead now.
+type Hold { folder: io.Folder, lock: io.Lock }
 
 // Whether `path` is the file with this name in a real folder, and can't follow a link out of it.
 pub spec fn is_file_in(real_folder: Str, name: Str, path: Path) -> Bool {
@@ -21,24 +25,27 @@ pub spec fn is_file_in(real_folder: Str, name: Str, path: Path) -> Bool {
 // Settings that are safely in the published file. Only this module can make one.
 pub type Published { pub readonly settings: Settings }
 
-pub type Unavailable = in_use | has_other_file(name: Text)
+pub type Unavailable = in_use | has_other_file(name: Text) | replaced | behind_link
 
 pub Unavailable is Shown {
   fn text(self) -> LogLine {
     match self {
       :in_use => "another watcher is using the --out folder"
       :has_other_file(name) => "the --out folder has a {name} that no watcher wrote"
+      :replaced => "the --out folder has just been emptied, removed or replaced"
+      :behind_link => "a link has replaced the --out folder, or one above it"
     }
   }
 }
 
 pub fn Output.open(folder: Path) -> Output {
   refuse_other_files(folder)
-  lock = claim_folder(folder)
+  io.make_folders(folder)
+  hold = take_hold(folder)
 
   // The service is told the path once, so publishing mustn't follow a link that's swapped later.
   real_folder = io.real_path(folder)
-  Output { folder: disk.path_of(real_folder), real_folder, lock }
+  Output { folder: disk.path_of(real_folder), real_folder, hold }
 }
 
 fn refuse_other_files(folder: Path) {
@@ -51,24 +58,41 @@ fn refuse_other_files(folder: Path) {
   }
 }
 
-// Takes the folder again if someone has emptied or removed it.
+// Takes the folder again if someone has emptied, removed or replaced it.
 pub fn Output.reclaim(edit self) {
-  if io.exists("{@folder}/{lock_name}") { return }
+  if @is_held() { return }
+  if not leads_to(@folder, @hold.folder) { refuse_other_files(@folder) }
 
-  // If a link has taken its place, the files there aren't the ones that this watcher wrote.
-  if io.exists(@folder) and io.real_path(@folder) != @real_folder { refuse_other_files(@folder) }
-  @lock = claim_folder(@folder)
+  // Behind a link, the folder wouldn't be off limits to includes.
+  io.make_folders(@folder)
+  if io.real_path(@folder) != @real_folder { fail Unavailable.behind_link }
+  @hold = take_hold(@folder)
 }
 
-// Creates the folder if it's missing, and keeps other watchers out of it.
-fn claim_folder(folder: Path) -> io.Lock {
-  io.make_folders(folder)
+// Keeps other watchers out of the folder.
+fn take_hold(folder: Path) -> Hold {
   lock = io.lock("{folder}/{lock_name}", 0s) catch io.Error { reason: :busy, .. } {
     fail Unavailable.in_use
   }
 
   io.sync(folder)
-  lock
+  Hold { folder: io.Folder.open_to_read(folder), lock }
+}
+
+// Whether the lock file that's at the folder's path is the very one that this watcher locked.
+fn Output.is_held(self) -> Bool { leads_to("{@folder}/{lock_name}", @hold.lock.file) }
+
+fn leads_to(path: Path, opened: any Opened) -> Bool {
+  found = file_details.metadata(path, follow: true) else return false
+  held = file_details.metadata_of(opened)
+  found.device == held.device and found.inode == held.inode
+}
+
+// This comes before each change to the folder, since it may have been replaced during a check.
+pub fn Output.confirm(self) {
+  claim if succeeds { Output.is_held returned true }
+
+  if not @is_held() { fail Unavailable.replaced }
 }
 
 pub fn Output.candidate(self) -> Path { @file(candidate_name) }
@@ -89,6 +113,7 @@ pub fn Output.publish(self, approved: Approved) -> Published {
     io.save returned _ and identical(result.settings, approved.settings)
   }
 
+  @confirm()
   io.save(@file(published_name), approved.text)
   Published { settings: approved.settings }
 }
@@ -110,6 +135,7 @@ pub fn Output.set_report(self, report: Text?) {
 
   claim if succeeds { io.save returned _ or io.remove returned _ }
 
+  @confirm()
   if report is some(text) {
     io.save(@file(report_name), text, durable: false)
   } else {

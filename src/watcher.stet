@@ -63,6 +63,10 @@ pub fn Watcher.run(edit self, rescan_requests: SignalQueue) -> exec.StopResult? 
 
   claim before io.remove(path, _) { output.is_file_in(out.real_folder, "rejected.txt", path) }
 
+  // And only once the folder is known to be still this watcher's, with no check in between.
+  claim before io.save(_, _, _) { is_confirmed() }
+  claim before io.remove(_, _) { is_confirmed() }
+
   first = try @wait_for_good_settings(rescan_requests)
   child = match @service.start(first, @output.published()) {
     :started(started) => started
@@ -79,6 +83,10 @@ pub fn Watcher.run(edit self, rescan_requests: SignalQueue) -> exec.StopResult? 
 
   Log.line("stopping the service")
   exec.stop(child, :term, @service.stop_time)
+}
+
+spec fn is_confirmed() -> Bool {
+  Output.confirm returned _ and after Checker.check returned _ { Output.confirm returned _ }
 }
 
 fn Watcher.wait_for_good_settings(edit self, rescan_requests: SignalQueue) -> Published? {
@@ -213,6 +221,7 @@ fn Watcher.publish_if_good(self, reading: Reading, live: read Settings?) -> Outc
     return :rejected(report.render("the settings can't be read", reading.problems))
   }
 
+  @output.confirm()
   match @checker.check(reading.settings, @output.candidate()) {
     :approved(approved) => :published(@output.publish(approved))
     :rejected(reason, printed) => {
