@@ -349,6 +349,16 @@ test "a restart doesn't trust a published file that someone has spoiled" with sc
   })
 }
 
+test "a --settings file that's made in --out is refused, and left as it is" with scenarios {
+  with_machine(() => {
+    _ = start_watcher(run_line.replace("app.conf", "out/settings.conf"))
+    save("out/settings.conf", "port = 80  # Mine")
+    wait(5m)
+    expect read_file("out/settings.conf") == "port = 80  # Mine" and loads() == []
+    expect read_file("out/rejected.txt")?.contains("/here/out is the --out folder") == true
+  })
+}
+
 test "the settings can't include what's published" with scenarios {
   with_machine(() => {
     _ = start_watcher()
