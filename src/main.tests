@@ -349,6 +349,30 @@ test "a restart doesn't trust a published file that someone has spoiled" with sc
   })
 }
 
+table HandLine | text: Str {
+  host         | "host = a\n"
+  port         | "port = 1\n"
+  cramped      | "user=ann\n"
+  comment      | "# Mine\n"
+  include      | "include ../v2/site.conf\n"
+}
+
+type HandLines = List<HandLine> where it.size <= 3
+
+test "while the settings are broken, a restart never rewrites what it finds in --out" (
+  lines: HandLines,
+) with scenarios {
+  with_machine(() => {
+    stop(start_watcher())
+    found = lines.map(line => line.text).join("")
+    save("out/settings.conf", found)
+    save("v1/site.conf", "oops")
+    _ = start_watcher()
+    expect read_file("out/settings.conf") == found
+    expect loads() == ["port = 80\n"] or Seen.loads() == ["port = 80\n", found]
+  })
+}
+
 test "a --settings file that's made in --out is refused, and left as it is" with scenarios {
   with_machine(() => {
     _ = start_watcher(run_line.replace("app.conf", "out/settings.conf"))
