@@ -5,7 +5,7 @@ SPEC.md is a brief, so these were decided here. Each is the owner's to overrule.
 
 - **What is the settings' format?** Lines of `name = value` and `include PATH`, where the last value of a name wins. Values are compared as they're written, so `8` and `"8"` differ.
 - **Where does a relative include start, in a file that's reached by a link?** In the folder where the file really is. So a release's files include their own neighbors.
-- **What if the settings are broken when the watcher starts?** The service starts on the last published settings, if the checker still passes them. Otherwise it waits for good ones.
+- **What if the settings are broken when the watcher starts?** The service starts on the last published settings, if the checker still passes them and the file is still just sorted `name = value` lines. Otherwise it waits for good ones.
 - **What if the service exits?** The watcher exits with the same code, and leaves restarts to whatever started it.
 
 ## Rules that must always hold

@@ -112,7 +112,10 @@ fn Watcher.wait_for_good_settings(edit self, rescan_requests: SignalQueue) -> Pu
 fn Watcher.first_settings(edit self, reading: Reading) -> Published? {
   @output.reclaim()
   earlier = includes.read(@output.published())
-  last_good: Settings? = if earlier.problems.is_empty() { earlier.settings } else { none }
+
+  // A file in any other form was written by someone else, and publishing would destroy it.
+  is_ours = earlier.problems.is_empty() and @output.holds(effective.render(earlier.settings.values))
+  last_good: Settings? = if is_ours { earlier.settings } else { none }
   match @publish_if_good(reading, last_good) {
     :published(published) => {
       @set_rejection(none)
@@ -121,6 +124,7 @@ fn Watcher.first_settings(edit self, reading: Reading) -> Published? {
     :rejected(rejection) => @set_rejection(rejection)
   }
 
+  if not is_ours { return none }
   :published(published) = @publish_if_good(earlier, none) else return none
   Log.line("using the last good settings, from an earlier run")
   published
