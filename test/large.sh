@@ -31,6 +31,18 @@ wait_for has_loads 2
 echo 'part7.key7 = bad' >> v1/7.conf
 wait_for reports 'v1/7.conf:102: part7.key7'
 
+# A core dump or a log may be included by mistake. This dump takes no room on the disk.
+cp v1/7.conf saved
+truncate -s 64G v1/core
+echo 'include core' >> v1/7.conf
+wait_for reports "v1/7.conf:103: can't read core"
+yes | head -c 60000000 > v1/log
+mv v1/log v1/core
+wait_for reports 'v1/core:1: expected NAME'
+[ "$(wc -c < out/rejected.txt)" -lt 100000 ]
+mv saved v1/7.conf
+wait_for reports 'v1/7.conf:102: part7.key7'
+
 # A checker may print without end.
 printf '#!/bin/sh\nyes | head -c 200000000\nexit 3\n' > check
 touch v1/7.conf
