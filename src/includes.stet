@@ -1,5 +1,6 @@
 // Reads a settings file and all that it includes. It carries on past every problem, so that the
 // trail still has the links to each file that can be reached.
+import io
 import ./disk { Trail, Unreadable, View }
 import ./effective { Assignment, Settings }
 import ./problem { Place, Problem }
@@ -44,6 +45,9 @@ pub fn read(top: Str, out: Text? = none) -> Reading {
       if (folder, name) == (other_folder, other_name) { first == second }
     }
   }
+
+  // Whatever is included by mistake, only so much of it is held in memory.
+  claim before io.File.read_all(_, max_bytes) { max_bytes <= 64 << 20 }
 
   first = Include { folder: "/", path: top, place: none }
   var reader = Reader { view: View.new(out), pending: [:include(first)] }

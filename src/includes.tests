@@ -112,6 +112,18 @@ test "files that each include the next one twice are read at once" {
   expect outcome() == "a = last\n"
 }
 
+type LineCount = Int where 0 <= it <= 1000
+
+test "any number of bad lines makes a short report, and hides no other file" (count: LineCount) {
+  put_file("app.conf", "oops\n".repeat(count) + "include db.conf")
+  put_file("db.conf", "oops")
+  reading = read("/here/app.conf")
+  places = reading.problems.filter_map(problem => problem.place).map(place => "{place}")
+  expect places
+    == List.filled_by(min(count, 101), at => "/here/app.conf:{at + 1}") + ["/here/db.conf:1"]
+  expect reading.trail.has(:contents("/here/db.conf"))
+}
+
 type FileNumber = Int where 0 <= it <= 3
 type Name = a | b | c
 type ModelLine = set(Name) | include(FileNumber) | comment
