@@ -7,6 +7,7 @@ SPEC.md is a brief, so these were decided here. Each is the owner's to overrule.
 - **Where does a relative include start, in a file that's reached by a link?** In the folder where the file really is. So a release's files include their own neighbors.
 - **What if the settings are broken when the watcher starts?** The service starts on the last published settings, if the checker still passes them and the file is still just sorted `name = value` lines. Otherwise it waits for good ones.
 - **What if the service exits?** The watcher exits with the same code, and leaves restarts to whatever started it.
+- **How large may a settings file be?** 64 MiB, so that including a log or a core dump by mistake is rejected and doesn't use up the memory. That goes for settings.conf too, when a restart falls back on it. There's no limit on all the files together.
 
 ## Rules that must always hold
 1. My service only ever gets settings that passed my checker, and never part of a file.
@@ -28,6 +29,7 @@ SPEC.md is a brief, so these were decided here. Each is the owner's to overrule.
 - Settings are rejected while one of their files is open for writing. For another user's file, that's only known from its creation and its writes, if they came since its folder was first watched, and for 30 s after the last. So a new hard link to another user's empty file waits 30 s.
 - Changes that inotify doesn't report, such as a mount or an edit from another NFS client, are found within `--rescan`. If a path can't be watched, the settings are read every second.
 - Settings that the checker rejected are checked again at each rescan, and whenever a file is touched. A report is only logged when it changes, and a long one is logged without its middle.
+- A report lists the first 100 bad lines of each file.
 - A checker that crashes, can't be run or outlasts `--check-timeout` rejects the settings. The first 1 MiB of its output is kept.
 - A check that's under way isn't abandoned for a newer change, which is taken up next.
 - If publishing or signaling fails, it's tried again every 2 s. Values that were published still get their signal if a bad edit comes meanwhile. The service doesn't start until settings can be published.

@@ -9,6 +9,9 @@ import system
 
 const max_links = 40  // Linux gives up on a path after this many.
 
+// A larger file is surely a log or a dump, and running out of memory would stop the service.
+const max_file_mib = 64
+
 // Something on the disk that a reading depends on. Its paths are real.
 pub type Step =
   | lookup(folder: Text, name: Text)  // whether or not the name exists
@@ -24,6 +27,7 @@ pub type Unreadable =
   | link_loop(link: Text)
   | not_folder(path: Text)
   | not_file(path: Text)
+  | too_large(path: Text)
   | off_limits(folder: Text)
   | failed(path: Text, reason: system.FsError)
 
@@ -35,6 +39,7 @@ pub Unreadable is Shown {
       :link_loop(link) => "the link {link} is in a loop, or a chain of over {max_links}"
       :not_folder(path) => "{path} isn't a folder"
       :not_file(path) => "{path} isn't a regular file"
+      :too_large(path) => "{path} is larger than {max_file_mib} MiB"
       :off_limits(folder) => "{folder} is the --out folder, so it can't hold settings files"
       :failed(path, reason) => "{path}: {reason}"
     }
@@ -117,7 +122,8 @@ pub fn View.read(edit self, file: Str) -> List<u8> {
   claim before file_details.open_regular_file(path) { path == path_of(file) }
 
   @trail.add(:contents(file))
-  file_details.open_regular_file(path_of(file)).read_all() catch e {
+  file_details.open_regular_file(path_of(file)).read_all(max_file_mib << 20) catch e {
+    if e.reason is :too_large { fail Unreadable.too_large(file) }
     fail Unreadable.failed(file, e.reason)
   }
 }

@@ -6,6 +6,9 @@ import ./effective { Assignment, Settings }
 import ./problem { Place, Problem }
 import ./syntax
 
+// A file that isn't settings at all may have millions of bad lines.
+const max_listed_mistakes = 100
+
 // The settings only mean something if there are no problems.
 pub data Reading { settings: Settings, problems: List<Problem>, trail: Trail }
 
@@ -102,10 +105,17 @@ fn Reader.include_file(edit self, include: Include) {
 }
 
 fn Reader.add_lines(edit self, file: Str, contents: [u8]) {
+  var mistakes = 0
   syntax.each_line(contents, (number, text) => {
     place = Place { file, line: number }
     line = syntax.parse(text) catch mistake {
-      @pending.push(:report(Problem { place, message: mistake.message }))
+      mistakes += 1
+      if mistakes <= max_listed_mistakes {
+        @pending.push(:report(Problem { place, message: mistake.message }))
+      } else if mistakes == max_listed_mistakes + 1 {
+        @pending.push(:report(Problem { place, message: "too many bad lines to list the rest" }))
+      }
+
       return
     }
 

@@ -36,6 +36,7 @@ cp v1/7.conf saved
 truncate -s 64G v1/core
 echo 'include core' >> v1/7.conf
 wait_for reports "v1/7.conf:103: can't read core"
+reports 'is larger than 64 MiB'
 yes | head -c 60000000 > v1/log
 mv v1/log v1/core
 wait_for reports 'v1/core:1: expected NAME'
