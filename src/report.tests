@@ -12,6 +12,7 @@ test first_problem {
   "line 1: unknown"                   => "f:3: host: unknown"
   "port: too low"                     => "f:2: port: too low"
   "bad port in out/candidate.conf:2"  => "f:2: port: bad port in out/candidate.conf:2"
+  "2: bad port in out/candidate.conf" => "f:2: port: bad port in out/candidate.conf"
   `File "candidate.conf", line 2`     => `f:2: port: File "candidate.conf", line 2`
   `File "check.py", line 2`           => `checker: File "check.py", line 2`
   "01:30:00 starting"                 => "checker: 01:30:00 starting"
