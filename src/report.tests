@@ -21,6 +21,22 @@ test first_problem {
   "99999999999999999999: what"        => "checker: 99999999999999999999: what"
 }
 
+table Word  | text: Str {
+  plain     | "bad"
+  file      | "/etc/out/candidate.conf"
+  quoted    | "'candidate.conf':"
+  other     | "host:"
+  elsewhere | "check.py:one"
+}
+
+test "each form of complaint in README blames its setting, whatever reason follows" (
+  words: List<Word>,
+) {
+  start = each("/etc/out/candidate.conf:2", "2", "line 2", "port")
+  complaint = "{start}: {words.map(word => word.text).join(" ")}"
+  expect first_problem(complaint).starts_with("f:2: port: ")
+}
+
 test "if the checker names no line, the changed ones are named" {
   last_good = settings_of([("host", "a"), ("port", "80"), ("user", "ann")])
   expect render("no", explain("it won't do\n\n", rejected(), last_good)) == """
