@@ -76,13 +76,16 @@ fn trace_back(line: Str, settings: Settings, names: [Text]) -> Problem {
 }
 
 // Finds the number of a candidate's line in a complaint, and returns it with what's left to say.
-fn line_reference(line: Str) -> (Int, Str)? {
-  if line.cut_text(candidate_name) is (before, some(after)) {
-    (number, rest) = try leading_number(after.trim_start_chars(separators).trim_prefix("line "))
-    is_at_start = not before.has(' ')
-    return (number, if is_at_start { rest.trim_start_chars(separators) } else { line })
-  }
+fn line_reference(line: Str) -> (Int, Str)? { number_after_file(line) else number_at_start(line) }
 
+fn number_after_file(line: Str) -> (Int, Str)? {
+  (before, after) = line.cut_text(candidate_name)
+  (number, rest) = try leading_number((try after).trim_start_chars(separators).trim_prefix("line "))
+  is_at_start = not before.has(' ')
+  (number, if is_at_start { rest.trim_start_chars(separators) } else { line })
+}
+
+fn number_at_start(line: Str) -> (Int, Str)? {
   // A time of day isn't a line number.
   (number, rest) = try leading_number(line.trim_prefix("line "))
   message = try rest.strip_prefix(":")
