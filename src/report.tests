@@ -51,6 +51,15 @@ test "if the checker names no line, the changed ones are named" {
   expect explain("port: too low", rejected(), last_good).size == 1
 }
 
+test "if a stricter checker rejects the last good settings too, each line is named" {
+  expect render("no", explain("", rejected(), rejected())) == """
+    rejected: no
+    f:2: port hasn't changed, but the checker may have
+    f:3: host hasn't changed, but the checker may have
+
+    """
+}
+
 test "whatever the checker prints, some line is named" (printed: Text, number: Int) {
   for text in [printed, "candidate.conf:{number}{printed}"] {
     expect explain(text, rejected(), none).any(problem => problem.place is not none)
