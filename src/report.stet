@@ -41,9 +41,9 @@ pub fn explain(printed: Str, rejected: Settings, last_good: read Settings?) -> L
     }
   }
 
-  // Whatever the checker prints, some line is named, unless no value differs from the last good.
+  // Whatever the checker prints, some line is named, unless there are no values at all.
   claim any problem in result { problem.place is not none }
-    or every name: Text { rejected.values.get(name) == last_good?.values.get(name) }
+    or every name: Text { not rejected.values.has(name) and last_good?.values.get(name) is none }
 
   names = effective.names_in_order(rejected.values)
   var problems = printed.lines()
