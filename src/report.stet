@@ -42,15 +42,16 @@ pub fn explain(printed: Str, rejected: Settings, last_good: read Settings?) -> L
   }
 
   // Whatever the checker prints, some line is named, unless there are no values at all.
-  claim any problem in result { problem.place is not none }
-    or every name: Text { not rejected.values.has(name) and last_good?.values.get(name) is none }
+  claim any problem in result { problem.place is not none } or every name: Text {
+    not rejected.values.has(name) and last_good?.values.get(name) is none
+  }
 
   names = effective.names_in_order(rejected.values)
   var problems = printed.lines()
     .filter(line => not line.is_blank())
     .map(line => trace_back(line, rejected, names))
   if problems.all(problem => problem.place is none) {
-    problems.append(differences(rejected, last_good))
+    problems.append(likely_causes(rejected, last_good))
     prove problems.size == said.size or problems[said.size].place is not none
   }
 
@@ -99,6 +100,22 @@ const digits = ascii_set("0123456789")
 fn leading_number(text: Str) -> (Int, Str)? {
   end = text.skip(0, digits)
   (try text[..end].to_int(), text[end..])
+}
+
+fn likely_causes(rejected: Settings, last_good: read Settings?) -> List<Problem> {
+  claim every problem in result { problem.place is not none }
+  claim if result.is_empty() {
+    every name: Text {
+      not rejected.values.has(name) and last_good?.values.get(name) is none
+    }
+  }
+
+  changed = differences(rejected, last_good)
+  if not changed.is_empty() { return changed }
+
+  rejected.places.map((name, place) => {
+    Problem { place, message: "{name} hasn't changed, but the checker may have" }
+  })
 }
 
 // Values are left out, since they may be secrets.
