@@ -182,6 +182,18 @@ test "after a restart, the report has just the lines that differ from what's pub
   })
 }
 
+test "if the settings never settle, the report names the line that keeps changing" with scenarios {
+  with_machine(() => {
+    _ = start_watcher()
+    for n in 0..50 {
+      save("v1/site.conf", "host = a\nport = {n}")
+      wait(100ms)
+    }
+
+    expect read_file("out/rejected.txt")?.contains("/here/v1/site.conf:2: port") == true
+  })
+}
+
 test "a report is logged once, even if it can't be saved" with scenarios {
   with_machine(() => {
     watcher = start_watcher()
