@@ -182,15 +182,34 @@ test "after a restart, the report has just the lines that differ from what's pub
   })
 }
 
-test "if the settings never settle, the report names the line that keeps changing" with scenarios {
+table Churn | blamed: Str {
+  value     | "/here/v1/site.conf:2: port"
+  name      | "/here/v1/site.conf:2: port"
+  typo      | ": expected NAME = VALUE"
+  release   | "/site.conf is only sometimes included"
+  in_place  | "/here/v1/site.conf was written to while it was being read"
+}
+
+test "whatever keeps the settings from settling, the report names it" with scenarios {
   with_machine(() => {
     _ = start_watcher()
-    for n in 0..50 {
-      save("v1/site.conf", "host = a\nport = {n}")
-      wait(100ms)
+    churn = each(Churn.all)
+    for n in 0..1000 {
+      match churn {
+        :value => save("v1/site.conf", "host = a\nport = {n}")
+        :name => save("v1/site.conf", "host = a\nport{n} = 80")
+        :typo => save("v1/site.conf", "\n".repeat(n) + "oops")
+        :release => if n % 20 == 0 {
+          save("r{n}/site.conf", "port = 80")
+          link("current", "r{n}")
+        }
+        :in_place => finish_rewrite(start_rewrite())
+      }
+
+      wait(5ms)
     }
 
-    expect read_file("out/rejected.txt")?.contains("/here/v1/site.conf:2: port") == true
+    expect read_file("out/rejected.txt")?.contains(churn.blamed) == true
   })
 }
 
