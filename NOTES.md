@@ -24,7 +24,7 @@ SPEC.md is a brief, so these were decided here. Each is the owner's to overrule.
 - A file may be included many times, but not by itself. An include has to lead to a regular file.
 - `include-optional` doesn't excuse a link that leads nowhere, or a file that can't be read. A pattern may match nothing.
 - A relative `--settings` path starts at `$PWD`, so the links that the shell took to get there are watched too.
-- Settings are used once two readings agree that are `--settle` apart. After 20 that don't, they're reported as still changing.
+- Settings are used once two readings agree that are `--settle` apart. After 20 that don't, they're reported as still changing, with what differed between the last two.
 - A reading doesn't count if one of its files is written in place during it, or within 10 ms, even if that's only a comment. Where a path can't be watched, that's only known if the file is open just before or just after.
 - Settings are rejected while one of their files is open for writing. For another user's file, that's only known from its creation and its writes, if they came since its folder was first watched, and for 30 s after the last. So a new hard link to another user's empty file waits 30 s.
 - Changes that inotify doesn't report, such as a mount or an edit from another NFS client, are found within `--rescan`. If a path can't be watched, the settings are read every second.

@@ -203,7 +203,7 @@ test "whatever keeps the settings from settling, the report names it" with scena
           save("r{n}/site.conf", "port = 80")
           link("current", "r{n}")
         }
-        :in_place => finish_rewrite(start_rewrite())
+        :in_place => _ = Fs.write("v1/site.conf", "port = 80")
       }
 
       wait(5ms)

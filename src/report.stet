@@ -119,7 +119,7 @@ fn likely_causes(rejected: Settings, last_good: read Settings?) -> List<Problem>
 }
 
 // Values are left out, since they may be secrets.
-fn differences(rejected: Settings, last_good: read Settings?) -> List<Problem> {
+pub fn differences(rejected: Settings, last_good: read Settings?) -> List<Problem> {
   claim every problem in result { problem.place is not none }
   claim if result.is_empty() {
     every name: Text { rejected.values.get(name) == last_good?.values.get(name) }

@@ -4,6 +4,7 @@ import tasks
 import ./disk { Trail }
 import ./includes { Reading }
 import ./problem { Problem }
+import ./report
 import ./watches { Gap, Watches }
 
 // How soon to read again when no watch can be relied on to say that it's time.
@@ -67,7 +68,7 @@ pub fn Source.read_settled(edit self) -> Reading? {
       and after Source.unfinished_files returned _ { Source.rewritten_files called }
   }
 
-  var earlier = includes.read(@top, @out)
+  var earlier = includes.read(@top, @out), causes = List<Problem>()
   for _ in 1..max_readings {
     @watches.pause(@settle_time)
     if tasks.is_canceled() { return none }
@@ -86,10 +87,13 @@ pub fn Source.read_settled(edit self) -> Reading? {
         return Reading { ..reading, problems: unfinished }
       }
 
-      if @rewritten_files(reading.trail).is_empty() {
+      causes = @rewritten_files(reading.trail)
+      if causes.is_empty() {
         @needs_polling = @watches.gap is not none
         return reading
       }
+    } else {
+      causes = disagreements(earlier, reading)
     }
 
     earlier = reading
@@ -97,7 +101,7 @@ pub fn Source.read_settled(edit self) -> Reading? {
 
   @needs_polling = true
   restless = Problem { place: none, message: "{@top} or a file that it includes keeps changing" }
-  Reading { ..earlier, problems: [restless] }
+  Reading { ..earlier, problems: [restless] + causes }
 }
 
 // Lines may have moved, so a file whose comments change all the time doesn't hold up the others.
@@ -105,6 +109,19 @@ fn agree(earlier: Reading, later: Reading) -> Bool {
   earlier.settings.values == later.settings.values
     and earlier.problems == later.problems
     and earlier.trail == later.trail
+}
+
+// Points to what keeps changing.
+fn disagreements(earlier: Reading, later: Reading) -> List<Problem> {
+  var problems = if later.problems.is_empty() { earlier.problems } else { later.problems }
+  problems.append(report.differences(later.settings, earlier.settings))
+  for step in later.trail.difference(earlier.trail).union(earlier.trail.difference(later.trail)) {
+    if step is :contents(file) {
+      problems.push(Problem { place: none, message: "{file} is only sometimes included" })
+    }
+  }
+
+  problems
 }
 
 fn Source.follow(edit self, trail: Trail) {
@@ -125,10 +142,10 @@ fn Source.unfinished_files(self, trail: Trail) -> List<Problem> {
 }
 
 // The files that have been written to since the last pause.
-fn Source.rewritten_files(edit self, trail: Trail) -> List<Text> {
+fn Source.rewritten_files(edit self, trail: Trail) -> List<Problem> {
   @watches.catch_up()
   trail.filter_map(step => if step is :contents(file) and @watches.was_written(file) {
-    copy file
+    Problem { place: none, message: "{file} was written to while it was being read" }
   } else {
     none
   })
