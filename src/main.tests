@@ -20,12 +20,12 @@ fn Sightings.checks(self) -> List<Text> { @checked }
 with Seen = Sightings {}
 
 // Rejects any line with "bad" in it, rejects "odd" without saying where, and takes ten seconds over
-// "slow".
+// "slow". It rejects everything while there's a file named outage.
 fn fake_checker() -> u8 {
   [file] = Env.args() else panic("a checker is given one file")
   text = io.read_text("{file}")
   if text.contains("slow") { _ = tasks.sleep(10s) }
-  if text.contains("odd") { return 1 }
+  if text.contains("odd") or io.exists("outage") { return 1 }
   for at, line in text.lines() {
     if line.contains("bad") { return io.report(1, "{file}:{at + 1}: that's bad") }
   }
@@ -611,6 +611,21 @@ test "a bad edit doesn't cost the service a signal that it's still owed" with sc
     save("v2/site.conf", each("oops", "port = bad"))
     wait(1s)
     expect read_file("out/rejected.txt")?.contains("/here/v2/site.conf:1: ") == true
+    wait(10m)
+    expect Seen.loads() == ["port = 80\n", "port = 81\n"]
+  })
+}
+
+test "a checker's outage doesn't cost the service a signal that it's still owed" with scenarios {
+  with_machine(() => {
+    _ = start_watcher()
+    Exec.signal.answer_next(:failed(:denied))
+    link("current", "v2")
+    wait(1s)
+    save("outage", "")
+    save("v2/site.conf", "oops")
+    wait(3s)
+    move("outage", "over")
     wait(10m)
     expect Seen.loads() == ["port = 80\n", "port = 81\n"]
   })
