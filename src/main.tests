@@ -631,6 +631,38 @@ test "a checker's outage doesn't cost the service a signal that it's still owed"
   })
 }
 
+type Mishap = quiet | typo | rejected_edit | good_edit | outage | signal_fails | disk_full
+
+test "after any mishaps, the service ends up with what's published" with scenarios {
+  set_time_limit(120s)
+  with_machine(() => {
+    _ = start_watcher()
+    Exec.signal.answer_next(:failed(:denied))
+    link("current", "v2")
+    wait(1s)
+    for at in 0..2 {
+      match each(Mishap.all) {
+        :quiet => wait(3s)
+        :typo => save("v2/site.conf", "oops")
+        :rejected_edit => save("v2/site.conf", "port = bad")
+        :good_edit => save("v2/site.conf", "port = 9{at}")
+        :outage => save("outage", "")
+        :signal_fails => Exec.signal.answer_next(:failed(:denied))
+        :disk_full => {
+          set_disk_fault(:full, optional: true)  // There may be nothing left to save.
+          wait(3s)
+          set_disk_fault(:ok)
+        }
+      }
+    }
+
+    wait(3s)
+    io.remove("outage") catch e { panic("{e}") }
+    wait(6m)
+    expect Seen.loads().last() == read_file("out/settings.conf")
+  })
+}
+
 test "a signal that's owed is dropped if the values change back" with scenarios {
   with_machine(() => {
     _ = start_watcher()
