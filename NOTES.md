@@ -32,7 +32,7 @@ SPEC.md is a brief, so these were decided here. Each is the owner's to overrule.
 - A report lists the first 100 bad lines of each file.
 - A checker that crashes, can't be run or outlasts `--check-timeout` rejects the settings. The first 1 MiB of its output is kept.
 - A check that's under way isn't abandoned for a newer change, which is taken up next.
-- If publishing or signaling fails, it's tried again every 2 s. Values that were published still get their signal if a bad edit comes meanwhile. The service doesn't start until settings can be published.
+- If publishing or signaling fails, it's tried again every 2 s. Values that were published still get their signal if a bad edit comes meanwhile, once the checker passes them again. The service doesn't start until settings can be published.
 - No settings file, nor any link on the way to one, may be in the `--out` folder. The watcher won't start in a folder whose settings.conf, candidate.conf or rejected.txt isn't a watcher's. A folder that has a last-good.lock counts as a watcher's.
 - If `--out` is later replaced by such a folder, by one that another watcher is using, or by a link to any other folder, nothing is published until that's undone.
 - `--out` is resolved once, at the start. If its settings.conf is changed or removed, it's restored at the next rescan that finds good settings, with no signal.

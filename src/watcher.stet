@@ -147,8 +147,10 @@ fn Watcher.keep_up_to_date(
       @set_rejection(rejection)
 
       // A bad edit leaves those values published, so the service is still owed its signal.
-      if rejection is not none and unsignaled is some(owed) { _ = @update(child, edit live, owed) }
-      unsignaled = none
+      is_still_owed = rejection is not none
+        and unsignaled is some(owed)
+        and @update(child, edit live, owed) is not none
+      if not is_still_owed { unsignaled = none }
       @set_failure(none)
     } catch e {
       @set_failure("{e}")
