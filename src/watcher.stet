@@ -49,6 +49,9 @@ pub fn Watcher.run(edit self, rescan_requests: SignalQueue) -> exec.StopResult? 
   claim before Service.start(_, _, told) { told == out.published() and Output.publish returned _ }
   claim before Output.publish(used, _) { used.published() == out.published() }
 
+  claim never uses Checker.check except [Watcher.publish_if_good]
+  claim never uses Output.publish except [Watcher.publish_if_good]
+
   // Settings that haven't been checked yet go in another file.
   claim before Checker.check(_, _, file) {
     output.is_file_in(out.real_folder, "candidate.conf", file)
@@ -216,6 +219,11 @@ fn Watcher.update(edit self, child: exec.Child, edit live: Settings, reading: Re
 type Outcome = published(Published) | rejected(report: Text)
 
 fn Watcher.publish_if_good(self, reading: Reading, live: read Settings?) -> Outcome {
+  // A reading that has problems is only part of the settings, which the checker might well pass.
+  claim before Checker.check(_, checked, _) {
+    reading.problems.is_empty() and identical(checked, reading.settings)
+  }
+
   // Complaints are traced through the very settings that the checker was given.
   claim before report.explain(printed, blamed, _) {
     last Checker.check(_, checked, _) returned :rejected(_, said)
