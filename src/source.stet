@@ -61,6 +61,7 @@ pub fn Source.read_settled(edit self) -> Reading? {
       and after includes.read returned _ { Source.unfinished_files called }
   }
 
+  // After that, none of its files is found to have been written to meanwhile.
   claim if result is some(settled) and settled.problems.is_empty() {
     last Source.rewritten_files(_, asked) returned rewritten
       and asked == settled.trail
@@ -141,7 +142,7 @@ fn Source.unfinished_files(self, trail: Trail) -> List<Problem> {
   })
 }
 
-// The files that have been written to since the last pause.
+// A problem for each file that has been written to since the last pause.
 fn Source.rewritten_files(edit self, trail: Trail) -> List<Problem> {
   @watches.catch_up()
   trail.filter_map(step => if step is :contents(file) and @watches.was_written(file) {

@@ -49,6 +49,7 @@ pub fn Watcher.run(edit self, rescan_requests: SignalQueue) -> exec.StopResult? 
   claim before Service.start(_, _, told) { told == out.published() and Output.publish returned _ }
   claim before Output.publish(used, _) { used.published() == out.published() }
 
+  // Every check and every publish goes through the one function whose claims cover them.
   claim never uses Checker.check except [Watcher.publish_if_good]
   claim never uses Output.publish except [Watcher.publish_if_good]
 
@@ -88,6 +89,7 @@ pub fn Watcher.run(edit self, rescan_requests: SignalQueue) -> exec.StopResult? 
   exec.stop(child, :term, @service.stop_time)
 }
 
+// Whether the output folder has been found to be this watcher's, since the last check if any.
 spec fn is_confirmed() -> Bool {
   Output.confirm returned _ and after Checker.check returned _ { Output.confirm returned _ }
 }

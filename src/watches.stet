@@ -9,7 +9,7 @@ import ./disk { Step, Trail }
 // Some writes are never followed by a close, such as a truncate by path.
 const longest_pause_in_writing = 30s
 
-// How long to spend on the changes that are already queued. A busy folder's never run out.
+// How long to spend on the changes that are already queued. In a busy folder they never run out.
 const catch_up_time = 10ms
 
 // What matters about one watched folder. A change to a watched folder or file itself always does.
