@@ -1,13 +1,10 @@
 # Notes
 
 ## Open questions
-SPEC.md is a brief, so these were decided here. Each is the owner's to overrule.
+Each of these was decided here, and is the owner's to overrule.
 
-- **What is the settings' format?** Lines of `name = value` and `include PATH`, where the last value of a name wins. Values are compared as they're written, so `8` and `"8"` differ.
-- **Where does a relative include start, in a file that's reached by a link?** In the folder where the file really is. So a release's files include their own neighbors.
-- **What if the settings are broken when the watcher starts?** The service starts on the last published settings, if the checker still passes them and the file is still just sorted `name = value` lines. Otherwise it waits for good ones.
-- **What if the service exits?** The watcher exits with the same code, and leaves restarts to whatever started it.
-- **How large may a settings file be?** 64 MiB, so that including a log or a core dump by mistake is rejected and doesn't use up the memory. That goes for settings.conf too, when a restart falls back on it. There's no limit on all the files together.
+- **What if my files are rejected at a start, and no settings are trusted yet?** The service starts on the last published ones, as it does without `--trial`, and they get a whole trial. That's so even if their last trial was cut short, since the alternative is no service at all.
+- **What if the record of trusted settings and bars is damaged?** A run with `--trial` exits with 2, since it can't tell which values are barred. A run without it discards the record.
 
 ## Rules that must always hold
 1. My service only ever gets settings that passed my checker, and never part of a file.
@@ -17,8 +14,16 @@ SPEC.md is a brief, so these were decided here. Each is the owner's to overrule.
 5. When settings are rejected, I'm told the file and the line.
 6. My service never gets a mix of two releases from one swap of a link.
 7. The watcher never changes my own settings files.
+8. Barred values never reach my service until I lift the bar, even after a restart.
+9. Going back gives my service exactly the trusted settings, and values on trial only become trusted by passing it.
+
+Rules 1 to 7 also hold while going back.
 
 ## Other rules
+- Settings are lines of `name = value` and `include PATH`. Values are compared as they're written, so `8` and `"8"` differ.
+- A settings file may have 64 MiB, and so may settings.conf when a start goes by it. There's no limit on all the files together.
+- If the settings are broken at a start and none are trusted, the service starts on the last published ones, if the checker still passes them and the file is still just sorted `name = value` lines. Otherwise it waits for good ones.
+- If the service ends outside a trial, the watcher exits with the same code, and leaves restarts to whatever started it.
 - A value can't be empty, so write `""`. It has to be UTF-8 with no control characters, and its quotes have to close. A single quote only counts at its start.
 - `include` and `include-optional` can't be names. Only the last name of a path may have `*` or `?`.
 - A file may be included many times, but not by itself. An include has to lead to a regular file.
@@ -33,8 +38,22 @@ SPEC.md is a brief, so these were decided here. Each is the owner's to overrule.
 - A checker that crashes, can't be run or outlasts `--check-timeout` rejects the settings. The first 1 MiB of its output is kept.
 - A check that's under way isn't abandoned for a newer change, which is taken up next.
 - If publishing or signaling fails, it's tried again every 2 s. Values that were published still get their signal if a bad edit comes meanwhile, once the checker passes them again. The service doesn't start until settings can be published.
-- No settings file, nor any link on the way to one, may be in the `--out` folder. The watcher won't start in a folder whose settings.conf, candidate.conf or rejected.txt isn't a watcher's. A folder that has a last-good.lock counts as a watcher's.
+- No settings file, nor any link on the way to one, may be in the `--out` folder. The watcher won't start in a folder whose settings.conf, candidate.conf, rejected.txt or last-good.trials isn't a watcher's. A folder that has a last-good.lock counts as a watcher's.
 - If `--out` is later replaced by such a folder, by one that another watcher is using, or by a link to any other folder, nothing is published until that's undone.
 - `--out` is resolved once, at the start. If its settings.conf is changed or removed, it's restored at the next rescan that finds good settings, with no signal.
 - The watcher exits with 2 if it can't start, and with 128 plus the signal's number if the service is killed. If it's told to stop, it ends by that signal.
 - If the watcher is killed, the service gets SIGTERM, and SIGKILL after `--stop-timeout`.
+
+### With --trial
+- Values other than the trusted ones are on trial, from their signal or from the end of the warm-up. They fail if the service ends first, even in its warm-up, or if the health program fails when the time is up.
+- Newer accepted values get a whole trial, and the replaced ones have neither passed nor failed. Changing back to the trusted values ends a trial. A comment, a rejected edit or a slow check neither ends nor extends it, and stopping the watcher fails nothing.
+- After a failure the values are barred as a whole set, and the trusted settings are checked, published, and signaled or started on. A check that's under way is stopped for that, and is done again afterward.
+- With no trusted settings, or if the checker rejects them, nothing goes back and nothing is barred. The watcher exits if the service has ended, and otherwise the trial begins again. That trial doesn't end until the files have been read and checked once.
+- The bar is saved before the trusted settings are checked, so it stays if the watcher is stopped or killed during that check.
+- If going back meets a full disk or a signal that fails, it's tried again every 2 s.
+- A trial doesn't end while newer values are published and still owed their signal, since the health program would judge the wrong ones.
+- An edit or a SIGHUP that comes during the warm-up, a check or a run of the health program is taken up when that's over. SIGHUP lifts just the bars that there were when it came.
+- The first 1 MiB of the health program's output is logged, whether it passes or fails.
+- A start with rejected files uses the trusted settings, and waits for good ones if the checker rejects those too. It also waits if the files lead into `--out` and settings.conf was written by hand (rule 7).
+- Nothing is published until the record is saved. If it's changed or removed while the watcher runs, it's restored at the next rescan.
+- With no record, settings.conf is trusted if it's just sorted `name = value` lines. A run without `--trial` removes the record.
