@@ -15,6 +15,7 @@ import ./includes
 import ./output { Output }
 import ./service { Service }
 import ./source { Source }
+import ./trials { Terms, Trials }
 import ./watcher { Watcher }
 
 // Nothing is published but what the checker has just approved.
@@ -55,6 +56,7 @@ data Run {
   check_timeout: Interval = 30s,  // how long the checker may take
   warm_up: Interval = 5s,         // how long the service needs before it can be signaled
   stop_timeout: Interval = 10s,   // how long it gets between SIGTERM and SIGKILL
+  trial: Interval?,               // how long it has to run on new values before they're trusted
   service: cli.Setting,
   arguments: cli.Rest,
 }
@@ -74,6 +76,7 @@ Run is cli.Cli {
   check as "--check PROGRAM"
   out as "--out FOLDER"
   signal as "--signal"
+  trial as "--trial TIME"
   service as "SERVICE"
   arguments as "ARGUMENT"
 }
@@ -130,7 +133,8 @@ fn run(options: Run) -> u8 {
 
   output = Output.open(options.out.path())
   source = Source.new(absolute(options.settings.text()), output.real_folder, options.settle)
-  var watcher = Watcher.new(source, checker, output, service, options.rescan)
+  terms = options.trial.map(time => Terms { time })
+  var watcher = Watcher.new(source, checker, output, service, Trials.new(terms), options.rescan)
 
   // The extra time is for stopping a checker, and for seeing a killed service go.
   grace = options.stop_timeout + 15s

@@ -772,3 +772,109 @@ test "the output folder stays where the service was told, if a link to it is swa
     expect loads() == ["port = 80\n", "port = 81\n"]
   })
 }
+
+// The tests of trials share the machine of the ticket's cases: app.conf has a port and a mode.
+const trial_line =
+  "run --settings app.conf --check checker --out out --warm-up 1s --rescan 5m --trial 2s service"
+
+fn settings_with(mode: Str) -> Text { "mode = {mode}\nport = 1\n" }
+
+// Sets the mode, and waits until a quick check of it is over.
+fn write(mode: Str) {
+  save("app.conf", "port = 1\nmode = {mode}\n")
+  wait(300ms)
+}
+
+// The mode of each load so far.
+fn modes() -> List<Text> {
+  Seen.loads().map(text => copy text.lines()[0].trim_prefix("mode = "))
+}
+
+fn passes(watcher: HostProcess) -> Int { watcher.stderr().count("the settings passed their trial") }
+
+// The service is running, and the mode ok is trusted.
+fn with_trusted(line: Str = trial_line, scene: fn(HostProcess)) {
+  with_machine(() => {
+    write("ok")
+    watcher = start_command(line)
+    wait(5s)
+    expect modes() == ["ok"] and passes(watcher) == 1
+    scene(watcher)
+  })
+}
+
+// Expects the next pass to come after this long, give or take the time that the files take to
+// settle.
+fn expect_pass_after(time: Duration, watcher: HostProcess) {
+  before = passes(watcher)
+  wait(time - 300ms)
+  expect passes(watcher) == before
+  wait(600ms)
+  expect passes(watcher) == before + 1
+}
+
+test "a trial is counted from the end of the warm-up, or from the signal" with scenarios {
+  with_machine(() => {
+    write("ok")
+    watcher = start_command(trial_line)
+    expect_pass_after(3200ms, watcher)
+    write("a")
+    expect_pass_after(2s, watcher)
+    wait(20m)
+    expect modes() == ["ok", "a"] and passes(watcher) == 2
+  })
+}
+
+test "newer values get a whole trial, and changing back ends it" with scenarios {
+  with_trusted(watcher => {
+    write("a")
+    wait(1s)
+    write("b")
+    expect_pass_after(2s, watcher)
+
+    write("c")
+    write("b")
+    wait(20m)
+    expect modes() == ["ok", "a", "b", "c", "b"] and passes(watcher) == 2
+  })
+}
+
+test "a comment or a rejected edit neither ends nor extends a trial" with scenarios {
+  with_trusted(watcher => {
+    write("a")
+    wait(1s)
+    rest = each("mode = a # A note", "mode = bad", "oops", "mode = slow and bad")
+    save("app.conf", "port = 1\n{rest}")
+    expect_pass_after(1s, watcher)
+    wait(20s)
+    expect modes() == ["ok", "a"] and passes(watcher) == 2
+  })
+}
+
+test "files that won't settle don't extend a trial" with scenarios {
+  with_trusted(watcher => {
+    write("a")
+    for n in 0..21 {
+      save("app.conf", "mode = {n}")
+      wait(100ms)
+    }
+
+    expect modes() == ["ok", "a"] and passes(watcher) == 2
+  })
+}
+
+test "a trial that passes doesn't hold up a check that's under way" with scenarios {
+  with_trusted(watcher => {
+    write("a")
+    write("slow")
+    wait(10s)
+    expect modes() == ["ok", "a", "slow"] and passes(watcher) == 2
+    expect_pass_after(2s, watcher)
+  })
+}
+
+test "--trial has to be from 1ms to 24h" with scenarios {
+  with_machine(() => {
+    expect run_command(trial_line.replace("2s", each("0s", "25h"))).exit_code == 2
+  })
+}

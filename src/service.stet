@@ -1,6 +1,7 @@
 // The program that uses the settings. Starting it and signaling it both take a Published.
 import exec
 import system
+import tasks
 import unix
 import ./effective { Settings }
 import ./output { Published }
@@ -36,6 +37,9 @@ pub fn Service.start(self, _first: Published, file: Str) -> exec.StartResult {
 
   exec.start(@command(), options)
 }
+
+// Whether the service has ended, or is about to be stopped.
+pub fn is_over(child: exec.Child) -> Bool { tasks.is_canceled() or Exec.has_ended(child) }
 
 pub data CannotSignal { reason: system.FsError }
 

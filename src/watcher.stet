@@ -10,6 +10,7 @@ import ./output { Output, Published }
 import ./report
 import ./service { Service }
 import ./source { Source }
+import ./trials { Subject, Trials }
 
 // How soon to try again after a failure that's no fault of the settings, such as a full disk.
 const retry_time = 2s
@@ -19,6 +20,7 @@ pub unique type Watcher {
   checker: Checker,
   output: Output,
   service: Service,
+  trials: Trials,
   rescan_time: Duration,
   rejection: Text? = none,  // the report on the current settings
   failure: Text? = none,    // why they couldn't be taken up, if it's no fault of theirs
@@ -35,9 +37,10 @@ pub fn Watcher.new(
   take checker: Checker,
   take output: Output,
   take service: Service,
+  take trials: Trials,
   rescan_time: Duration,
 ) -> Watcher {
-  Watcher { source, checker, output, service, rescan_time }
+  Watcher { source, checker, output, service, trials, rescan_time }
 }
 
 // Runs until the service ends, or until the task is canceled, which stops the service. Returns how
@@ -79,6 +82,7 @@ pub fn Watcher.run(edit self, rescan_requests: SignalQueue) -> exec.StopResult? 
   }
 
   Log.line("started the service")
+  @trials.begin(first.settings, delay: @service.warm_up_time)
   (_, end) = tasks.race(
     () => @keep_up_to_date(child, first.settings, rescan_requests),
     () => exec.wait_for_end(child),
@@ -145,8 +149,10 @@ fn Watcher.keep_up_to_date(
   var unsignaled: Reading? = none  // It was published, but something failed before the signal.
   _ = tasks.sleep(@service.warm_up_time)
   loop {
+    // The published file isn't what's on trial while a signal is owed.
+    @trials.is_held = unsignaled is not none
     @wait_for_change(rescan_requests)
-    reading = @source.read_settled() else return
+    reading = @trials.attend(Subject { child, live }, () => @source.read_settled()) else return
     {
       rejection = @update(child, edit live, reading)
       @set_rejection(rejection)
@@ -167,7 +173,8 @@ fn Watcher.keep_up_to_date(
 }
 
 fn Watcher.wait_for_change(edit self, rescan_requests: SignalQueue) {
-  limit = if @failure is none { @rescan_time } else { retry_time }
+  var limit = if @failure is none { @rescan_time } else { retry_time }
+  if @trials.time_left() is some(left) { limit = min(limit, left) }
   tasks.cancel_when(() => @source.wait_for_change(limit), () => _ = rescan_requests.next())
 }
 
@@ -206,9 +213,10 @@ fn Watcher.update(edit self, child: exec.Child, edit live: Settings, reading: Re
     return none
   }
 
-  match @publish_if_good(reading, live) {
+  match @publish_if_good(reading, live, Subject { child, live }) {
     :rejected(rejection) => return rejection
     :published(published) => if @service.reload(child, edit live, published) {
+      @trials.begin(live)
       Log.line("published new values, and signaled the service")
     } else {
       Log.line("restored the published file")
@@ -220,7 +228,13 @@ fn Watcher.update(edit self, child: exec.Child, edit live: Settings, reading: Re
 
 type Outcome = published(Published) | rejected(report: Text)
 
-fn Watcher.publish_if_good(self, reading: Reading, live: read Settings?) -> Outcome {
+// `subject` is the service, if its trial has to go on during the check.
+fn Watcher.publish_if_good(
+  edit self,
+  reading: Reading,
+  live: read Settings?,
+  subject: Subject? = none,
+) -> Outcome {
   // A reading that has problems is only part of the settings, which the checker might well pass.
   claim before Checker.check(_, checked, _) {
     reading.problems.is_empty() and identical(checked, reading.settings)
@@ -238,7 +252,7 @@ fn Watcher.publish_if_good(self, reading: Reading, live: read Settings?) -> Outc
   }
 
   @output.confirm()
-  match @checker.check(reading.settings, @output.candidate()) {
+  match @trials.attend(subject, () => @checker.check(reading.settings, @output.candidate())) {
     :approved(approved) => :published(@output.publish(approved))
     :rejected(reason, printed) => {
       :rejected(report.render(reason, report.explain(printed, reading.settings, live)))
