@@ -4,7 +4,7 @@ import io
 import system
 import ./effective { Settings }
 
-// A checker may print any amount, and this much of it is kept for the report.
+// A program may print any amount, and this much of it is kept for the report or the log.
 const max_kept_output = 1 << 20
 
 pub data Checker { program: Setting, time_limit: Duration }
@@ -36,18 +36,24 @@ pub fn Checker.check(self, settings: Settings, candidate: Path) -> Verdict {
   io.save(candidate, text, durable: false)
 
   var output = List<u8>()
-  reason = match @run(candidate, edit output) {
-    :exited(0) => return :approved(Approved { settings, text })
-    :exited(code) => "the checker exited with {code}"
-    :killed(signal) => "the checker was killed by signal {signal}"
-    :timed_out => "the checker took longer than {@time_limit}"
-    :needs_terminal => "the checker tried to use the terminal"
-    :not_runnable => "the checker isn't a program that can be run"
-    :failed(cause) => "the checker couldn't be run: {cause}"
-    :too_large | :canceled => "the checker was stopped"
+  match fault_in(@run(candidate, edit output), "the checker", @time_limit) {
+    none => :approved(Approved { settings, text })
+    some(reason) => :rejected(reason, output.utf8_lossy())
   }
+}
 
-  :rejected(reason, output.utf8_lossy())
+// What went wrong with a run of a program, or none if it exited with 0.
+pub fn fault_in(status: exec.ExitStatus, program: Str, time_limit: Duration) -> Text? {
+  match status {
+    :exited(0) => none
+    :exited(code) => "{program} exited with {code}"
+    :killed(signal) => "{program} was killed by signal {signal}"
+    :timed_out => "{program} took longer than {time_limit}"
+    :needs_terminal => "{program} tried to use the terminal"
+    :not_runnable => "{program} isn't a program that can be run"
+    :failed(cause) => "{program} couldn't be run: {cause}"
+    :too_large | :canceled => "{program} was stopped"
+  }
 }
 
 fn Checker.run(self, file: Path, edit output: List<u8>) -> exec.ExitStatus {
@@ -67,9 +73,20 @@ fn Checker.run(self, file: Path, edit output: List<u8>) -> exec.ExitStatus {
 }
 
 // A claim can't read the failure of `run_streaming`, which is generic, but it can read this one's.
-fn collect_output(command: Command, timeout: Duration, edit output: List<u8>) -> exec.RunResult {
-  // In a tree, nothing that the checker starts outlives it.
-  options = exec.Start { error: :same_as_output, group: :tree(0s), has_side_effects: false }
+pub fn collect_output(
+  command: Command,
+  timeout: Duration,
+  edit output: List<u8>,
+  variables: [exec.EnvVar] = [],
+) -> exec.RunResult {
+  // In a tree, nothing that the program starts outlives it.
+  options = exec.Start {
+    error: :same_as_output,
+    settings: variables,
+    group: :tree(0s),
+    has_side_effects: false,
+  }
+
   exec.run_streaming(command, options, timeout, on_output: chunk => {
     output.extend(chunk.first_items(max(max_kept_output - output.size, 0)))
   })

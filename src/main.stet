@@ -11,6 +11,7 @@ import unix
 import ./checker { Checker }
 import ./disk
 import ./effective
+import ./health { Health }
 import ./includes
 import ./output { Output }
 import ./service { Service }
@@ -53,13 +54,14 @@ data Run {
   signal: ReloadSignal = :hup,    // what makes the service reload
   settle: Interval = 200ms,       // how long the files have to stay the same
   rescan: Interval = 30s,         // how often to read them even if no change is reported
-  check_timeout: Interval = 30s,  // how long the checker may take
+  check_timeout: Interval = 30s,  // how long the checker or the health program may take
   warm_up: Interval = 5s,         // how long the service needs before it can be signaled
   stop_timeout: Interval = 10s,   // how long it gets between SIGTERM and SIGKILL
   trial: Interval?,               // how long it has to run on new values before they're trusted
+  health: cli.Setting?,           // a program that has to exit with 0 when that time is up
   service: cli.Setting,
   arguments: cli.Rest,
-}
+} where health is none or trial is not none, "--health needs --trial"
 
 type Interval = Duration where 1ms <= it <= 24h, "has to be from 1ms to 24h"
 
@@ -77,6 +79,7 @@ Run is cli.Cli {
   out as "--out FOLDER"
   signal as "--signal"
   trial as "--trial TIME"
+  health as "--health PROGRAM"
   service as "SERVICE"
   arguments as "ARGUMENT"
 }
@@ -109,7 +112,7 @@ fn run(options: Run) -> u8 {
     service.reload_signal.name == options.signal.name
   }
 
-  claim never uses Exec.signal except [Service.reload, exec.stop, Checker.run]
+  claim never uses Exec.signal except [Service.reload, exec.stop, Checker.run, Health.examine]
   claim never uses Service.reload except [Watcher.update]
 
   checker = Checker { program: options.check.setting(), time_limit: options.check_timeout }
@@ -131,9 +134,19 @@ fn run(options: Run) -> u8 {
     return io.report(2, "last-good: can't run the service {options.service.text()}: {e}")
   }
 
+  health = options.health.map(program => {
+    Health { program: program.setting(), time_limit: options.check_timeout }
+  })
+
+  if health is some(given) {
+    exec.check_exists(given.command()) catch e {
+      return io.report(2, "last-good: can't run the health program {given.program}: {e}")
+    }
+  }
+
   output = Output.open(options.out.path())
   source = Source.new(absolute(options.settings.text()), output.real_folder, options.settle)
-  terms = options.trial.map(time => Terms { time })
+  terms = options.trial.map(time => Terms { time, health })
   var watcher = Watcher.new(source, checker, output, service, Trials.new(terms), options.rescan)
 
   // The extra time is for stopping a checker, and for seeing a killed service go.

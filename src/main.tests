@@ -8,14 +8,16 @@ import server/scenarios {
 import ./helpers { put_file, put_link }
 
 // What the other programs have seen.
-shared port Seen = Sightings { add_load, loads, add_check, checks }
+shared port Seen = Sightings { add_load, loads, add_check, checks, add_exam, exams }
 
-type Sightings { loaded: List<Text> = [], checked: List<Text> = [] }
+type Sightings { loaded: List<Text> = [], checked: List<Text> = [], examined: List<Text> = [] }
 
 fn Sightings.add_load(edit self, take text: Text) { @loaded.push(text) }
 fn Sightings.loads(self) -> List<Text> { @loaded }
 fn Sightings.add_check(edit self, take text: Text) { @checked.push(text) }
 fn Sightings.checks(self) -> List<Text> { @checked }
+fn Sightings.add_exam(edit self, take text: Text) { @examined.push(text) }
+fn Sightings.exams(self) -> List<Text> { @examined }
 
 with Seen = Sightings {}
 
@@ -56,10 +58,22 @@ fn fake_service() -> u8 {
   })
 }
 
+// Fails if the published settings say "sick", until there's a file named cure, and takes five
+// seconds if they say "lazy".
+fn fake_health() -> u8 {
+  expect Env.args().is_empty()
+  file = Env.get("LAST_GOOD_SETTINGS") else panic("it's told where the settings are")
+  text = io.read_text("{file}")
+  Seen.add_exam(text)
+  if text.contains("lazy") { _ = tasks.sleep(5s) }
+  if text.contains("sick") and not io.exists("cure") { io.report(1, "it feels unwell") } else { 0 }
+}
+
 fn other_program(name: Str) -> u8 {
   match name {
     "checker" => fake_checker()
     "service" => fake_service()
+    "health" => fake_health()
     else => panic("there's no program named {name}")
   } catch _ {
     99
@@ -774,8 +788,8 @@ test "the output folder stays where the service was told, if a link to it is swa
 }
 
 // The tests of trials share the machine of the ticket's cases: app.conf has a port and a mode.
-const trial_line =
-  "run --settings app.conf --check checker --out out --warm-up 1s --rescan 5m --trial 2s service"
+const trial_line = "run --settings app.conf --check checker --out out --warm-up 1s --rescan 5m "
+  + "--trial 2s --health health service"
 
 fn settings_with(mode: Str) -> Text { "mode = {mode}\nport = 1\n" }
 
@@ -786,9 +800,12 @@ fn write(mode: Str) {
 }
 
 // The mode of each load so far.
-fn modes() -> List<Text> {
-  Seen.loads().map(text => copy text.lines()[0].trim_prefix("mode = "))
-}
+fn modes() -> List<Text> { Seen.loads().map(text => mode_in(text)) }
+
+// The mode that was published at each run of the health program.
+fn examined() -> List<Text> { Seen.exams().map(text => mode_in(text)) }
+
+fn mode_in(published: Str) -> Text { copy published.lines()[0].trim_prefix("mode = ") }
 
 fn passes(watcher: HostProcess) -> Int { watcher.stderr().count("the settings passed their trial") }
 
@@ -816,7 +833,7 @@ fn expect_pass_after(time: Duration, watcher: HostProcess) {
 test "a trial is counted from the end of the warm-up, or from the signal" with scenarios {
   with_machine(() => {
     write("ok")
-    watcher = start_command(trial_line)
+    watcher = start_command(trial_line.replace("--health health ", each("--health health ", "")))
     expect_pass_after(3200ms, watcher)
     write("a")
     expect_pass_after(2s, watcher)
@@ -876,5 +893,71 @@ test "a trial that passes doesn't hold up a check that's under way" with scenari
 test "--trial has to be from 1ms to 24h" with scenarios {
   with_machine(() => {
     expect run_command(trial_line.replace("2s", each("0s", "25h"))).exit_code == 2
+  })
+}
+
+test "--health is refused without --trial, or if it can't be run" with scenarios {
+  with_machine(() => {
+    alone = run_command(trial_line.replace("--trial 2s ", ""))
+    expect alone.exit_code == 2 and alone.stderr.contains("--health needs --trial")
+
+    Exec.only_scripts = true
+    for name in ["checker", "service"] { Exec.register(name, exec.Script {}) }
+    expect run_command(trial_line) == CommandResult {
+      exit_code: 2,
+      stderr: "last-good: can't run the health program health: no such file or folder\n",
+    }
+  })
+}
+
+test "newer values wait for a health program that's running, and it's only run once"
+    with scenarios {
+  with_trusted(watcher => {
+    write("lazy")
+    wait(each(1850ms, 3s))
+    write(each("bad", "oops\noops", "lazy # A note"))
+    write("a")
+    wait(2s)
+    expect modes() == ["ok", "lazy"] and passes(watcher) == 1
+    wait(20s)
+    expect modes() == ["ok", "lazy", "a"] and examined() == modes() and passes(watcher) == 3
+  })
+}
+
+test "with no trusted settings, values that fail the health program are tried again"
+    with scenarios {
+  with_machine(() => {
+    write("sick")
+    watcher = start_command(trial_line)
+    wait(8s)
+    expect modes() == ["sick"] and examined() == ["sick", "sick", "sick"]
+    expect watcher.stderr().count(
+      "it feels unwell\nthe settings failed their trial: the health program exited with 1\n"
+    ) == 3
+    expect read_file("out/rejected.txt") is none
+
+    save("cure", "")
+    wait(2s)
+    expect modes() == ["sick"] and passes(watcher) == 1
+  })
+}
+
+test "a trial that keeps failing doesn't keep out values whose check takes longer" with scenarios {
+  with_machine(() => {
+    write("sick")
+    _ = start_watcher(trial_line)
+    write("slow")
+    wait(15s)
+    expect modes() == ["sick", "slow"]
+  })
+}
+
+test "the health program doesn't judge values that the service hasn't been told of" with scenarios {
+  with_trusted(watcher => {
+    write("sick")
+    for _ in 0..3 { Exec.signal.answer_next(:failed(:denied)) }
+    write("a")
+    wait(20s)
+    expect modes() == ["ok", "sick", "a"] and examined() == ["ok", "a"] and passes(watcher) == 2
   })
 }

@@ -17,6 +17,9 @@ pub data Service {
 
 pub fn Service.command(self) -> Command { exec.any_program(@program, @arguments) }
 
+// Tells a program where the settings are published.
+pub fn settings_variable(file: Str) -> exec.EnvVar { exec.any_env("LAST_GOOD_SETTINGS", file) }
+
 // `file` is where the settings are published.
 pub fn Service.start(self, _first: Published, file: Str) -> exec.StartResult {
   claim before exec.start(_, options) {
@@ -28,7 +31,7 @@ pub fn Service.start(self, _first: Published, file: Str) -> exec.StartResult {
   options = exec.Start {
     output: :inherit,
     error: :inherit,
-    settings: [exec.any_env("LAST_GOOD_SETTINGS", file)],
+    settings: [settings_variable(file)],
     // However the watcher ends, the service and its workers are asked to stop, and none is left.
     group: :tree(0s),
     parent_death_signal: :term,

@@ -2,9 +2,11 @@
 import exec
 import tasks
 import ./effective { Settings }
+import ./health { Health }
+import ./output { Output }
 import ./service
 
-pub data Terms { time: Duration }
+pub data Terms { time: Duration, health: Health? }
 
 // A trial is always of the values that the service has.
 type Stage = idle | running(ends: MonotonicTime)
@@ -39,43 +41,71 @@ pub fn Trials.time_left(self) -> Duration? {
 // The service, and the settings that it was last told to load.
 pub data Subject { child: read exec.Child, live: read Settings }
 
-// A failure of the work is kept as a value, or it would cancel the other task.
+// The values on trial have failed, and it's for the caller to act on that.
+pub data TrialFailed { reason: Text }
+
+type Judgment = undecided | passed | failed(reason: Text)
+
+// A failure of the work is kept as a value, or it would cancel the health program.
 type Attempt<R, E> = done(R) | failed(E)
 
 // Does `work`, and ends the trial if its time is up meanwhile, so that slow work can't extend it.
-pub fn Trials.attend<R: Owned, E>(edit self, subject: Subject?, work: fn() -> R fails E) -> R {
+// It waits for a health program that has started. If the values fail, the work is canceled.
+pub fn Trials.attend<R: Owned, E>(
+  edit self,
+  output: Output,
+  subject: Subject?,
+  work: fn() -> R fails E,
+) -> R {
   tried = subject else return work()
-  if @time_left() == 0s { @pass_if(@judge(tried), tried.live) }
+  if @time_left() == 0s { @conclude(@judge(output, tried), tried.live) }
   time_left = @time_left() else return work()
 
   work_ended = tasks.Notify.new()
-  (outcome, has_passed) = tasks.all(
+  trial_failed = tasks.Notify.new()
+  (attempt, judgment) = tasks.all(
     () => {
-      outcome: Attempt<R, E> = { :done(work()) } catch e { :failed(e) }
+      attempt: Attempt<R, E> = :done(tasks.cancel_on_wake(trial_failed, work)) catch e {
+        :failed(e)
+      }
+
       work_ended.wake_all()
-      outcome
+      attempt
     },
-    () => work_ended.wait(time_left) is :timed_out and @judge(tried),
+    () => {
+      if work_ended.wait(time_left) is not :timed_out { return Judgment.undecided }
+      judgment = @judge(output, tried)
+      if judgment is :failed(_) { trial_failed.wake_all() }
+      judgment
+    },
   )
 
-  @pass_if(has_passed, tried.live)
-  match take outcome {
+  @conclude(judgment, tried.live)
+  match take attempt {
     :done(value) => value
     :failed(e) => fail e
   }
 }
 
-// Whether values whose time is up have passed.
-fn Trials.judge(self, subject: Subject) -> Bool {
-  if service.is_over(subject.child) { return false }
+// Decides on values whose time is up. If the service has ended, that's their reason, and if the
+// watcher is stopping, they haven't failed. So neither is decided here.
+fn Trials.judge(self, output: Output, subject: Subject) -> Judgment {
+  if service.is_over(subject.child) { return :undecided }
+  fault = if @terms?.health is some(health) { health.examine(output.published()) } else { none }
+  if service.is_over(subject.child) { return :undecided }
+  if fault is some(reason) { return :failed(reason) }
 
   Log.line("the settings passed their trial")
-  true
+  :passed
 }
 
-fn Trials.pass_if(edit self, has_passed: Bool, live: Settings) {
-  if not has_passed { return }
-
-  @trusted = live
-  @stage = :idle
+fn Trials.conclude(edit self, judgment: Judgment, live: Settings) {
+  match judgment {
+    :undecided => {}
+    :failed(reason) => fail TrialFailed { reason }
+    :passed => {
+      @trusted = live
+      @stage = :idle
+    }
+  }
 }

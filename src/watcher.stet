@@ -10,7 +10,7 @@ import ./output { Output, Published }
 import ./report
 import ./service { Service }
 import ./source { Source }
-import ./trials { Subject, Trials }
+import ./trials { Subject, TrialFailed, Trials }
 
 // How soon to try again after a failure that's no fault of the settings, such as a full disk.
 const retry_time = 2s
@@ -147,27 +147,41 @@ fn Watcher.keep_up_to_date(
 ) {
   var live = first
   var unsignaled: Reading? = none  // It was published, but something failed before the signal.
+  var is_behind = false            // A failure may have cut short the last reading, or its check.
   _ = tasks.sleep(@service.warm_up_time)
-  loop {
-    // The published file isn't what's on trial while a signal is owed.
-    @trials.is_held = unsignaled is not none
-    @wait_for_change(rescan_requests)
-    reading = @trials.attend(Subject { child, live }, () => @source.read_settled()) else return
-    {
-      rejection = @update(child, edit live, reading)
-      @set_rejection(rejection)
+  while not tasks.is_canceled() {
+    // The published file isn't what's on trial while a signal is owed. And a trial that keeps
+    // failing mustn't keep cutting short the check of the values that would replace it.
+    @trials.is_held = unsignaled is not none or is_behind
+    if not is_behind { @wait_for_change(rescan_requests) }
+    is_behind = false
+    @catch_up(child, edit live, edit unsignaled) catch TrialFailed { reason } {
+      io.print_error("the settings failed their trial: {reason}")
+      @trials.begin(live)
+      is_behind = true
+    }
+  }
+}
 
-      // A bad edit leaves those values published, so the service is still owed its signal.
-      is_still_owed = rejection is not none
-        and unsignaled is some(owed)
-        and @update(child, edit live, owed) is not none
-      if not is_still_owed { unsignaled = none }
-      @set_failure(none)
-    } catch e {
-      @set_failure("{e}")
-      if reading.problems.is_empty() and @output.holds(effective.render(reading.settings.values)) {
-        unsignaled = reading
-      }
+// Reads the settings, and acts on them.
+fn Watcher.catch_up(edit self, child: exec.Child, edit live: Settings, edit unsignaled: Reading?) {
+  reading =
+    @trials.attend(@output, Subject { child, live }, () => @source.read_settled()) else return
+  {
+    rejection = @update(child, edit live, reading)
+    @set_rejection(rejection)
+
+    // A bad edit leaves those values published, so the service is still owed its signal.
+    is_still_owed = rejection is not none
+      and unsignaled is some(owed)
+      and @update(child, edit live, owed) is not none
+    if not is_still_owed { unsignaled = none }
+    @set_failure(none)
+  } catch e {
+    if e is TrialFailed(failed) { fail failed }
+    @set_failure("{e}")
+    if reading.problems.is_empty() and @output.holds(effective.render(reading.settings.values)) {
+      unsignaled = reading
     }
   }
 }
@@ -252,7 +266,11 @@ fn Watcher.publish_if_good(
   }
 
   @output.confirm()
-  match @trials.attend(subject, () => @checker.check(reading.settings, @output.candidate())) {
+  match @trials.attend(
+    @output,
+    subject,
+    () => @checker.check(reading.settings, @output.candidate()),
+  ) {
     :approved(approved) => :published(@output.publish(approved))
     :rejected(reason, printed) => {
       :rejected(report.render(reason, report.explain(printed, reading.settings, live)))

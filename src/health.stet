@@ -1,0 +1,23 @@
+// Runs the team's health program, at the end of a trial.
+import exec
+import io
+import ./checker
+import ./service
+
+pub data Health { program: Setting, time_limit: Duration }
+
+pub fn Health.command(self) -> Command { "{@program}" }
+
+// Runs the program once and logs its output. Returns what was wrong, or none if it exited with 0 in
+// time. `file` is where the settings are published.
+pub fn Health.examine(self, file: Str) -> Text? {
+  var output = List<u8>()
+  variables = [service.settings_variable(file)]
+  finished = checker.collect_output(@command(), @time_limit, edit output, variables) catch e {
+    e.result
+  }
+
+  printed = output.utf8_lossy()
+  if not printed.is_blank() { io.print_error(printed.trim_end()) }
+  checker.fault_in(finished.status, "the health program", @time_limit)
+}
