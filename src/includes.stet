@@ -12,6 +12,11 @@ const max_listed_mistakes = 100
 // The settings only mean something if there are no problems.
 pub data Reading { settings: Settings, problems: List<Problem>, trail: Trail }
 
+// Settings that were read earlier, and no longer depend on any file.
+pub fn Reading.of(settings: Settings) -> Reading {
+  Reading { settings, problems: [], trail: Set() }
+}
+
 type Work =
   | assign(Assignment)
   | report(Problem)

@@ -113,7 +113,7 @@ fn run(options: Run) -> u8 {
   }
 
   claim never uses Exec.signal except [Service.reload, exec.stop, Checker.run, Health.examine]
-  claim never uses Service.reload except [Watcher.update]
+  claim never uses Service.reload except [Watcher.update, Watcher.go_back]
 
   checker = Checker { program: options.check.setting(), time_limit: options.check_timeout }
   service = Service {

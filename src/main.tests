@@ -961,3 +961,137 @@ test "the health program doesn't judge values that the service hasn't been told 
     expect modes() == ["ok", "sick", "a"] and examined() == ["ok", "a"] and passes(watcher) == 2
   })
 }
+
+// The report on barred values, where `differences` has a line for each.
+fn bar_report(reason: Str, differences: Str = "/here/app.conf:2: mode has changed\n") -> Text {
+  "rejected: failed its trial: {reason}\n{differences}"
+    + "To try these values again, send the watcher SIGHUP.\n"
+}
+
+const unhealthy = "the health program exited with 1"
+
+fn starts(watcher: HostProcess) -> Int { watcher.stderr().count("started the service") }
+
+test "values that fail the health program are barred, and the service goes back" with scenarios {
+  with_trusted(watcher => {
+    write("sick")
+    wait(1700ms)
+    expect modes() == ["ok", "sick"]
+    wait(300ms)
+    expect modes() == ["ok", "sick", "ok"] and starts(watcher) == 1
+    expect read_file("out/rejected.txt") == bar_report(unhealthy)
+    expect read_file("out/settings.conf") == settings_with("ok")
+
+    wait(20m)
+    expect modes().size == 3 and examined() == ["ok", "sick"] and passes(watcher) == 1
+    expect watcher.stderr().count("rejected: failed its trial") == 1
+  })
+}
+
+test "the service goes back to the trusted values, and not to those that were replaced"
+    with scenarios {
+  with_trusted(watcher => {
+    write("a")
+    wait(700ms)
+    write("sick")
+    wait(1700ms)
+    expect examined() == ["ok"]
+    wait(300ms)
+    expect modes() == ["ok", "a", "sick", "ok"] and examined() == ["ok", "sick"]
+
+    write("a")
+    expect_pass_after(2s, watcher)
+    expect modes() == ["ok", "a", "sick", "ok", "a"] and read_file("out/rejected.txt") is none
+  })
+}
+
+test "a rejected edit doesn't hold up going back, and the report is on the current files"
+    with scenarios {
+  with_trusted(_ => {
+    write("sick")
+    wait(700ms)
+    write(each("bad", "slow and bad"))
+    wait(1s)
+    expect modes() == ["ok", "sick", "ok"]
+    expect read_file("out/rejected.txt")?.contains("trial") != true
+    wait(11s)
+    expect read_file("out/rejected.txt")
+      == "rejected: the checker exited with 1\n/here/app.conf:2: mode: that's bad\n"
+
+    write("sick")
+    expect loads().size == 3 and read_file("out/rejected.txt") == bar_report(unhealthy)
+  })
+}
+
+test "good values whose check is cut short by going back are taken up afterward" with scenarios {
+  with_trusted(_ => {
+    write("sick")
+    write("slow")
+    wait(13s)
+    expect modes() == ["ok", "sick", "ok", "slow"] and read_file("out/rejected.txt") is none
+  })
+}
+
+test "a health program that outlasts --check-timeout fails the values" with scenarios {
+  with_trusted(trial_line.replace("service", "--check-timeout 3s service"), _ => {
+    write("lazy")
+    wait(6s)
+    expect modes() == ["ok", "lazy", "ok"]
+    expect read_file("out/rejected.txt") == bar_report("the health program took longer than 3s")
+  })
+}
+
+test "a bar's report has each difference from the settings that are trusted now" with scenarios {
+  with_trusted(_ => {
+    save("app.conf", "# This moves the lines.\nmode = ok\nport = 1")
+    wait(1s)
+    barred = "host = a\nmode = sick"
+    save("app.conf", barred)
+    wait(3s)
+    expect read_file("out/rejected.txt") == bar_report(unhealthy, """
+      /here/app.conf:1: host is new
+      /here/app.conf:2: mode has changed
+      /here/app.conf:3: port was set here, and is now missing
+
+      """)
+
+    save("app.conf", "host = a\nmode = b")
+    wait(1s)
+    save("app.conf", barred)
+    wait(2s)
+    expect read_file("out/rejected.txt") == bar_report(unhealthy)
+  })
+}
+
+test "if the checker now rejects the trusted settings, nothing goes back and nothing is barred"
+    with scenarios {
+  with_trusted(watcher => {
+    write("sick")
+    save("outage", "")
+    wait(5s)
+    expect modes() == ["ok", "sick"] and examined() == ["ok", "sick", "sick"]
+    expect read_file("out/rejected.txt") is none
+    expect watcher.stderr().contains("can't go back to the trusted settings")
+
+    move("outage", "over")
+    wait(2s)
+    expect modes() == ["ok", "sick", "ok"]
+  })
+}
+
+test "going back is tried again if the disk is full or the signal fails" with scenarios {
+  with_trusted(watcher => {
+    write("sick")
+    is_full = each(false, true)
+    if is_full { set_disk_fault(:full) } else { Exec.signal.answer_next(:failed(:denied)) }
+    wait(3s)
+    expect modes() == ["ok", "sick"] and watcher.stderr().contains("can't update the settings")
+
+    if is_full { set_disk_fault(:ok) } else { save("outage", "") }
+    wait(5s)
+    io.remove("outage") catch e { panic("{e}") }
+    wait(6m)
+    expect modes() == ["ok", "sick", "ok"] and examined() == ["ok", "sick"]
+    expect read_file("out/rejected.txt") == bar_report(unhealthy)
+  })
+}

@@ -13,6 +13,12 @@ pub fn render(reason: Str, problems: [Problem]) -> Text {
   text
 }
 
+// The report on values that are barred.
+pub fn render_bar(reason: Str, barred: Settings, trusted: read Settings?) -> Text {
+  render("failed its trial: {reason}", likely_causes(barred, trusted))
+    + "To try these values again, send the watcher SIGHUP.\n"
+}
+
 // A report as it's logged. The end is kept too, since the changed lines follow the checker's
 // output.
 pub fn shorten(report: Str) -> Text {

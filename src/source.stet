@@ -105,6 +105,9 @@ pub fn Source.read_settled(edit self) -> Reading? {
   Reading { ..earlier, problems: [restless] + causes }
 }
 
+// Reads the files as they are now. They may be half written, so this is only fit for a report.
+pub fn Source.glance(self) -> Reading { includes.read(@top, @out) }
+
 // Lines may have moved, so a file whose comments change all the time doesn't hold up the others.
 fn agree(earlier: Reading, later: Reading) -> Bool {
   earlier.settings.values == later.settings.values

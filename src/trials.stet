@@ -4,32 +4,54 @@ import tasks
 import ./effective { Settings }
 import ./health { Health }
 import ./output { Output }
+import ./record { Record }
 import ./service
 
 pub data Terms { time: Duration, health: Health? }
 
-// A trial is always of the values that the service has.
-type Stage = idle | running(ends: MonotonicTime)
+// A trial is always of the values that the service has. It stays :failed until it has others.
+type Stage = idle | running(ends: MonotonicTime) | failed
 
 pub type Trials {
   terms: Terms?,  // With none, nothing is ever on trial.
-  pub readonly trusted: Settings? = none,
+  pub readonly record: Record,
   stage: Stage = :idle,
   // While this is set, a trial doesn't end even if its time is up.
   pub is_held: Bool = false,
 }
 
-pub fn Trials.new(take terms: Terms?) -> Trials { Trials { terms } }
+pub fn Trials.new(take terms: Terms?) -> Trials { Trials { terms, record: Record.new() } }
 
 // The service has just been given `live`, and has `delay` before their time counts. This takes the
 // place of any other trial.
 pub fn Trials.begin(edit self, live: Settings, delay: Duration = 0s) {
   terms = @terms else return
-  @stage = if @trusted?.values == live.values {
+  @stage = if @record.trusted?.values == live.values {
     :idle
   } else {
     :running(Clock.monotonic() + delay + terms.time)
   }
+
+  @note_lines(live)
+}
+
+// Keeps up with where the trusted values are set, for a report on one that goes missing.
+pub fn Trials.note_lines(edit self, settings: Settings) {
+  if @record.trusted?.values == settings.values { @record.trust(settings) }
+}
+
+pub fn Trials.has_failed(self) -> Bool { @stage is :failed }
+
+// Bars the values on trial, if there's anything to go back to.
+pub fn Trials.condemn(edit self, live: Settings, reason: Str) {
+  if @record.trusted is not none { @record.bar(live.values, reason) }
+  @stage = :failed
+}
+
+// There's no going back after all, so the values that failed aren't barred, and are tried again.
+pub fn Trials.reprieve(edit self, live: Settings) {
+  @record.unbar(live.values)
+  @begin(live)
 }
 
 // Returns none if no trial is due to end.
@@ -104,7 +126,7 @@ fn Trials.conclude(edit self, judgment: Judgment, live: Settings) {
     :undecided => {}
     :failed(reason) => fail TrialFailed { reason }
     :passed => {
-      @trusted = live
+      @record.trust(live)
       @stage = :idle
     }
   }

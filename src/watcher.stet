@@ -147,7 +147,7 @@ fn Watcher.keep_up_to_date(
 ) {
   var live = first
   var unsignaled: Reading? = none  // It was published, but something failed before the signal.
-  var is_behind = false            // A failure may have cut short the last reading, or its check.
+  var is_behind = false  // A failed trial may have cut short the last reading, or its check.
   _ = tasks.sleep(@service.warm_up_time)
   while not tasks.is_canceled() {
     // The published file isn't what's on trial while a signal is owed. And a trial that keeps
@@ -155,18 +155,29 @@ fn Watcher.keep_up_to_date(
     @trials.is_held = unsignaled is not none or is_behind
     if not is_behind { @wait_for_change(rescan_requests) }
     is_behind = false
-    @catch_up(child, edit live, edit unsignaled) catch TrialFailed { reason } {
-      io.print_error("the settings failed their trial: {reason}")
-      @trials.begin(live)
+
+    setback: Text? = {
+      if @trials.has_failed() { @go_back(child, edit live, edit unsignaled) }
+      none
+    } catch e {
+      "{e}"
+    }
+
+    @set_failure(@catch_up(child, edit live, edit unsignaled) else setback) catch failed {
+      @fail_trial(live, failed.reason)
       is_behind = true
     }
   }
 }
 
-// Reads the settings, and acts on them.
-fn Watcher.catch_up(edit self, child: exec.Child, edit live: Settings, edit unsignaled: Reading?) {
-  reading =
-    @trials.attend(@output, Subject { child, live }, () => @source.read_settled()) else return
+// Reads the settings and acts on them. Returns what went wrong, if it's no fault of theirs.
+fn Watcher.catch_up(
+  edit self,
+  child: exec.Child,
+  edit live: Settings,
+  edit unsignaled: Reading?,
+) -> Text? {
+  reading = try @trials.attend(@output, Subject { child, live }, () => @source.read_settled())
   {
     rejection = @update(child, edit live, reading)
     @set_rejection(rejection)
@@ -176,14 +187,68 @@ fn Watcher.catch_up(edit self, child: exec.Child, edit live: Settings, edit unsi
       and unsignaled is some(owed)
       and @update(child, edit live, owed) is not none
     if not is_still_owed { unsignaled = none }
-    @set_failure(none)
+    none
   } catch e {
     if e is TrialFailed(failed) { fail failed }
-    @set_failure("{e}")
-    if reading.problems.is_empty() and @output.holds(effective.render(reading.settings.values)) {
-      unsignaled = reading
+    if reading.problems.is_empty() and @is_published(reading.settings) { unsignaled = reading }
+    "{e}"
+  }
+}
+
+fn Watcher.is_published(self, settings: read Settings?) -> Bool {
+  settings is some(given) and @output.holds(effective.render(given.values))
+}
+
+fn Watcher.fail_trial(edit self, live: Settings, reason: Str) {
+  io.print_error("the settings failed their trial: {reason}")
+  @trials.condemn(live, reason)
+}
+
+// Puts a running service back on the trusted settings.
+fn Watcher.go_back(edit self, child: exec.Child, edit live: Settings, edit unsignaled: Reading?) {
+  published = @publish_trusted(live) else return
+  unsignaled = none
+  if service.is_over(child) { return }
+
+  _ = @service.reload(child, edit live, published)
+  @trials.begin(live)
+  Log.line("went back to the trusted settings, and signaled the service")
+}
+
+// Checks and publishes the trusted settings in place of `failed`. Returns none if there's no going
+// back.
+fn Watcher.publish_trusted(edit self, failed: Settings) -> Published? {
+  trusted = @trials.record.trusted else {
+    Log.line("there are no trusted settings to go back to")
+    @trials.reprieve(failed)
+    return none
+  }
+
+  @output.reclaim()
+  match @publish_if_good(Reading.of(trusted), none) {
+    :published(published) => {
+      // The next settled reading may be a whole warm-up away.
+      current = @source.glance()
+      if current.problems.is_empty() and @bar_report(current.settings) is some(text) {
+        @set_rejection(text)
+      }
+
+      published
+    }
+    :rejected(rejection) => {
+      if tasks.is_canceled() { return none }
+      io.print_error("can't go back to the trusted settings: {report.shorten(rejection)}")
+
+      // If an earlier try got as far as publishing them, the service is still owed its signal.
+      if not @is_published(trusted) { @trials.reprieve(failed) }
+      none
     }
   }
+}
+
+fn Watcher.bar_report(self, settings: Settings) -> Text? {
+  reason = try @trials.record.bar_on(settings.values)
+  report.render_bar(reason, settings, @trials.record.trusted)
 }
 
 fn Watcher.wait_for_change(edit self, rescan_requests: SignalQueue) {
@@ -222,8 +287,9 @@ fn Watcher.update(edit self, child: exec.Child, edit live: Settings, reading: Re
 
   // The published file may differ from what the service has, as after a save that failed late.
   is_unchanged = reading.problems.is_empty() and reading.settings.values == live.values
-  if is_unchanged and @output.holds(effective.render(live.values)) {
+  if is_unchanged and not @trials.has_failed() and @is_published(live) {
     live = reading.settings  // Its lines may have moved.
+    @trials.note_lines(live)
     return none
   }
 
@@ -264,6 +330,8 @@ fn Watcher.publish_if_good(
   if not reading.problems.is_empty() {
     return :rejected(report.render("the settings can't be read", reading.problems))
   }
+
+  if @bar_report(reading.settings) is some(text) { return :rejected(text) }
 
   @output.confirm()
   match @trials.attend(
