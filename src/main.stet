@@ -14,7 +14,7 @@ import ./effective
 import ./health { Health }
 import ./includes
 import ./output { Output }
-import ./service { Service }
+import ./service { Service, describe }
 import ./source { Source }
 import ./trials { Terms, Trials }
 import ./watcher { Watcher }
@@ -156,13 +156,14 @@ fn run(options: Run) -> u8 {
   })
 
   if received is some(signal) { Signals.exit_with_signal(signal) }
-  match end {
-    some(:exited(code)) => io.report(exit_code(0, code), "the service exited with {code}")
-    some(:killed(signal)) =>
-      io.report(exit_code(128, signal), "the service was killed by signal {signal}")
-    some(:gone | :timed_out) => io.report(1, "the service wasn't seen to end")
-    none => 0
+  ending = end else return 0
+  code: u8 = match ending {
+    :exited(number) => exit_code(0, number)
+    :killed(signal) => exit_code(128, signal)
+    :gone | :timed_out => 1
   }
+
+  io.report(code, "{system.unquoted_line(describe(ending))}")
 }
 
 fn exit_code(base: u8, number: Int) -> u8 {

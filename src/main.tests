@@ -36,8 +36,9 @@ fn fake_checker() -> u8 {
   0
 }
 
-// Loads its settings at the start and at each signal, and exits with 7 if they say "quit". Its
-// signal is SIGHUP unless its argument names another, and the others kill it.
+// Loads its settings at the start and at each signal. It exits with 7 if they say "quit", with 3 if
+// they say "crash", and with 0 three seconds after they say "fade". Its signal is SIGHUP unless its
+// argument names another, and the others kill it.
 fn fake_service() -> u8 {
   file = Env.get("LAST_GOOD_SETTINGS") else panic("the service is told where its settings are")
   signal: unix.SignalKind = match Env.args().first().map(name => "{name}") else "hup" {
@@ -53,7 +54,8 @@ fn fake_service() -> u8 {
       expect Seen.checks().has(text)  // The service only ever gets what the checker passed.
       Seen.add_load(text)
       if text.contains("quit") { return 7 }
-      if signals.next() is none { return 0 }
+      if text.contains("crash") { return 3 }
+      if signals.next(if text.contains("fade") { 3s } else { forever }) is none { return 0 }
     }
   })
 }
@@ -1093,5 +1095,96 @@ test "going back is tried again if the disk is full or the signal fails" with sc
     wait(6m)
     expect modes() == ["ok", "sick", "ok"] and examined() == ["ok", "sick"]
     expect read_file("out/rejected.txt") == bar_report(unhealthy)
+  })
+}
+
+const crashed = "the service exited with 3"
+
+test "a service that ends during a trial is started again on the trusted settings" with scenarios {
+  with_trusted(watcher => {
+    write("crash")
+    wait(100ms)
+    expect read_file("out/rejected.txt") == bar_report(crashed)
+    wait(20m)
+    expect modes() == ["ok", "crash", "ok"] and starts(watcher) == 2 and passes(watcher) == 1
+    expect watcher.exit_code() is none and read_file("out/settings.conf") == settings_with("ok")
+    expect watcher.stderr().contains("the settings failed their trial: {crashed}\n")
+
+    save("app.conf", "# A note\nport = 1\nmode = crash\n")
+    expect loads().size == 3
+    expect read_file("out/rejected.txt")
+      == bar_report(crashed, "/here/app.conf:3: mode has changed\n")
+  })
+}
+
+test "a service that's started again gets its warm-up, and then any edit that it missed"
+    with scenarios {
+  with_trusted(watcher => {
+    write("crash")
+    write("a")
+    expect loads().size == 4 and modes() == ["ok", "crash", "ok", "a"] and starts(watcher) == 2
+  })
+}
+
+test "an exit with 0 fails a trial too, even while the health program or the checker runs"
+    with scenarios {
+  with_trusted(watcher => {
+    write("lazy fade")
+    is_edited = each(false, true)
+    if is_edited { write("slow") }
+    wait(4s)
+    expect modes() == ["ok", "lazy fade", "ok"] and passes(watcher) == 1
+    expect read_file("out/rejected.txt")
+      == if is_edited { none } else { bar_report("the service exited with 0") }
+    wait(12s)
+    expect modes().last() == if is_edited { "slow" } else { "ok" }
+  })
+}
+
+test "a service that ends while it's going back is started again" with scenarios {
+  with_trusted(watcher => {
+    write("slow")
+    wait(15s)
+    write("sick fade")
+    wait(30s)
+    expect modes() == ["ok", "slow", "sick fade", "slow"] and starts(watcher) == 2
+    expect read_file("out/rejected.txt") == bar_report(unhealthy)
+  })
+}
+
+test "a service that has ended is started again as soon as the disk has room" with scenarios {
+  with_trusted(watcher => {
+    write("lazy fade")
+    set_disk_fault(:full)
+    wait(1m)
+    expect starts(watcher) == 1 and watcher.stderr().count("can't update the settings") == 1
+    set_disk_fault(:ok)
+    expect loads().size == 3 and modes().last() == "ok"
+  })
+}
+
+test "the watcher exits with a service that ends outside a trial, or has nothing to go back to"
+    with scenarios {
+  with_machine(() => {
+    write("crash")
+    for _ in 0..2 { expect start_command(trial_line).wait_for_exit(2s) == 3 }
+    expect modes() == ["crash", "crash"] and read_file("out/rejected.txt") is none
+
+    write("fade")
+    watcher = start_command(trial_line)
+    expect watcher.wait_for_exit(5s) == 0 and passes(watcher) == 1 and starts(watcher) == 1
+  })
+}
+
+test "the watcher exits with its service if the checker now rejects the trusted settings"
+    with scenarios {
+  with_trusted(watcher => {
+    write("lazy fade")
+    save("outage", "")
+    expect watcher.wait_for_exit(4s) == 0 and read_file("out/rejected.txt") is none
+
+    move("outage", "over")
+    _ = start_watcher(trial_line)
+    expect modes() == ["ok", "lazy fade", "lazy fade"]
   })
 }

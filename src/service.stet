@@ -44,6 +44,14 @@ pub fn Service.start(self, _first: Published, file: Str) -> exec.StartResult {
 // Whether the service has ended, or is about to be stopped.
 pub fn is_over(child: exec.Child) -> Bool { tasks.is_canceled() or Exec.has_ended(child) }
 
+pub fn describe(end: exec.StopResult) -> Text {
+  match end {
+    :exited(code) => "the service exited with {code}"
+    :killed(signal) => "the service was killed by signal {signal}"
+    :gone | :timed_out => "the service wasn't seen to end"
+  }
+}
+
 pub data CannotSignal { reason: system.FsError }
 
 pub CannotSignal is Shown {

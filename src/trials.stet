@@ -40,6 +40,7 @@ pub fn Trials.note_lines(edit self, settings: Settings) {
   if @record.trusted?.values == settings.values { @record.trust(settings) }
 }
 
+pub fn Trials.is_running(self) -> Bool { @stage is :running(_) }
 pub fn Trials.has_failed(self) -> Bool { @stage is :failed }
 
 // Bars the values on trial, if there's anything to go back to.

@@ -15,6 +15,9 @@ import ./trials { Subject, TrialFailed, Trials }
 // How soon to try again after a failure that's no fault of the settings, such as a full disk.
 const retry_time = 2s
 
+// How far apart the signals may come when a supervisor stops all of the watcher's processes.
+const stop_lag = 20ms
+
 pub unique type Watcher {
   source: Source,
   checker: Checker,
@@ -25,6 +28,8 @@ pub unique type Watcher {
   rejection: Text? = none,  // the report on the current settings
   failure: Text? = none,    // why they couldn't be taken up, if it's no fault of theirs
 }
+
+data ServiceEnded {}
 
 pub data CannotStart { reason: LogLine }
 
@@ -43,8 +48,8 @@ pub fn Watcher.new(
   Watcher { source, checker, output, service, trials, rescan_time }
 }
 
-// Runs until the service ends, or until the task is canceled, which stops the service. Returns how
-// the service ended, or none if it never started.
+// Runs until the service ends and there's no going back, or until the task is canceled, which stops
+// the service. Returns how the service ended, or none if it never started.
 pub fn Watcher.run(edit self, rescan_requests: SignalQueue) -> exec.StopResult? {
   spec out = (old self).output
 
@@ -74,23 +79,32 @@ pub fn Watcher.run(edit self, rescan_requests: SignalQueue) -> exec.StopResult? 
   claim before io.save(_, _, _) { is_confirmed() }
   claim before io.remove(_, _) { is_confirmed() }
 
-  first = try @wait_for_good_settings(rescan_requests)
-  child = match @service.start(first, @output.published()) {
-    :started(started) => started
-    :not_runnable => fail CannotStart { reason: "it isn't a program" }
-    :failed(e) => fail CannotStart { reason: "{e}" }
+  var next = try @wait_for_good_settings(rescan_requests)
+  var is_restart = false
+  loop {
+    child = match @service.start(next, @output.published()) {
+      :started(started) => started
+      :not_runnable => fail CannotStart { reason: "it isn't a program" }
+      :failed(e) => fail CannotStart { reason: "{e}" }
+    }
+
+    Log.line("started the service")
+    var live = next.settings
+    @trials.begin(live, delay: @service.warm_up_time)
+    (_, end) = tasks.race(
+      () => @keep_up_to_date(child, edit live, is_restart, rescan_requests),
+      () => exec.wait_for_end(child),
+    )
+    if end is :timed_out {
+      Log.line("stopping the service")
+      return exec.stop(child, :term, @service.stop_time)
+    }
+
+    if @trials.is_running() { @fail_trial(live, service.describe(end)) }
+    if not @trials.has_failed() { return end }
+    next = @wait_for_trusted_settings(live) else return end
+    is_restart = true
   }
-
-  Log.line("started the service")
-  @trials.begin(first.settings, delay: @service.warm_up_time)
-  (_, end) = tasks.race(
-    () => @keep_up_to_date(child, first.settings, rescan_requests),
-    () => exec.wait_for_end(child),
-  )
-  if end is not :timed_out { return end }
-
-  Log.line("stopping the service")
-  exec.stop(child, :term, @service.stop_time)
 }
 
 // Whether the output folder has been found to be this watcher's, since the last check if any.
@@ -139,15 +153,33 @@ fn Watcher.first_settings(edit self, reading: Reading) -> Published? {
   published
 }
 
+// Publishes the trusted settings for a service that has ended, however many tries that takes.
+fn Watcher.wait_for_trusted_settings(edit self, failed: Settings) -> Published? {
+  while not tasks.is_canceled() {
+    published = @publish_trusted(failed) catch e {
+      @set_failure("{e}")
+      _ = tasks.sleep(retry_time)
+      continue
+    }
+
+    if published is none or tasks.is_canceled() { return none }
+    @set_failure(none)
+    Log.line("went back to the trusted settings")
+    return published
+  }
+
+  none
+}
+
 fn Watcher.keep_up_to_date(
   edit self,
   child: exec.Child,
-  take first: Settings,
+  edit live: Settings,
+  is_restart: Bool,
   rescan_requests: SignalQueue,
 ) {
-  var live = first
   var unsignaled: Reading? = none  // It was published, but something failed before the signal.
-  var is_behind = false  // A failed trial may have cut short the last reading, or its check.
+  var is_behind = is_restart  // A failed trial may have cut short the last reading, or its check.
   _ = tasks.sleep(@service.warm_up_time)
   while not tasks.is_canceled() {
     // The published file isn't what's on trial while a signal is owed. And a trial that keeps
@@ -190,6 +222,7 @@ fn Watcher.catch_up(
     none
   } catch e {
     if e is TrialFailed(failed) { fail failed }
+    if e is ServiceEnded(_) { return none }
     if reading.problems.is_empty() and @is_published(reading.settings) { unsignaled = reading }
     "{e}"
   }
@@ -200,6 +233,9 @@ fn Watcher.is_published(self, settings: read Settings?) -> Bool {
 }
 
 fn Watcher.fail_trial(edit self, live: Settings, reason: Str) {
+  // Stopping the watcher fails nothing, even if the service or the health program heard first.
+  if tasks.sleep(stop_lag) is not :woke { return }
+
   io.print_error("the settings failed their trial: {reason}")
   @trials.condemn(live, reason)
 }
@@ -295,11 +331,16 @@ fn Watcher.update(edit self, child: exec.Child, edit live: Settings, reading: Re
 
   match @publish_if_good(reading, live, Subject { child, live }) {
     :rejected(rejection) => return rejection
-    :published(published) => if @service.reload(child, edit live, published) {
-      @trials.begin(live)
-      Log.line("published new values, and signaled the service")
-    } else {
-      Log.line("restored the published file")
+    :published(published) => {
+      // Its end mustn't be blamed on values that it never got.
+      if Exec.has_ended(child) { fail ServiceEnded {} }
+
+      if @service.reload(child, edit live, published) {
+        @trials.begin(live)
+        Log.line("published new values, and signaled the service")
+      } else {
+        Log.line("restored the published file")
+      }
     }
   }
 
