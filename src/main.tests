@@ -1188,3 +1188,38 @@ test "the watcher exits with its service if the checker now rejects the trusted 
     expect modes() == ["ok", "lazy fade", "lazy fade"]
   })
 }
+
+test "SIGHUP lifts every bar" with scenarios {
+  with_trusted(watcher => {
+    for mode in ["crash", "sick", "crash", "sick"] {
+      write(mode)
+      wait(3s)
+    }
+
+    expect modes() == ["ok", "crash", "ok", "sick", "ok"]
+    save("cure", "")
+    watcher.signal(:hup)
+    expect_pass_after(2200ms, watcher)
+    expect modes().last() == "sick" and read_file("out/rejected.txt") is none
+
+    write("crash")
+    expect loads().size == 8 and modes()[5..] == ["sick", "crash", "sick"]
+  })
+}
+
+test "a SIGHUP that comes before a failure lifts the earlier bars, and not that one"
+    with scenarios {
+  with_trusted(watcher => {
+    write("crash")
+    wait(3s)
+    mode = each("lazy sick", "lazy fade")
+    write(mode)
+    wait(2500ms)  // The health program is running.
+    watcher.signal(:hup)
+    wait(20m)
+    expect modes() == ["ok", "crash", "ok", mode, "ok"]
+
+    write("crash")
+    expect modes()[5] == "crash"
+  })
+}

@@ -19,6 +19,8 @@ pub fn Record.bar(edit self, values: Values, reason: Str) { @bars[fingerprint(va
 
 pub fn Record.unbar(edit self, values: Values) { _ = @bars.swap_remove(fingerprint(values)) }
 
+pub fn Record.lift_bars(edit self) { @bars.clear() }
+
 // Why these values failed their trial, if they're barred.
 pub fn Record.bar_on(self, values: Values) -> Text? {
   if @bars.is_empty() { none } else { @bars.get(fingerprint(values)) }

@@ -55,6 +55,14 @@ pub fn Trials.reprieve(edit self, live: Settings) {
   @begin(live)
 }
 
+pub fn Trials.lift_bars(edit self) {
+  if not @record.bars.is_empty() {
+    Log.line("lifted the bars on settings that failed their trial")
+  }
+
+  @record.lift_bars()
+}
+
 // Returns none if no trial is due to end.
 pub fn Trials.time_left(self) -> Duration? {
   :running(ends) = @stage else return none

@@ -100,7 +100,7 @@ pub fn Watcher.run(edit self, rescan_requests: SignalQueue) -> exec.StopResult? 
       return exec.stop(child, :term, @service.stop_time)
     }
 
-    if @trials.is_running() { @fail_trial(live, service.describe(end)) }
+    if @trials.is_running() { @fail_trial(live, service.describe(end), rescan_requests) }
     if not @trials.has_failed() { return end }
     next = @wait_for_trusted_settings(live) else return end
     is_restart = true
@@ -196,7 +196,7 @@ fn Watcher.keep_up_to_date(
     }
 
     @set_failure(@catch_up(child, edit live, edit unsignaled) else setback) catch failed {
-      @fail_trial(live, failed.reason)
+      @fail_trial(live, failed.reason, rescan_requests)
       is_behind = true
     }
   }
@@ -232,9 +232,12 @@ fn Watcher.is_published(self, settings: read Settings?) -> Bool {
   settings is some(given) and @output.holds(effective.render(given.values))
 }
 
-fn Watcher.fail_trial(edit self, live: Settings, reason: Str) {
+fn Watcher.fail_trial(edit self, live: Settings, reason: Str, rescan_requests: SignalQueue) {
   // Stopping the watcher fails nothing, even if the service or the health program heard first.
   if tasks.sleep(stop_lag) is not :woke { return }
+
+  // A SIGHUP that's still waiting its turn came before this bar, so it mustn't lift it.
+  if rescan_requests.next(0s) is not none { @trials.lift_bars() }
 
   io.print_error("the settings failed their trial: {reason}")
   @trials.condemn(live, reason)
@@ -290,7 +293,8 @@ fn Watcher.bar_report(self, settings: Settings) -> Text? {
 fn Watcher.wait_for_change(edit self, rescan_requests: SignalQueue) {
   var limit = if @failure is none { @rescan_time } else { retry_time }
   if @trials.time_left() is some(left) { limit = min(limit, left) }
-  tasks.cancel_when(() => @source.wait_for_change(limit), () => _ = rescan_requests.next())
+  (_, request) = tasks.race(() => @source.wait_for_change(limit), () => rescan_requests.next())
+  if request is not none { @trials.lift_bars() }
 }
 
 // Brings the service up to date with a reading, or returns the report on why it's rejected.
