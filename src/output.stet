@@ -9,6 +9,7 @@ import ./effective { Settings }
 pub const candidate_name = "candidate.conf"
 const published_name = "settings.conf"
 pub const report_name = "rejected.txt"
+pub const record_name = "last-good.trials"
 const lock_name = "last-good.lock"
 
 pub unique type Output { folder: Path, pub readonly real_folder: Text, hold: Hold }
@@ -52,7 +53,7 @@ fn refuse_other_files(folder: Path) {
   // The lock file also marks the folder as a watcher's. Without it, these names are someone else's.
   names = io.list_names(folder) catch io.Error { reason: :missing, .. } { [] }
   if not names.has(lock_name) {
-    for name in [published_name, candidate_name, report_name] {
+    for name in [published_name, candidate_name, report_name, record_name] {
       if names.has(name) { fail Unavailable.has_other_file(name) }
     }
   }
@@ -119,8 +120,16 @@ pub fn Output.publish(self, approved: Approved) -> Published {
 }
 
 // Whether the published file has exactly this text. If it can't be read, it needs publishing again.
-pub fn Output.holds(self, text: Str) -> Bool {
-  (io.read(@file(published_name), max_bytes: text.size) == text.bytes) catch _ { false }
+pub fn Output.holds(self, text: Str) -> Bool { @file_is(published_name, text) }
+
+// Whether a file is known to have exactly this text, or with none, to be missing.
+fn Output.file_is(self, name: Str, text: Str?) -> Bool {
+  match text {
+    some(expected) => io.read(@file(name), max_bytes: expected.size) == expected.bytes
+    none => file_details.metadata(@file(name), follow: false) is none
+  } catch _ {
+    false
+  }
 }
 
 // With none, removes the report.
@@ -140,5 +149,23 @@ pub fn Output.set_report(self, report: Text?) {
     io.save(@file(report_name), text, durable: false)
   } else {
     io.remove(@file(report_name), durable: false)
+  }
+}
+
+// The record of trials, or none if there isn't one.
+pub fn Output.read_record(self) -> List<u8>? {
+  if @holds_record(none) { return none }
+  file_details.open_regular_file(@file(record_name)).read_all()
+}
+
+pub fn Output.holds_record(self, record: Str?) -> Bool { @file_is(record_name, record) }
+
+// With none, removes the record. Either change survives a power cut.
+pub fn Output.set_record(self, record: Str?) {
+  @confirm()
+  if record is some(text) {
+    io.save(@file(record_name), text)
+  } else {
+    io.remove(@file(record_name))
   }
 }

@@ -26,7 +26,7 @@ test "only one watcher can use a folder" {
 }
 
 test "someone else's file isn't taken over" {
-  name = each("settings.conf", "candidate.conf", "rejected.txt")
+  name = each("settings.conf", "candidate.conf", "rejected.txt", "last-good.trials")
   put_file("etc/{name}", "# Mine")
   expect Output.open("etc") fails Unavailable.has_other_file(name)
 }
@@ -53,6 +53,26 @@ test "a link in the report's place doesn't lead to another file being saved or r
   expect output.set_report("rejected") fails io.Error { reason: :denied, .. }
   output.set_report(none)
   expect Fs.files["app.conf"] == "# Mine"
+}
+
+test "a link in the record's place doesn't lead to another file being read, saved or removed" {
+  output = Output.open("out")
+  put_file("app.conf", "# Mine")
+  put_link("out/last-good.trials", "../app.conf")
+  expect output.read_record() fails io.Error { reason: :denied, .. }
+  expect output.set_record("new") fails io.Error { reason: :denied, .. }
+  output.set_record(none)
+  expect Fs.files["app.conf"] == "# Mine" and output.read_record() is none
+}
+
+test "a record that's been saved or removed stays so after a power failure" {
+  first = Output.open("out")
+  first.set_record("old")
+  record: Str? = each(none, "new")
+  first.set_record(record)
+  _ = take first
+  Disk.restart(each(0..10))
+  expect Output.open("out").holds_record(record)
 }
 
 test "a power failure leaves the old settings or the new, in a folder that can be used again" {

@@ -1,17 +1,19 @@
 // What trials have shown: the settings that are trusted, and the sets of values that are barred.
 import codec
+import json { Json }
 import sha256
-import ./effective { Settings, Values }
+import ./effective { Assignment, Settings, Values }
+import ./problem { Place }
 
 pub type Record {
-  pub readonly trusted: Settings? = none,
+  pub readonly trusted: Settings?,
   pub readonly bars: Map<Text, Text> = Map(),  // why each set failed, by its fingerprint
 }
 
 // Bars pile up until they're lifted, and a set may be megabytes long.
 pub fn fingerprint(values: Values) -> Text { codec.hex(sha256.sha256(effective.render(values))) }
 
-pub fn Record.new() -> Record { Record {} }
+pub fn Record.new(take trusted: Settings? = none) -> Record { Record { trusted } }
 
 pub fn Record.trust(edit self, settings: Settings) { @trusted = settings }
 
@@ -24,4 +26,33 @@ pub fn Record.lift_bars(edit self) { @bars.clear() }
 // Why these values failed their trial, if they're barred.
 pub fn Record.bar_on(self, values: Values) -> Text? {
   if @bars.is_empty() { none } else { @bars.get(fingerprint(values)) }
+}
+
+// A record as it's kept in --out. It's one file, so a kill can't leave half of a change.
+data Saved { trusted: Values?, bars: Map<Text, Text> }
+
+Saved is Json { is_saved = true }
+
+pub fn Record.encode(self) -> Text {
+  json.encode(Saved { trusted: @trusted?.values, bars: @bars })
+}
+
+// Returns none if it's damaged. Each trusted value is placed at the line that it has when it's
+// published as `published_file`.
+pub fn Record.decode(text: [u8], published_file: Str) -> Record? {
+  saved = json.decode_saved<Saved>(text) catch _ { return none }
+  values = saved.trusted else return Record { trusted: none, bars: saved.bars }
+
+  var assignments = List<Assignment>()
+  for at, name in effective.names_in_order(values) {
+    value = values[name]
+    if name.has('\n') or value.has('\n') { return none }
+    assignments.push(Assignment {
+      name,
+      value,
+      place: Place { file: published_file, line: at + 1 },
+    })
+  }
+
+  Record { trusted: effective.combine(assignments), bars: saved.bars }
 }
