@@ -10,7 +10,12 @@ import ./syntax
 const max_listed_mistakes = 100
 
 // The settings only mean something if there are no problems.
-pub data Reading { settings: Settings, problems: List<Problem>, trail: Trail }
+pub data Reading {
+  settings: Settings,
+  problems: List<Problem>,
+  trail: Trail,
+  leads_into_out: Bool = false,  // whether a file was refused for being in the --out folder
+}
 
 // Settings that were read earlier, and no longer depend on any file.
 pub fn Reading.of(settings: Settings) -> Reading {
@@ -38,6 +43,7 @@ type Reader {
   files: Map<Text, Progress> = Map(),
   assignments: List<Assignment> = [],
   problems: List<Problem> = [],
+  leads_into_out: Bool = false,
 }
 
 // `top` is an absolute path, and may have links in it. Nothing is read from the real folder
@@ -74,12 +80,18 @@ pub fn read(top: Str, out: Text? = none) -> Reading {
   reader.assignments.reverse()
   reader.problems.reverse()
   settings = effective.combine(reader.assignments)
-  Reading { settings, problems: reader.problems, trail: reader.view.trail }
+  Reading {
+    settings,
+    problems: reader.problems,
+    trail: reader.view.trail,
+    leads_into_out: reader.leads_into_out,
+  }
 }
 
 fn Reader.skip(edit self, include: Include, reason: Unreadable) {
   // A link that leads nowhere is a broken deployment, so being optional doesn't excuse it.
   if reason is :missing(_) and include.is_optional { return }
+  if reason is :off_limits(_) { @leads_into_out = true }
   @problems.push(include.problem("{reason}"))
 }
 

@@ -39,8 +39,14 @@ claim never uses files except [
   exec.run_streaming,
 ]
 
-claim never uses io.save except [Checker.check, Output.publish, Output.set_report]
-claim never uses io.remove except [Output.set_report]
+claim never uses io.save except [
+  Checker.check,
+  Output.publish,
+  Output.set_report,
+  Output.set_record,
+]
+
+claim never uses io.remove except [Output.set_report, Output.set_record]
 
 // Keeps a service on the last settings that passed a checker.
 type Command =
@@ -147,7 +153,8 @@ fn run(options: Run) -> u8 {
   output = Output.open(options.out.path())
   source = Source.new(absolute(options.settings.text()), output.real_folder, options.settle)
   terms = options.trial.map(time => Terms { time, health })
-  var watcher = Watcher.new(source, checker, output, service, Trials.new(terms), options.rescan)
+  trials = Trials.open(terms, output)
+  var watcher = Watcher.new(source, checker, output, service, trials, options.rescan)
 
   // The extra time is for stopping a checker, and for seeing a killed service go.
   grace = options.stop_timeout + 15s

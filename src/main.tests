@@ -8,11 +8,21 @@ import server/scenarios {
 import ./helpers { put_file, put_link }
 
 // What the other programs have seen.
-shared port Seen = Sightings { add_load, loads, add_check, checks, add_exam, exams }
+shared port Seen = Sightings { add_load, loads, add_check, checks, add_exam, exams, last_load }
 
-type Sightings { loaded: List<Text> = [], checked: List<Text> = [], examined: List<Text> = [] }
+type Sightings {
+  loaded: List<Text> = [],
+  checked: List<Text> = [],
+  examined: List<Text> = [],
+  loaded_at: Moment = Moment.epoch(),
+}
 
-fn Sightings.add_load(edit self, take text: Text) { @loaded.push(text) }
+fn Sightings.add_load(edit self, take text: Text, now: Moment) {
+  @loaded.push(text)
+  @loaded_at = now
+}
+
+fn Sightings.last_load(self) -> Moment { @loaded_at }
 fn Sightings.loads(self) -> List<Text> { @loaded }
 fn Sightings.add_check(edit self, take text: Text) { @checked.push(text) }
 fn Sightings.checks(self) -> List<Text> { @checked }
@@ -52,7 +62,7 @@ fn fake_service() -> u8 {
     loop {
       text = io.read_text("{file}")
       expect Seen.checks().has(text)  // The service only ever gets what the checker passed.
-      Seen.add_load(text)
+      Seen.add_load(text, Clock.now())
       if text.contains("quit") { return 7 }
       if text.contains("crash") { return 3 }
       if signals.next(if text.contains("fade") { 3s } else { forever }) is none { return 0 }
@@ -495,7 +505,7 @@ test "a folder of the operator's that's moved into --out's place isn't taken ove
 test "whenever and however the operator's folder takes --out's place, nothing in it changes"
     with scenarios {
   with_machine(() => {
-    name = each("settings.conf", "candidate.conf", "rejected.txt")
+    name = each("settings.conf", "candidate.conf", "rejected.txt", "last-good.trials")
     save("etc/{name}", "# Mine")
 
     // A slow check is under way when the folder is replaced, and may end either way.
@@ -979,7 +989,7 @@ test "values that fail the health program are barred, and the service goes back"
     write("sick")
     wait(1700ms)
     expect modes() == ["ok", "sick"]
-    wait(300ms)
+    wait(400ms)
     expect modes() == ["ok", "sick", "ok"] and starts(watcher) == 1
     expect read_file("out/rejected.txt") == bar_report(unhealthy)
     expect read_file("out/settings.conf") == settings_with("ok")
@@ -998,7 +1008,7 @@ test "the service goes back to the trusted values, and not to those that were re
     write("sick")
     wait(1700ms)
     expect examined() == ["ok"]
-    wait(300ms)
+    wait(400ms)
     expect modes() == ["ok", "a", "sick", "ok"] and examined() == ["ok", "sick"]
 
     write("a")
@@ -1221,5 +1231,193 @@ test "a SIGHUP that comes before a failure lifts the earlier bars, and not that 
 
     write("crash")
     expect modes()[5] == "crash"
+  })
+}
+
+fn kill(watcher: HostProcess) {
+  watcher.signal(:kill)
+  wait(1s)
+}
+
+test "the trusted settings and the bars outlive a watcher that's killed" with scenarios {
+  with_trusted(watcher => {
+    for mode in ["crash", "sick"] {
+      write(mode)
+      wait(3s)
+    }
+
+    kill(watcher)
+    write("crash")
+    _ = start_watcher(trial_line)
+    expect modes()[5..] == ["ok"] and read_file("out/rejected.txt") == bar_report(crashed)
+    write("sick")
+    expect loads().size == 6 and read_file("out/rejected.txt") == bar_report(unhealthy)
+
+    save("app.conf", "port = 2\nmode = crash\n")
+    expect loads()[6..] == ["mode = crash\nport = 2\n", settings_with("ok")]
+    expect read_file("out/rejected.txt") == bar_report(
+      crashed,
+      "/here/app.conf:1: port has changed\n/here/app.conf:2: mode has changed\n",
+    )
+  })
+}
+
+test "a trial that's cut short neither passes nor fails" with scenarios {
+  with_trusted(first => {
+    write("lazy")
+    wait(each(1s, 3s))  // The health program is running after 2 s.
+    if each(false, true) { kill(first) } else { stop(first) }
+    write("bad")
+    second = start_watcher(trial_line)
+    expect modes() == ["ok", "lazy", "ok"] and not first.stderr().contains("failed")
+
+    write("lazy")
+    expect_pass_after(7s, second)
+    expect modes() == ["ok", "lazy", "ok", "lazy"]
+  })
+}
+
+test "a service that ends just as the watcher is told to stop fails nothing" with scenarios {
+  with_trusted(watcher => {
+    write("lazy fade")
+    wait(Seen.last_load() + 3s + 10ms - Clock.now())
+    stop(watcher)
+    expect watcher.stderr().ends_with("the service exited with 0\n")
+    _ = start_watcher(trial_line)
+    expect modes() == ["ok", "lazy fade", "lazy fade"]
+  })
+}
+
+test "a pass, a bar and a SIGHUP are each saved without waiting for a check" with scenarios {
+  with_trusted(first => {
+    write("slow")
+    wait(11s)
+    write("slow and bad")
+    wait(2s)
+    kill(first)
+
+    write("sick")
+    second = start_command(trial_line)
+    wait(5s)
+    kill(second)  // It's checking the trusted settings.
+
+    third = start_command(trial_line)
+    wait(15s)
+    expect modes() == ["ok", "slow", "sick", "slow"]
+    write("slow and bad")
+    wait(11s)
+    third.signal(:hup)
+    wait(1s)
+    kill(third)
+
+    write("sick")
+    _ = start_watcher(trial_line)
+    expect modes()[4] == "sick"
+  })
+}
+
+test "a SIGHUP that comes just before a stop still lifts the bars" with scenarios {
+  with_trusted(watcher => {
+    write("crash")
+    wait(500ms)  // The new service is warming up.
+    watcher.signal(:hup)
+    stop(watcher)
+    _ = start_watcher(trial_line)
+    expect modes()[3] == "crash"
+  })
+}
+
+test "a run without --trial discards the record, and the next one trusts what it published"
+    with scenarios {
+  with_machine(() => {
+    if each(false, true) {
+      write("ok")
+      tried = start_watcher(trial_line)
+      wait(1s)
+      write("sick")
+      wait(3s)
+      stop(tried)
+      expect read_file("out/rejected.txt") == bar_report(unhealthy)
+    }
+
+    earlier = modes().size
+    write("sick")
+    stop(start_watcher(run_line))
+    expect read_file("out/last-good.trials") is none
+
+    write("crash")
+    watcher = start_watcher(trial_line)
+    wait(1m)
+    expect modes()[earlier..] == ["sick", "crash", "sick"] and watcher.exit_code() is none
+  })
+}
+
+test "what an earlier run published isn't gone back to if the checker now rejects it"
+    with scenarios {
+  with_machine(() => {
+    stop(start_watcher(run_line))
+    save("out/settings.conf", settings_with("bad"))
+    write("crash")
+    for _ in 0..2 { expect start_command(trial_line).wait_for_exit(2s) == 3 }
+    expect Seen.loads()[1..] == [settings_with("crash"), settings_with("crash")]
+  })
+}
+
+test "with nothing trusted, a start on rejected files puts the last published values on trial"
+    with scenarios {
+  with_machine(() => {
+    write("a")
+    first = start_command(trial_line)
+    wait(2s)
+    kill(first)
+    write("bad")
+    expect_pass_after(3200ms, start_command(trial_line))
+    expect modes() == ["a", "a"]
+  })
+}
+
+test "a record that's removed or can't be saved is put right" with scenarios {
+  with_trusted(watcher => {
+    write("a")
+    if each(false, true) {
+      set_disk_fault(:full)
+      wait(5s)
+      set_disk_fault(:ok)
+      wait(3s)
+    } else {
+      wait(3s)
+      io.remove_tree("out") catch e { panic("{e}") }
+      write("b")
+    }
+
+    kill(watcher)
+    write("bad")
+    _ = start_watcher(trial_line)
+    expect modes().last() == "a" and starts(watcher) == 1
+  })
+}
+
+test "a damaged record isn't taken for an empty one" with scenarios {
+  with_trusted(watcher => {
+    stop(watcher)
+    save("out/last-good.trials", "oops")
+    refused = run_command(trial_line)
+    expect refused.exit_code == 2
+      and refused.stderr.contains("last-good.trials in the --out folder")
+    expect read_file("out/last-good.trials") == "oops"
+  })
+}
+
+test "a start on the trusted settings replaces a spoiled settings.conf, unless it's one of my files"
+    with scenarios {
+  with_trusted(watcher => {
+    stop(watcher)
+    save("out/settings.conf", "mode = a  # Mine")
+    is_mine = each(false, true)
+    save("app.conf", if is_mine { "include out/settings.conf" } else { "oops" })
+    _ = start_watcher(trial_line)
+    expect read_file("out/settings.conf")
+      == if is_mine { "mode = a  # Mine" } else { settings_with("ok") }
+    expect modes().size == if is_mine { 1 } else { 2 }
   })
 }

@@ -5,11 +5,12 @@ import system
 import ./checker { Approved }
 import ./disk
 import ./effective { Settings }
+import ./includes
 
 pub const candidate_name = "candidate.conf"
 const published_name = "settings.conf"
 pub const report_name = "rejected.txt"
-pub const record_name = "last-good.trials"
+const record_name = "last-good.trials"
 const lock_name = "last-good.lock"
 
 pub unique type Output { folder: Path, pub readonly real_folder: Text, hold: Hold }
@@ -121,6 +122,15 @@ pub fn Output.publish(self, approved: Approved) -> Published {
 
 // Whether the published file has exactly this text. If it can't be read, it needs publishing again.
 pub fn Output.holds(self, text: Str) -> Bool { @file_is(published_name, text) }
+
+pub fn Output.has_published_file(self) -> Bool { not @file_is(published_name, none) }
+
+// The settings that an earlier run published. A file in any other form is someone else's work.
+pub fn Output.last_published(self) -> Settings? {
+  found = includes.read(@published())
+  is_ours = found.problems.is_empty() and @holds(effective.render(found.settings.values))
+  if is_ours { found.settings } else { none }
+}
 
 // Whether a file is known to have exactly this text, or with none, to be missing.
 fn Output.file_is(self, name: Str, text: Str?) -> Bool {

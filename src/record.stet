@@ -37,6 +37,11 @@ pub fn Record.encode(self) -> Text {
   json.encode(Saved { trusted: @trusted?.values, bars: @bars })
 }
 
+// What `encode` will return once `settings` are trusted.
+pub fn Record.encode_trusting(self, settings: Settings) -> Text {
+  json.encode(Saved { trusted: settings.values, bars: @bars })
+}
+
 // Returns none if it's damaged. Each trusted value is placed at the line that it has when it's
 // published as `published_file`.
 pub fn Record.decode(text: [u8], published_file: Str) -> Record? {

@@ -20,7 +20,31 @@ pub type Trials {
   pub is_held: Bool = false,
 }
 
-pub fn Trials.new(take terms: Terms?) -> Trials { Trials { terms, record: Record.new() } }
+pub data DamagedRecord {}
+
+pub DamagedRecord is Shown {
+  fn text(self) -> LogLine {
+    "last-good.trials in the --out folder is damaged. A run without --trial discards it"
+  }
+}
+
+// Takes up where the last run left off. If that had no trials, what it published is trusted.
+pub fn Trials.open(take terms: Terms?, output: Output) -> Trials {
+  record = if terms is none {
+    Record.new()
+  } else if output.read_record() is some(saved) {
+    Record.decode(saved, output.published()) else fail DamagedRecord {}
+  } else {
+    Record.new(output.last_published())
+  }
+
+  Trials { terms, record }
+}
+
+// What the record's file should have, or none if there shouldn't be one.
+pub fn Trials.record_text(self) -> Text? {
+  if @terms is none { none } else { @record.encode() }
+}
 
 // The service has just been given `live`, and has `delay` before their time counts. This takes the
 // place of any other trial.
@@ -126,6 +150,8 @@ fn Trials.judge(self, output: Output, subject: Subject) -> Judgment {
   if service.is_over(subject.child) { return :undecided }
   if fault is some(reason) { return :failed(reason) }
 
+  // This can't wait for the work, which may be a long check. If it fails, the watcher tries again.
+  output.set_record(@record.encode_trusting(subject.live)) catch _ {}
   Log.line("the settings passed their trial")
   :passed
 }

@@ -18,6 +18,9 @@ const retry_time = 2s
 // How far apart the signals may come when a supervisor stops all of the watcher's processes.
 const stop_lag = 20ms
 
+// How long the record may hold up the watcher's exit.
+const last_save_time = 3s
+
 pub unique type Watcher {
   source: Source,
   checker: Checker,
@@ -79,6 +82,19 @@ pub fn Watcher.run(edit self, rescan_requests: SignalQueue) -> exec.StopResult? 
   claim before io.save(_, _, _) { is_confirmed() }
   claim before io.remove(_, _) { is_confirmed() }
 
+  @try_to_keep_record()
+  end = @supervise(rescan_requests)
+
+  // A SIGHUP or a failed save may still be outstanding.
+  tasks.uncanceled(last_save_time, () => {
+    if rescan_requests.next(0s) is not none { @trials.lift_bars() }
+    @try_to_keep_record()
+  })
+
+  end
+}
+
+fn Watcher.supervise(edit self, rescan_requests: SignalQueue) -> exec.StopResult? {
   var next = try @wait_for_good_settings(rescan_requests)
   var is_restart = false
   loop {
@@ -130,15 +146,13 @@ fn Watcher.wait_for_good_settings(edit self, rescan_requests: SignalQueue) -> Pu
   none
 }
 
-// If the operator's settings are broken, the service starts on those that an earlier run published.
-// They're checked again, since the checker or the file may have changed meanwhile.
+// If the operator's settings are rejected, the service starts on the trusted ones, or else on those
+// that an earlier run published. They're checked again, since the checker or the file may have
+// changed meanwhile.
 fn Watcher.first_settings(edit self, reading: Reading) -> Published? {
   @output.reclaim()
-  earlier = includes.read(@output.published())
-
-  // A file in any other form was written by someone else, and publishing would destroy it.
-  is_ours = earlier.problems.is_empty() and @output.holds(effective.render(earlier.settings.values))
-  last_good: Settings? = if is_ours { earlier.settings } else { none }
+  earlier = @output.last_published()
+  last_good = @trials.record.trusted else earlier
   match @publish_if_good(reading, last_good) {
     :published(published) => {
       @set_rejection(none)
@@ -147,8 +161,12 @@ fn Watcher.first_settings(edit self, reading: Reading) -> Published? {
     :rejected(rejection) => @set_rejection(rejection)
   }
 
-  if not is_ours { return none }
-  :published(published) = @publish_if_good(earlier, none) else return none
+  @keep_record()
+
+  // The operator may have written that very file, and publishing would destroy it.
+  if reading.leads_into_out and earlier is none and @output.has_published_file() { return none }
+
+  :published(published) = @publish_if_good(Reading.of(try last_good), none) else return none
   Log.line("using the last good settings, from an earlier run")
   published
 }
@@ -184,7 +202,8 @@ fn Watcher.keep_up_to_date(
   while not tasks.is_canceled() {
     // The published file isn't what's on trial while a signal is owed. And a trial that keeps
     // failing mustn't keep cutting short the check of the values that would replace it.
-    @trials.is_held = unsignaled is not none or is_behind
+    is_owed = unsignaled is some(owed) and owed.settings.values != live.values
+    @trials.is_held = is_owed or is_behind
     if not is_behind { @wait_for_change(rescan_requests) }
     is_behind = false
 
@@ -219,6 +238,7 @@ fn Watcher.catch_up(
       and unsignaled is some(owed)
       and @update(child, edit live, owed) is not none
     if not is_still_owed { unsignaled = none }
+    @keep_record()
     none
   } catch e {
     if e is TrialFailed(failed) { fail failed }
@@ -263,7 +283,9 @@ fn Watcher.publish_trusted(edit self, failed: Settings) -> Published? {
     return none
   }
 
+  // The bar is saved first, in case the watcher is killed during the check.
   @output.reclaim()
+  @keep_record()
   match @publish_if_good(Reading.of(trusted), none) {
     :published(published) => {
       // The next settled reading may be a whole warm-up away.
@@ -294,7 +316,10 @@ fn Watcher.wait_for_change(edit self, rescan_requests: SignalQueue) {
   var limit = if @failure is none { @rescan_time } else { retry_time }
   if @trials.time_left() is some(left) { limit = min(limit, left) }
   (_, request) = tasks.race(() => @source.wait_for_change(limit), () => rescan_requests.next())
-  if request is not none { @trials.lift_bars() }
+  if request is none { return }
+
+  @trials.lift_bars()
+  @try_to_keep_record()
 }
 
 // Brings the service up to date with a reading, or returns the report on why it's rejected.
@@ -384,11 +409,28 @@ fn Watcher.publish_if_good(
     subject,
     () => @checker.check(reading.settings, @output.candidate()),
   ) {
-    :approved(approved) => :published(@output.publish(approved))
+    :approved(approved) => {
+      // With no record, the next run would trust whatever this one published.
+      @keep_record()
+      :published(@output.publish(approved))
+    }
     :rejected(reason, printed) => {
       :rejected(report.render(reason, report.explain(printed, reading.settings, live)))
     }
   }
+}
+
+// Brings the record's file up to date, or removes it if this run has no trials.
+fn Watcher.keep_record(edit self) {
+  text = @trials.record_text()
+  if @output.holds_record(text) { return }
+
+  @output.reclaim()
+  @output.set_record(text)
+}
+
+fn Watcher.try_to_keep_record(edit self) {
+  @keep_record() catch e { Log.line("can't update the record of trials: {e}") }
 }
 
 // Rejected settings are checked again at each rescan, so a report is only logged when it's news.
