@@ -504,6 +504,7 @@ test "a folder of the operator's that's moved into --out's place isn't taken ove
 
 test "whenever and however the operator's folder takes --out's place, nothing in it changes"
     with scenarios {
+  set_time_limit(120s)
   with_machine(() => {
     name = each("settings.conf", "candidate.conf", "rejected.txt", "last-good.trials")
     save("etc/{name}", "# Mine")
@@ -1419,5 +1420,151 @@ test "a start on the trusted settings replaces a spoiled settings.conf, unless i
     expect read_file("out/settings.conf")
       == if is_mine { "mode = a  # Mine" } else { settings_with("ok") }
     expect modes().size == if is_mine { 1 } else { 2 }
+  })
+}
+
+type Mode = ok | fine | sick | crash | bad
+
+type Step =
+  | write(Mode)
+  | write_and_wait(Mode)
+  | wait_out
+  | hang_up
+  | stop
+  | kill
+  | run_without_trial
+
+type Steps = List<Step> where it.size <= 10
+
+// The ticket's rules, for a watcher that has had time to act on each step.
+type Model {
+  files: Mode = :ok,
+  is_up: Bool = false,
+  live: Mode? = none,
+  published: Mode? = none,
+  trusted: Mode? = none,
+  barred: Set<Mode> = Set(),
+  loads: List<Text> = [],
+}
+
+fn Model.is_rejected(self) -> Bool { @files is :bad or @barred.has(@files) }
+
+fn Model.give(edit self, mode: Mode) {
+  (@live, @published) = (mode, mode)
+  @loads.push(mode.name)
+  if mode is :crash and (@trusted == mode or not @go_back(mode)) { @stop() }
+}
+
+fn Model.go_back(edit self, failed: Mode) -> Bool {
+  trusted = @trusted else return false
+  @barred.add(failed)
+  @give(trusted)
+  true
+}
+
+fn Model.stop(edit self) { (@is_up, @live) = (false, none) }
+
+fn Model.catch_up(edit self) {
+  @is_up = true
+  wanted = if @is_rejected() { @live else @trusted else @published } else { @files }
+  if wanted is some(mode) and @live != mode { @give(mode) }
+}
+
+fn Model.wait_out(edit self) {
+  mode = @live else return
+  if @trusted == mode { return }
+  if mode is :sick { _ = @go_back(mode) } else { @trusted = mode }
+}
+
+fn Model.run_without_trial(edit self) {
+  if @files is not :bad { @published = @files }
+  if @published is some(mode) { @loads.push(mode.name) }
+  @trusted = @published
+  @barred.clear()
+}
+
+test "with trials, the service's loads match a model of the ticket" (steps: Steps) with scenarios {
+  set_time_limit(120s)
+  with_machine(() => {
+    // No ten steps add up to a trial, unless one of them waits for it.
+    line = trial_line.replace("--trial 2s", "--trial 2m")
+    var model = Model {}, watcher: HostProcess? = none
+    for step in steps {
+      match step {
+        :write(mode) | :write_and_wait(mode) => model.files = mode
+        :wait_out => {}
+        :hang_up => if model.is_up and watcher is some(running) {
+          running.signal(:hup)
+          model.barred.clear()
+        }
+        :stop | :kill | :run_without_trial => if model.is_up and watcher is some(running) {
+          if step is :kill { kill(running) } else { stop(running) }
+          model.stop()
+        }
+      }
+
+      write(model.files.name)
+      if step is :run_without_trial {
+        stop(start_watcher(run_line))
+        model.run_without_trial()
+      }
+
+      if not model.is_up { watcher = start_command(line) }
+      wait(4s)
+      model.catch_up()
+      if step is :wait_out | :write_and_wait(_) {
+        wait(130s)
+        model.wait_out()
+      }
+
+      expect modes() == model.loads and (watcher?.exit_code() is none) == model.is_up
+      expect read_file("out/settings.conf") == model.published.map(mode => settings_with(mode.name))
+      expect (read_file("out/rejected.txt") is not none) == model.is_rejected()
+    }
+  })
+}
+
+test "whatever fails during a trial, failed values aren't trusted, and a bar that's reported stays"
+    with scenarios {
+  set_time_limit(120s)
+  with_trusted(watcher => {
+    mode = each("sick", "lazy fade")
+    write(mode)
+    simulate(() => wait(6s))
+
+    was_barred = watcher.stderr().contains("rejected: failed its trial")
+    kill(watcher)
+    earlier = modes().size
+    _ = start_watcher(trial_line)
+    wait(1m)
+    expect modes()[earlier..] == ["ok"] or (not was_barred and modes()[earlier..] == [mode, "ok"])
+    expect read_file("out/rejected.txt")?.starts_with("rejected: failed its trial") == true
+  })
+}
+
+test "values aren't trusted just for being published, at whatever moment the watcher is killed"
+    with scenarios {
+  with_machine(() => {
+    write("ok")
+    stop(start_watcher(run_line))
+    write("sick")
+    operation = each(1..=120)
+    watcher = start_command(trial_line)
+    (_, killed) = sim.pause_at_file_operation(
+      operation,
+      1m,
+      () => wait(1s),
+      _ => {
+        watcher.signal(:kill)
+        true
+      },
+    )
+    if operation == 120 { expect killed is none }  // So no moment was left out.
+    if operation == 1 { expect killed is not none }
+    kill(watcher)
+
+    write("bad")
+    _ = start_watcher(trial_line)
+    expect modes().last() == "ok"
   })
 }

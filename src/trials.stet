@@ -15,6 +15,8 @@ type Stage = idle | running(ends: MonotonicTime) | failed
 pub type Trials {
   terms: Terms?,  // With none, nothing is ever on trial.
   pub readonly record: Record,
+  // A save that failed late leaves the right text in the file, but a power cut could undo it.
+  has_save_failed: Bool = false,
   stage: Stage = :idle,
   // While this is set, a trial doesn't end even if its time is up.
   pub is_held: Bool = false,
@@ -41,9 +43,15 @@ pub fn Trials.open(take terms: Terms?, output: Output) -> Trials {
   Trials { terms, record }
 }
 
-// What the record's file should have, or none if there shouldn't be one.
-pub fn Trials.record_text(self) -> Text? {
-  if @terms is none { none } else { @record.encode() }
+// Brings the record's file up to date, or removes it if this run has no trials.
+pub fn Trials.keep_record(edit self, edit output: Output) {
+  text: Text? = if @terms is none { none } else { @record.encode() }
+  if not @has_save_failed and output.holds_record(text) { return }
+
+  output.reclaim()
+  @has_save_failed = true
+  output.set_record(text)
+  @has_save_failed = false
 }
 
 // The service has just been given `live`, and has `delay` before their time counts. This takes the
@@ -99,7 +107,7 @@ pub data Subject { child: read exec.Child, live: read Settings }
 // The values on trial have failed, and it's for the caller to act on that.
 pub data TrialFailed { reason: Text }
 
-type Judgment = undecided | passed | failed(reason: Text)
+type Judgment = undecided | passed(is_saved: Bool) | failed(reason: Text)
 
 // A failure of the work is kept as a value, or it would cancel the health program.
 type Attempt<R, E> = done(R) | failed(E)
@@ -151,16 +159,23 @@ fn Trials.judge(self, output: Output, subject: Subject) -> Judgment {
   if fault is some(reason) { return :failed(reason) }
 
   // This can't wait for the work, which may be a long check. If it fails, the watcher tries again.
-  output.set_record(@record.encode_trusting(subject.live)) catch _ {}
+  is_saved = {
+    output.set_record(@record.encode_trusting(subject.live))
+    true
+  } catch _ {
+    false
+  }
+
   Log.line("the settings passed their trial")
-  :passed
+  :passed(is_saved)
 }
 
 fn Trials.conclude(edit self, judgment: Judgment, live: Settings) {
   match judgment {
     :undecided => {}
     :failed(reason) => fail TrialFailed { reason }
-    :passed => {
+    :passed(is_saved) => {
+      @has_save_failed = not is_saved
       @record.trust(live)
       @stage = :idle
     }

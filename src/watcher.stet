@@ -401,7 +401,10 @@ fn Watcher.publish_if_good(
     return :rejected(report.render("the settings can't be read", reading.problems))
   }
 
-  if @bar_report(reading.settings) is some(text) { return :rejected(text) }
+  if @bar_report(reading.settings) is some(text) {
+    @keep_record()  // A bar isn't announced until it would outlast a restart.
+    return :rejected(text)
+  }
 
   @output.confirm()
   match @trials.attend(
@@ -420,14 +423,7 @@ fn Watcher.publish_if_good(
   }
 }
 
-// Brings the record's file up to date, or removes it if this run has no trials.
-fn Watcher.keep_record(edit self) {
-  text = @trials.record_text()
-  if @output.holds_record(text) { return }
-
-  @output.reclaim()
-  @output.set_record(text)
-}
+fn Watcher.keep_record(edit self) { @trials.keep_record(edit @output) }
 
 fn Watcher.try_to_keep_record(edit self) {
   @keep_record() catch e { Log.line("can't update the record of trials: {e}") }
