@@ -46,6 +46,7 @@ Rules 1 to 7 also hold while going back.
 
 ### With --trial
 - Values other than the trusted ones are on trial, from their signal or from the end of the warm-up. They fail if the service ends first, even in its warm-up, or if the health program fails when the time is up.
+- A service has ended once its own process has, but it's only started again when its workers have gone too.
 - Newer accepted values get a whole trial, and the replaced ones have neither passed nor failed. Changing back to the trusted values ends a trial. A comment, a rejected edit or a slow check neither ends nor extends it, and stopping the watcher fails nothing.
 - After a failure the values are barred as a whole set, and the trusted settings are checked, published, and signaled or started on. A check that's under way is stopped for that, and is done again afterward.
 - With no trusted settings, or if the checker rejects them, nothing goes back and nothing is barred. The watcher exits if the service has ended, and otherwise the trial begins again. That trial doesn't end until the files have been read and checked once.

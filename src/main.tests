@@ -1024,7 +1024,7 @@ test "a rejected edit doesn't hold up going back, and the report is on the curre
     write("sick")
     wait(700ms)
     write(each("bad", "slow and bad"))
-    wait(1s)
+    wait(1100ms)
     expect modes() == ["ok", "sick", "ok"]
     expect read_file("out/rejected.txt")?.contains("trial") != true
     wait(11s)

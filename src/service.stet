@@ -1,5 +1,6 @@
 // The program that uses the settings. Starting it and signaling it both take a Published.
 import exec
+import io
 import system
 import tasks
 import unix
@@ -41,8 +42,15 @@ pub fn Service.start(self, _first: Published, file: Str) -> exec.StartResult {
   exec.start(@command(), options)
 }
 
+// Whether the service's own process has ended. Exec only says so once its workers have too, which
+// may take all of `stop_time`, and until then it's a zombie.
+pub fn has_ended(child: exec.Child) -> Bool {
+  status = io.read("/proc/{Exec.pid(child)}/status") catch _ { [] }  // Linux may hide it.
+  Exec.has_ended(child) or (status.contains("\nState:\tZ") and status.contains("\nThreads:\t1\n"))
+}
+
 // Whether the service has ended, or is about to be stopped.
-pub fn is_over(child: exec.Child) -> Bool { tasks.is_canceled() or Exec.has_ended(child) }
+pub fn is_over(child: exec.Child) -> Bool { has_ended(child) or tasks.is_canceled() }
 
 pub fn describe(end: exec.StopResult) -> Text {
   match end {

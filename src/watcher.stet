@@ -362,7 +362,7 @@ fn Watcher.update(edit self, child: exec.Child, edit live: Settings, reading: Re
     :rejected(rejection) => return rejection
     :published(published) => {
       // Its end mustn't be blamed on values that it never got.
-      if Exec.has_ended(child) { fail ServiceEnded {} }
+      if service.has_ended(child) { fail ServiceEnded {} }
 
       if @service.reload(child, edit live, published) {
         @trials.begin(live)

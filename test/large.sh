@@ -50,3 +50,20 @@ touch v1/7.conf
 wait_for reports 'the checker exited with 3'
 reports 'v1/7.conf:102: part7.key7 has changed'
 has_loads 2
+
+# A trial fails, and the record of all those values outlives the watcher.
+kill $watcher
+wait $watcher || true
+printf '#!/bin/sh\n' > check
+printf '#!/bin/sh\n! grep -q bad "$LAST_GOOD_SETTINGS"\n' > health
+chmod +x health
+cp out/settings.conf trusted
+for loads in 4 5; do
+  start_watcher --settings v1/0.conf --trial 1s --health ./health ./service
+  wait_for has_loads $loads
+  wait_for reports 'failed its trial'
+  reports 'v1/7.conf:102: part7.key7 has changed'
+  cmp trusted out/settings.conf
+  kill -KILL $watcher
+  wait $watcher || true
+done

@@ -1,0 +1,185 @@
+#!/bin/sh
+# The cases of the ticket on trials, with real processes and signals. Each has its own folder, and
+# they run side by side. src/main.tests has their exact timing.
+set -eu
+common=$(cd "$(dirname "$0")" && pwd)/common.sh
+
+write() { printf 'port = %s\nmode = %s\n' "${2:-1}" "$1" > new; mv new app.conf; }
+modes_are() { [ "$(cut -d ' ' -f 2 loads 2> /dev/null | xargs)" = "$*" ]; }
+has_services() { [ "$(cut -d ' ' -f 1 loads | uniq | wc -l)" = "$1" ]; }
+has_passes() { [ "$(grep -c 'the settings passed their trial' log)" = "$1" ]; }
+service_id() { tail -n 1 loads | cut -d ' ' -f 1; }
+start() { start_watcher --settings app.conf --trial $trial --health ./health ./service; }
+exits_with() { status=0; wait $watcher || status=$?; [ $status = "$1" ]; }
+stop() { kill $watcher; exits_with 143; }
+
+set_up() {
+  trial=2s
+  . "$common"
+  cat > service <<'END'
+#!/bin/sh
+load() {
+  mode=$(sed -n 's/^mode = //p' "$LAST_GOOD_SETTINGS")
+  echo $$ "$mode" >> loads
+  if [ "$mode" = crash ]; then exit 3; fi
+}
+trap load HUP
+load
+while :; do sleep 1 & wait $!; done
+END
+  cat > health <<'END'
+#!/bin/sh
+echo "health has $# arguments"
+! grep -q sick "$LAST_GOOD_SETTINGS"
+END
+  chmod +x health
+}
+
+trust_ok() { write ok; start; wait_for has_passes 1; }
+
+a_crash_goes_back() {
+  trust_ok
+  write crash
+  wait_for modes_are ok crash ok
+  [ "$(head -n 1 out/rejected.txt)" = 'rejected: failed its trial: the service exited with 3' ]
+  reports 'app.conf:2: mode has changed'
+  grep -qx 'mode = ok' out/settings.conf
+  [ "$(stat -c %a out/last-good.trials)" = 600 ]
+  sed -i '1i # A comment' app.conf
+  wait_for reports 'app.conf:3: mode has changed'
+  modes_are ok crash ok
+  has_services 2
+}
+
+sighup_lifts_a_bar() {
+  trust_ok
+  write sick
+  wait_for modes_are ok sick ok
+  reports 'rejected: failed its trial: the health program exited with 1'
+  grep -q 'health has 0 arguments' log
+  printf '#!/bin/sh\n' > health
+  kill -HUP $watcher
+  wait_for has_passes 2
+  modes_are ok sick ok sick
+  is_accepted
+  has_services 1
+}
+
+# This and the next cases that act during a trial make it longer, for a slow machine.
+replaced_values_are_not_trusted() {
+  trial=6s
+  trust_ok
+  write a
+  wait_for modes_are ok a
+  write sick
+  wait_for modes_are ok a sick ok
+  [ "$(grep -c 'health has' log)" = 2 ]
+  write a
+  wait_for has_passes 2
+}
+
+bars_outlive_a_kill() {
+  trust_ok
+  write crash
+  wait_for modes_are ok crash ok
+  write sick
+  wait_for modes_are ok crash ok sick ok
+  kill -KILL $watcher
+  exits_with 137
+  write crash
+  start
+  wait_for modes_are ok crash ok sick ok ok
+  reports 'failed its trial: the service exited with 3'
+  write crash 2
+  wait_for modes_are ok crash ok sick ok ok crash ok
+  reports 'app.conf:1: port has changed'
+  reports 'app.conf:2: mode has changed'
+}
+
+a_bad_edit_keeps_its_report() {
+  trial=6s
+  trust_ok
+  write sick
+  wait_for modes_are ok sick
+  write bad
+  wait_for modes_are ok sick ok
+  wait_for reports 'rejected: the checker exited with 1'
+  write sick
+  wait_for reports 'rejected: failed its trial'
+  modes_are ok sick ok
+}
+
+# A supervisor may signal the service too, as systemd does.
+a_stop_fails_nothing() {
+  trial=6s
+  trust_ok
+  write a
+  wait_for modes_are ok a
+  kill $watcher "$(service_id)"
+  exits_with 143
+  write bad
+  start
+  wait_for modes_are ok a ok
+  write a
+  wait_for has_passes 2
+  modes_are ok a ok a
+}
+
+with_nothing_trusted_the_watcher_exits() {
+  write crash
+  for _ in 1 2; do start; exits_with 3; done
+  trust_ok
+  modes_are crash crash ok
+  kill -KILL "$(service_id)"
+  exits_with 137
+}
+
+run_without_trial() {
+  write a
+  start_watcher --settings app.conf ./service
+  wait_for modes_are a
+  stop
+  write crash
+}
+
+an_earlier_run_is_trusted() {
+  run_without_trial
+  start
+  wait_for modes_are a crash a
+}
+
+unless_the_checker_rejects_it() {
+  run_without_trial
+  printf '#!/bin/sh\n! grep -x "mode = a" "$1"\n' > check
+  start
+  exits_with 3
+  modes_are a crash
+}
+
+# The service's main process ends, and its worker takes longer than the trial to follow.
+a_slow_worker_hides_no_crash() {
+  sed -i 's/^trap load HUP$/&\n(trap "" HUP TERM; sleep 60) \&/' service
+  write ok
+  start_watcher --settings app.conf --trial 2s --stop-timeout 4s ./service
+  wait_for has_passes 1
+  write crash
+  wait_for modes_are ok crash ok
+  has_passes 1
+}
+
+jobs=
+for case in a_crash_goes_back sighup_lifts_a_bar replaced_values_are_not_trusted \
+  bars_outlive_a_kill a_bad_edit_keeps_its_report a_stop_fails_nothing \
+  with_nothing_trusted_the_watcher_exits an_earlier_run_is_trusted unless_the_checker_rejects_it \
+  a_slow_worker_hides_no_crash
+do
+  mkdir $case
+  (cd $case; set_up; $case) &
+  jobs="$jobs $case:$!"
+done
+
+failed=0
+for job in $jobs; do
+  wait "${job#*:}" || { echo "${job%:*} failed"; cat "${job%:*}/log"; failed=1; }
+done
+exit $failed
