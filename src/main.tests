@@ -1568,3 +1568,19 @@ test "values aren't trusted just for being published, at whatever moment the wat
     expect modes().last() == "ok"
   })
 }
+
+test "a folder that takes --out's place while the health program runs isn't written to"
+    with scenarios {
+  with_trusted(_ => {
+    write(each("lazy", "lazy sick"))
+    wait(each(1650ms, 1700ms, 1750ms, 1850ms))
+    write("a")
+    wait(1s)
+    save("etc/candidate.conf", "# Mine")
+    move("out", "old")
+    move("etc", "out")
+    wait(6m)
+    expect (io.list_names("out") catch e { panic("{e}") }) == ["candidate.conf"]
+    expect read_file("out/candidate.conf") == "# Mine"
+  })
+}

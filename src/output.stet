@@ -111,6 +111,7 @@ pub fn Output.publish(self, approved: Approved) -> Published {
     is_file_in(@real_folder, "settings.conf", path) and path.display() == @published()
   }
 
+  claim before io.save(_, _, _) { Output.confirm returned _ }
   claim if succeeds {
     io.save returned _ and identical(result.settings, approved.settings)
   }
@@ -152,6 +153,8 @@ pub fn Output.set_report(self, report: Text?) {
     is_file_in(@real_folder, "rejected.txt", path) and report is none
   }
 
+  claim before io.save(_, _, _) { Output.confirm returned _ }
+  claim before io.remove(_, _) { Output.confirm returned _ }
   claim if succeeds { io.save returned _ or io.remove returned _ }
 
   @confirm()
@@ -172,6 +175,18 @@ pub fn Output.holds_record(self, record: Str?) -> Bool { @file_is(record_name, r
 
 // With none, removes the record. Either change survives a power cut.
 pub fn Output.set_record(self, record: Str?) {
+  claim before io.save(path, text, is_durable) {
+    is_file_in(@real_folder, "last-good.trials", path) and record?.bytes == text and is_durable
+  }
+
+  claim before io.remove(path, is_durable) {
+    is_file_in(@real_folder, "last-good.trials", path) and record is none and is_durable
+  }
+
+  claim before io.save(_, _, _) { Output.confirm returned _ }
+  claim before io.remove(_, _) { Output.confirm returned _ }
+  claim if succeeds { io.save returned _ or io.remove returned _ }
+
   @confirm()
   if record is some(text) {
     io.save(@file(record_name), text)

@@ -13,6 +13,8 @@ pub type Record {
 // Bars pile up until they're lifted, and a set may be megabytes long.
 pub fn fingerprint(values: Values) -> Text { codec.hex(sha256.sha256(effective.render(values))) }
 
+pub spec fn Record.is_barred(self, values: Values) -> Bool { @bars.has(fingerprint(values)) }
+
 pub fn Record.new(take trusted: Settings? = none) -> Record { Record { trusted } }
 
 pub fn Record.trust(edit self, settings: Settings) { @trusted = settings }
@@ -25,6 +27,8 @@ pub fn Record.lift_bars(edit self) { @bars.clear() }
 
 // Why these values failed their trial, if they're barred.
 pub fn Record.bar_on(self, values: Values) -> Text? {
+  claim (result is not none) == @is_barred(values)
+
   if @bars.is_empty() { none } else { @bars.get(fingerprint(values)) }
 }
 

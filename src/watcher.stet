@@ -3,7 +3,7 @@ import exec
 import io
 import sockets { SignalQueue }
 import tasks
-import ./checker { Checker }
+import ./checker { Checker, Verdict }
 import ./effective { Settings }
 import ./includes { Reading }
 import ./output { Output, Published }
@@ -69,18 +69,21 @@ pub fn Watcher.run(edit self, rescan_requests: SignalQueue) -> exec.StopResult? 
     output.is_file_in(out.real_folder, "candidate.conf", file)
   }
 
-  // Only the watcher's own three files are ever saved, and only the report is removed.
+  // Only the watcher's own four files are ever saved, and only the last two are removed.
   claim before io.save(path, _, _) {
     output.is_file_in(out.real_folder, "settings.conf", path)
       or output.is_file_in(out.real_folder, "candidate.conf", path)
       or output.is_file_in(out.real_folder, "rejected.txt", path)
+      or output.is_file_in(out.real_folder, "last-good.trials", path)
   }
 
-  claim before io.remove(path, _) { output.is_file_in(out.real_folder, "rejected.txt", path) }
+  claim before io.remove(path, _) {
+    output.is_file_in(out.real_folder, "rejected.txt", path)
+      or output.is_file_in(out.real_folder, "last-good.trials", path)
+  }
 
-  // And only once the folder is known to be still this watcher's, with no check in between.
-  claim before io.save(_, _, _) { is_confirmed() }
-  claim before io.remove(_, _) { is_confirmed() }
+  // Each function that saves or removes one claims to confirm the folder first.
+  claim never uses Checker.check except [check_in]
 
   @try_to_keep_record()
   end = @supervise(rescan_requests)
@@ -121,11 +124,6 @@ fn Watcher.supervise(edit self, rescan_requests: SignalQueue) -> exec.StopResult
     next = @wait_for_trusted_settings(live) else return end
     is_restart = true
   }
-}
-
-// Whether the output folder has been found to be this watcher's, since the last check if any.
-spec fn is_confirmed() -> Bool {
-  Output.confirm returned _ and after Checker.check returned _ { Output.confirm returned _ }
 }
 
 fn Watcher.wait_for_good_settings(edit self, rescan_requests: SignalQueue) -> Published? {
@@ -301,7 +299,11 @@ fn Watcher.publish_trusted(edit self, failed: Settings) -> Published? {
       io.print_error("can't go back to the trusted settings: {report.shorten(rejection)}")
 
       // If an earlier try got as far as publishing them, the service is still owed its signal.
-      if not @is_published(trusted) { @trials.reprieve(failed) }
+      if not @is_published(trusted) {
+        @trials.reprieve(failed)
+        @try_to_keep_record()
+      }
+
       none
     }
   }
@@ -338,9 +340,12 @@ fn Watcher.update(edit self, child: exec.Child, edit live: Settings, reading: Re
     Output.publish never called and Service.reload never called and identical(live, old live)
   }
 
-  // Nothing else is rejected unless the checker says so, and an accepted change is always signaled.
+  // Nothing else is rejected unless it's barred or the checker says so, and an accepted change is
+  // always signaled.
   claim if succeeds and result is not none {
-    not reading.problems.is_empty() or Checker.check returned :rejected(_, _)
+    not reading.problems.is_empty()
+      or (old self).trials.record.is_barred(reading.settings.values)
+      or Checker.check returned :rejected(_, _)
   }
 
   claim if succeeds and result is none {
@@ -397,6 +402,12 @@ fn Watcher.publish_if_good(
       and said == printed
   }
 
+  claim if succeeds and result is :published(published) {
+    identical(published.settings, reading.settings)
+      and last Output.publish returned latest
+      and identical(latest, published)
+  }
+
   if not reading.problems.is_empty() {
     return :rejected(report.render("the settings can't be read", reading.problems))
   }
@@ -406,13 +417,11 @@ fn Watcher.publish_if_good(
     return :rejected(text)
   }
 
-  @output.confirm()
-  match @trials.attend(
-    @output,
-    subject,
-    () => @checker.check(reading.settings, @output.candidate()),
-  ) {
+  match @trials.attend(@output, subject, () => check_in(@output, @checker, reading.settings)) {
     :approved(approved) => {
+      prove last Checker.check returned :approved(latest) and identical(latest, approved)
+      prove identical(approved.settings, reading.settings)
+
       // With no record, the next run would trust whatever this one published.
       @keep_record()
       :published(@output.publish(approved))
@@ -421,6 +430,15 @@ fn Watcher.publish_if_good(
       :rejected(report.render(reason, report.explain(printed, reading.settings, live)))
     }
   }
+}
+
+fn check_in(folder: Output, checker: Checker, settings: Settings) -> Verdict {
+  // The candidate is only saved once the folder is known to be still this watcher's.
+  claim before Checker.check(_, _, _) { Output.confirm returned _ }
+  claim if succeeds and result is :approved(approved) { identical(approved.settings, settings) }
+
+  folder.confirm()
+  checker.check(settings, folder.candidate())
 }
 
 fn Watcher.keep_record(edit self) { @trials.keep_record(edit @output) }
