@@ -44,6 +44,8 @@ pub fn Checker.check(self, settings: Settings, candidate: Path) -> Verdict {
 
 // What went wrong with a run of a program, or none if it exited with 0.
 pub fn fault_in(status: exec.ExitStatus, program: Str, time_limit: Duration) -> Text? {
+  claim (result is none) == (status is :exited(0))
+
   match status {
     :exited(0) => none
     :exited(code) => "{program} exited with {code}"

@@ -19,9 +19,20 @@ pub fn Record.new(take trusted: Settings? = none) -> Record { Record { trusted }
 
 pub fn Record.trust(edit self, settings: Settings) { @trusted = settings }
 
-pub fn Record.bar(edit self, values: Values, reason: Str) { @bars[fingerprint(values)] = reason }
+pub fn Record.bar(edit self, values: Values, reason: Str) {
+  claim @bars.has(fingerprint(values)) and identical(@trusted, old @trusted)
+  claim every key: Text { @bars.has(key) or not (old @bars).has(key) }
 
-pub fn Record.unbar(edit self, values: Values) { _ = @bars.swap_remove(fingerprint(values)) }
+  @bars[fingerprint(values)] = reason
+}
+
+pub fn Record.unbar(edit self, values: Values) {
+  claim every key: Text {
+    @bars.has(key) == ((old @bars).has(key) and key != fingerprint(values))
+  }
+
+  _ = @bars.swap_remove(fingerprint(values))
+}
 
 pub fn Record.lift_bars(edit self) { @bars.clear() }
 

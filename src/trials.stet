@@ -45,6 +45,15 @@ pub fn Trials.open(take terms: Terms?, output: Output) -> Trials {
 
 // Brings the record's file up to date, or removes it if this run has no trials.
 pub fn Trials.keep_record(edit self, edit output: Output) {
+  claim identical(@record, old @record)
+  claim if succeeds {
+    Output.holds_record returned true or Output.set_record returned _
+  }
+
+  claim before Output.set_record(_, text) {
+    if (old self).terms is none { text is none } else { text == (old self).record.encode() }
+  }
+
   text: Text? = if @terms is none { none } else { @record.encode() }
   if not @has_save_failed and output.holds_record(text) { return }
 
@@ -57,6 +66,13 @@ pub fn Trials.keep_record(edit self, edit output: Output) {
 // The service has just been given `live`, and has `delay` before their time counts. This takes the
 // place of any other trial.
 pub fn Trials.begin(edit self, live: Settings, delay: Duration = 0s) {
+  // Any values but the trusted ones get a whole trial.
+  claim if @terms is some(terms) and (old @record).trusted?.values != live.values {
+    @stage is :running(ends)
+      and last Clock.monotonic returned now
+      and ends == now + delay + terms.time
+  }
+
   terms = @terms else return
   @stage = if @record.trusted?.values == live.values {
     :idle
@@ -69,6 +85,8 @@ pub fn Trials.begin(edit self, live: Settings, delay: Duration = 0s) {
 
 // Keeps up with where the trusted values are set, for a report on one that goes missing.
 pub fn Trials.note_lines(edit self, settings: Settings) {
+  claim @record.trusted?.values == (old @record).trusted?.values
+
   if @record.trusted?.values == settings.values { @record.trust(settings) }
 }
 
@@ -77,6 +95,8 @@ pub fn Trials.has_failed(self) -> Bool { @stage is :failed }
 
 // Bars the values on trial, if there's anything to go back to.
 pub fn Trials.condemn(edit self, live: Settings, reason: Str) {
+  claim if @record.trusted is not none { @record.is_barred(live.values) }
+
   if @record.trusted is not none { @record.bar(live.values, reason) }
   @stage = :failed
 }
@@ -120,8 +140,13 @@ pub fn Trials.attend<R: Owned, E>(
   subject: Subject?,
   work: fn() -> R fails E,
 ) -> R {
+  // The service's own values are trusted, and only once they've been judged to have passed.
+  claim before Record.trust(_, settings) {
+    subject is some(given) and identical(settings, given.live) and Trials.judge returned :passed(_)
+  } except [work]
+
   tried = subject else return work()
-  if @time_left() == 0s { @conclude(@judge(output, tried), tried.live) }
+  @conclude(@judge(output, tried), tried.live)
   time_left = @time_left() else return work()
 
   work_ended = tasks.Notify.new()
@@ -150,10 +175,27 @@ pub fn Trials.attend<R: Owned, E>(
   }
 }
 
-// Decides on values whose time is up. If the service has ended, that's their reason, and if the
-// watcher is stopping, they haven't failed. So neither is decided here.
+// Decides on the values if their time is up. If the service has ended, that's their reason, and if
+// the watcher is stopping, they haven't failed. So neither is decided here.
 fn Trials.judge(self, output: Output, subject: Subject) -> Judgment {
-  if service.is_over(subject.child) { return :undecided }
+  // Nothing is decided before a trial's time is up.
+  claim if result is not :undecided {
+    @stage is :running(ends) and any Clock.monotonic returned now { now >= ends }
+  }
+
+  // They pass if any health program does, and the service is found to be running after that.
+  claim if result is :passed(_) {
+    last service.is_over returned false
+      and (@terms?.health is none or Health.examine returned none)
+      and after Health.examine returned _ { service.is_over called }
+  }
+
+  claim Health.examine.calls.size <= 1
+  claim before Output.set_record(_, _) {
+    last service.is_over returned false and (@terms?.health is none or Health.examine returned none)
+  }
+
+  if @time_left() != 0s or service.is_over(subject.child) { return :undecided }
   fault = if @terms?.health is some(health) { health.examine(output.published()) } else { none }
   if service.is_over(subject.child) { return :undecided }
   if fault is some(reason) { return :failed(reason) }

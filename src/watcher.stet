@@ -3,10 +3,12 @@ import exec
 import io
 import sockets { SignalQueue }
 import tasks
+import unix
 import ./checker { Checker, Verdict }
 import ./effective { Settings }
 import ./includes { Reading }
 import ./output { Output, Published }
+import ./record { Record }
 import ./report
 import ./service { Service }
 import ./source { Source }
@@ -85,12 +87,19 @@ pub fn Watcher.run(edit self, rescan_requests: SignalQueue) -> exec.StopResult? 
   // Each function that saves or removes one claims to confirm the folder first.
   claim never uses Checker.check except [check_in]
 
+  // Values only become trusted at the end of a trial.
+  claim never uses Record.trust except [Trials.attend, Trials.note_lines]
+
+  // A bar only goes at SIGHUP, or if there turns out to be no going back.
+  claim never uses Record.lift_bars except [Watcher.heed]
+  claim never uses Record.unbar except [Watcher.publish_trusted]
+
   @try_to_keep_record()
   end = @supervise(rescan_requests)
 
   // A SIGHUP or a failed save may still be outstanding.
   tasks.uncanceled(last_save_time, () => {
-    if rescan_requests.next(0s) is not none { @trials.lift_bars() }
+    @heed(rescan_requests.next(0s))
     @try_to_keep_record()
   })
 
@@ -171,6 +180,10 @@ fn Watcher.first_settings(edit self, reading: Reading) -> Published? {
 
 // Publishes the trusted settings for a service that has ended, however many tries that takes.
 fn Watcher.wait_for_trusted_settings(edit self, failed: Settings) -> Published? {
+  claim if result is some(published) {
+    last Watcher.publish_trusted returned some(latest) and identical(latest, published)
+  }
+
   while not tasks.is_canceled() {
     published = @publish_trusted(failed) catch e {
       @set_failure("{e}")
@@ -255,7 +268,7 @@ fn Watcher.fail_trial(edit self, live: Settings, reason: Str, rescan_requests: S
   if tasks.sleep(stop_lag) is not :woke { return }
 
   // A SIGHUP that's still waiting its turn came before this bar, so it mustn't lift it.
-  if rescan_requests.next(0s) is not none { @trials.lift_bars() }
+  @heed(rescan_requests.next(0s))
 
   io.print_error("the settings failed their trial: {reason}")
   @trials.condemn(live, reason)
@@ -263,6 +276,15 @@ fn Watcher.fail_trial(edit self, live: Settings, reason: Str, rescan_requests: S
 
 // Puts a running service back on the trusted settings.
 fn Watcher.go_back(edit self, child: exec.Child, edit live: Settings, edit unsignaled: Reading?) {
+  // The service is only asked to reload once the trusted settings are published, and just once.
+  claim before Service.reload(_, _, told, next) {
+    identical(told, old live)
+      and last Watcher.publish_trusted returned some(latest)
+      and identical(latest, next)
+  }
+
+  claim Service.reload.calls.size <= 1
+
   published = @publish_trusted(live) else return
   unsignaled = none
   if service.is_over(child) { return }
@@ -275,6 +297,20 @@ fn Watcher.go_back(edit self, child: exec.Child, edit live: Settings, edit unsig
 // Checks and publishes the trusted settings in place of `failed`. Returns none if there's no going
 // back.
 fn Watcher.publish_trusted(edit self, failed: Settings) -> Published? {
+  spec kept = (old self).trials.record.trusted
+  claim if succeeds and result is some(published) {
+    kept is some(settings) and identical(published.settings, settings) and Output.publish returned _
+  }
+
+  claim before Output.publish(_, approved) {
+    kept is some(settings) and identical(approved.settings, settings)
+  }
+
+  // The bar stays unless there are no trusted settings, or they've been rejected.
+  claim before Record.unbar(_, values) {
+    values == failed.values and (kept is none or Watcher.publish_if_good returned :rejected(_))
+  }
+
   trusted = @trials.record.trusted else {
     Log.line("there are no trusted settings to go back to")
     @trials.reprieve(failed)
@@ -318,6 +354,13 @@ fn Watcher.wait_for_change(edit self, rescan_requests: SignalQueue) {
   var limit = if @failure is none { @rescan_time } else { retry_time }
   if @trials.time_left() is some(left) { limit = min(limit, left) }
   (_, request) = tasks.race(() => @source.wait_for_change(limit), () => rescan_requests.next())
+  @heed(request)
+}
+
+// Lifts the bars if there has been a SIGHUP.
+fn Watcher.heed(edit self, request: unix.SignalKind?) {
+  claim before Record.lift_bars(_) { request is not none }
+
   if request is none { return }
 
   @trials.lift_bars()
@@ -369,7 +412,11 @@ fn Watcher.update(edit self, child: exec.Child, edit live: Settings, reading: Re
       // Its end mustn't be blamed on values that it never got.
       if service.has_ended(child) { fail ServiceEnded {} }
 
-      if @service.reload(child, edit live, published) {
+      prove identical(published.settings, reading.settings)
+      is_signaled = @service.reload(child, edit live, published)
+      prove identical(live, reading.settings)
+      prove is_signaled or reading.settings.values == (old live).values
+      if is_signaled {
         @trials.begin(live)
         Log.line("published new values, and signaled the service")
       } else {
@@ -400,6 +447,19 @@ fn Watcher.publish_if_good(
     last Checker.check(_, checked, _) returned :rejected(_, said)
       and identical(checked, blamed)
       and said == printed
+  }
+
+  // Barred values are never published, and nothing is until the record has been saved.
+  claim before Output.publish(_, _) {
+    not (old self).trials.record.is_barred(reading.settings.values)
+      and Trials.keep_record returned _
+  }
+
+  claim if succeeds and result is :rejected(_) {
+    Output.publish never called
+      and (not reading.problems.is_empty()
+        or (old self).trials.record.is_barred(reading.settings.values)
+        or Checker.check returned :rejected(_, _))
   }
 
   claim if succeeds and result is :published(published) {
