@@ -56,5 +56,5 @@ Rules 1 to 7 also hold while going back.
 - An edit or a SIGHUP that comes during the warm-up, a check or a run of the health program is taken up when that's over. SIGHUP lifts just the bars that there were when it came.
 - The first 1 MiB of the health program's output is logged, whether it passes or fails.
 - A start with rejected files uses the trusted settings, and waits for good ones if the checker rejects those too. It also waits if the files lead into `--out` and settings.conf was written by hand (rule 7).
-- Nothing is published, and no bar is reported, until the record is saved. A pass counts even if it can't be saved at once. If it's changed or removed while the watcher runs, it's restored at the next rescan.
+- Nothing is published, and no bar is reported, until the record is saved. If it's changed or removed while the watcher runs, it's restored at the next rescan. A pass counts even if it can't be saved at once.
 - With no record, settings.conf is trusted if it's just sorted `name = value` lines. A run without `--trial` removes the record.
