@@ -3,11 +3,11 @@
 ## Open questions
 Each of these was decided here, and is the owner's to overrule.
 
-- **What if my files are rejected at a start, and no settings are trusted yet?** The service starts on the last published ones, as it does without `--trial`, and they get a whole trial. That's so even if their last trial was cut short, since the alternative is no service at all.
-- **What if the record of trusted settings and bars is damaged?** A run with `--trial` exits with 2, since it can't tell which values are barred. A run without it discards the record.
+- **Does the checker see the comments of `--origins`?** No. It's given the same candidate.conf as without the option, and isn't run when only the comments change. Otherwise a file's name could change its verdict, and so the values that my service gets.
+- **What if my files lead into `--out` at a start, and settings.conf already has the values to start on?** It may be one of my files, so rule 7 outranks the ticket: it's left as it is, with or without comments, until my files are accepted.
 
 ## Rules that must always hold
-1. My service only ever gets settings that passed my checker, and never part of a file.
+1. My service only ever gets settings that passed my checker, and never part of a file. The comments of `--origins` aren't settings.
 2. My service is signaled when a value that it would see has changed, after that value is published, and at no other time. A comment or an overridden value doesn't count.
 3. If I change any file or retarget any link on the way to one, it's noticed, even while the settings are broken.
 4. A bad edit costs me nothing: the last good settings stay published, and the service keeps running.
@@ -16,13 +16,16 @@ Each of these was decided here, and is the owner's to overrule.
 7. The watcher never changes my own settings files.
 8. Barred values never reach my service until I lift the bar, even after a restart.
 9. Going back gives my service exactly the trusted settings, and values on trial only become trusted by passing it.
+10. A comment that names a line names the one that gave its value.
+11. `--origins` never changes which values my service gets.
 
 Rules 1 to 7 also hold while going back.
 
 ## Other rules
 - Settings are lines of `name = value` and `include PATH`. Values are compared as they're written, so `8` and `"8"` differ.
-- A settings file may have 64 MiB, and so may settings.conf when a start goes by it. There's no limit on all the files together.
-- If the settings are broken at a start and none are trusted, the service starts on the last published ones, if the checker still passes them and the file is still just sorted `name = value` lines. Otherwise it waits for good ones.
+- A settings file may have 64 MiB, and so may settings.conf when a start goes by it, not counting the comments of `--origins`. There's no limit on all the files together.
+- If the settings are broken at a start and none are trusted, the service starts on the last published ones, if the checker still passes them and the file is still in a watcher's form. Otherwise it waits for good ones.
+- A watcher's form is just sorted `name = value` lines, either with no comments or each under one that `--origins` could have written. Both are read with or without the option.
 - If the service ends outside a trial, the watcher exits with the same code, and leaves restarts to whatever started it.
 - A value can't be empty, so write `""`. It has to be UTF-8 with no control characters, and its quotes have to close. A single quote only counts at its start.
 - `include` and `include-optional` can't be names. Only the last name of a path may have `*` or `?`.
@@ -55,6 +58,15 @@ Rules 1 to 7 also hold while going back.
 - A trial doesn't end while newer values are published and still owed their signal, since the health program would judge the wrong ones.
 - An edit or a SIGHUP that comes during the warm-up, a check or a run of the health program is taken up when that's over. SIGHUP lifts just the bars that there were when it came.
 - The first 1 MiB of the health program's output is logged, whether it passes or fails.
+- If my files are rejected at a start and no settings are trusted yet, the last published ones get a whole trial, even if their last trial was cut short.
+- If the record is damaged, a run with `--trial` exits with 2, since it can't tell which values are barred.
 - A start with rejected files uses the trusted settings, and waits for good ones if the checker rejects those too. It also waits if the files lead into `--out` and settings.conf was written by hand (rule 7).
 - Nothing is published, and no bar is reported, until the record is saved. If it's changed or removed while the watcher runs, it's restored at the next rescan. A pass counts even if it can't be saved at once.
-- With no record, settings.conf is trusted if it's just sorted `name = value` lines. A run without `--trial` removes the record.
+- With no record, settings.conf is trusted if it's in a watcher's form. A run without `--trial` removes the record.
+
+### With --origins
+- While my files are accepted, the comments keep up with them, with no signal and no effect on a trial. While they're rejected, the comments stay with the published values.
+- If the comments can't be saved, that's tried again every 2 s, and holds up nothing else.
+- Settings that the watcher goes back to have the comments that they last had in this run.
+- Settings that were kept from an earlier run each have `# from an earlier run`, until my files give exactly those values and are accepted.
+- A line break or other control character in a file's name is escaped, as in a report.
