@@ -1,5 +1,5 @@
 // last-good run --settings FILE --check PROGRAM --out FOLDER SERVICE [ARGUMENT...]
-// last-good show FILE
+// last-good show [--origins] FILE
 must only panic explicitly  // If the watcher crashed on a bad edit, the service would stop too.
 
 import cli
@@ -13,6 +13,7 @@ import ./disk
 import ./effective
 import ./health { Health }
 import ./includes
+import ./origins
 import ./output { Output }
 import ./service { Service, describe }
 import ./source { Source }
@@ -50,8 +51,12 @@ claim never uses io.remove except [Output.set_report, Output.set_record]
 
 // Keeps a service on the last settings that passed a checker.
 type Command =
-  | run(Run)              // start a service, and reload it whenever its settings change
-  | show(file: cli.File)  // print the effective settings
+  | run(Run)                    // start a service, and reload it whenever its settings change
+  | show(file: cli.File, Show)  // print the effective settings
+
+data Show {
+  origins: Bool,  // put the file and line of each value in a comment above it
+}
 
 data Run {
   settings: cli.File,             // the file that includes the others
@@ -78,6 +83,7 @@ table ReloadSignal | kind: unix.SignalKind {
 }
 
 Command is cli.Cli
+Show is cli.Cli
 
 Run is cli.Cli {
   settings as "--settings FILE"
@@ -103,12 +109,14 @@ fn absolute(path: Str) -> Text {
   disk.join(io.real_path("."), path)
 }
 
-fn show(file: cli.File) -> u8 {
+fn show(file: cli.File, options: Show) -> u8 {
   reading = includes.read(absolute(file.text()))
   for problem in reading.problems { io.print_error(problem.line()) }
   if not reading.problems.is_empty() { return 1 }
 
-  io.write_stdout(effective.render(reading.settings.values))
+  settings = reading.settings
+  text = if options.origins { origins.render(settings) } else { effective.render(settings.values) }
+  io.write_stdout(text)
   0
 }
 
@@ -182,7 +190,7 @@ fn main() -> u8 {
   command = cli.read<Command>("last-good") catch e { return cli.report(e) }
   match command {
     :run(options) => run(options)
-    :show(file) => show(file)
+    :show(file, options) => show(file, options)
   } catch e {
     io.report(2, "last-good: {e}")
   }

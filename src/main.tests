@@ -1584,3 +1584,47 @@ test "a folder that takes --out's place while the health program runs isn't writ
     expect read_file("out/candidate.conf") == "# Mine"
   })
 }
+
+// The tests of --origins share the machine of that ticket's cases.
+const app_conf = "port = 80\n# the site\ninclude cur/site.conf\nname = \"a # b\"\n"
+
+fn with_sites(scene: fn()) {
+  with_machine(() => {
+    save("app.conf", app_conf)
+    save("v1/site.conf", "port = 8081\nmode = ok\n")
+    save("v2/site.conf", "mode = fast\n")
+    save("v3/site.conf", "mode = crash\n")
+    link("cur", "v1")
+    scene()
+  })
+}
+
+const v1_plain = "mode = ok\nname = \"a # b\"\nport = 8081\n"
+
+const v1_origins = """
+  # /here/v1/site.conf:2
+  mode = ok
+  # /here/app.conf:4
+  name = "a # b"
+  # /here/v1/site.conf:1
+  port = 8081
+
+  """
+
+test "show --origins names the line that gave each value" with scenarios {
+  with_sites(() => {
+    expect run_command("show --origins app.conf") == CommandResult { stdout: v1_origins }
+    expect run_command("show app.conf") == CommandResult { stdout: v1_plain }
+
+    save("twice.conf", "x = 1\n\nx = 1\n")
+    expect run_command("show --origins twice.conf")
+      == CommandResult { stdout: "# /here/twice.conf:3\nx = 1\n" }
+
+    save("empty.conf", "")
+    expect run_command("show --origins empty.conf") == CommandResult {}
+
+    save("oops.conf", "oops\n")
+    refused = run_command("show --origins oops.conf")
+    expect refused == run_command("show oops.conf") and refused.exit_code == 1
+  })
+}
