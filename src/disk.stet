@@ -11,6 +11,7 @@ const max_links = 40  // Linux gives up on a path after this many.
 
 // A larger file is surely a log or a dump, and running out of memory would stop the service.
 const max_file_mib = 64
+pub const max_file_bytes = max_file_mib << 20
 
 // Something on the disk that a reading depends on. Its paths are real.
 pub type Step =
@@ -122,7 +123,7 @@ pub fn View.read(edit self, file: Str) -> List<u8> {
   claim before file_details.open_regular_file(path) { path == path_of(file) }
 
   @trail.add(:contents(file))
-  file_details.open_regular_file(path_of(file)).read_all(max_file_mib << 20) catch e {
+  file_details.open_regular_file(path_of(file)).read_all(max_file_bytes) catch e {
     if e.reason is :too_large { fail Unreadable.too_large(file) }
     fail Unreadable.failed(file, e.reason)
   }

@@ -21,7 +21,7 @@ import ./trials { Terms, Trials }
 import ./watcher { Watcher }
 
 // Nothing is published but what the checker has just approved.
-claim before Output.publish(_, approved) {
+claim before Output.publish(_, approved, _) {
   last Checker.check returned :approved(latest) and identical(latest, approved)
 }
 

@@ -61,13 +61,19 @@ fn fake_service() -> u8 {
   sockets.receive_signals([signal], signals => {
     loop {
       text = io.read_text("{file}")
-      expect Seen.checks().has(text)  // The service only ever gets what the checker passed.
+
+      // The service only ever gets what the checker passed.
+      expect Seen.checks().has(without_comments(text))
       Seen.add_load(text, Clock.now())
       if text.contains("quit") { return 7 }
       if text.contains("crash") { return 3 }
       if signals.next(if text.contains("fade") { 3s } else { forever }) is none { return 0 }
     }
   })
+}
+
+fn without_comments(text: Str) -> Text {
+  text.split('\n').filter(line => not line.starts_with("# ")).join("\n")
 }
 
 // Fails if the published settings say "sick", until there's a file named cure, and takes five
@@ -1626,5 +1632,21 @@ test "show --origins names the line that gave each value" with scenarios {
     save("oops.conf", "oops\n")
     refused = run_command("show --origins oops.conf")
     expect refused == run_command("show oops.conf") and refused.exit_code == 1
+  })
+}
+
+test "a start on rejected files drops the comments that it finds, unless the file may be mine"
+    with scenarios {
+  with_sites(() => {
+    stop(start_watcher())
+    save("out/settings.conf", v1_origins)
+    is_mine = each(false, true)
+    save("app.conf", if is_mine { "include out/settings.conf" } else { "oops" })
+    _ = start_watcher()
+    expect loads() == [v1_plain, if is_mine { v1_origins } else { v1_plain }]
+    expect read_file("out/settings.conf") == Seen.loads().last()
+
+    save("app.conf", app_conf)
+    expect loads().size == 2 and read_file("out/settings.conf") == v1_plain
   })
 }

@@ -1,6 +1,9 @@
 // The comments of --origins, which say where each value came from.
 import system
-import ./effective { Settings }
+import ./effective { Assignment, Settings, Values }
+import ./problem { Place }
+
+const earlier_run_comment = "# from an earlier run"
 
 // The lines of `effective.render`, each under a comment.
 pub fn render(settings: Settings) -> Text {
@@ -15,4 +18,26 @@ pub fn render(settings: Settings) -> Text {
 // A file's name is escaped as in a report, or a line break in it could add a setting.
 fn comment(settings: Settings, name: Str) -> Text {
   "# {system.unquoted_line("{settings.places[name]}")}"
+}
+
+// Whether --origins could have written this line, which includes its line break.
+pub fn is_comment(line: [u8]) -> Bool {
+  text = line.strip_suffix("\n")?.utf8() else return false
+  if text == earlier_run_comment { return true }
+
+  (file, some(number)) = text.cut_last(':') else return false
+  file.starts_with("# /") and number.parse_digits(10) is not none and not number.starts_with("0")
+}
+
+// Values that an earlier run kept, which no longer have a line in the operator's files. Each is
+// placed at the line that it has when it's published as `file`. Returns none if one isn't a line.
+pub fn from_earlier_run(values: Values, file: Str) -> Settings? {
+  var assignments = List<Assignment>()
+  for at, name in effective.names_in_order(values) {
+    value = values[name]
+    if name.has('\n') or value.has('\n') { return none }
+    assignments.push(Assignment { name, value, place: Place { file, line: at + 1 } })
+  }
+
+  effective.combine(assignments)
 }

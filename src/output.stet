@@ -1,11 +1,13 @@
 // The watcher's own folder, where the settings are published. Only what's Approved can go there.
 import file_details { Opened }
 import io
+import streams { LineReader }
 import system
 import ./checker { Approved }
 import ./disk
-import ./effective { Settings }
-import ./includes
+import ./effective { Settings, Values }
+import ./origins
+import ./syntax
 
 pub const candidate_name = "candidate.conf"
 const published_name = "settings.conf"
@@ -104,8 +106,9 @@ pub fn Output.published(self) -> Text { @file(published_name).display() }
 // follow it.
 fn Output.file(self, name: Str) -> Path { @folder.inside(name) else panic("it's a plain name") }
 
-// Replaces the published file in one step. After a failure it has the old text or the new.
-pub fn Output.publish(self, approved: Approved) -> Published {
+// Replaces the published file in one step. After a failure it has the old text or the new. If it
+// may be the operator's own, it isn't replaced just to add or drop comments.
+pub fn Output.publish(self, approved: Approved, may_be_theirs: Bool = false) -> Published {
   claim before io.save(_, text, is_durable) { text == approved.text.bytes and is_durable }
   claim before io.save(path, _, _) {
     is_file_in(@real_folder, "settings.conf", path) and path.display() == @published()
@@ -113,11 +116,14 @@ pub fn Output.publish(self, approved: Approved) -> Published {
 
   claim before io.save(_, _, _) { Output.confirm returned _ }
   claim if succeeds {
-    io.save returned _ and identical(result.settings, approved.settings)
+    identical(result.settings, approved.settings)
+      and (io.save returned _
+        or (may_be_theirs and Output.has_values(values: approved.settings.values) returned true))
   }
 
+  is_spared = may_be_theirs and @has_values(approved.settings.values)
   @confirm()
-  io.save(@file(published_name), approved.text)
+  if not is_spared { io.save(@file(published_name), approved.text) }
   Published { settings: approved.settings }
 }
 
@@ -128,9 +134,45 @@ pub fn Output.has_published_file(self) -> Bool { not @file_is(published_name, no
 
 // The settings that an earlier run published. A file in any other form is someone else's work.
 pub fn Output.last_published(self) -> Settings? {
-  found = includes.read(@published())
-  is_ours = found.problems.is_empty() and @holds(effective.render(found.settings.values))
-  if is_ours { found.settings } else { none }
+  text = try @without_origins(disk.max_file_bytes)
+  var values: Values = Map()
+  for line in text.split('\n') {
+    parsed = syntax.parse(line) catch _ { return none }
+    if parsed is :set(name, value) { values[name] = value }
+  }
+
+  if effective.render(values).bytes != text { return none }
+  origins.from_earlier_run(values, @published())
+}
+
+// The published file, less the comments of --origins if every line has one. They don't count toward
+// `max_bytes`, or the option could cost the service its last good settings. Returns none if the
+// file is too large or can't be read, or if just some lines have one.
+fn Output.without_origins(self, max_bytes: Size) -> List<u8>? {
+  var lines = LineReader.new_fail_fast(max(max_bytes, disk.max_file_bytes))
+  var text = List<u8>(), commented_lines = 0
+  {
+    file = file_details.open_regular_file(@file(published_name))
+    while file.next_line(edit lines) {
+      line = lines.line_with_ending()
+      if commented_lines == lines.number - 1 and origins.is_comment(line) {
+        commented_lines = lines.number + 1
+      } else {
+        if line.size > max_bytes - text.size { return none }
+        text.extend(line)
+      }
+    }
+  } catch _ {
+    return none
+  }
+
+  if commented_lines == 0 or commented_lines == lines.number { text } else { none }
+}
+
+// Whether the published file has exactly these values, with or without the comments of --origins.
+fn Output.has_values(self, values: Values) -> Bool {
+  text = effective.render(values)
+  @without_origins(text.size) is some(found) and found == text.bytes
 }
 
 // Whether a file is known to have exactly this text, or with none, to be missing.

@@ -1,7 +1,9 @@
 import exec { FakeExec, FakeStreams, Script, Scripts }
 import system { FakeDisk }
 import ./checker { Checker }
+import ./effective { Assignment }
 import ./helpers { put_file, put_link, settings_of }
+import ./problem { Place }
 
 with Fs, Disk, FileInfo, FileControl = FakeDisk.new(),
   Exec, Scripts = FakeExec.new(),
@@ -82,4 +84,46 @@ test "a power failure leaves the old settings or the new, in a folder that can b
   Disk.restart(each(0..10))
   output = Output.open("out")
   expect output.holds("port = 80\n") or output.holds("port = 81\n")
+}
+
+// The values that a start would find in a published file with this text.
+fn found_in(text: Str) -> Text? {
+  output = Output.open("out")
+  put_file("out/settings.conf", text)
+  output.last_published().map(settings => effective.render(settings.values))
+}
+
+test found_in {
+  ""                                    => ""
+  "a = 1\nb = 2\n"                      => "a = 1\nb = 2\n"
+  "# /f:9\na = 1\n# /a: #b:10\nb = 2\n" => "a = 1\nb = 2\n"
+  "# from an earlier run\na = 1\n"      => "a = 1\n"
+  "# Mine\na = 1\n"                     => none
+  "# f:1\na = 1\n"                      => none
+  "# /f\na = 1\n"                       => none
+  "# /f:0\na = 1\n"                     => none
+  "# /f:1 is mine\na = 1\n"             => none
+  "# /f:1\r\na = 1\n"                   => none
+  "\u{feff}# /f:1\na = 1\n"             => none
+  "\u{feff}a = 1\n"                     => none
+  "# /f:1\n"                            => none
+  "# /f:1\na = 1"                       => none
+  "# /f:1\na = 1\nb = 2\n"              => none
+  "a = 1\n# /f:1\nb = 2\n"              => none
+  "# /f:1\na = 1\n# /f:2\n"             => none
+  "# /f:1\n# /f:2\na = 1\nb = 2\n"      => none
+  "# /f:1\nb = 1\n# /f:2\na = 2\n"      => none
+  "# /f:1\na = 1\n# /f:2\na = 1\n"      => none
+}
+
+test "comments don't count toward the limit on a published file" {
+  output = Output.open("out")
+  put_file("out/settings.conf", each("a = 1\nb = 2\n", "# /f:1\na = 1\n# /f:2\nb = 2\n"))
+  expect output.without_origins(12)?.size == 12 and output.without_origins(11) is none
+}
+
+test "whatever a file is named, values that came from it are found again" (name: Text, line: u32) {
+  place = Place { file: "/{name}", line: Int(line) + 1 }
+  settings = effective.combine([Assignment { name: "a", value: "1", place }])
+  expect found_in(origins.render(settings)) == "a = 1\n"
 }

@@ -2,8 +2,8 @@
 import codec
 import json { Json }
 import sha256
-import ./effective { Assignment, Settings, Values }
-import ./problem { Place }
+import ./effective { Settings, Values }
+import ./origins
 
 pub type Record {
   pub readonly trusted: Settings?,
@@ -62,17 +62,5 @@ pub fn Record.encode_trusting(self, settings: Settings) -> Text {
 pub fn Record.decode(text: [u8], published_file: Str) -> Record? {
   saved = json.decode_saved<Saved>(text) catch _ { return none }
   values = saved.trusted else return Record { trusted: none, bars: saved.bars }
-
-  var assignments = List<Assignment>()
-  for at, name in effective.names_in_order(values) {
-    value = values[name]
-    if name.has('\n') or value.has('\n') { return none }
-    assignments.push(Assignment {
-      name,
-      value,
-      place: Place { file: published_file, line: at + 1 },
-    })
-  }
-
-  Record { trusted: effective.combine(assignments), bars: saved.bars }
+  Record { trusted: try origins.from_earlier_run(values, published_file), bars: saved.bars }
 }

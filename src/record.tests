@@ -1,4 +1,5 @@
 import ./helpers { settings_of }
+import ./problem { Place }
 
 test "a bar is on just one whole set of values, in any order" {
   var record = Record.new()

@@ -60,7 +60,7 @@ pub fn Watcher.run(edit self, rescan_requests: SignalQueue) -> exec.StopResult? 
 
   // The service is told the path that every publish saves at, and doesn't start before the first.
   claim before Service.start(_, _, told) { told == out.published() and Output.publish returned _ }
-  claim before Output.publish(used, _) { used.published() == out.published() }
+  claim before Output.publish(used, _, _) { used.published() == out.published() }
 
   // Every check and every publish goes through the one function whose claims cover them.
   claim never uses Checker.check except [Watcher.publish_if_good]
@@ -173,7 +173,8 @@ fn Watcher.first_settings(edit self, reading: Reading) -> Published? {
   // The operator may have written that very file, and publishing would destroy it.
   if reading.leads_into_out and earlier is none and @output.has_published_file() { return none }
 
-  :published(published) = @publish_if_good(Reading.of(try last_good), none) else return none
+  fallback = Reading { ..Reading.of(try last_good), leads_into_out: reading.leads_into_out }
+  :published(published) = @publish_if_good(fallback, none) else return none
   Log.line("using the last good settings, from an earlier run")
   published
 }
@@ -302,7 +303,7 @@ fn Watcher.publish_trusted(edit self, failed: Settings) -> Published? {
     kept is some(settings) and identical(published.settings, settings) and Output.publish returned _
   }
 
-  claim before Output.publish(_, approved) {
+  claim before Output.publish(_, approved, _) {
     kept is some(settings) and identical(approved.settings, settings)
   }
 
@@ -450,7 +451,7 @@ fn Watcher.publish_if_good(
   }
 
   // Barred values are never published, and nothing is until the record has been saved.
-  claim before Output.publish(_, _) {
+  claim before Output.publish(_, _, _) {
     not (old self).trials.record.is_barred(reading.settings.values)
       and Trials.keep_record returned _
   }
@@ -484,7 +485,7 @@ fn Watcher.publish_if_good(
 
       // With no record, the next run would trust whatever this one published.
       @keep_record()
-      :published(@output.publish(approved))
+      :published(@output.publish(approved, may_be_theirs: reading.leads_into_out))
     }
     :rejected(reason, printed) => {
       :rejected(report.render(reason, report.explain(printed, reading.settings, live)))
