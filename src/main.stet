@@ -43,6 +43,7 @@ claim never uses files except [
 claim never uses io.save except [
   Checker.check,
   Output.publish,
+  Output.update_origins,
   Output.set_report,
   Output.set_record,
 ]
@@ -70,6 +71,7 @@ data Run {
   stop_timeout: Interval = 10s,   // how long it gets between SIGTERM and SIGKILL
   trial: Interval?,               // how long it has to run on new values before they're trusted
   health: cli.Setting?,           // a program that has to exit with 0 when that time is up
+  origins: Bool,                  // put the file and line of each value in a comment above it
   service: cli.Setting,
   arguments: cli.Rest,
 } where health is none or trial is not none, "--health needs --trial"
@@ -158,7 +160,7 @@ fn run(options: Run) -> u8 {
     }
   }
 
-  output = Output.open(options.out.path())
+  output = Output.open(options.out.path(), options.origins)
   source = Source.new(absolute(options.settings.text()), output.real_folder, options.settle)
   terms = options.trial.map(time => Terms { time, health })
   trials = Trials.open(terms, output)

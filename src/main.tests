@@ -1650,3 +1650,119 @@ test "a start on rejected files drops the comments that it finds, unless the fil
     expect loads().size == 2 and read_file("out/settings.conf") == v1_plain
   })
 }
+
+const v2_plain = "mode = fast\nname = \"a # b\"\nport = 80\n"
+
+const v2_origins = """
+  # /here/v2/site.conf:1
+  mode = fast
+  # /here/app.conf:4
+  name = "a # b"
+  # /here/app.conf:1
+  port = 80
+
+  """
+
+// The text of `v1_origins`, once the line of app.conf that sets the name has moved.
+fn v1_with_name_at(line: Int) -> Text { v1_origins.replace("app.conf:4", "app.conf:{line}") }
+
+fn with_origins(line: Str = run_line) -> Text { line.replace("run ", "run --origins ") }
+
+test "run --origins publishes the comments, and the next run can drop them" with scenarios {
+  with_sites(() => {
+    watcher = start_watcher(with_origins())
+    link("cur", "v2")
+    expect loads() == [v1_origins, v2_origins]
+
+    stop(watcher)
+    _ = start_watcher()
+    expect loads() == [v1_origins, v2_origins, v2_plain]
+  })
+}
+
+test "the comments keep up with my files, with no signal and no check" with scenarios {
+  with_sites(() => {
+    _ = start_watcher(with_origins())
+    save("outage", "")
+    save("app.conf", "\n{app_conf}")
+    expect loads() == [v1_origins] and read_file("out/settings.conf") == v1_with_name_at(5)
+
+    save("v4/site.conf", "port = 8081\nmode = ok\n")
+    link("cur", "v4")
+    expect loads() == [v1_origins] and read_file("out/rejected.txt") is none
+    expect read_file("out/settings.conf") == v1_with_name_at(5).replace("v1", "v4")
+  })
+}
+
+test "comments that are up to date aren't saved again" with scenarios {
+  with_sites(() => {
+    watcher = start_watcher(with_origins())
+    set_disk_fault(:full, optional: true)
+    wait(20m)
+    expect not watcher.stderr().contains("can't update")
+  })
+}
+
+test "while my files are rejected, the comments stay with the published values" with scenarios {
+  with_sites(() => {
+    _ = start_watcher(with_origins())
+    save("app.conf", "\n{app_conf}{each("oops", "mode = bad")}")
+    wait(20m)
+    expect loads() == [v1_origins] and read_file("out/settings.conf") == v1_origins
+
+    save("app.conf", "\n{app_conf}")
+    expect loads() == [v1_origins] and read_file("out/settings.conf") == v1_with_name_at(5)
+  })
+}
+
+test "the checker isn't given the comments, so it can't reject them or count them" with scenarios {
+  with_sites(() => {
+    move("v1", "bad")
+    link("cur", "bad")
+    _ = start_watcher(with_origins())
+    expect loads() == [v1_origins.replace("v1", "bad")] and Seen.checks() == [v1_plain]
+
+    save("app.conf", app_conf.replace("a # b", "bad"))
+    wait(3s)
+    expect read_file("out/rejected.txt")
+      == "rejected: the checker exited with 1\n/here/app.conf:4: name: that's bad\n"
+  })
+}
+
+test "comments that meet a full disk are saved later, and hold up nothing" with scenarios {
+  with_sites(() => {
+    _ = start_watcher(with_origins())
+    save("app.conf", "oops")
+    wait(3s)
+    save("app.conf", "\n{app_conf}")
+    set_disk_fault(:full)
+    wait(1m)
+    expect read_file("out/settings.conf") == v1_origins and read_file("out/rejected.txt") is none
+
+    set_disk_fault(:ok)
+    expect loads() == [v1_origins] and read_file("out/settings.conf") == v1_with_name_at(5)
+  })
+}
+
+test "comments that someone has changed are put right, with no signal" with scenarios {
+  with_sites(() => {
+    _ = start_watcher(with_origins())
+    save("out/settings.conf", each(v1_plain, v1_with_name_at(9), v2_origins, "# Mine\n{v1_plain}"))
+    wait(5m)
+    expect loads() == [v1_origins] and read_file("out/settings.conf") == v1_origins
+  })
+}
+
+test "a signal that's owed outlasts a move of its lines and a bad edit" with scenarios {
+  with_sites(() => {
+    _ = start_watcher(with_origins())
+    for _ in 0..3 { Exec.signal.answer_next(:failed(:denied)) }
+    link("cur", "v2")
+    wait(1s)
+    save("v2/site.conf", "\nmode = fast")
+    wait(1s)
+    save("v2/site.conf", "oops")
+    wait(1m)
+    expect Seen.loads() == [v1_origins, v2_origins.replace("site.conf:1", "site.conf:2")]
+  })
+}

@@ -15,7 +15,12 @@ pub const report_name = "rejected.txt"
 const record_name = "last-good.trials"
 const lock_name = "last-good.lock"
 
-pub unique type Output { folder: Path, pub readonly real_folder: Text, hold: Hold }
+pub unique type Output {
+  folder: Path,
+  pub readonly real_folder: Text,
+  hold: Hold,
+  pub readonly has_origins: Bool,  // whether the published file gets the comments of --origins
+}
   claim @folder == disk.path_of(@real_folder)
 
 // The folder and the lock file that this watcher took, wherever their paths lead now.
@@ -42,14 +47,14 @@ pub Unavailable is Shown {
   }
 }
 
-pub fn Output.open(folder: Path) -> Output {
+pub fn Output.open(folder: Path, has_origins: Bool = false) -> Output {
   refuse_other_files(folder)
   io.make_folders(folder)
   hold = take_hold(folder)
 
   // The service is told the path once, so publishing mustn't follow a link that's swapped later.
   real_folder = io.real_path(folder)
-  Output { folder: disk.path_of(real_folder), real_folder, hold }
+  Output { folder: disk.path_of(real_folder), real_folder, hold, has_origins }
 }
 
 fn refuse_other_files(folder: Path) {
@@ -109,7 +114,11 @@ fn Output.file(self, name: Str) -> Path { @folder.inside(name) else panic("it's 
 // Replaces the published file in one step. After a failure it has the old text or the new. If it
 // may be the operator's own, it isn't replaced just to add or drop comments.
 pub fn Output.publish(self, approved: Approved, may_be_theirs: Bool = false) -> Published {
-  claim before io.save(_, text, is_durable) { text == approved.text.bytes and is_durable }
+  claim before io.save(_, text, is_durable) {
+    text == if @has_origins { origins.render(approved.settings).bytes } else { approved.text.bytes }
+      and is_durable
+  }
+
   claim before io.save(path, _, _) {
     is_file_in(@real_folder, "settings.conf", path) and path.display() == @published()
   }
@@ -121,14 +130,49 @@ pub fn Output.publish(self, approved: Approved, may_be_theirs: Bool = false) -> 
         or (may_be_theirs and Output.has_values(values: approved.settings.values) returned true))
   }
 
-  is_spared = may_be_theirs and @has_values(approved.settings.values)
-  @confirm()
-  if not is_spared { io.save(@file(published_name), approved.text) }
+  if may_be_theirs and @has_values(approved.settings.values) {
+    @confirm()
+  } else if @has_origins {
+    @save_published(origins.render(approved.settings))
+  } else {
+    @save_published(approved.text)
+  }
+
   Published { settings: approved.settings }
+}
+
+// Brings the comments of --origins up to date, if the published file has just these values. The
+// checker isn't asked, since it's never given the comments.
+pub fn Output.update_origins(self, settings: Settings) {
+  claim before io.save(path, text, is_durable) {
+    @has_origins
+      and is_file_in(@real_folder, "settings.conf", path)
+      and text == origins.render(settings).bytes
+      and is_durable
+  }
+
+  claim before io.save(_, _, _) {
+    Output.has_values(values: settings.values) returned true and Output.confirm returned _
+  }
+
+  if not @has_origins { return }
+
+  text = origins.render(settings)
+  if not @holds(text) and @has_values(settings.values) { @save_published(text) }
+}
+
+fn Output.save_published(self, text: Str) {
+  @confirm()
+  io.save(@file(published_name), text)
 }
 
 // Whether the published file has exactly this text. If it can't be read, it needs publishing again.
 pub fn Output.holds(self, text: Str) -> Bool { @file_is(published_name, text) }
+
+// Whether these values are published, even if their comments are out of date.
+pub fn Output.is_published(self, values: Values) -> Bool {
+  if @has_origins { @has_values(values) } else { @holds(effective.render(values)) }
+}
 
 pub fn Output.has_published_file(self) -> Bool { not @file_is(published_name, none) }
 

@@ -251,6 +251,9 @@ fn Watcher.catch_up(
       and @update(child, edit live, owed) is not none
     if not is_still_owed { unsignaled = none }
     @keep_record()
+
+    // This comes last, so that comments that can't be saved hold up nothing else.
+    if rejection is none { @output.update_origins(reading.settings) }
     none
   } catch e {
     if e is TrialFailed(failed) { fail failed }
@@ -261,7 +264,7 @@ fn Watcher.catch_up(
 }
 
 fn Watcher.is_published(self, settings: read Settings?) -> Bool {
-  settings is some(given) and @output.holds(effective.render(given.values))
+  settings is some(given) and @output.is_published(given.values)
 }
 
 fn Watcher.fail_trial(edit self, live: Settings, reason: Str, rescan_requests: SignalQueue) {
