@@ -8,7 +8,12 @@ pub data Assignment { name: Text, value: Text, place: Place }
 // All that a service sees. Two of these are equal whatever order their names were set in.
 pub type Values = Map<Text, Text>
 
-pub type Settings { pub readonly values: Values, pub readonly places: Map<Text, Place> }
+pub type Settings {
+  pub readonly values: Values,
+  pub readonly places: Map<Text, Place>,
+  // If so, the places are in the published file, and not in the operator's.
+  pub readonly is_from_earlier_run: Bool,
+}
   claim every name: Text { @values.has(name) == @places.has(name) }
   claim has_no_line_breaks(@values)
 
@@ -22,7 +27,7 @@ pub spec fn winner(assignments: [Assignment], name: Text) -> Assignment? {
   if last.name == name { last } else { winner(assignments[..assignments.size - 1], name) }
 }
 
-pub fn combine(assignments: [Assignment]) -> Settings {
+pub fn combine(assignments: [Assignment], is_from_earlier_run: Bool = false) -> Settings {
   claim every name: Text { result.values.get(name) == winner(assignments, name)?.value }
   claim every name: Text { result.places.get(name) == winner(assignments, name)?.place }
 
@@ -36,7 +41,7 @@ pub fn combine(assignments: [Assignment]) -> Settings {
     places[assignment.name] = assignment.place
   }
 
-  Settings { values, places }
+  Settings { values, places, is_from_earlier_run }
 }
 
 // Two lists of assignments have the same effect if they differ only in where their lines are, as
@@ -120,7 +125,8 @@ pub fn names_in_order(values: Values) -> List<Text> {
 // The line that publishes a value, without its line break.
 pub spec fn line_of(name: Text, value: Text?) -> [u8] { name.bytes + " = " + (value else "").bytes }
 
-// The published file. It has no comments, so that the same values always give the same bytes.
+// What the checker is given, and what's published without --origins. It has no comments, so that
+// the same values always give the same bytes.
 pub fn render(values: Values) -> Text {
   // It has a whole line for each value, in the order of `names_in_order`, and nothing else.
   claim if has_no_line_breaks(values) {

@@ -1766,3 +1766,59 @@ test "a signal that's owed outlasts a move of its lines and a bad edit" with sce
     expect Seen.loads() == [v1_origins, v2_origins.replace("site.conf:1", "site.conf:2")]
   })
 }
+
+const v1_earlier = """
+  # from an earlier run
+  mode = ok
+  # from an earlier run
+  name = "a # b"
+  # from an earlier run
+  port = 8081
+
+  """
+
+test "a start on rejected files says that the values are from an earlier run, until they're mended"
+    with scenarios {
+  with_sites(() => {
+    line = each(run_line, trial_line)
+    first = start_watcher(each(line, with_origins(line)))
+    wait(each(0s, 3s))  // A trial has passed after that.
+    stop(first)
+    save("app.conf", app_conf + each("oops", "mode = bad"))
+    second = start_watcher(with_origins(each(run_line, trial_line)))
+    expect loads()[1..] == [v1_earlier]
+
+    stop(second)
+    _ = start_watcher(with_origins(line))
+    expect loads()[1..] == [v1_earlier, v1_earlier]
+
+    save("app.conf", app_conf)
+    expect loads().size == 3 and read_file("out/settings.conf") == v1_origins
+  })
+}
+
+test "a value from an earlier run that goes missing is reported at its line in settings.conf"
+    with scenarios {
+  with_sites(() => {
+    line = each(run_line, trial_line)
+    first = start_watcher(each(line, with_origins(line)))
+    wait(3s)
+    stop(first)
+    save("app.conf", "mode = odd\nport = 8081")
+    has_origins = each(false, true)
+    _ = start_watcher(if has_origins { with_origins(line) } else { line })
+    number = if has_origins { 4 } else { 2 }
+    expect read_file("out/settings.conf")?.lines().get(number - 1) == `name = "a # b"`
+    expect read_file("out/rejected.txt")?.contains("out/settings.conf:{number}: name was") == true
+  })
+}
+
+test "--origins adds no comments to a settings.conf that may be mine" with scenarios {
+  with_sites(() => {
+    stop(start_watcher())
+    save("out/settings.conf", "port = 1\n")
+    _ = start_watcher(with_origins(each(run_line, trial_line)).replace("app.", "out/settings."))
+    wait(20m)
+    expect read_file("out/settings.conf") == "port = 1\n" and loads() == [v1_plain, "port = 1\n"]
+  })
+}

@@ -17,6 +17,7 @@ pub fn render(settings: Settings) -> Text {
 
 // A file's name is escaped as in a report, or a line break in it could add a setting.
 fn comment(settings: Settings, name: Str) -> Text {
+  if settings.is_from_earlier_run { return earlier_run_comment }
   "# {system.unquoted_line("{settings.places[name]}")}"
 }
 
@@ -31,13 +32,14 @@ pub fn is_comment(line: [u8]) -> Bool {
 
 // Values that an earlier run kept, which no longer have a line in the operator's files. Each is
 // placed at the line that it has when it's published as `file`. Returns none if one isn't a line.
-pub fn from_earlier_run(values: Values, file: Str) -> Settings? {
+pub fn from_earlier_run(values: Values, file: Str, has_origins: Bool) -> Settings? {
   var assignments = List<Assignment>()
   for at, name in effective.names_in_order(values) {
     value = values[name]
     if name.has('\n') or value.has('\n') { return none }
-    assignments.push(Assignment { name, value, place: Place { file, line: at + 1 } })
+    line = if has_origins { 2 * (at + 1) } else { at + 1 }
+    assignments.push(Assignment { name, value, place: Place { file, line } })
   }
 
-  effective.combine(assignments)
+  effective.combine(assignments, is_from_earlier_run: true)
 }

@@ -186,7 +186,7 @@ pub fn Output.last_published(self) -> Settings? {
   }
 
   if effective.render(values).bytes != text { return none }
-  origins.from_earlier_run(values, @published())
+  origins.from_earlier_run(values, @published(), @has_origins)
 }
 
 // The published file, less the comments of --origins if every line has one. They don't count toward

@@ -59,8 +59,9 @@ pub fn Record.encode_trusting(self, settings: Settings) -> Text {
 
 // Returns none if it's damaged. Each trusted value is placed at the line that it has when it's
 // published as `published_file`.
-pub fn Record.decode(text: [u8], published_file: Str) -> Record? {
+pub fn Record.decode(text: [u8], published_file: Str, has_origins: Bool = false) -> Record? {
   saved = json.decode_saved<Saved>(text) catch _ { return none }
   values = saved.trusted else return Record { trusted: none, bars: saved.bars }
-  Record { trusted: try origins.from_earlier_run(values, published_file), bars: saved.bars }
+  trusted = try origins.from_earlier_run(values, published_file, has_origins)
+  Record { trusted, bars: saved.bars }
 }

@@ -35,7 +35,7 @@ pub fn Trials.open(take terms: Terms?, output: Output) -> Trials {
   record = if terms is none {
     Record.new()
   } else if output.read_record() is some(saved) {
-    Record.decode(saved, output.published()) else fail DamagedRecord {}
+    Record.decode(saved, output.published(), output.has_origins) else fail DamagedRecord {}
   } else {
     Record.new(output.last_published())
   }
