@@ -1822,3 +1822,82 @@ test "--origins adds no comments to a settings.conf that may be mine" with scena
     expect read_file("out/settings.conf") == "port = 1\n" and loads() == [v1_plain, "port = 1\n"]
   })
 }
+
+const origins_trial_line = "run --origins --settings app.conf --check checker --out out "
+  + "--warm-up 1s --rescan 5m --trial 2s --health health service"
+
+// The service is running with --origins, and the settings of v1 are trusted.
+fn with_v1_trusted(scene: fn(HostProcess)) {
+  with_sites(() => {
+    watcher = start_command(origins_trial_line)
+    wait(5s)
+    expect Seen.loads() == [v1_origins] and passes(watcher) == 1
+    scene(watcher)
+  })
+}
+
+test "going back restores the comments, and a later run says that they're from an earlier one"
+    with scenarios {
+  with_v1_trusted(watcher => {
+    link("cur", "v3")
+    v3_origins = v2_origins.replace("v2", "v3").replace("fast", "crash")
+    expect loads() == [v1_origins, v3_origins, v1_origins] and starts(watcher) == 2
+
+    stop(watcher)
+    save("app.conf", "{app_conf}oops\n")
+    _ = start_watcher(origins_trial_line)
+    expect loads()[3..] == [v1_earlier]
+  })
+}
+
+test "going back gives the comments that the settings last had" with scenarios {
+  with_v1_trusted(_ => {
+    save("app.conf", "\n{app_conf}")
+    wait(1s)
+    save("app.conf", "\n\n{app_conf}mode = {each("sick", "crash")}")
+    wait(20m)
+    expect Seen.loads()[2..] == [v1_with_name_at(5)]
+    expect read_file("out/settings.conf") == v1_with_name_at(5)
+  })
+}
+
+test "going back gives the last comments even if the service was never told of them"
+    with scenarios {
+  with_v1_trusted(watcher => {
+    save("app.conf", "{app_conf}mode = lazy fade")
+    wait(1s)
+    Exec.signal.answer_next(:failed(:denied))
+    save("app.conf", "\n{app_conf}")
+    wait(1s)
+    expect read_file("out/settings.conf") == v1_with_name_at(5)
+    wait(2s)
+    expect Seen.loads()[2..] == [v1_with_name_at(5)] and starts(watcher) == 2
+  })
+}
+
+test "a comment that moves during a trial doesn't extend it, and is trusted with its values"
+    with scenarios {
+  with_v1_trusted(watcher => {
+    link("cur", "v2")
+    wait(1s)
+    save("v2/site.conf", "\nmode = fast")
+    expect_pass_after(1200ms, watcher)
+    link("cur", "v3")
+    expect loads()[3..] == [v2_origins.replace("site.conf:1", "site.conf:2")]
+  })
+}
+
+test "settings from an earlier run only go back with lines if my files have given them since"
+    with scenarios {
+  with_v1_trusted(watcher => {
+    stop(watcher)
+    link("cur", "v2")
+    _ = start_command(origins_trial_line)
+    wait(1300ms)
+    is_given = each(false, true)
+    if is_given { link("cur", "v1") }
+    wait(500ms)
+    link("cur", "v3")
+    expect loads().last() == if is_given { v1_origins } else { v1_earlier }
+  })
+}

@@ -83,7 +83,8 @@ pub fn Trials.begin(edit self, live: Settings, delay: Duration = 0s) {
   @note_lines(live)
 }
 
-// Keeps up with where the trusted values are set, for a report on one that goes missing.
+// Keeps up with where the trusted values are set, for their comments and for a report on one that
+// goes missing.
 pub fn Trials.note_lines(edit self, settings: Settings) {
   claim @record.trusted?.values == (old @record).trusted?.values
 

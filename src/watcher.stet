@@ -486,6 +486,9 @@ fn Watcher.publish_if_good(
       prove last Checker.check returned :approved(latest) and identical(latest, approved)
       prove identical(approved.settings, reading.settings)
 
+      // Going back has to find these lines, even if the service is never told of them.
+      @trials.note_lines(reading.settings)
+
       // With no record, the next run would trust whatever this one published.
       @keep_record()
       :published(@output.publish(approved, may_be_theirs: reading.leads_into_out))
