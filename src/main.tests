@@ -741,23 +741,29 @@ type Deploy =
   | set_port(Release, Value?)
   | add_comment
   | toggle_typo
-  | restart
+  | restart(has_origins: Bool)
 
 type Deploys = List<Deploy> where it.size <= 8
 
-test "the service's loads match a model of the spec" (deploys: Deploys) with scenarios {
+test "the service's loads match a model of the spec" (has_origins: Bool, deploys: Deploys)
+    with scenarios {
   with_machine(() => {
     var current = Release.v1, default = Value.one, comments = 0, has_typo = false
     var ports: [Value?; 2] = [none, :two]
     var expected = List<Text>(), watcher: HostProcess? = none, written = Map<Text, Text>()
-    for deploy in [Deploy.restart] + deploys {
+    var line: Text = run_line, last_good = "", origin = ""
+    for deploy in [Deploy.restart(has_origins)] + deploys {
       match deploy {
         :swap(release) => current = release
         :set_default(value) => default = value
         :set_port(release, value) => if release is not :gone { ports[Int(release)] = value }
         :add_comment => comments += 1
         :toggle_typo => has_typo = not has_typo
-        :restart => if watcher.take() is some(running) { stop(running) }
+        :restart(has_option) => {
+          if watcher.take() is some(running) { stop(running) }
+          line = if has_option { with_origins() } else { run_line }
+          origin = "from an earlier run"
+        }
       }
 
       // Only what differs is written, so that each deploy has to be noticed by its own watch.
@@ -769,7 +775,7 @@ test "the service's loads match a model of the spec" (deploys: Deploys) with sce
 
       for path, contents in written { save_if_different(path, contents) }
       if deploy is :swap(_) { link("current", current.name) }
-      if watcher is none { watcher = start_watcher() }
+      if watcher is none { watcher = start_watcher(line) }
 
       effective: Value? = if has_typo or current is :gone {
         none
@@ -778,15 +784,20 @@ test "the service's loads match a model of the spec" (deploys: Deploys) with sce
       }
 
       is_good = effective is some(:one | :two)
-      last_good = if is_good {
-        "port = {effective?.name else ""}\n"
-      } else {
-        expected[expected.size - 1]
+      had = last_good
+      if is_good {
+        last_good = "port = {effective?.name else ""}\n"
+        origin = if ports[Int(current)] is none {
+          "/here/app.conf:{comments + 1}"
+        } else {
+          "/here/{current.name}/site.conf:1"
+        }
       }
 
-      if deploy is :restart or expected.last() != last_good { expected.push(last_good) }
+      published = if line == run_line { last_good } else { "# {origin}\n{last_good}" }
+      if deploy is :restart(_) or had != last_good { expected.push(published) }
 
-      expect loads() == expected
+      expect loads() == expected and read_file("out/settings.conf") == published
       expect (read_file("out/rejected.txt") is none) == is_good
       expect written.all((path, contents) => read_file(path) == contents)
     }
@@ -813,8 +824,8 @@ const trial_line = "run --settings app.conf --check checker --out out --warm-up 
 fn settings_with(mode: Str) -> Text { "mode = {mode}\nport = 1\n" }
 
 // Sets the mode, and waits until a quick check of it is over.
-fn write(mode: Str) {
-  save("app.conf", "port = 1\nmode = {mode}\n")
+fn write(mode: Str, blank_lines: Size = 0) {
+  save("app.conf", "\n".repeat(blank_lines) + "port = 1\nmode = {mode}\n")
   wait(300ms)
 }
 
@@ -824,7 +835,9 @@ fn modes() -> List<Text> { Seen.loads().map(text => mode_in(text)) }
 // The mode that was published at each run of the health program.
 fn examined() -> List<Text> { Seen.exams().map(text => mode_in(text)) }
 
-fn mode_in(published: Str) -> Text { copy published.lines()[0].trim_prefix("mode = ") }
+fn mode_in(published: Str) -> Text {
+  copy without_comments(published).lines()[0].trim_prefix("mode = ")
+}
 
 fn passes(watcher: HostProcess) -> Int { watcher.stderr().count("the settings passed their trial") }
 
@@ -1439,10 +1452,12 @@ type Step =
   | stop
   | kill
   | run_without_trial
+  | move_lines
+  | toggle_origins
 
 type Steps = List<Step> where it.size <= 10
 
-// The ticket's rules, for a watcher that has had time to act on each step.
+// The rules of trials and of --origins, for a watcher that has had time to act on each step.
 type Model {
   files: Mode = :ok,
   is_up: Bool = false,
@@ -1451,6 +1466,22 @@ type Model {
   trusted: Mode? = none,
   barred: Set<Mode> = Set(),
   loads: List<Text> = [],
+  has_origins: Bool,
+  // How far the lines have moved: now, and when the files gave these values in this run, if they
+  // did.
+  shift: Size = 0,
+  published_shift: Size? = none,
+  trusted_shift: Size? = none,
+}
+
+fn Model.published_text(self) -> Text? {
+  mode = (try @published).name
+  if not @has_origins { return settings_with(mode) }
+  comments = [2, 1].map(line => {
+    @published_shift.map(shift => "# /here/app.conf:{line + shift}") else "# from an earlier run"
+  })
+
+  "{comments[0]}\nmode = {mode}\n{comments[1]}\nport = 1\n"
 }
 
 fn Model.is_rejected(self) -> Bool { @files is :bad or @barred.has(@files) }
@@ -1464,6 +1495,7 @@ fn Model.give(edit self, mode: Mode) {
 fn Model.go_back(edit self, failed: Mode) -> Bool {
   trusted = @trusted else return false
   @barred.add(failed)
+  @published_shift = @trusted_shift
   @give(trusted)
   true
 }
@@ -1471,7 +1503,13 @@ fn Model.go_back(edit self, failed: Mode) -> Bool {
 fn Model.stop(edit self) { (@is_up, @live) = (false, none) }
 
 fn Model.catch_up(edit self) {
+  if not @is_up { (@published_shift, @trusted_shift) = (none, none) }
   @is_up = true
+  if not @is_rejected() {
+    @published_shift = @shift
+    if @trusted == @files { @trusted_shift = @shift }
+  }
+
   wanted = if @is_rejected() { @live else @trusted else @published } else { @files }
   if wanted is some(mode) and @live != mode { @give(mode) }
 }
@@ -1479,7 +1517,11 @@ fn Model.catch_up(edit self) {
 fn Model.wait_out(edit self) {
   mode = @live else return
   if @trusted == mode { return }
-  if mode is :sick { _ = @go_back(mode) } else { @trusted = mode }
+  if mode is :sick {
+    _ = @go_back(mode)
+  } else {
+    (@trusted, @trusted_shift) = (mode, @published_shift)
+  }
 }
 
 fn Model.run_without_trial(edit self) {
@@ -1489,33 +1531,42 @@ fn Model.run_without_trial(edit self) {
   @barred.clear()
 }
 
-test "with trials, the service's loads match a model of the ticket" (steps: Steps) with scenarios {
+test "with trials, the service's loads match a model of the ticket" (
+  has_origins: Bool,
+  steps: Steps,
+) with scenarios {
   set_time_limit(120s)
   with_machine(() => {
     // No ten steps add up to a trial, unless one of them waits for it.
     line = trial_line.replace("--trial 2s", "--trial 2m")
-    var model = Model {}, watcher: HostProcess? = none
+    var model = Model { has_origins }, watcher: HostProcess? = none
     for step in steps {
       match step {
         :write(mode) | :write_and_wait(mode) => model.files = mode
         :wait_out => {}
+        :move_lines => model.shift += 1
         :hang_up => if model.is_up and watcher is some(running) {
           running.signal(:hup)
           model.barred.clear()
         }
-        :stop | :kill | :run_without_trial => if model.is_up and watcher is some(running) {
+        :stop | :kill | :run_without_trial | :toggle_origins => if model.is_up
+            and watcher is some(running) {
           if step is :kill { kill(running) } else { stop(running) }
           model.stop()
         }
       }
 
-      write(model.files.name)
+      if step is :toggle_origins { model.has_origins = not model.has_origins }
+      write(model.files.name, model.shift)
       if step is :run_without_trial {
-        stop(start_watcher(run_line))
+        stop(start_watcher(if model.has_origins { with_origins() } else { run_line }))
         model.run_without_trial()
       }
 
-      if not model.is_up { watcher = start_command(line) }
+      if not model.is_up {
+        watcher = start_command(if model.has_origins { with_origins(line) } else { line })
+      }
+
       wait(4s)
       model.catch_up()
       if step is :wait_out | :write_and_wait(_) {
@@ -1524,7 +1575,7 @@ test "with trials, the service's loads match a model of the ticket" (steps: Step
       }
 
       expect modes() == model.loads and (watcher?.exit_code() is none) == model.is_up
-      expect read_file("out/settings.conf") == model.published.map(mode => settings_with(mode.name))
+      expect read_file("out/settings.conf") == model.published_text()
       expect (read_file("out/rejected.txt") is not none) == model.is_rejected()
     }
   })
@@ -1823,8 +1874,7 @@ test "--origins adds no comments to a settings.conf that may be mine" with scena
   })
 }
 
-const origins_trial_line = "run --origins --settings app.conf --check checker --out out "
-  + "--warm-up 1s --rescan 5m --trial 2s --health health service"
+const origins_trial_line = with_origins(trial_line)
 
 // The service is running with --origins, and the settings of v1 are trusted.
 fn with_v1_trusted(scene: fn(HostProcess)) {
@@ -1899,5 +1949,31 @@ test "settings from an earlier run only go back with lines if my files have give
     wait(500ms)
     link("cur", "v3")
     expect loads().last() == if is_given { v1_origins } else { v1_earlier }
+  })
+}
+
+// `fake_service` expects all the values that it loads to have passed the checker.
+test "whatever fails, a comment names the line that gave its value, and ends up with the latest"
+    with scenarios {
+  set_time_limit(120s)
+  with_sites(() => {
+    moved = v1_origins.replace("v1", "v4")
+    save("v4/site.conf", "port = 8081\nmode = ok\n")
+    watcher = start_watcher(with_origins())
+    simulate(
+      () => for release in ["v2", "v1", "v4"] {
+        put_link("cur", release) catch _ {}
+        wait(1s)
+      }
+    )
+
+    possible: List<Text> = [v1_origins, v2_origins, moved]
+    expect read_file("out/settings.conf") is some(text) and possible.has(text)
+    link("cur", "v4")
+    wait(6m)
+    if watcher.exit_code() is not none { _ = start_watcher(with_origins()) }
+    expect Seen.loads().all(text => possible.has(text))
+    expect without_comments(Seen.loads().last() else "") == v1_plain
+    expect read_file("out/settings.conf") == moved
   })
 }
