@@ -67,3 +67,25 @@ for loads in 4 5; do
   kill -KILL $watcher
   wait $watcher || true
 done
+
+# With long paths, the comments of --origins take settings.conf past 64 MiB. A start still goes by it.
+long=$(printf 'release%.0s' $(seq 20))
+mv v1 "$long"
+ln -s "$long" v1
+sed -i '$d' v1/7.conf
+start_watcher --settings v1/0.conf --origins ./service
+wait_for has_loads 6
+[ "$(wc -c < out/settings.conf)" -gt $((64 << 20)) ]
+grep -v '^#' out/settings.conf | cmp - trusted
+
+printf '\nz = 2\n' > v2/last.conf
+wait_for grep -q 'v2/last.conf:2$' out/settings.conf
+"$PROGRAM" show --origins v1/0.conf | cmp - out/settings.conf
+kill $watcher
+wait $watcher || true
+has_loads 6
+
+echo oops > v2/last.conf
+start_watcher --settings v1/0.conf --origins ./service
+wait_for has_loads 7
+grep -vx '# from an earlier run' out/settings.conf | cmp - trusted
