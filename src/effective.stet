@@ -150,7 +150,7 @@ pub fn render(values: Values) -> Text {
   text
 }
 
-proof fn add_line(text: [u8], line: [u8]) {
+pub proof fn add_line(text: [u8], line: [u8]) {
   spec lines = text.parts('\n')
   claim if (text.is_empty() or text.last() == '\n') and not line.has('\n') {
     (text + line + ['\n']).parts('\n') == lines[..lines.size - 1] + [line, []]

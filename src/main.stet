@@ -20,7 +20,7 @@ import ./source { Source }
 import ./trials { Terms, Trials }
 import ./watcher { Watcher }
 
-// Nothing is published but what the checker has just approved.
+// No values are published but those that the checker has just approved.
 claim before Output.publish(_, approved, _) {
   last Checker.check returned :approved(latest) and identical(latest, approved)
 }

@@ -66,6 +66,9 @@ pub fn Watcher.run(edit self, rescan_requests: SignalQueue) -> exec.StopResult? 
   claim never uses Checker.check except [Watcher.publish_if_good]
   claim never uses Output.publish except [Watcher.publish_if_good]
 
+  // So does every update of the comments.
+  claim never uses Output.update_origins except [Watcher.catch_up]
+
   // Settings that haven't been checked yet go in another file.
   claim before Checker.check(_, _, file) {
     output.is_file_in(out.real_folder, "candidate.conf", file)
@@ -240,6 +243,11 @@ fn Watcher.catch_up(
   edit live: Settings,
   edit unsignaled: Reading?,
 ) -> Text? {
+  // The comments are only updated from a reading that's been accepted.
+  claim before Output.update_origins(_, settings) {
+    any Watcher.update(_, _, _, accepted) returned none { identical(settings, accepted.settings) }
+  }
+
   reading = try @trials.attend(@output, Subject { child, live }, () => @source.read_settled())
   {
     rejection = @update(child, edit live, reading)
