@@ -156,5 +156,6 @@ pub proof fn add_line(text: [u8], line: [u8]) {
     (text + line + ['\n']).parts('\n') == lines[..lines.size - 1] + [line, []]
   }
 
+  // The text splits at its last line break, which leaves an empty part for the new line to fill.
   if text.size > 0 { parts_join(text[..text.size - 1], '\n', []) }
 }

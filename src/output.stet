@@ -131,7 +131,7 @@ pub fn Output.publish(self, approved: Approved, may_be_theirs: Bool = false) -> 
   }
 
   if may_be_theirs and @has_values(approved.settings.values) {
-    @confirm()
+    @confirm()  // Or those values may be in a folder that isn't this watcher's.
   } else if @has_origins {
     @save_published(origins.render(approved.settings))
   } else {

@@ -66,7 +66,7 @@ pub fn Watcher.run(edit self, rescan_requests: SignalQueue) -> exec.StopResult? 
   claim never uses Checker.check except [Watcher.publish_if_good]
   claim never uses Output.publish except [Watcher.publish_if_good]
 
-  // So does every update of the comments.
+  // The same goes for an update of the comments alone.
   claim never uses Output.update_origins except [Watcher.catch_up]
 
   // Settings that haven't been checked yet go in another file.
