@@ -47,3 +47,51 @@ I put these six slips in one scratch copy, and `stet prove` still passed. README
 - The main loop acts on files that haven't settled.
 - A reading stops at a bad line, and so misses other includes.
 - `--origins` does the opposite of what's asked.
+
+## 2027-01-06, second review, of d9fb00c
+The code is the same, so I looked elsewhere, and didn't try the findings above again. These went right in the built program:
+- 2,000 releases by Kubernetes-style `..data` links and by exchanging folders. None of the 1,908 loads mixed the two sides of a swap, and no descriptors, watches or children piled up.
+- Link loops, dangling links that are mended, writes through a hard link, and a chain of 30,000 files that each include the next twice (0.5 s).
+- A start with SIGCHLD ignored or the standard streams closed, the service's environment and umask, and keeping the owner and ACL of settings.conf.
+- Saves that fail under a limit on file size, an empty trusted set, several SIGHUPs just before a failure, and one watcher as the service of another.
+
+I also tried files that are written in pieces, restarts while the service is stopping, failures around going back, and closing the terminal, which gave what's below. I didn't try a really full disk, a power cut or running as any user but root.
+
+### Bugs, worst first
+**1. Part of a file reaches the service, though the file never stays the same for `--settle`.**
+- Input: app.conf has `auth = off` and `include site.conf`, and site.conf has `auth = on`. The checker accepts both values. With the watcher running on `--settle 1s`, rewrite site.conf:
+  ```sh
+  : > site.conf
+  for i in $(seq 20); do echo "# note $i" >> site.conf; sleep 0.1; done
+  echo 'auth = on' >> site.conf
+  ```
+- Right answer: no reload. The file grew every 0.1 s, and `--help` calls `--settle` "how long the files have to stay the same". Rule 1 says "never part of a file", and in the end only comments were added. NOTES.md's weaker "two readings agree" is met, but only if it means their values.
+- What it did: the service was signaled and loaded `auth = off`, and then `auth = on` again, with no warning, in 5 tries of 5. The default `--settle` did the same in 3 of 3, when the first six lines came 80 ms apart and repeated values from app.conf. If each line changes a value, it rightly waits for the end.
+
+**2. A restart after a kill runs two copies of the service, which can bar good values and leave no service.**
+- Input: the service listens on a port, and takes 3 s to exit after SIGTERM. Run with `--trial 2s --warm-up 400ms`, and let `a = 1` pass. Write `a = 2`. During its trial, kill the watcher by SIGKILL, and start it again 1 s later, as a supervisor would.
+- Right answer: one service at a time for an `--out` folder, and no bar on `a = 2`. README.md says that stopping the watcher fails nothing. It also says that any failure counts against the values, but the watcher caused this one.
+- What it did: it started a service while the old one was still within its `--stop-timeout`. That failed with "Address already in use", so `a = 2` was barred. The service on the trusted settings failed likewise, and the watcher exited with 1. A later start still refused `a = 2`. Two Ctrl-Cs and a restart also gave two services at once, without `--trial`.
+
+**3. When the checker rejects the trusted settings, the log names a line that now has something else.**
+- Input: the checker prints `cert: no such file` and exits with 1 if that file is missing. With `--trial 1s`, let app.conf pass with `cert = old.pem` and `port = 80`. Rewrite it as `port = crash` and `cert = new.pem`, in that order, and remove old.pem. new.pem exists, and the service exits on `crash`.
+- Right answer: the complaint is about the trusted `cert = old.pem`, which no line of app.conf has now. So it should name none of them, or say that the line is from an earlier version.
+- What it did: under "can't go back to the trusted settings", it logged `D/app.conf:1: cert: no such file`. That line is `port = crash`, and the file's own `cert` is good. In another run, where the checker printed nothing, the trusted `a = 1` was logged as `D/app.conf:1: a is new`.
+
+**4. The report drops the start of a complaint.**
+- Input: the checker rejects `a = 1` with `echo "$1:1: ',' expected"`, which has README.md's form `PATH:3: why`.
+- Right answer: `D/app.conf:1: a: ',' expected`, as it gives for `1: ',' expected`.
+- What it did: `D/app.conf:1: a: expected`. Likewise, `':' is not allowed` became `a: is not allowed`, which says something else, and `"http" is not a number` became `http" is not a number`.
+
+### For the owner to decide
+I saw each of these. The notes allow them or say nothing, but they could hurt a user.
+
+1. **Closing the watcher's terminal lifts every bar,** since that sends SIGHUP. The service loaded the barred values and crashed again, though nobody had asked for that (rule 8). `nohup` has the first review's bug 1.
+2. **Nothing protects the service once it's back on the trusted values.** With a value that kills it 2 s after loading, I undid my edit after 1 s. That ended the trial, so the watcher exited with the service, and didn't start it again. And a service that hung on bad values stayed hung after "went back to the trusted settings", with no further health check.
+3. **Values can become trusted without being loaded.** With no `--health`, a service that was paused by SIGSTOP passed a whole trial of `a = crash`. It crashed when it resumed, and the good values were no longer kept.
+4. **Removing an old release can take away both the way back and the bar.** After bug 3, a restart loaded `port = crash` and exited again. With app.conf broken too, it waited with no service, and didn't log that the checker had rejected the trusted settings.
+5. **A crash is forgotten if the watcher is stopped while the service's workers linger.** The service exited with 3 in its trial, I sent the watcher SIGTERM over a second later, and nothing was barred.
+6. **A harmless warning hides the line at fault.** I removed `key`, and the checker printed `old: is deprecated` and `key: is required`. The only line that the report named was that of `old`.
+7. **A log that nobody reads stalls the watcher.** With its standard error on a full pipe, an edit wasn't taken up, and SIGTERM took 16 s with `--stop-timeout 1s`.
+8. **An include can silently give the wrong files.** With `include d/*`, an editor's backup d/a~ overrides d/a. `include d/*.conf;` and `include-optional d/a d/2-a` include nothing, and `show` exits with 0.
+9. **A health script with no `#!` line isn't refused at the start.** It fails the next good values, which are barred.
