@@ -10,6 +10,19 @@ pub fn put_file(path: Str, contents: Str) {
   io.save(system.any_path(path), contents)
 }
 
+// Opens a file, adds to it and closes it, as a shell's `>>` does, or with `empties`, its `>`.
+pub fn write_in_place(path: Path, text: Str, empties: Bool = false) {
+  {
+    file = io.open_to_write(path, durable: false)
+    if empties { file.resize(0) }
+    file.add(text)
+    _ = take file
+    _ = io.exists(path)  // The fake disk only reports the close at its next call.
+  } catch e {
+    panic("{e}")
+  }
+}
+
 // Replaces a link in one step, as `ln -s` and then `mv -T` do.
 pub fn put_link(path: Str, target: Str) {
   make_parent(path)

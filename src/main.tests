@@ -5,7 +5,7 @@ import tasks
 import server/scenarios {
   CommandResult, HostProcess, read_file, run_command, set_disk_fault, start_command, wait,
 }
-import ./helpers { put_file, put_link }
+import ./helpers { put_file, put_link, write_in_place }
 
 // What the other programs have seen.
 shared port Seen = Sightings { add_load, loads, add_check, checks, add_exam, exams, last_load }
@@ -311,6 +311,45 @@ test "half of a file isn't used, at whatever moment its rewrite starts" with sce
     if operation == 80 { expect second is none }  // So no moment was left out.
     if take second is some(file) { finish_rewrite(file) }
     expect loads() == ["host = a\nport = 80\n"]
+  })
+}
+
+// Empties site.conf, and writes it again as a script would with `>>`. Its last line is `auth = on`,
+// and that value has to stay published.
+fn rewrite_by_lines(line: Str, count: Int, pause: Duration) {
+  write_in_place("site.conf", "", empties: true)
+  wait(25ms)  // Or the lines would come at the very moments of the readings.
+  for _ in 0..count {
+    write_in_place("site.conf", "{line}\n")
+    wait(pause)
+    expect read_file("out/settings.conf") == "auth = on\n"
+  }
+
+  write_in_place("site.conf", "auth = on\n")
+}
+
+fn with_auth_on(line: Str, scene: fn()) {
+  with_machine(() => {
+    save("app.conf", "auth = off\ninclude site.conf\n")
+    save("site.conf", "auth = on\n")
+    _ = start_watcher(line)
+    scene()
+    expect loads() == ["auth = on\n"] and read_file("out/rejected.txt") is none
+  })
+}
+
+test "a file that's rewritten line by line isn't used while it only has comments" with scenarios {
+  with_auth_on(run_line.replace("service", "--settle 1s service"), () => {
+    rewrite_by_lines("# note", 20, 100ms)
+  })
+}
+
+test "a file that keeps getting the same value is reported by name, and isn't used" with scenarios {
+  with_auth_on(run_line, () => {
+    rewrite_by_lines("auth = off", 120, 50ms)
+    expect read_file("out/rejected.txt") is some(report)
+      and report.contains("keeps changing")
+      and report.contains("/here/site.conf")
   })
 }
 

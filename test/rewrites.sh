@@ -25,3 +25,31 @@ diff - loads <<'END'
 a = 1;b = 1
 a = 2;b = 2
 END
+
+# A script rewrites a file line by line, and its first lines change no value.
+kill $watcher
+wait $watcher || true
+rm loads
+printf 'auth = off\ninclude site.conf\n' > app.conf
+echo 'auth = on' > site.conf
+
+start_watcher --settings app.conf --settle 1s ./service
+wait_for has_loaded 'auth = on'
+: > site.conf
+for i in $(seq 20); do echo "# note $i" >> site.conf; sleep 0.1; done
+echo 'auth = on' >> site.conf
+sleep 3
+has_loads 1
+
+# This one goes on until it's reported.
+kill $watcher
+wait $watcher || true
+start_watcher --settings app.conf --settle 500ms ./service
+wait_for has_loads 2
+: > site.conf
+add_until_reported() { echo 'auth = off' >> site.conf; reports 'keeps changing'; }
+wait_for add_until_reported
+reports "$(pwd -P)/site.conf"
+echo 'auth = on' >> site.conf
+wait_for is_accepted
+has_loads 2
