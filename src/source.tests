@@ -4,14 +4,14 @@ import sim
 import system { Disks, FakeDisk, FakeLog }
 import unix { FakeWatch }
 import ./effective
-import ./helpers { put_file, put_link }
+import ./helpers { put_file, put_link, write_in_place }
 
 with Fs, Disk, Disks, FileInfo, FileControl = FakeDisk.new(),
   Watch = FakeWatch.new(),
   Log = FakeLog.new()
 
 // Returns the settings or the problem that app.conf settled on each time, while `edits` ran.
-fn outcomes_during(edits: concurrent fn()) -> List<Text> {
+fn outcomes_during(edits: concurrent fn(), head_start: Duration = 1s) -> List<Text> {
   var source = Source.new("/here/app.conf", "/here/out", 200ms), outcomes = List<Text>()
   tasks.cancel_when(
     () => while source.read_settled() is some(reading) {
@@ -19,7 +19,7 @@ fn outcomes_during(edits: concurrent fn()) -> List<Text> {
       source.wait_for_change(forever)
     },
     () => {
-      sleep(1s)
+      sleep(head_start)
       edits()
       sleep(1m)
     },
@@ -151,6 +151,77 @@ test "however a file is delivered, and by whom, it's used once it's whole and no
   }
 
   expect outcomes == expected
+}
+
+type Beginning = emptied | after_removal | after_backup | newly_included | in_a_new_folder
+
+// How much the watcher can learn from inotify.
+type Sight = watched | no_watches | started_meanwhile
+
+table Piece | text: Str {
+  nothing   | ""
+  comment   | "# A note\n"
+  repeat    | "a = 0\n"
+  new_value | "b = 1\n"
+}
+
+// The writer waits this long after a piece, with its file open or closed. Each is less than the
+// time to settle.
+table Lull | time: Duration {
+  brief    | 3ms
+  middling | 70ms
+  long     | 130ms
+  longest  | 195ms
+}
+
+data Stroke { piece: Piece, lull: Lull, is_open: Bool }
+type Strokes = List<Stroke> where it.size <= 12
+
+fn write_site(beginning: Beginning, strokes: Strokes) {
+  match beginning {
+    :emptied => {}
+    :after_removal => io.remove("d/site.conf", durable: false)
+    :after_backup => io.rename("d/site.conf", "d/site.conf~", durable: false)
+    :newly_included => write_in_place("app.conf", "include-optional d/site.conf\n")
+    :in_a_new_folder => {
+      io.rename("d", "d~", durable: false)
+      io.make_folders("d", durable: false)
+    }
+  }
+
+  write_in_place("d/site.conf", "", empties: true)
+  for stroke in strokes {
+    write_in_place("d/site.conf", "\n{stroke.piece.text}")
+    file: io.File? = if stroke.is_open {
+      io.open_to_write("d/site.conf", durable: false)
+    } else {
+      none
+    }
+
+    sleep(stroke.lull.time)
+    _ = take file
+  }
+
+  write_in_place("d/site.conf", "a = 2\nb = 2\n")
+}
+
+test "whatever is written, a file is only used whole if its writer's pauses are short" (
+  strokes: Strokes,
+) {
+  (beginning, sight) = (each(Beginning.all), each(Sight.all))
+  is_included = beginning is not :newly_included
+  put_file("app.conf", "a = 0\n{if is_included { "include-optional d/site.conf\n" } else { "" }}")
+  put_file("d/site.conf", "a = 1\n")
+  if sight is :no_watches { Fs.max_watches = 0 }
+
+  outcomes = outcomes_during(
+    () => write_site(beginning, strokes) catch e { panic("{e}") },
+    head_start: if sight is :started_meanwhile { 0s } else { 1s },
+  )
+
+  before = if is_included { "a = 1\n" } else { "a = 0\n" }
+  used = outcomes.filter(outcome => outcome.starts_with("a = "))
+  expect used == [before, "a = 2\nb = 2\n"] or used == ["a = 2\nb = 2\n"]
 }
 
 test "a write that's never closed only holds up another user's file for a while" {
