@@ -7,7 +7,7 @@ Each of these was decided here, and is the owner's to overrule.
 - **What if my files lead into `--out` at a start, and settings.conf already has the values to start on?** It may be one of my files, so rule 7 outranks the ticket: it's left as it is, with or without comments, until my files are accepted.
 
 ## Rules that must always hold
-1. My service only ever gets settings that passed my checker, and never part of a file. The comments of `--origins` aren't settings.
+1. My service only ever gets settings that passed my checker, and never part of a file whose writer pauses for less than `--settle`. The comments of `--origins` aren't settings.
 2. My service is signaled when a value that it would see has changed, after that value is published, and at no other time. A comment or an overridden value doesn't count.
 3. If I change any file or retarget any link on the way to one, it's noticed, even while the settings are broken.
 4. A bad edit costs me nothing: the last good settings stay published, and the service keeps running.
@@ -32,8 +32,8 @@ Rules 1 to 7 also hold while going back.
 - A file may be included many times, but not by itself. An include has to lead to a regular file.
 - `include-optional` doesn't excuse a link that leads nowhere, or a file that can't be read. A pattern may match nothing.
 - A relative `--settings` path starts at `$PWD`, so the links that the shell took to get there are watched too.
-- Settings are used once two readings agree that are `--settle` apart. After 20 that don't, they're reported as still changing, with what differed between the last two.
-- A reading doesn't count if one of its files is written in place during it, or within 10 ms, even if that's only a comment. Where a path can't be watched, that's only known if the file is open just before or just after.
+- Settings are used once two readings agree that are `--settle` apart. After 20 that don't, they're reported as still changing, with the files that were written to and what differed between the last two.
+- Two readings don't agree if one of their files is written in place between them, or within 10 ms after, even with just a comment or a repeated value. A `touch` counts as a write. A file that's replaced by a rename may have other comments, unless its folder isn't watched, since a rename then looks like a new file that's half written.
 - Settings are rejected while one of their files is open for writing. For another user's file, that's only known from its creation and its writes, if they came since its folder was first watched, and for 30 s after the last. So a new hard link to another user's empty file waits 30 s.
 - Changes that inotify doesn't report, such as a mount or an edit from another NFS client, are found within `--rescan`. If a path can't be watched, the settings are read every second.
 - Settings that the checker rejected are checked again at each rescan, and whenever a file is touched. A report is only logged when it changes, and a long one is logged without its middle.

@@ -219,7 +219,7 @@ table Churn | blamed: Str {
   name      | "/here/v1/site.conf:2: port"
   typo      | ": expected NAME = VALUE"
   release   | "/site.conf is only sometimes included"
-  in_place  | "/here/v1/site.conf was written to while it was being read"
+  in_place  | "/here/v1/site.conf is still being written to"
 }
 
 test "whatever keeps the settings from settling, the report names it" with scenarios {
@@ -1378,7 +1378,7 @@ test "a pass, a bar and a SIGHUP are each saved without waiting for a check" wit
 test "a SIGHUP that comes just before a stop still lifts the bars" with scenarios {
   with_trusted(watcher => {
     write("crash")
-    wait(500ms)  // The new service is warming up.
+    wait(700ms)  // The new service has loaded its settings, and is still warming up.
     watcher.signal(:hup)
     stop(watcher)
     _ = start_watcher(trial_line)

@@ -1,5 +1,7 @@
 // The operator's settings files over time. It only hands out a reading once the files have settled,
 // since a deployment takes several steps and a file can be caught half written.
+import io
+import system
 import tasks
 import ./disk { Trail }
 import ./includes { Reading }
@@ -26,7 +28,8 @@ pub fn Source.new(top: Str, out: Str, settle_time: Duration) -> Source {
   Source { top, out, settle_time, watches: Watches.new() }
 }
 
-// Reads until two readings agree that are `settle_time` apart. Returns none if it's canceled.
+// Reads until two readings agree that are `settle_time` apart, with no write in place from the
+// first to the second. Returns none if it's canceled.
 pub fn Source.read_settled(edit self) -> Reading? {
   // What's handed out is the latest reading, and a broken one is never passed off as good.
   claim if result is some(settled) {
@@ -63,13 +66,17 @@ pub fn Source.read_settled(edit self) -> Reading? {
 
   // After that, none of its files is found to have been written to meanwhile.
   claim if result is some(settled) and settled.problems.is_empty() {
-    last Source.rewritten_files(_, asked) returned rewritten
+    last Source.rewritten_files(_, asked, _) returned rewritten
       and asked == settled.trail
       and rewritten.is_empty()
       and after Source.unfinished_files returned _ { Source.rewritten_files called }
   }
 
+  // The write that ended the last wait may still be reporting, which would cost a second pause.
+  @watches.catch_up()
+
   var earlier = includes.read(@top, @out), causes = List<Problem>()
+  var stamps = stamps_of(earlier.trail)
   for _ in 1..max_readings {
     @watches.pause(@settle_time)
     if tasks.is_canceled() { return none }
@@ -79,22 +86,21 @@ pub fn Source.read_settled(edit self) -> Reading? {
     @follow(earlier.trail)
     var unfinished = @unfinished_files(earlier.trail)
     reading = includes.read(@top, @out)
-    if agree(earlier, reading) {
-      // A writer that came during the reading either still has its file open, or has closed it
-      // and so been reported. That only holds if they're asked in this order.
-      if unfinished.is_empty() { unfinished = @unfinished_files(reading.trail) }
-      if not unfinished.is_empty() {
-        @needs_polling = true
-        return Reading { ..reading, problems: unfinished }
-      }
+    is_same = agree(earlier, reading)
 
-      causes = @rewritten_files(reading.trail)
-      if causes.is_empty() {
-        @needs_polling = @watches.gap is not none
-        return reading
+    // A writer that came during the reading either still has its file open, or has closed it and so
+    // been reported. That only holds if they're asked in this order.
+    if is_same and unfinished.is_empty() { unfinished = @unfinished_files(reading.trail) }
+    causes = @rewritten_files(reading.trail, edit stamps)
+    if not is_same {
+      causes.append(disagreements(earlier, reading))
+    } else if causes.is_empty() {
+      @needs_polling = not unfinished.is_empty() or @watches.gap is not none
+      return if unfinished.is_empty() {
+        reading
+      } else {
+        Reading { ..reading, problems: unfinished }
       }
-    } else {
-      causes = disagreements(earlier, reading)
     }
 
     earlier = reading
@@ -108,7 +114,7 @@ pub fn Source.read_settled(edit self) -> Reading? {
 // Reads the files as they are now. They may be half written, so this is only fit for a report.
 pub fn Source.glance(self) -> Reading { includes.read(@top, @out) }
 
-// Lines may have moved, so a file whose comments change all the time doesn't hold up the others.
+// Lines may have moved, so a file that keeps being replaced with other comments holds nothing up.
 fn agree(earlier: Reading, later: Reading) -> Bool {
   earlier.settings.values == later.settings.values
     and earlier.problems == later.problems
@@ -145,13 +151,34 @@ fn Source.unfinished_files(self, trail: Trail) -> List<Problem> {
   })
 }
 
-// A problem for each file that has been written to since the last pause.
-fn Source.rewritten_files(edit self, trail: Trail) -> List<Problem> {
+// The identity, size and time of each file of a trail. They show the writes that no watch reports,
+// as to a file that wasn't watched yet.
+type Stamps = Map<Text, system.Stat?>
+
+fn stamps_of(trail: Trail) -> Stamps {
+  var stamps: Stamps = Map()
+  for step in trail {
+    // If this fails, so has the reading.
+    if step is :contents(file) {
+      stamps[file] = io.stat(disk.path_of(file)) catch _ { none }
+    }
+  }
+
+  stamps
+}
+
+// A problem for each file that may have been written in place since `stamps` were taken, just
+// before the last pause. Brings them up to date.
+fn Source.rewritten_files(edit self, trail: Trail, edit stamps: Stamps) -> List<Problem> {
+  earlier = replace(edit stamps, stamps_of(trail))
   @watches.catch_up()
-  trail.filter_map(step => if step is :contents(file) and @watches.was_written(file) {
-    Problem { place: none, message: "{file} was written to while it was being read" }
-  } else {
-    none
+  stamps.filter_map((file, stamp) => {
+    has_changed = earlier.get(file) is some(had) and had != stamp
+    if @watches.was_written(file) or (has_changed and not @watches.was_replaced(file)) {
+      Problem { place: none, message: "{file} is still being written to" }
+    } else {
+      none
+    }
   })
 }
 

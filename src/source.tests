@@ -243,11 +243,26 @@ test "values that never settle are reported, and the last of them is used" {
     == ["a = 0\n", "/here/app.conf or a file that it includes keeps changing", "a = 50\n"]
 }
 
-test "comments that never settle hold nothing up" {
+fn rename_then_close(text: Str) {
+  file = io.open_to_write("draft", durable: false)
+  file.add(text)
+  io.rename("draft", "app.conf", durable: false)
+  _ = take file
+  _ = io.exists("app.conf")  // The fake disk only reports the close at its next call.
+}
+
+test "comments that never settle hold nothing up, if each comes by a rename" {
   put_file("app.conf", "a = 0")
+  is_closed_last = each(false, true)
   outcomes = outcomes_during(
     () => for n in 1..=50 {
-      save("app.conf", "# Another line\n".repeat(n) + "a = 1")
+      text = "# Another line\n".repeat(n) + "a = 1"
+      if is_closed_last {
+        rename_then_close(text) catch e { panic("{e}") }
+      } else {
+        save("app.conf", text)
+      }
+
       sleep(100ms)
     }
   )

@@ -26,7 +26,8 @@ pub type Watches {
   ids: Map<Text, Int> = Map(),  // Two paths have one id if they name the same file or folder.
   interests: Map<Int, Interest> = Map(),
   unclosed: Map<(Int, Text), Unclosed> = Map(),  // by a change's id and name
-  written: Set<(Int, Text)> = Set(),  // the files that were written to since the last pause
+  written: Set<(Int, Text)> = Set(),  // the files that were written to since the last pause began
+  replaced: Set<(Int, Text)> = Set(),  // those that a rename has put in place since then
   has_changed: Bool = false,  // whether a step has, since the last pause or wait
   pub readonly gap: Gap? = none,  // If there is one, changes can only be found by reading again.
 }
@@ -142,11 +143,13 @@ pub fn Watches.wait_for_change(edit self, limit: Duration) -> Bool {
   replace(edit @has_changed, false)
 }
 
-// Lets `time` pass, and drops the changes that come meanwhile. The caller has to read again.
+// Lets `time` pass. The changes that come meanwhile won't end a wait, so the caller has to read
+// again.
 pub fn Watches.pause(edit self, time: Duration) {
+  @written.clear()
+  @replaced.clear()
   tasks.limit_waits(time, () => while @note_next_changes() {})
   @has_changed = false
-  @written.clear()
 }
 
 // Takes note of the changes so far. They still count at the next `wait_for_change`.
@@ -185,8 +188,12 @@ fn Watches.note(edit self, change: unix.Change) {
     @unclosed[key] = Unclosed { since: Clock.monotonic(), is_written: change.kind is :written }
   }
 
-  // A write through a mapping is only reported by its close.
-  if change.kind is :created | :written | :closed_after_write { @written.add(key) }
+  // A write through a mapping is only reported by its close. But a whole file may also be closed
+  // after its rename.
+  may_be_mapped = change.kind is :closed_after_write and not @replaced.has(key)
+  if change.kind is :created | :written or may_be_mapped { @written.add(key) }
+  if change.kind is :moved_here { @replaced.add(key) }
+  if change.kind is :events_lost { @replaced.clear() }  // They may have been written to since.
 }
 
 // Whether some program is partway through writing a file of the trail. Linux only says so for this
@@ -205,8 +212,13 @@ fn may_be_empty(file: Str) -> Bool {
   ((io.stat(disk.path_of(file))?.size else 0) == 0) catch _ { true }
 }
 
-// Whether a write to a file of the trail has been noted since the last pause.
+// Whether a write to a file of the trail has been noted since the last pause began.
 pub fn Watches.was_written(self, file: Str) -> Bool { @keys_of(file).any(key => @written.has(key)) }
+
+// Whether a rename has put a file of the trail in place since then.
+pub fn Watches.was_replaced(self, file: Str) -> Bool {
+  @keys_of(file).any(key => @replaced.has(key))
+}
 
 // A write is reported by the file's own watch, and by its folder's.
 fn Watches.keys_of(self, file: Str) -> List<(Int, Text)> {
