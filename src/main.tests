@@ -72,6 +72,22 @@ fn fake_service() -> u8 {
   })
 }
 
+// The same service, but it holds a port, exits with 1 if that's taken, and takes three seconds to
+// exit after SIGTERM.
+fn fake_server() -> u8 {
+  _port = io.lock("port", 0s) catch io.Error { reason: :busy, .. } {
+    return io.report(1, "the port is taken")
+  }
+
+  (code, _) = sockets.until_signal([:term], 1m, () => {
+    code = fake_service()
+    if tasks.is_canceled() { _ = tasks.uncanceled(1m, () => tasks.sleep(3s)) }
+    code
+  })
+
+  code
+}
+
 fn without_comments(text: Str) -> Text {
   text.split('\n').filter(line => not line.starts_with("# ")).join("\n")
 }
@@ -91,6 +107,7 @@ fn other_program(name: Str) -> u8 {
   match name {
     "checker" => fake_checker()
     "service" => fake_service()
+    "server" => fake_server()
     "health" => fake_health()
     else => panic("there's no program named {name}")
   } catch _ {
@@ -1318,6 +1335,41 @@ test "the trusted settings and the bars outlive a watcher that's killed" with sc
       crashed,
       "/here/app.conf:1: port has changed\n/here/app.conf:2: mode has changed\n",
     )
+  })
+}
+
+fn with_server(line: Str) -> Text { line.replace(" service", " server") }
+
+fn waits(watcher: HostProcess) -> Int { watcher.stderr().count("waiting for the last watcher's") }
+
+test "after a kill, the next watcher waits for the old service, and that fails no trial"
+    with scenarios {
+  line = with_server(trial_line)
+  with_trusted(line, first => {
+    write("a")
+    kill(first)
+    second = start_command(line)
+    wait(1500ms)
+    expect starts(second) == 0 and waits(second) == 1
+
+    wait(5s)
+    expect modes() == ["ok", "a", "a"] and passes(second) == 1
+    expect starts(second) == 1 and waits(second) == 1 and read_file("out/rejected.txt") is none
+  })
+}
+
+fn interrupt_twice(watcher: HostProcess) {
+  watcher.signal(:int)
+  wait(1s)
+  watcher.signal(:int)
+  expect watcher.wait_for_exit(100ms) == 130
+}
+
+test "after two Ctrl-Cs, the next watcher waits for the old service" with scenarios {
+  with_machine(() => {
+    interrupt_twice(start_watcher(with_server(run_line)))
+    second = start_watcher(with_server(run_line))
+    expect loads().size == 2 and waits(second) == 1 and second.exit_code() is none
   })
 }
 

@@ -1,0 +1,84 @@
+#!/bin/sh
+# A watcher starts while the last one's service is still there, with real processes. Each case has
+# its own folder, and they run side by side.
+set -eu
+common=$(cd "$(dirname "$0")" && pwd)/common.sh
+
+# The service holds a lock in place of a port, and exits with 1 if that's taken. After SIGTERM it
+# stays until there's a file named go.
+set_up() {
+  . "$common"
+  cat > service <<'END'
+#!/bin/sh
+exec 9> port
+flock -n 9 || { echo 'the port is taken' >> loads; exit 1; }
+linger() { trap '' TERM; until [ -e go ]; do sleep 0.05; done; exit; }
+load() { cat "$LAST_GOOD_SETTINGS" >> loads; }
+trap load HUP
+trap linger TERM
+load
+while :; do sleep 1 9>&- & wait $!; done
+END
+  echo 'a = 1' > app.conf
+}
+
+start() { start_watcher --settings app.conf --stop-timeout 50s "$@" ./service; }
+exits_with() { status=0; wait $watcher || status=$?; [ $status = "$1" ]; }
+has_logged() { [ "$(grep -c "$2" log)" = "$1" ]; }
+kill_watcher() { kill -KILL $watcher; exits_with 137; }
+
+# expect_wait OPTION...: a new watcher only starts its service once the old one has gone.
+expect_wait() {
+  loads=$(wc -l < loads)
+  : > log
+  start "$@"
+  wait_for grep -q 'waiting\|started' log
+  sleep 1
+  has_logged 0 'started the service'
+  touch go
+  wait_for has_loads $((loads + 1))
+  has_logged 1 waiting
+  has_logged 1 'started the service'
+}
+
+a_kill_during_a_trial() {
+  start --trial 2s
+  wait_for has_logged 1 'passed their trial'
+  echo 'a = 2' > app.conf
+  wait_for has_loaded 'a = 2'
+  kill_watcher
+  expect_wait --trial 2s
+  wait_for has_logged 1 'passed their trial'
+  has_loaded 'a = 2'
+  is_accepted
+}
+
+two_ctrl_cs() {
+  # A script's & has Ctrl-C ignored.
+  printf '#!/bin/sh\nexec env --default-signal=INT "%s" "$@"\n' "$PROGRAM" > watcher
+  chmod +x watcher
+  PROGRAM=./watcher
+  start
+  wait_for has_loaded 'a = 1'
+  kill -INT $watcher
+  sleep 1
+  kill -INT $watcher
+  exits_with 130
+  expect_wait
+  has_loaded 'a = 1'
+}
+
+jobs=
+for case in a_kill_during_a_trial two_ctrl_cs
+do
+  mkdir $case
+  (cd $case; set_up; $case) &
+  jobs="$jobs $case:$!"
+done
+
+failed=0
+for job in $jobs; do
+  wait "${job#*:}" || { echo "${job%:*} failed"; cat "${job%:*}/log"; failed=1; }
+  touch "${job%:*}/go"
+done
+exit $failed
