@@ -1373,6 +1373,48 @@ test "after two Ctrl-Cs, the next watcher waits for the old service" with scenar
   })
 }
 
+type Ending = killed | stopped | killed_while_stopping | interrupted_twice
+
+// How long a watcher runs, or how long there's none.
+table Spell | time: Duration {
+  instant   | 0s
+  brief     | 400ms
+  middling  | 1500ms
+  long      | 5s
+}
+
+data Life { lasts: Spell, ending: Ending, gap: Spell, has_trial: Bool }
+type Lives = List<Life> where it.size <= 4
+
+test "however watchers end and follow each other, there's one service at a time" (lives: Lives)
+    with scenarios {
+  set_time_limit(120s)
+  with_trusted(with_server(trial_line), first => {
+    write("a")
+    var watcher = first
+    for life in lives {
+      wait(life.lasts.time)
+      expect watcher.exit_code() is none
+      match life.ending {
+        :killed => {}
+        :stopped => stop(watcher)
+        :killed_while_stopping => watcher.signal(:term)
+        :interrupted_twice => watcher.signal(:int)
+      }
+
+      wait(250ms)
+      watcher.signal(if life.ending is :interrupted_twice { :int } else { :kill })
+      wait(10ms + life.gap.time)
+      expect not watcher.stderr().contains("exited with 1") and waits(watcher) <= 1
+      watcher = start_command(with_server(if life.has_trial { trial_line } else { run_line }))
+    }
+
+    wait(1m)
+    expect watcher.exit_code() is none and starts(watcher) == 1 and waits(watcher) <= 1
+    expect modes().last() == "a" and read_file("out/rejected.txt") is none
+  })
+}
+
 test "a trial that's cut short neither passes nor fails" with scenarios {
   with_trusted(first => {
     write("lazy")
