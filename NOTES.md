@@ -18,6 +18,7 @@ Each of these was decided here, and is the owner's to overrule.
 9. Going back gives my service exactly the trusted settings, and values on trial only become trusted by passing it.
 10. A comment that names a line names the one that gave its value.
 11. `--origins` never changes which values my service gets.
+12. An `--out` folder has one service at a time.
 
 Rules 1 to 7 also hold while going back.
 
@@ -46,6 +47,9 @@ Rules 1 to 7 also hold while going back.
 - `--out` is resolved once, at the start. If its settings.conf is changed or removed, it's restored at the next rescan that finds good settings, with no signal.
 - The watcher exits with 2 if it can't start, and with 128 plus the signal's number if the service is killed. If it's told to stop, it ends by that signal.
 - If the watcher is killed, the service gets SIGTERM, and SIGKILL after `--stop-timeout`.
+- The wait for the last watcher's service has no time limit, and that service is never signaled. Nothing is published meanwhile, and the files are read again afterward.
+- If `--out` is emptied, removed or replaced, a running service only counts as the new folder's once its watcher has taken that, at the next reading, and if /proc shows it.
+- The `stet-exec` process above the service keeps track of its workers. If that's killed too, only those that still have descriptor 10 open are waited for, and nothing stops them.
 
 ### With --trial
 - Values other than the trusted ones are on trial, from their signal or from the end of the warm-up. They fail if the service ends first, even in its warm-up, or if the health program fails when the time is up.

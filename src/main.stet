@@ -42,6 +42,7 @@ claim never uses files except [
 
 claim never uses io.save except [
   Checker.check,
+  Output.reclaim,
   Output.publish,
   Output.update_origins,
   Output.set_report,

@@ -79,6 +79,10 @@ fn fake_server() -> u8 {
     return io.report(1, "the port is taken")
   }
 
+  // The simulated machine doesn't give a child its parent's lock, so this takes it as soon as the
+  // watcher lets go. test/restarts.sh has the real thing.
+  _inherited = io.lock("out/last-good.service.lock")
+
   (code, _) = sockets.until_signal([:term], 1m, () => {
     code = fake_service()
     if tasks.is_canceled() { _ = tasks.uncanceled(1m, () => tasks.sleep(3s)) }
@@ -1340,7 +1344,7 @@ test "the trusted settings and the bars outlive a watcher that's killed" with sc
 
 fn with_server(line: Str) -> Text { line.replace(" service", " server") }
 
-fn waits(watcher: HostProcess) -> Int { watcher.stderr().count("waiting for the last watcher's") }
+fn waits(watcher: HostProcess) -> Int { watcher.stderr().count("waiting for the old service") }
 
 test "after a kill, the next watcher waits for the old service, and that fails no trial"
     with scenarios {
@@ -1358,18 +1362,34 @@ test "after a kill, the next watcher waits for the old service, and that fails n
   })
 }
 
-fn interrupt_twice(watcher: HostProcess) {
-  watcher.signal(:int)
-  wait(1s)
-  watcher.signal(:int)
-  expect watcher.wait_for_exit(100ms) == 130
+test "SIGTERM ends the wait for the old service, and there's none once that has gone"
+    with scenarios {
+  with_machine(() => {
+    kill(start_watcher(with_server(run_line)))
+    second = start_command(with_server(run_line))
+    wait(500ms)
+    second.signal(:term)
+    expect second.wait_for_exit(100ms) == 143 and waits(second) == 1 and starts(second) == 0
+
+    wait(2s)
+    third = start_watcher(with_server(run_line))
+    expect waits(third) == 0 and starts(third) == 1
+  })
 }
 
-test "after two Ctrl-Cs, the next watcher waits for the old service" with scenarios {
-  with_machine(() => {
-    interrupt_twice(start_watcher(with_server(run_line)))
-    second = start_watcher(with_server(run_line))
-    expect loads().size == 2 and waits(second) == 1 and second.exit_code() is none
+test "an edit or a SIGHUP during the wait for the old service counts for the start" with scenarios {
+  line = with_server(trial_line)
+  with_trusted(line, first => {
+    write("sick")
+    wait(3s)
+    write("a")
+    kill(first)
+    second = start_command(line)
+    wait(500ms)
+    write("sick")
+    second.signal(:hup)
+    wait(3s)
+    expect modes() == ["ok", "sick", "ok", "a", "sick"] and waits(second) == 1
   })
 }
 

@@ -7,6 +7,7 @@ import ./checker { Approved }
 import ./disk
 import ./effective { Settings, Values }
 import ./origins
+import ./processes
 import ./syntax
 
 pub const candidate_name = "candidate.conf"
@@ -14,12 +15,14 @@ const published_name = "settings.conf"
 pub const report_name = "rejected.txt"
 const record_name = "last-good.trials"
 const lock_name = "last-good.lock"
+const service_lock_name = "last-good.service.lock"
 
 pub unique type Output {
   folder: Path,
   pub readonly real_folder: Text,
   hold: Hold,
   pub readonly has_origins: Bool,  // whether the published file gets the comments of --origins
+  pub keeper: Text? = none,        // the identity of the process that has the service's lock
 }
   claim @folder == disk.path_of(@real_folder)
 
@@ -75,7 +78,11 @@ pub fn Output.reclaim(edit self) {
   // Behind a link, the folder wouldn't be off limits to includes.
   io.make_folders(@folder)
   if io.real_path(@folder) != @real_folder { fail Unavailable.behind_link }
-  @hold = take_hold(@folder)
+  hold = take_hold(@folder)
+
+  // A running service can't be given a new lock, so the file says which process to wait for.
+  if @keeper is some(identity) { io.save(@file(service_lock_name), identity, durable: false) }
+  @hold = hold
 }
 
 // Keeps other watchers out of the folder.
@@ -86,6 +93,18 @@ fn take_hold(folder: Path) -> Hold {
 
   io.sync(folder)
   Hold { folder: io.Folder.open_to_read(folder), lock }
+}
+
+// The right to start the folder's service. The service takes the lock over, so it lasts until that
+// has gone, whatever becomes of the watcher.
+pub type ServiceLock { pub readonly lock: io.Lock }
+
+// Returns none while an earlier service, or one of its workers, is still there.
+pub fn Output.lock_service(self) -> ServiceLock? {
+  @confirm()
+  file = @file(service_lock_name)
+  lock = io.lock(file, 0s) catch io.Error { reason: :busy, .. } { return none }
+  if processes.is_running(io.read(file).utf8_lossy()) { none } else { ServiceLock { lock } }
 }
 
 // Whether the lock file that's at the folder's path is the very one that this watcher locked.

@@ -5,7 +5,11 @@ import system
 import tasks
 import unix
 import ./effective { Settings }
-import ./output { Published }
+import ./output { Published, ServiceLock }
+import ./processes
+
+// The number that the service has its lock under. A shell script may take any below this.
+const lock_descriptor = 10
 
 pub data Service {
   program: Setting,
@@ -22,11 +26,21 @@ pub fn Service.command(self) -> Command { exec.any_program(@program, @arguments)
 pub fn settings_variable(file: Str) -> exec.EnvVar { exec.any_env("LAST_GOOD_SETTINGS", file) }
 
 // `file` is where the settings are published.
-pub fn Service.start(self, _first: Published, file: Str) -> exec.StartResult {
+pub fn Service.start(
+  self,
+  _first: Published,
+  file: Str,
+  take held: ServiceLock,
+) -> exec.StartResult {
   claim before exec.start(_, options) {
     options.settings is [variable]
       and variable.name == "LAST_GOOD_SETTINGS"
       and variable.value == file
+  }
+
+  lock = match Exec.from_file(held.lock.file, 0) {
+    :ok(conn) => conn
+    :failed(reason) => return :failed(reason)
   }
 
   options = exec.Start {
@@ -37,10 +51,16 @@ pub fn Service.start(self, _first: Published, file: Str) -> exec.StartResult {
     group: :tree(0s),
     parent_death_signal: :term,
     ends_group: :after(@stop_time),
+    // The tree keeps this open until the last of them has gone, even if they close it.
+    extra_fds: [lock.id()],
+    first_extra_fd: lock_descriptor,
   }
 
   exec.start(@command(), options)
 }
+
+// The identity of the process that tracks the service's tree, and ends once all of that has.
+pub fn keeper_of(child: exec.Child) -> Text? { processes.identify_parent(Exec.pid(child)) }
 
 // Whether the service's own process has ended. Exec only says so once its workers have too, which
 // may take all of `stop_time`, and until then it's a zombie.

@@ -7,7 +7,7 @@ import unix
 import ./checker { Checker, Verdict }
 import ./effective { Settings }
 import ./includes { Reading }
-import ./output { Output, Published }
+import ./output { Output, Published, ServiceLock }
 import ./record { Record }
 import ./report
 import ./service { Service }
@@ -19,6 +19,9 @@ const retry_time = 2s
 
 // How far apart the signals may come when a supervisor stops all of the watcher's processes.
 const stop_lag = 20ms
+
+// How often to look whether the old service has gone.
+const vacancy_poll_time = 100ms
 
 // How long the record may hold up the watcher's exit.
 const last_save_time = 3s
@@ -32,6 +35,7 @@ pub unique type Watcher {
   rescan_time: Duration,
   rejection: Text? = none,  // the report on the current settings
   failure: Text? = none,    // why they couldn't be taken up, if it's no fault of theirs
+  holdup: Text? = none,     // the last reason that was logged for not starting the service yet
 }
 
 data ServiceEnded {}
@@ -59,7 +63,10 @@ pub fn Watcher.run(edit self, rescan_requests: SignalQueue) -> exec.StopResult? 
   spec out = (old self).output
 
   // The service is told the path that every publish saves at, and doesn't start before the first.
-  claim before Service.start(_, _, told) { told == out.published() and Output.publish returned _ }
+  claim before Service.start(_, _, told, _) {
+    told == out.published() and Output.publish returned _
+  }
+
   claim before Output.publish(used, _, _) { used.published() == out.published() }
 
   // Every check and every publish goes through the one function whose claims cover them.
@@ -74,9 +81,10 @@ pub fn Watcher.run(edit self, rescan_requests: SignalQueue) -> exec.StopResult? 
     output.is_file_in(out.real_folder, "candidate.conf", file)
   }
 
-  // Only the watcher's own four files are ever saved, and only the last two are removed.
+  // Only the watcher's own five files are ever saved, and only two of them are removed.
   claim before io.save(path, _, _) {
     output.is_file_in(out.real_folder, "settings.conf", path)
+      or output.is_file_in(out.real_folder, "last-good.service.lock", path)
       or output.is_file_in(out.real_folder, "candidate.conf", path)
       or output.is_file_in(out.real_folder, "rejected.txt", path)
       or output.is_file_in(out.real_folder, "last-good.trials", path)
@@ -109,18 +117,23 @@ pub fn Watcher.run(edit self, rescan_requests: SignalQueue) -> exec.StopResult? 
   end
 }
 
+// All that's needed to start the service.
+type Launch { published: Published, lock: ServiceLock }
+
 fn Watcher.supervise(edit self, rescan_requests: SignalQueue) -> exec.StopResult? {
-  var next = try @wait_for_good_settings(rescan_requests)
+  var launch = try @wait_to_start(rescan_requests)
   var is_restart = false
   loop {
-    child = match @service.start(next, @output.published()) {
+    Launch { published, lock } = take launch
+    child = match @service.start(published, @output.published(), lock) {
       :started(started) => started
       :not_runnable => fail CannotStart { reason: "it isn't a program" }
       :failed(e) => fail CannotStart { reason: "{e}" }
     }
 
+    @output.keeper = service.keeper_of(child)
     Log.line("started the service")
-    var live = next.settings
+    var live = published.settings
     @trials.begin(live, delay: @service.warm_up_time)
     (_, end) = tasks.race(
       () => @keep_up_to_date(child, edit live, is_restart, rescan_requests),
@@ -133,34 +146,47 @@ fn Watcher.supervise(edit self, rescan_requests: SignalQueue) -> exec.StopResult
 
     if @trials.is_running() { @fail_trial(live, service.describe(end), rescan_requests) }
     if not @trials.has_failed() { return end }
-    next = @wait_for_trusted_settings(live) else return end
+    launch = @wait_to_restart(live, rescan_requests) else return end
     is_restart = true
   }
 }
 
-fn Watcher.wait_for_good_settings(edit self, rescan_requests: SignalQueue) -> Published? {
+// Waits until the last watcher's service has gone, and there are good settings for the next.
+fn Watcher.wait_to_start(edit self, rescan_requests: SignalQueue) -> Launch? {
   while @source.read_settled() is some(reading) {
-    first: Published? = {
-      found = @first_settings(reading)
+    {
+      @output.reclaim()
+      lock = @output.lock_service() else {
+        @wait_for_old_service(rescan_requests)
+        continue  // The files may have changed meanwhile.
+      }
+
+      first = @first_settings(reading)
       @set_failure(none)
-      found
+      if take first is some(published) and not tasks.is_canceled() {
+        return Launch { published, lock }
+      }
     } catch e {
       @set_failure("{e}")
-      none
     }
 
-    if first is not none and not tasks.is_canceled() { return first }
     @wait_for_change(rescan_requests)
   }
 
   none
 }
 
+fn Watcher.wait_for_old_service(edit self, rescan_requests: SignalQueue) {
+  @set_holdup("waiting for the old service and its workers to end")
+  while not tasks.is_canceled() and @output.lock_service() is none {
+    @heed(rescan_requests.next(vacancy_poll_time))
+  }
+}
+
 // If the operator's settings are rejected, the service starts on the trusted ones, or else on those
 // that an earlier run published. They're checked again, since the checker or the file may have
 // changed meanwhile.
 fn Watcher.first_settings(edit self, reading: Reading) -> Published? {
-  @output.reclaim()
   earlier = @output.last_published()
   last_good = @trials.record.trusted else earlier
   match @publish_if_good(reading, last_good) {
@@ -183,22 +209,27 @@ fn Watcher.first_settings(edit self, reading: Reading) -> Published? {
 }
 
 // Publishes the trusted settings for a service that has ended, however many tries that takes.
-fn Watcher.wait_for_trusted_settings(edit self, failed: Settings) -> Published? {
-  claim if result is some(published) {
-    last Watcher.publish_trusted returned some(latest) and identical(latest, published)
+fn Watcher.wait_to_restart(edit self, failed: Settings, rescan_requests: SignalQueue) -> Launch? {
+  claim if result is some(launch) {
+    last Watcher.publish_trusted returned some(latest) and identical(latest, launch.published)
   }
 
   while not tasks.is_canceled() {
-    published = @publish_trusted(failed) catch e {
+    {
+      published = try @publish_trusted(failed)
+      lock = @output.lock_service() else {
+        @wait_for_old_service(rescan_requests)
+        continue
+      }
+
+      if tasks.is_canceled() { return none }
+      @set_failure(none)
+      Log.line("went back to the trusted settings")
+      return Launch { published, lock }
+    } catch e {
       @set_failure("{e}")
       _ = tasks.sleep(retry_time)
-      continue
     }
-
-    if published is none or tasks.is_canceled() { return none }
-    @set_failure(none)
-    Log.line("went back to the trusted settings")
-    return published
   }
 
   none
@@ -544,4 +575,11 @@ fn Watcher.set_failure(edit self, failure: Text?) {
   if failure is some(text) {
     io.print_error("can't update the settings, and will retry: {text}")
   }
+}
+
+fn Watcher.set_holdup(edit self, reason: Str) {
+  if tasks.is_canceled() or @holdup == reason { return }
+
+  @holdup = reason
+  io.print_error(reason)
 }

@@ -22,7 +22,11 @@ END
   echo 'a = 1' > app.conf
 }
 
-start() { start_watcher --settings app.conf --stop-timeout 50s "$@" ./service; }
+start() {
+  start_watcher --settings app.conf --stop-timeout 50s "$@" ./service
+  trap 'touch go; kill $watcher 2> /dev/null || true; wait' EXIT
+}
+
 exits_with() { status=0; wait $watcher || status=$?; [ $status = "$1" ]; }
 has_logged() { [ "$(grep -c "$2" log)" = "$1" ]; }
 kill_watcher() { kill -KILL $watcher; exits_with 137; }
@@ -68,8 +72,48 @@ two_ctrl_cs() {
   has_loaded 'a = 1'
 }
 
+# The service itself ends at once. Its worker has left its session, and closed what it inherited.
+a_worker_lingers() {
+  mv service worker
+  printf '#!/bin/bash\nsetsid ./worker 10>&- &\nwait\n' > service
+  chmod +x service
+  start
+  wait_for has_loaded 'a = 1'
+  kill_watcher
+  expect_wait
+  has_loaded 'a = 1'
+}
+
+the_folder_was_removed() {
+  start
+  wait_for has_loaded 'a = 1'
+  rm -r out
+  kill -HUP $watcher
+  wait_for test -e out/settings.conf
+  kill_watcher
+  expect_wait
+  has_loaded 'a = 1'
+}
+
+# Another process looks much like the service, and has the folder's files open.
+nothing_is_left() {
+  touch go
+  start
+  wait_for has_loaded 'a = 1'
+  kill $watcher
+  exits_with 143
+  LAST_GOOD_SETTINGS=$(pwd -P)/out/settings.conf \
+    bash -c 'exec sleep 60 3< out/last-good.lock 10< out/last-good.service.lock' &
+  other=$!
+  start
+  wait_for has_loads 2
+  has_logged 0 waiting
+  kill $other
+}
+
 jobs=
-for case in a_kill_during_a_trial two_ctrl_cs
+for case in a_kill_during_a_trial two_ctrl_cs a_worker_lingers the_folder_was_removed \
+  nothing_is_left
 do
   mkdir $case
   (cd $case; set_up; $case) &
@@ -79,6 +123,5 @@ done
 failed=0
 for job in $jobs; do
   wait "${job#*:}" || { echo "${job%:*} failed"; cat "${job%:*}/log"; failed=1; }
-  touch "${job%:*}/go"
 done
 exit $failed

@@ -49,6 +49,7 @@ a_crash_goes_back() {
   wait_for reports 'app.conf:3: mode has changed'
   modes_are ok crash ok
   has_services 2
+  if grep waiting log; then exit 1; fi
 }
 
 sighup_lifts_a_bar() {
