@@ -1595,6 +1595,34 @@ test "a start on the trusted settings replaces a spoiled settings.conf, unless i
   })
 }
 
+test "a start doesn't put the trusted settings over a settings.conf that I include" with scenarios {
+  with_trusted(first => {
+    stop(first)
+    save("out/settings.conf", "port = 2\n")
+    save("app.conf", "include out/settings.conf")
+    second = start_watcher(trial_line)
+    wait(20m)
+    expect read_file("out/settings.conf") == "port = 2\n" and starts(second) == 0
+    expect second.stderr().count("can't start the service") == 1
+    expect second.stderr().contains("lead to settings.conf")
+
+    save("app.conf", "port = 3")
+    expect loads()[1..] == ["port = 3\n"]
+  })
+}
+
+test "a start doesn't check the last good settings in a candidate.conf that I include"
+    with scenarios {
+  with_trusted(first => {
+    stop(first)
+    save("out/candidate.conf", "mine = 1\n")
+    save("app.conf", "include out/candidate.conf")
+    _ = start_watcher(each(run_line, trial_line))
+    wait(20m)
+    expect read_file("out/candidate.conf") == "mine = 1\n"
+  })
+}
+
 type Mode = ok | fine | sick | crash | bad
 
 type Step =
