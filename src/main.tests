@@ -1623,6 +1623,84 @@ test "a start doesn't check the last good settings in a candidate.conf that I in
   })
 }
 
+table OutFile  | file: Str {
+  published    | "settings.conf"
+  candidate    | "candidate.conf"
+  report       | "rejected.txt"
+  record       | "last-good.trials"
+  lock         | "last-good.lock"
+  service_lock | "last-good.service.lock"
+}
+
+type Route = directly | by_pattern | by_a_link | by_a_link_in_out | by_a_file_in_out | after_a_typo
+
+// Makes app.conf lead to this file in --out.
+fn lead_to(file: Str, route: Route) {
+  link("near", "out/{file}")
+  link("out/alias", file)
+  save("out/mine.inc", "include {file}")
+  save("app.conf", match route {
+    :directly => "include out/{file}"
+    :by_pattern => "include out/{file[..file.size - 1]}?"
+    :by_a_link => "include near"
+    :by_a_link_in_out => "include out/alias"
+    :by_a_file_in_out => "include out/mine.inc"
+    :after_a_typo => "oops\ninclude-optional out/{file}"
+  })
+}
+
+// What my file has.
+type Wording = as_found | watchers_form | by_hand
+
+// What happens once the watcher has been started.
+type Sequel = stop_at_once | hang_up | slow_rewrite
+
+test "a start never changes a file that my settings lead to" (
+  route: Route,
+  wording: Wording,
+  sequel: Sequel,
+  had_trial: Bool,
+  has_trial: Bool,
+  has_origins: Bool,
+) with scenarios {
+  set_time_limit(120s)
+  with_machine(() => {
+    write("ok")
+    first = start_watcher(if had_trial { trial_line } else { run_line })
+    wait(2s)
+    write("a")
+    write("bad")
+    stop(first)
+
+    file = each(OutFile.all).file
+    lead_to(file, route)
+    mine: Text = match wording {
+      :as_found => read_file("out/{file}") else ""
+      :watchers_form => "mine = 1\n"
+      :by_hand => "mine = 1  # Keep this"
+    }
+
+    save("out/{file}", mine)
+    line: Str = if has_trial { trial_line } else { run_line }
+    second = start_command(if has_origins { with_origins(line) } else { line })
+    wait(if sequel is :stop_at_once { 100ms } else { 10s })
+    if sequel is :hang_up { second.signal(:hup) }
+    if sequel is :slow_rewrite {
+      top = read_file("app.conf") else panic("it was just saved")
+      for _ in 0..100 {
+        write_in_place("app.conf", "", empties: true)
+        wait(100ms)
+      }
+
+      write_in_place("app.conf", top)
+    }
+
+    if sequel is not :stop_at_once { wait(6m) }
+    stop(second)
+    expect read_file("out/{file}") == mine
+  })
+}
+
 type Mode = ok | fine | sick | crash | bad
 
 type Step =
