@@ -3,8 +3,8 @@
 ## Open questions
 Each of these was decided here, and is the owner's to overrule.
 
-- **Does the checker see the comments of `--origins`?** No. It's given the same candidate.conf as without the option, and isn't run when only the comments change. Otherwise a file's name could change its verdict, and so the values that my service gets.
-- **What if my files lead into `--out` at a start, and settings.conf already has the values to start on?** It may be one of my files, so rule 7 outranks the ticket: it's left as it is, with or without comments, until my files are accepted.
+- **If I include out/candidate.conf, should the last good settings be checked in some other file?** No. The checker is always given that path, so a start waits for good settings, unless the file already has just the values to check.
+- **What if I include a last-good.trials that I wrote, and start with `--trial`?** It's left as it is, but it counts as a damaged record, so the watcher exits with 2 and doesn't wait. It can't tell which values are barred (rule 8).
 
 ## Rules that must always hold
 1. My service only ever gets settings that passed my checker, and never part of a file whose writer pauses for less than `--settle`. The comments of `--origins` aren't settings.
@@ -13,7 +13,7 @@ Each of these was decided here, and is the owner's to overrule.
 4. A bad edit costs me nothing: the last good settings stay published, and the service keeps running.
 5. When settings are rejected, I'm told the file and the line.
 6. My service never gets a mix of two releases from one swap of a link.
-7. The watcher never changes my own settings files.
+7. The watcher never changes my own settings files, and a start never changes a file that my settings lead to, even in `--out`. One there that I only include once the service is running may be overwritten.
 8. Barred values never reach my service until I lift the bar, even after a restart.
 9. Going back gives my service exactly the trusted settings, and values on trial only become trusted by passing it.
 10. A comment that names a line names the one that gave its value.
@@ -43,6 +43,8 @@ Rules 1 to 7 also hold while going back.
 - A check that's under way isn't abandoned for a newer change, which is taken up next.
 - If publishing or signaling fails, it's tried again every 2 s. Values that were published still get their signal if a bad edit comes meanwhile, once the checker passes them again. The service doesn't start until settings can be published.
 - No settings file, nor any link on the way to one, may be in the `--out` folder. The watcher won't start in a folder whose settings.conf, candidate.conf, rejected.txt or last-good.trials isn't a watcher's. A folder that has a last-good.lock counts as a watcher's.
+- A start lasts until the service is started. A file in `--out` that my files lead to in that time, even through a pattern, a link or another file there, is spared until they've settled and lead into `--out` no more. If that's rejected.txt, reports are only logged. If it's missing, it may be made.
+- If my files lead into `--out` at a start, and settings.conf already has the values to start on, it's left as it is, with or without comments, until my files are accepted.
 - If `--out` is later replaced by such a folder, by one that another watcher is using, or by a link to any other folder, nothing is published until that's undone.
 - `--out` is resolved once, at the start. If its settings.conf is changed or removed, it's restored at the next rescan that finds good settings, with no signal.
 - The watcher exits with 2 if it can't start, and with 128 plus the signal's number if the service is killed. If it's told to stop, it ends by that signal.
@@ -66,9 +68,10 @@ Rules 1 to 7 also hold while going back.
 - If the record is damaged, a run with `--trial` exits with 2, since it can't tell which values are barred.
 - A start with rejected files uses the trusted settings, and waits for good ones if the checker rejects those too. It also waits if the files lead into `--out` and settings.conf was written by hand (rule 7).
 - Nothing is published, and no bar is reported, until the record is saved. If it's changed or removed while the watcher runs, it's restored at the next rescan. A pass counts even if it can't be saved at once.
-- With no record, settings.conf is trusted if it's in a watcher's form. A run without `--trial` removes the record.
+- With no record, settings.conf is trusted if it's in a watcher's form. A run without `--trial` removes the record, once it isn't spared.
 
 ### With --origins
+- The checker is given the same candidate.conf as without the option, and isn't run when only the comments change.
 - While my files are accepted, the comments keep up with them, with no signal and no effect on a trial. While they're rejected, the comments stay with the published values.
 - If the comments can't be saved, that's tried again every 2 s, and holds up nothing else.
 - Settings that the watcher goes back to have the comments that they last had in this run.

@@ -14,23 +14,27 @@ pub data Reading {
   settings: Settings,
   problems: List<Problem>,
   trail: Trail,
-  leads_into_out: Bool = false,  // whether a file was refused for being in the --out folder
+  refused: List<Include> = [],  // those that lead into the --out folder
+  is_settled: Bool = false,     // If not, a file may have been caught half written.
 }
+
+pub fn Reading.leads_into_out(self) -> Bool { not @refused.is_empty() }
 
 // Settings that were read earlier, and no longer depend on any file.
 pub fn Reading.of(settings: Settings) -> Reading {
   Reading { settings, problems: [], trail: Set() }
 }
 
-type Work =
-  | assign(Assignment)
-  | report(Problem)
-  | include(Include)
-  | include_matches(Include)
-  | finish(file: Text)
+type Work = assign(Assignment) | report(Problem) | include(Include) | finish(file: Text)
 
 // `folder` is where a relative path starts. Only the top file has no `place`.
-data Include { folder: Text, path: Text, is_optional: Bool = false, place: Place? }
+pub type Include {
+  folder: Text,
+  path: Text,
+  is_pattern: Bool = false,
+  is_optional: Bool = false,
+  place: Place?,
+}
 
 type Progress = started | finished
 
@@ -43,7 +47,7 @@ type Reader {
   files: Map<Text, Progress> = Map(),
   assignments: List<Assignment> = [],
   problems: List<Problem> = [],
-  leads_into_out: Bool = false,
+  refused: List<Include> = [],
 }
 
 // `top` is an absolute path, and may have links in it. Nothing is read from the real folder
@@ -65,33 +69,43 @@ pub fn read(top: Str, out: Text? = none) -> Reading {
 
   first = Include { folder: "/", path: top, place: none }
   var reader = Reader { view: View.new(out), pending: [:include(first)] }
-  while reader.pending.pop() is some(work) {
-    invariant reader.view.is_complete()
-
-    match take work {
-      :assign(assignment) => reader.assignments.push(assignment)
-      :report(problem) => reader.problems.push(problem)
-      :include(include) => reader.include_file(include) catch e { reader.skip(include, e) }
-      :include_matches(include) => reader.expand(include) catch e { reader.skip(include, e) }
-      :finish(file) => reader.files[file] = :finished
-    }
-  }
-
+  reader.work_through()
   reader.assignments.reverse()
   reader.problems.reverse()
   settings = effective.combine(reader.assignments)
-  Reading {
-    settings,
-    problems: reader.problems,
-    trail: reader.view.trail,
-    leads_into_out: reader.leads_into_out,
+  Reading { settings, problems: reader.problems, trail: reader.view.trail, refused: reader.refused }
+}
+
+// The names in the real folder `out` that a reading would have come to if it weren't refused them,
+// whether by a path, a pattern, a link or another file there. They needn't exist.
+pub fn Reading.names_in(self, out: Str) -> Set<Text> {
+  var reader = Reader { view: View.new(), pending: @refused.map(include => Work.include(include)) }
+  reader.work_through()
+  Set.of(reader.view.trail.filter_map(step => {
+    if step is :lookup(folder, name) and folder == out { copy name } else { none }
+  }))
+}
+
+fn Reader.work_through(edit self) {
+  claim @view.extends((old self).view) and @view.is_complete()
+
+  while @pending.pop() is some(work) {
+    invariant @view.extends((old self).view) and @view.is_complete()
+
+    match take work {
+      :assign(assignment) => @assignments.push(assignment)
+      :report(problem) => @problems.push(problem)
+      :include(include) if include.is_pattern => @expand(include) catch e { @skip(include, e) }
+      :include(include) => @include_file(include) catch e { @skip(include, e) }
+      :finish(file) => @files[file] = :finished
+    }
   }
 }
 
 fn Reader.skip(edit self, include: Include, reason: Unreadable) {
   // A link that leads nowhere is a broken deployment, so being optional doesn't excuse it.
   if reason is :missing(_) and include.is_optional { return }
-  if reason is :off_limits(_) { @leads_into_out = true }
+  if reason is :off_limits(_) { @refused.push(include) }
   @problems.push(include.problem("{reason}"))
 }
 
@@ -141,8 +155,8 @@ fn Reader.add_lines(edit self, file: Str, contents: [u8]) {
       :set(name, value) => @pending.push(:assign(Assignment { name, value, place }))
       :include(path, is_optional) => {
         is_pattern = syntax.has_wildcard(path)
-        include = Include { folder: disk.parent(file), path, is_optional, place }
-        @pending.push(if is_pattern { :include_matches(include) } else { :include(include) })
+        include = Include { folder: disk.parent(file), path, is_pattern, is_optional, place }
+        @pending.push(:include(include))
       }
     }
   })

@@ -1623,6 +1623,47 @@ test "a start doesn't check the last good settings in a candidate.conf that I in
   })
 }
 
+test "a start spares a file that I include during its check" with scenarios {
+  with_machine(() => {
+    write(each("slow", "slow and bad"))
+    _ = start_watcher()
+    for file in ["out/settings.conf", "out/rejected.txt"] { save(file, "mine = 1\n# Mine") }
+    save("app.conf", "include out/*")
+    wait(20m)
+    for file in ["out/settings.conf", "out/rejected.txt"] {
+      expect read_file(file) == "mine = 1\n# Mine"
+    }
+  })
+}
+
+test "the service starts if it can without changing my file, which is spared until I drop it"
+    with scenarios {
+  with_trusted(first => {
+    stop(first)
+    (file, line) = each(("rejected.txt", trial_line), ("last-good.trials", run_line))
+    save("out/{file}", "mine = 1\n")
+    save("app.conf", "include out/*")
+    second = start_watcher(line)
+    wait(20m)
+    expect modes() == ["ok", "ok"] and read_file("out/{file}") == "mine = 1\n"
+    expect second.stderr().count("can't update") <= 1
+
+    write("bad")
+    wait(1s)
+    expect read_file("out/{file}") != "mine = 1\n"
+    expect read_file("out/rejected.txt")?.contains("mode: that's bad") == true
+  })
+}
+
+test "a file that I include once the service is running doesn't hold up going back" with scenarios {
+  with_trusted(_ => {
+    write("sick")
+    save("app.conf", "include out/*")
+    wait(3s)
+    expect modes() == ["ok", "sick", "ok"]
+  })
+}
+
 table OutFile  | file: Str {
   published    | "settings.conf"
   candidate    | "candidate.conf"

@@ -13,7 +13,7 @@ import ./syntax
 pub const candidate_name = "candidate.conf"
 const published_name = "settings.conf"
 pub const report_name = "rejected.txt"
-const record_name = "last-good.trials"
+pub const record_name = "last-good.trials"
 const lock_name = "last-good.lock"
 const service_lock_name = "last-good.service.lock"
 
@@ -23,6 +23,8 @@ pub unique type Output {
   hold: Hold,
   pub readonly has_origins: Bool,  // whether the published file gets the comments of --origins
   pub keeper: Text? = none,        // the identity of the process that has the service's lock
+  // the names of the files that are the operator's, and can't change
+  pub spared: Set<Text> = Set(),
 }
   claim @folder == disk.path_of(@real_folder)
 
@@ -37,7 +39,13 @@ pub spec fn is_file_in(real_folder: Str, name: Str, path: Path) -> Bool {
 // Settings that are safely in the published file. Only this module can make one.
 pub type Published { pub readonly settings: Settings }
 
-pub type Unavailable = in_use | has_other_file(name: Text) | replaced | behind_link
+pub type Unavailable =
+  | in_use
+  | has_other_file(name: Text)
+  | replaced
+  | behind_link
+  | included(name: Text)
+  | written_by_hand
 
 pub Unavailable is Shown {
   fn text(self) -> LogLine {
@@ -46,6 +54,9 @@ pub Unavailable is Shown {
       :has_other_file(name) => "the --out folder has a {name} that no watcher wrote"
       :replaced => "the --out folder has just been emptied, removed or replaced"
       :behind_link => "a link has replaced the --out folder, or one above it"
+      :included(name) => "the settings lead to {name} in the --out folder, so it's left as it is"
+      :written_by_hand =>
+        "the settings lead into the --out folder, and no watcher wrote its settings.conf"
     }
   }
 }
@@ -81,7 +92,10 @@ pub fn Output.reclaim(edit self) {
   hold = take_hold(@folder)
 
   // A running service can't be given a new lock, so the file says which process to wait for.
-  if @keeper is some(identity) { io.save(@file(service_lock_name), identity, durable: false) }
+  if @keeper is some(identity) and not @spared.has(service_lock_name) {
+    io.save(@file(service_lock_name), identity, durable: false)
+  }
+
   @hold = hold
 }
 
@@ -117,10 +131,38 @@ fn leads_to(path: Path, opened: any Opened) -> Bool {
 }
 
 // This comes before each change to the folder, since it may have been replaced during a check.
-pub fn Output.confirm(self) {
+fn Output.confirm(self) {
   claim if succeeds { Output.is_held returned true }
 
   if not @is_held() { fail Unavailable.replaced }
+}
+
+// This comes before a file is given this text, or with none, removed.
+fn Output.confirm_change(self, name: Str, text: Str?) {
+  claim if succeeds { Output.confirm returned _ }
+
+  // One of the operator's files has to have that very text already, or else be missing.
+  claim if succeeds and @spared.has(name) {
+    any Output.file_is(_, asked, expected) returned true {
+      asked == name and (expected is none or expected == text)
+    }
+  }
+
+  @confirm()
+  if @spared.has(name) and not @file_is(name, text) and not @file_is(name, none) {
+    fail Unavailable.included(name)
+  }
+}
+
+// This comes before these values are saved for the checker.
+pub fn Output.confirm_candidate(self, values: Values) {
+  claim if succeeds { Output.confirm returned _ }
+  claim if succeeds and @spared.has("candidate.conf") {
+    Output.confirm_change(name: "candidate.conf", text: effective.render(values)) returned _
+  }
+
+  if not @spared.has(candidate_name) { return @confirm() }  // The text may be long to work out.
+  @confirm_change(candidate_name, effective.render(values))
 }
 
 pub fn Output.candidate(self) -> Path { @file(candidate_name) }
@@ -181,7 +223,11 @@ pub fn Output.update_origins(self, settings: Settings) {
 }
 
 fn Output.save_published(self, text: Str) {
-  @confirm()
+  claim before io.save(_, _, _) {
+    Output.confirm_change(name: "settings.conf", text: text) returned _
+  }
+
+  @confirm_change(published_name, text)
   io.save(@file(published_name), text)
 }
 
@@ -260,9 +306,17 @@ pub fn Output.set_report(self, report: Text?) {
 
   claim before io.save(_, _, _) { Output.confirm returned _ }
   claim before io.remove(_, _) { Output.confirm returned _ }
+  claim before io.save(_, _, _) {
+    Output.confirm_change(name: "rejected.txt", text: report) returned _
+  }
+
+  claim before io.remove(_, _) {
+    Output.confirm_change(name: "rejected.txt", text: none) returned _
+  }
+
   claim if succeeds { io.save returned _ or io.remove returned _ }
 
-  @confirm()
+  @confirm_change(report_name, report)
   if report is some(text) {
     io.save(@file(report_name), text, durable: false)
   } else {
@@ -290,9 +344,17 @@ pub fn Output.set_record(self, record: Str?) {
 
   claim before io.save(_, _, _) { Output.confirm returned _ }
   claim before io.remove(_, _) { Output.confirm returned _ }
+  claim before io.save(_, _, _) {
+    Output.confirm_change(name: "last-good.trials", text: record) returned _
+  }
+
+  claim before io.remove(_, _) {
+    Output.confirm_change(name: "last-good.trials", text: none) returned _
+  }
+
   claim if succeeds { io.save returned _ or io.remove returned _ }
 
-  @confirm()
+  @confirm_change(record_name, record)
   if record is some(text) {
     io.save(@file(record_name), text)
   } else {

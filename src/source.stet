@@ -97,7 +97,7 @@ pub fn Source.read_settled(edit self) -> Reading? {
     } else if causes.is_empty() {
       @needs_polling = not unfinished.is_empty() or @watches.gap is not none
       return if unfinished.is_empty() {
-        reading
+        Reading { ..reading, is_settled: true }
       } else {
         Reading { ..reading, problems: unfinished }
       }
@@ -111,7 +111,8 @@ pub fn Source.read_settled(edit self) -> Reading? {
   Reading { ..earlier, problems: [restless] + causes }
 }
 
-// Reads the files as they are now. They may be half written, so this is only fit for a report.
+// Reads the files as they are now. They may be half written, so their values are only fit for a
+// report.
 pub fn Source.glance(self) -> Reading { includes.read(@top, @out) }
 
 // Lines may have moved, so a file that keeps being replaced with other comments holds nothing up.
@@ -180,6 +181,12 @@ fn Source.rewritten_files(edit self, trail: Trail, edit stamps: Stamps) -> List<
       none
     }
   })
+}
+
+// Whether the last settled reading may be out of date already.
+pub fn Source.may_have_changed(edit self) -> Bool {
+  @watches.catch_up()
+  @needs_polling or @watches.has_changed
 }
 
 // Returns when the last settled reading may be out of date, or after `limit` at the latest.

@@ -3,7 +3,7 @@ import exec
 import tasks
 import ./effective { Settings }
 import ./health { Health }
-import ./output { Output }
+import ./output { Output, record_name }
 import ./record { Record }
 import ./service
 
@@ -47,12 +47,16 @@ pub fn Trials.open(take terms: Terms?, output: Output) -> Trials {
 pub fn Trials.keep_record(edit self, edit output: Output) {
   claim identical(@record, old @record)
   claim if succeeds {
-    Output.holds_record returned true or Output.set_record returned _
+    Output.holds_record returned true
+      or Output.set_record returned _
+      or (output.spared.has("last-good.trials") and Trials.can_leave_record returned true)
   }
 
   claim before Output.set_record(_, text) {
     if (old self).terms is none { text is none } else { text == (old self).record.encode() }
   }
+
+  if output.spared.has(record_name) and @can_leave_record(output) { return }
 
   text: Text? = if @terms is none { none } else { @record.encode() }
   if not @has_save_failed and output.holds_record(text) { return }
@@ -61,6 +65,15 @@ pub fn Trials.keep_record(edit self, edit output: Output) {
   @has_save_failed = true
   output.set_record(text)
   @has_save_failed = false
+}
+
+// Whether the record's file will do as it is. Its values may be in another order, and a removal can
+// wait until the settings are accepted.
+fn Trials.can_leave_record(self, output: Output) -> Bool {
+  if @terms is none { return true }
+
+  saved = output.read_record() else return false
+  Record.decode(saved, output.published(), output.has_origins)?.encode() == @record.encode()
 }
 
 // The service has just been given `live`, and has `delay` before their time counts. This takes the

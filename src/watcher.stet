@@ -7,7 +7,7 @@ import unix
 import ./checker { Checker, Verdict }
 import ./effective { Settings }
 import ./includes { Reading }
-import ./output { Output, Published, ServiceLock }
+import ./output { Output, Published, ServiceLock, Unavailable }
 import ./record { Record }
 import ./report
 import ./service { Service }
@@ -33,9 +33,10 @@ pub unique type Watcher {
   service: Service,
   trials: Trials,
   rescan_time: Duration,
-  rejection: Text? = none,  // the report on the current settings
-  failure: Text? = none,    // why they couldn't be taken up, if it's no fault of theirs
-  holdup: Text? = none,     // the last reason that was logged for not starting the service yet
+  has_started: Bool = false,  // whether the service has
+  rejection: Text? = none,    // the report on the current settings
+  failure: Text? = none,      // why they couldn't be taken up, if it's no fault of theirs
+  holdup: Text? = none,       // the last reason that was logged for not starting the service yet
 }
 
 data ServiceEnded {}
@@ -105,11 +106,11 @@ pub fn Watcher.run(edit self, rescan_requests: SignalQueue) -> exec.StopResult? 
   claim never uses Record.lift_bars except [Watcher.heed]
   claim never uses Record.unbar except [Watcher.publish_trusted]
 
-  @try_to_keep_record()
   end = @supervise(rescan_requests)
 
   // A SIGHUP or a failed save may still be outstanding.
   tasks.uncanceled(last_save_time, () => {
+    if not @has_started { @spare_files(@source.glance()) }
     @heed(rescan_requests.next(0s))
     @try_to_keep_record()
   })
@@ -132,6 +133,7 @@ fn Watcher.supervise(edit self, rescan_requests: SignalQueue) -> exec.StopResult
     }
 
     @output.keeper = service.keeper_of(child)
+    @has_started = true
     Log.line("started the service")
     var live = published.settings
     @trials.begin(live, delay: @service.warm_up_time)
@@ -154,6 +156,7 @@ fn Watcher.supervise(edit self, rescan_requests: SignalQueue) -> exec.StopResult
 // Waits until the last watcher's service has gone, and there are good settings for the next.
 fn Watcher.wait_to_start(edit self, rescan_requests: SignalQueue) -> Launch? {
   while @source.read_settled() is some(reading) {
+    @spare_files(reading)
     {
       @output.reclaim()
       lock = @output.lock_service() else {
@@ -167,13 +170,29 @@ fn Watcher.wait_to_start(edit self, rescan_requests: SignalQueue) -> Launch? {
         return Launch { published, lock }
       }
     } catch e {
-      @set_failure("{e}")
+      if e is Unavailable(:included(_) | :written_by_hand) {
+        @set_failure(none)
+        @set_holdup("can't start the service, so waiting for good settings: {e}")
+      } else {
+        @set_failure("{e}")
+      }
     }
 
     @wait_for_change(rescan_requests)
   }
 
   none
+}
+
+// Any file in --out that the settings lead to before the service starts is taken for the
+// operator's, until they're found to lead there no more. One that's included later isn't, or a bad
+// edit could keep the service from going back.
+fn Watcher.spare_files(edit self, reading: Reading) {
+  if reading.is_settled and not reading.leads_into_out() {
+    @output.spared.clear()
+  } else if not @has_started {
+    @output.spared.add_all(reading.names_in(@output.real_folder))
+  }
 }
 
 fn Watcher.wait_for_old_service(edit self, rescan_requests: SignalQueue) {
@@ -200,9 +219,11 @@ fn Watcher.first_settings(edit self, reading: Reading) -> Published? {
   @keep_record()
 
   // The operator may have written that very file, and publishing would destroy it.
-  if reading.leads_into_out and earlier is none and @output.has_published_file() { return none }
+  if reading.leads_into_out() and earlier is none and @output.has_published_file() {
+    fail Unavailable.written_by_hand
+  }
 
-  fallback = Reading { ..Reading.of(try last_good), leads_into_out: reading.leads_into_out }
+  fallback = Reading { ..Reading.of(try last_good), refused: reading.refused }
   :published(published) = @publish_if_good(fallback, none) else return none
   Log.line("using the last good settings, from an earlier run")
   published
@@ -280,6 +301,7 @@ fn Watcher.catch_up(
   }
 
   reading = try @trials.attend(@output, Subject { child, live }, () => @source.read_settled())
+  @spare_files(reading)
   {
     rejection = @update(child, edit live, reading)
     @set_rejection(rejection)
@@ -520,7 +542,12 @@ fn Watcher.publish_if_good(
     return :rejected(text)
   }
 
-  match @trials.attend(@output, subject, () => check_in(@output, @checker, reading.settings)) {
+  verdict = @trials.attend(@output, subject, () => check_in(@output, @checker, reading.settings))
+
+  // An include may have been added during the check.
+  if not @has_started and @source.may_have_changed() { @spare_files(@source.glance()) }
+
+  match take verdict {
     :approved(approved) => {
       prove last Checker.check returned :approved(latest) and identical(latest, approved)
       prove identical(approved.settings, reading.settings)
@@ -530,7 +557,7 @@ fn Watcher.publish_if_good(
 
       // With no record, the next run would trust whatever this one published.
       @keep_record()
-      :published(@output.publish(approved, may_be_theirs: reading.leads_into_out))
+      :published(@output.publish(approved, may_be_theirs: reading.leads_into_out()))
     }
     :rejected(reason, printed) => {
       :rejected(report.render(reason, report.explain(printed, reading.settings, live)))
@@ -539,11 +566,14 @@ fn Watcher.publish_if_good(
 }
 
 fn check_in(folder: Output, checker: Checker, settings: Settings) -> Verdict {
-  // The candidate is only saved once the folder is known to be still this watcher's.
-  claim before Checker.check(_, _, _) { Output.confirm returned _ }
+  // The candidate is only saved once it and its folder are known to be still this watcher's.
+  claim before Checker.check(_, _, _) {
+    Output.confirm_candidate(values: settings.values) returned _
+  }
+
   claim if succeeds and result is :approved(approved) { identical(approved.settings, settings) }
 
-  folder.confirm()
+  folder.confirm_candidate(settings.values)
   checker.check(settings, folder.candidate())
 }
 
@@ -557,8 +587,12 @@ fn Watcher.try_to_keep_record(edit self) {
 fn Watcher.set_rejection(edit self, rejection: Text?) {
   if tasks.is_canceled() { return }  // A checker that was stopped says nothing about the settings.
 
-  @output.set_report(rejection) catch e { Log.line("can't update the report: {e}") }
-  if rejection == @rejection { return }
+  is_news = rejection != @rejection
+  @output.set_report(rejection) catch e {
+    if is_news or e is not Unavailable(:included(_)) { Log.line("can't update the report: {e}") }
+  }
+
+  if not is_news { return }
 
   @rejection = rejection
   if rejection is some(text) {

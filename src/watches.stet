@@ -28,7 +28,7 @@ pub type Watches {
   unclosed: Map<(Int, Text), Unclosed> = Map(),  // by a change's id and name
   written: Set<(Int, Text)> = Set(),  // the files that were written to since the last pause began
   replaced: Set<(Int, Text)> = Set(),  // those that a rename has put in place since then
-  has_changed: Bool = false,  // whether a step has, since the last pause or wait
+  pub readonly has_changed: Bool = false,  // whether a step has, since the last pause or wait
   pub readonly gap: Gap? = none,  // If there is one, changes can only be found by reading again.
 }
   claim every _, id in @ids { @interests.has(id) }
