@@ -66,6 +66,17 @@ sighup_lifts_a_bar() {
   has_services 1
 }
 
+# run_under COMMAND: starts each watcher by way of that command.
+run_under() {
+  printf '#!/bin/sh\nexec %s "%s" "$@"\n' "$1" "$PROGRAM" > watcher
+  chmod +x watcher
+  PROGRAM=./watcher
+}
+
+even_under_nohup() { run_under nohup; sighup_lifts_a_bar; }
+
+even_if_it_was_blocked() { run_under 'env --block-signal=HUP'; sighup_lifts_a_bar; }
+
 # This and the next cases that act during a trial make it longer, for a slow machine.
 replaced_values_are_not_trusted() {
   trial=6s
@@ -172,7 +183,7 @@ jobs=
 for case in a_crash_goes_back sighup_lifts_a_bar replaced_values_are_not_trusted \
   bars_outlive_a_kill a_bad_edit_keeps_its_report a_stop_fails_nothing \
   with_nothing_trusted_the_watcher_exits an_earlier_run_is_trusted unless_the_checker_rejects_it \
-  a_slow_worker_hides_no_crash
+  a_slow_worker_hides_no_crash even_under_nohup even_if_it_was_blocked
 do
   mkdir $case
   (cd $case; set_up; $case) &
