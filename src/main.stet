@@ -11,6 +11,7 @@ import unix
 import ./checker { Checker }
 import ./disk
 import ./effective
+import ./hangups { Hangups }
 import ./health { Health }
 import ./includes
 import ./origins
@@ -132,6 +133,7 @@ fn run(options: Run) -> u8 {
   claim never uses Exec.signal except [Service.reload, exec.stop, Checker.run, Health.examine]
   claim never uses Service.reload except [Watcher.update, Watcher.go_back]
 
+  hangups = Hangups.listen()
   checker = Checker { program: options.check.setting(), time_limit: options.check_timeout }
   service = Service {
     program: options.service.setting(),
@@ -165,13 +167,11 @@ fn run(options: Run) -> u8 {
   source = Source.new(absolute(options.settings.text()), output.real_folder, options.settle)
   terms = options.trial.map(time => Terms { time, health })
   trials = Trials.open(terms, output)
-  var watcher = Watcher.new(source, checker, output, service, trials, options.rescan)
+  var watcher = Watcher.new(source, checker, output, service, trials, hangups, options.rescan)
 
   // The extra time is for stopping a checker, and for seeing a killed service go.
   grace = options.stop_timeout + 15s
-  (end, received) = sockets.until_signal([:term, :int, :quit], grace, () => {
-    sockets.receive_signals([:hup], rescan_requests => watcher.run(rescan_requests))
-  })
+  (end, received) = sockets.until_signal([:term, :int, :quit], grace, () => watcher.run())
 
   if received is some(signal) { Signals.exit_with_signal(signal) }
   ending = end else return 0

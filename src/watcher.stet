@@ -1,11 +1,10 @@
 // The main loop: read the settings, check them, publish them, and tell the service.
 import exec
 import io
-import sockets { SignalQueue }
 import tasks
-import unix
 import ./checker { Checker, Verdict }
 import ./effective { Settings }
+import ./hangups { Hangups }
 import ./includes { Reading }
 import ./output { Output, Published, ServiceLock, Unavailable }
 import ./record { Record }
@@ -32,6 +31,7 @@ pub unique type Watcher {
   output: Output,
   service: Service,
   trials: Trials,
+  hangups: Hangups,
   rescan_time: Duration,
   has_started: Bool = false,  // whether the service has
   rejection: Text? = none,    // the report on the current settings
@@ -53,14 +53,15 @@ pub fn Watcher.new(
   take output: Output,
   take service: Service,
   take trials: Trials,
+  take hangups: Hangups,
   rescan_time: Duration,
 ) -> Watcher {
-  Watcher { source, checker, output, service, trials, rescan_time }
+  Watcher { source, checker, output, service, trials, hangups, rescan_time }
 }
 
 // Runs until the service ends and there's no going back, or until the task is canceled, which stops
 // the service. Returns how the service ended, or none if it never started.
-pub fn Watcher.run(edit self, rescan_requests: SignalQueue) -> exec.StopResult? {
+pub fn Watcher.run(edit self) -> exec.StopResult? {
   spec out = (old self).output
 
   // The service is told the path that every publish saves at, and doesn't start before the first.
@@ -106,12 +107,12 @@ pub fn Watcher.run(edit self, rescan_requests: SignalQueue) -> exec.StopResult? 
   claim never uses Record.lift_bars except [Watcher.heed]
   claim never uses Record.unbar except [Watcher.publish_trusted]
 
-  end = @supervise(rescan_requests)
+  end = @supervise()
 
   // A SIGHUP or a failed save may still be outstanding.
   tasks.uncanceled(last_save_time, () => {
     if not @has_started { @spare_files(@source.glance()) }
-    @heed(rescan_requests.next(0s))
+    @heed()
     @try_to_keep_record()
   })
 
@@ -121,8 +122,8 @@ pub fn Watcher.run(edit self, rescan_requests: SignalQueue) -> exec.StopResult? 
 // All that's needed to start the service.
 type Launch { published: Published, lock: ServiceLock }
 
-fn Watcher.supervise(edit self, rescan_requests: SignalQueue) -> exec.StopResult? {
-  var launch = try @wait_to_start(rescan_requests)
+fn Watcher.supervise(edit self) -> exec.StopResult? {
+  var launch = try @wait_to_start()
   var is_restart = false
   loop {
     Launch { published, lock } = take launch
@@ -138,7 +139,7 @@ fn Watcher.supervise(edit self, rescan_requests: SignalQueue) -> exec.StopResult
     var live = published.settings
     @trials.begin(live, delay: @service.warm_up_time)
     (_, end) = tasks.race(
-      () => @keep_up_to_date(child, edit live, is_restart, rescan_requests),
+      () => @keep_up_to_date(child, edit live, is_restart),
       () => exec.wait_for_end(child),
     )
     if end is :timed_out {
@@ -146,21 +147,21 @@ fn Watcher.supervise(edit self, rescan_requests: SignalQueue) -> exec.StopResult
       return exec.stop(child, :term, @service.stop_time)
     }
 
-    if @trials.is_running() { @fail_trial(live, service.describe(end), rescan_requests) }
+    if @trials.is_running() { @fail_trial(live, service.describe(end)) }
     if not @trials.has_failed() { return end }
-    launch = @wait_to_restart(live, rescan_requests) else return end
+    launch = @wait_to_restart(live) else return end
     is_restart = true
   }
 }
 
 // Waits until the last watcher's service has gone, and there are good settings for the next.
-fn Watcher.wait_to_start(edit self, rescan_requests: SignalQueue) -> Launch? {
+fn Watcher.wait_to_start(edit self) -> Launch? {
   while @source.read_settled() is some(reading) {
     @spare_files(reading)
     {
       @output.reclaim()
       lock = @output.lock_service() else {
-        @wait_for_old_service(rescan_requests)
+        @wait_for_old_service()
         continue  // The files may have changed meanwhile.
       }
 
@@ -178,7 +179,7 @@ fn Watcher.wait_to_start(edit self, rescan_requests: SignalQueue) -> Launch? {
       }
     }
 
-    @wait_for_change(rescan_requests)
+    @wait_for_change()
   }
 
   none
@@ -195,10 +196,11 @@ fn Watcher.spare_files(edit self, reading: Reading) {
   }
 }
 
-fn Watcher.wait_for_old_service(edit self, rescan_requests: SignalQueue) {
+fn Watcher.wait_for_old_service(edit self) {
   @set_holdup("waiting for the old service and its workers to end")
   while not tasks.is_canceled() and @output.lock_service() is none {
-    @heed(rescan_requests.next(vacancy_poll_time))
+    @hangups.wait(vacancy_poll_time)
+    @heed()
   }
 }
 
@@ -230,7 +232,7 @@ fn Watcher.first_settings(edit self, reading: Reading) -> Published? {
 }
 
 // Publishes the trusted settings for a service that has ended, however many tries that takes.
-fn Watcher.wait_to_restart(edit self, failed: Settings, rescan_requests: SignalQueue) -> Launch? {
+fn Watcher.wait_to_restart(edit self, failed: Settings) -> Launch? {
   claim if result is some(launch) {
     last Watcher.publish_trusted returned some(latest) and identical(latest, launch.published)
   }
@@ -239,7 +241,7 @@ fn Watcher.wait_to_restart(edit self, failed: Settings, rescan_requests: SignalQ
     {
       published = try @publish_trusted(failed)
       lock = @output.lock_service() else {
-        @wait_for_old_service(rescan_requests)
+        @wait_for_old_service()
         continue
       }
 
@@ -256,13 +258,7 @@ fn Watcher.wait_to_restart(edit self, failed: Settings, rescan_requests: SignalQ
   none
 }
 
-fn Watcher.keep_up_to_date(
-  edit self,
-  child: exec.Child,
-  edit live: Settings,
-  is_restart: Bool,
-  rescan_requests: SignalQueue,
-) {
+fn Watcher.keep_up_to_date(edit self, child: exec.Child, edit live: Settings, is_restart: Bool) {
   var unsignaled: Reading? = none  // It was published, but something failed before the signal.
   var is_behind = is_restart  // A failed trial may have cut short the last reading, or its check.
   _ = tasks.sleep(@service.warm_up_time)
@@ -271,7 +267,7 @@ fn Watcher.keep_up_to_date(
     // failing mustn't keep cutting short the check of the values that would replace it.
     is_owed = unsignaled is some(owed) and owed.settings.values != live.values
     @trials.is_held = is_owed or is_behind
-    if not is_behind { @wait_for_change(rescan_requests) }
+    if not is_behind { @wait_for_change() }
     is_behind = false
 
     setback: Text? = {
@@ -282,7 +278,7 @@ fn Watcher.keep_up_to_date(
     }
 
     @set_failure(@catch_up(child, edit live, edit unsignaled) else setback) catch failed {
-      @fail_trial(live, failed.reason, rescan_requests)
+      @fail_trial(live, failed.reason)
       is_behind = true
     }
   }
@@ -328,12 +324,12 @@ fn Watcher.is_published(self, settings: read Settings?) -> Bool {
   settings is some(given) and @output.is_published(given.values)
 }
 
-fn Watcher.fail_trial(edit self, live: Settings, reason: Str, rescan_requests: SignalQueue) {
+fn Watcher.fail_trial(edit self, live: Settings, reason: Str) {
   // Stopping the watcher fails nothing, even if the service or the health program heard first.
   if tasks.sleep(stop_lag) is not :woke { return }
 
   // A SIGHUP that's still waiting its turn came before this bar, so it mustn't lift it.
-  @heed(rescan_requests.next(0s))
+  @heed()
 
   io.print_error("the settings failed their trial: {reason}")
   @trials.condemn(live, reason)
@@ -415,18 +411,18 @@ fn Watcher.bar_report(self, settings: Settings) -> Text? {
   report.render_bar(reason, settings, @trials.record.trusted)
 }
 
-fn Watcher.wait_for_change(edit self, rescan_requests: SignalQueue) {
+fn Watcher.wait_for_change(edit self) {
   var limit = if @failure is none { @rescan_time } else { retry_time }
   if @trials.time_left() is some(left) { limit = min(limit, left) }
-  (_, request) = tasks.race(() => @source.wait_for_change(limit), () => rescan_requests.next())
-  @heed(request)
+  _ = tasks.race(() => @source.wait_for_change(limit), () => @hangups.wait())
+  @heed()
 }
 
 // Lifts the bars if there has been a SIGHUP.
-fn Watcher.heed(edit self, request: unix.SignalKind?) {
-  claim before Record.lift_bars(_) { request is not none }
+fn Watcher.heed(edit self) {
+  claim before Record.lift_bars(_) { Hangups.take_all returned true }
 
-  if request is none { return }
+  if not @hangups.take_all() { return }
 
   @trials.lift_bars()
   @try_to_keep_record()
