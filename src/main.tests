@@ -32,12 +32,18 @@ fn Sightings.exams(self) -> List<Text> { @examined }
 with Seen = Sightings {}
 
 // Rejects any line with "bad" in it, rejects "odd" without saying where, and takes ten seconds over
-// "slow". It rejects everything while there's a file named outage.
+// "slow". It rejects everything while there's a file named outage, and prints that file's text with
+// its own argument for PATH.
 fn fake_checker() -> u8 {
   [file] = Env.args() else panic("a checker is given one file")
   text = io.read_text("{file}")
   if text.contains("slow") { _ = tasks.sleep(10s) }
-  if text.contains("odd") or io.exists("outage") { return 1 }
+  if text.contains("odd") { return 1 }
+  if io.exists("outage") {
+    io.write_stdout(io.read_text("outage").replace("PATH", "{file}"))
+    return 1
+  }
+
   for at, line in text.lines() {
     if line.contains("bad") { return io.report(1, "{file}:{at + 1}: that's bad") }
   }
@@ -232,6 +238,30 @@ test "after a restart, the report has just the lines that differ from what's pub
     _ = start_watcher()
     expect read_file("out/rejected.txt")
       == "rejected: the checker exited with 1\n/here/v1/site.conf:2: host is new\n"
+  })
+}
+
+test "a complaint only blames a line if it names one, and its reason is kept" with scenarios {
+  with_machine(() => {
+    save("app.conf", "host = a\nmode = ok\ninclude site.conf\n")
+    save("site.conf", "port = 80\n")
+    _ = start_watcher()
+    (complaint, report) = each(
+      ("PATH: 1 error found", "checker: PATH: 1 error found\n/here/site.conf:1: port has changed"),
+      ("port: in PATH, 1 is too low", "/here/site.conf:1: port: in PATH, 1 is too low"),
+      ("PATH:3: ',' expected", "/here/site.conf:1: port: ',' expected"),
+      ("PATH: line 3: too low", "/here/site.conf:1: port: too low"),
+      (`File "PATH", line 3`, `/here/site.conf:1: port: File "PATH", line 3`),
+    )
+
+    save("outage", complaint)
+    save("site.conf", "port = 1\n")
+    wait(3s)
+    expect read_file("out/rejected.txt")
+      == "rejected: the checker exited with 1\n{report}\n".replace(
+        "PATH",
+        "/here/out/candidate.conf",
+      )
   })
 }
 
