@@ -37,6 +37,32 @@ test "each form of complaint in README blames its setting, whatever reason follo
   expect first_problem(complaint).starts_with("f:2: port: ")
 }
 
+table Mark | text: Str {
+  space    | " "
+  colon    | ":"
+  comma    | ","
+  quote    | "'"
+  quotes   | "\""
+  number   | "1"
+  word     | "bad"
+}
+
+fn spell(marks: [Mark]) -> Text { marks.map(mark => mark.text).join("") }
+
+test "the reason after a line's number is kept whole" (marks: List<Mark>) {
+  start = each("/out/candidate.conf:2: ", "/out/candidate.conf: line 2: ")
+  expect first_problem("{start}{spell(marks)}") == "f:2: port: {spell(marks)}"
+}
+
+test "a number after the path isn't a line, unless a colon or the word line comes just before it" (
+  marks: List<Mark>,
+) {
+  between = spell(marks.filter(mark => mark is not :number | :word))
+  complaint = "/out/candidate.conf{between}2 errors"
+  expect first_problem(complaint).starts_with("f:2: port: ") == between.ends_with(":")
+  expect first_problem("/out/candidate.conf{between} line 2: bad") == "f:2: port: bad"
+}
+
 test "if the checker names no line, the changed ones are named" {
   last_good = settings_of([("host", "a"), ("port", "80"), ("user", "ann")])
   expect render("no", explain("it won't do\n\n", rejected(), last_good)) == """
