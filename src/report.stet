@@ -86,10 +86,22 @@ fn trace_back(line: Str, settings: Settings, names: [Text]) -> Problem {
 fn line_reference(line: Str) -> (Int, Str)? { number_after_file(line) else number_at_start(line) }
 
 fn number_after_file(line: Str) -> (Int, Str)? {
-  (before, after) = line.cut_text(candidate_name)
-  (number, rest) = try leading_number((try after).trim_start_chars(separators).trim_prefix("line "))
+  (before, some(after)) = line.cut_text(candidate_name) else return none
+  gap = after[..after.skip(0, separators)]
+  next = after[gap.size..]
+
+  // Any other number may be a count or a value.
+  (number, rest) = try leading_number(
+    next.strip_prefix("line ") else if gap.ends_with(":") { next } else { return none }
+  )
   is_at_start = not before.has(' ')
-  (number, if is_at_start { rest.trim_start_chars(separators) } else { line })
+  (number, if is_at_start { reason_in(rest) } else { line })
+}
+
+// What follows a path and a line's number, less just the punctuation that ends those.
+fn reason_in(rest: Str) -> Str {
+  text = rest.trim_start_chars(quotes).trim_start()
+  (text.strip_prefix(":") else text.strip_prefix(",") else text).trim_prefix(" ")
 }
 
 fn number_at_start(line: Str) -> (Int, Str)? {
@@ -101,6 +113,7 @@ fn number_at_start(line: Str) -> (Int, Str)? {
 }
 
 const separators = ascii_set(":,\"' ")
+const quotes = ascii_set("\"'")
 const digits = ascii_set("0123456789")
 
 fn leading_number(text: Str) -> (Int, Str)? {

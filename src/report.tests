@@ -9,6 +9,10 @@ test first_problem {
   "out/candidate.conf:2: too low"     => "f:2: port: too low"
   `out/candidate.conf:1: no host "a"` => `f:3: host: no host "a"`
   "2:port = 0"                        => "f:2: port: port = 0"
+  "out/candidate.conf:2:'0' is low"   => "f:2: port: '0' is low"
+  "out/candidate.conf:2 '0' is low"   => "f:2: port: '0' is low"
+  "'out/candidate.conf:2': too low"   => "f:2: port: too low"
+  "candidate.conf:2, column 8: low"   => "f:2: port: column 8: low"
   "line 1: unknown"                   => "f:3: host: unknown"
   "port: too low"                     => "f:2: port: too low"
   "bad port in out/candidate.conf:2"  => "f:2: port: bad port in out/candidate.conf:2"
