@@ -1309,6 +1309,36 @@ test "the watcher exits with its service if the checker now rejects the trusted 
   })
 }
 
+test "the checker's complaints about the trusted settings are logged with no line of mine"
+    with scenarios {
+  with_trusted(watcher => {
+    save("app.conf", "mode = lazy fade\nport = 1\n")
+    wait(1s)
+    complaint: Text = each("port: no such port\n", "")
+    save("outage", complaint)
+    expect watcher.wait_for_exit(4s) == 0
+    expect watcher.stderr().ends_with(
+      "can't go back to the trusted settings: rejected: the checker exited with 1\n{complaint}"
+        + "the service exited with 0\n"
+    )
+  })
+}
+
+test "after a restart, a value that's missing is said to be from an earlier run" with scenarios {
+  with_trusted(watcher => {
+    save("app.conf", "mode = sick")
+    wait(3s)
+    changed = "/here/app.conf:1: mode has changed\n"
+    expect read_file("out/rejected.txt")
+      == bar_report(unhealthy, "{changed}/here/app.conf:1: port was set here, and is now missing\n")
+
+    stop(watcher)
+    _ = start_watcher(trial_line)
+    expect read_file("out/rejected.txt")
+      == bar_report(unhealthy, "{changed}port was set in an earlier run, and is now missing\n")
+  })
+}
+
 test "SIGHUP lifts every bar" with scenarios {
   with_trusted(watcher => {
     for mode in ["crash", "sick", "crash", "sick"] {
