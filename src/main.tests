@@ -1339,6 +1339,45 @@ test "after a restart, a value that's missing is said to be from an earlier run"
   })
 }
 
+// When the checker is asked about settings that my files no longer give.
+type Occasion = going_back | going_back_after_a_restart | start_on_trusted | start_on_published
+
+table Complaint | printed: Str      | logged: Str {
+  silent        | ""                | ""
+  by_path       | "PATH:2: too low" | "port: too low\n"
+  by_number     | "1: unknown"      | "mode: unknown\n"
+  by_name       | "port: too low"   | "port: too low\n"
+  vague         | "it won't do"     | "checker: it won't do\n"
+}
+
+test "whenever settings from the past are rejected, the log has just what the checker said"
+    with scenarios {
+  set_time_limit(120s)
+  line = each(trial_line, origins_trial_line)
+  with_trusted(line, first => {
+    (occasion, complaint, count) = (each(Occasion.all), each(Complaint.all), each(1, 30))
+    is_start = occasion is :start_on_trusted | :start_on_published
+    var watcher = first
+    if occasion is not :going_back { stop(first) }
+    save("app.conf", if is_start { "oops" } else { "mode = sick" })
+    if occasion is :going_back_after_a_restart { watcher = start_command(line) }
+
+    wait(1s)
+    save("outage", "{complaint.printed}\n".repeat(count))
+    if is_start {
+      watcher = start_command(if occasion is :start_on_trusted { line } else { run_line })
+    }
+
+    wait(2500ms)
+    expect watcher.stderr()
+      .ends_with(" settings: rejected: the checker exited with 1\n{complaint.logged.repeat(count)}")
+    if is_start {
+      wait(20m)
+      expect watcher.stderr().count("the checker exited") == 1
+    }
+  })
+}
+
 test "SIGHUP lifts every bar" with scenarios {
   with_trusted(watcher => {
     for mode in ["crash", "sick", "crash", "sick"] {

@@ -2,7 +2,7 @@
 // complaints back to the lines that the operator wrote.
 import ./effective { Settings }
 import ./output { candidate_name, report_name }
-import ./problem { Problem }
+import ./problem { Place, Problem }
 
 const logged_lines_at_each_end = 10
 
@@ -139,6 +139,13 @@ fn likely_causes(rejected: Settings, last_good: read Settings?) -> List<Problem>
 
 // Values are left out, since they may be secrets.
 pub fn differences(rejected: Settings, last_good: read Settings?) -> List<Problem> {
+  // A line is only named if one of the operator's files gave a value there in this run.
+  claim every problem in result {
+    if problem.place is some(place) {
+      is_line_of(rejected, place) or (last_good is some(earlier) and is_line_of(earlier, place))
+    }
+  }
+
   claim every problem in result { problem.place is not none }
   claim if result.is_empty() {
     every name: Text { rejected.values.get(name) == last_good?.values.get(name) }
@@ -172,4 +179,8 @@ pub fn differences(rejected: Settings, last_good: read Settings?) -> List<Proble
   }
 
   problems
+}
+
+spec fn is_line_of(settings: Settings, place: Place) -> Bool {
+  not settings.is_from_earlier_run and any _, its in settings.places { its == place }
 }
