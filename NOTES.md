@@ -11,7 +11,7 @@ Each of these was decided here, and is the owner's to overrule.
 2. My service is signaled when a value that it would see has changed, after that value is published, and at no other time. A comment or an overridden value doesn't count.
 3. If I change any file or retarget any link on the way to one, it's noticed, even while the settings are broken.
 4. A bad edit costs me nothing: the last good settings stay published, and the service keeps running.
-5. When settings are rejected, I'm told the file and the line.
+5. When settings are rejected, I'm told the file and the line, unless the value is only known from an earlier run.
 6. My service never gets a mix of two releases from one swap of a link.
 7. The watcher never changes my own settings files, and a start never changes a file that my settings lead to, even in `--out`. One there that I only include once the service is running may be overwritten.
 8. Barred values never reach my service until I lift the bar, even after a restart.
@@ -39,6 +39,8 @@ Rules 1 to 7 also hold while going back.
 - Changes that inotify doesn't report, such as a mount or an edit from another NFS client, are found within `--rescan`. If a path can't be watched, the settings are read every second.
 - Settings that the checker rejected are checked again at each rescan, and whenever a file is touched. A report is only logged when it changes, and a long one is logged without its middle.
 - A report lists the first 100 bad lines of each file.
+- A missing value that's only known from an earlier run is reported as `NAME was set in an earlier run, and is now missing`, with no file or line, even if the report then names none.
+- If the checker rejects the trusted settings, or the last published ones at a start, all of its complaints are logged, with the name of any setting that they blame. They have no file or line, no differences follow them, and they don't go in rejected.txt.
 - A checker that crashes, can't be run or outlasts `--check-timeout` rejects the settings. The first 1 MiB of its output is kept.
 - A check that's under way isn't abandoned for a newer change, which is taken up next.
 - If publishing or signaling fails, it's tried again every 2 s. Values that were published still get their signal if a bad edit comes meanwhile, once the checker passes them again. The service doesn't start until settings can be published.

@@ -11,10 +11,11 @@ pub type Values = Map<Text, Text>
 pub type Settings {
   pub readonly values: Values,
   pub readonly places: Map<Text, Place>,
-  // If so, the places are in the published file, and not in the operator's.
-  pub readonly is_from_earlier_run: Bool,
+  pub readonly is_from_earlier_run: Bool,  // If so, their lines are no longer known.
 }
-  claim every name: Text { @values.has(name) == @places.has(name) }
+  claim every name: Text {
+    @places.has(name) == (@values.has(name) and not @is_from_earlier_run)
+  }
   claim has_no_line_breaks(@values)
 
 spec fn has_no_line_breaks(values: Values) -> Bool {
@@ -27,7 +28,8 @@ pub spec fn winner(assignments: [Assignment], name: Text) -> Assignment? {
   if last.name == name { last } else { winner(assignments[..assignments.size - 1], name) }
 }
 
-pub fn combine(assignments: [Assignment], is_from_earlier_run: Bool = false) -> Settings {
+pub fn combine(assignments: [Assignment]) -> Settings {
+  claim not result.is_from_earlier_run
   claim every name: Text { result.values.get(name) == winner(assignments, name)?.value }
   claim every name: Text { result.places.get(name) == winner(assignments, name)?.place }
 
@@ -41,7 +43,21 @@ pub fn combine(assignments: [Assignment], is_from_earlier_run: Bool = false) -> 
     places[assignment.name] = assignment.place
   }
 
-  Settings { values, places, is_from_earlier_run }
+  Settings { values, places, is_from_earlier_run: false }
+}
+
+// Values that an earlier run kept. Returns none if one of them isn't a single line.
+pub fn from_earlier_run(kept: Values) -> Settings? {
+  var values = Map<Text, Text>()
+  for name in names_in_order(kept) {
+    invariant has_no_line_breaks(values)
+
+    value = kept[name]
+    if name.has('\n') or value.has('\n') { return none }
+    values[name] = value
+  }
+
+  Settings { values, places: Map(), is_from_earlier_run: true }
 }
 
 // Two lists of assignments have the same effect if they differ only in where their lines are, as

@@ -2247,8 +2247,7 @@ test "a start on rejected files says that the values are from an earlier run, un
   })
 }
 
-test "a value from an earlier run that goes missing is reported at its line in settings.conf"
-    with scenarios {
+test "a value from an earlier run that goes missing is reported with no line" with scenarios {
   with_sites(() => {
     line = each(run_line, trial_line)
     first = start_watcher(each(line, with_origins(line)))
@@ -2257,9 +2256,12 @@ test "a value from an earlier run that goes missing is reported at its line in s
     save("app.conf", "mode = odd\nport = 8081")
     has_origins = each(false, true)
     _ = start_watcher(if has_origins { with_origins(line) } else { line })
-    number = if has_origins { 4 } else { 2 }
-    expect read_file("out/settings.conf")?.lines().get(number - 1) == `name = "a # b"`
-    expect read_file("out/rejected.txt")?.contains("out/settings.conf:{number}: name was") == true
+    expect read_file("out/rejected.txt") == """
+      rejected: the checker exited with 1
+      /here/app.conf:1: mode has changed
+      name was set in an earlier run, and is now missing
+
+      """
   })
 }
 

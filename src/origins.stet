@@ -1,7 +1,6 @@
 // The comments of --origins, which say where each value came from.
 import system
-import ./effective { Assignment, Settings, Values }
-import ./problem { Place }
+import ./effective { Settings }
 
 const earlier_run_comment = "# from an earlier run"
 
@@ -35,7 +34,7 @@ spec fn lines_of(settings: Settings, names: [Text]) -> [[u8]] {
 
 // A file's name is escaped as in a report, or a line break in it could add a setting.
 fn comment(settings: Settings, name: Str) -> Text {
-  proved require settings.places.has(name)
+  proved require settings.values.has(name)
   claim result.starts_with("#") and not result.has('\n')
   claim if settings.is_from_earlier_run { result == "# from an earlier run" }
   claim if not settings.is_from_earlier_run and settings.places.get(name) is some(place) {
@@ -53,18 +52,4 @@ pub fn is_comment(line: [u8]) -> Bool {
 
   (file, some(number)) = text.cut_last(':') else return false
   file.starts_with("# /") and number.parse_digits(10) is not none and not number.starts_with("0")
-}
-
-// Values that an earlier run kept, which no longer have a line in the operator's files. Each is
-// placed at the line that it has when it's published as `file`. Returns none if one isn't a line.
-pub fn from_earlier_run(values: Values, file: Str, has_origins: Bool) -> Settings? {
-  var assignments = List<Assignment>()
-  for at, name in effective.names_in_order(values) {
-    value = values[name]
-    if name.has('\n') or value.has('\n') { return none }
-    line = if has_origins { 2 * (at + 1) } else { at + 1 }
-    assignments.push(Assignment { name, value, place: Place { file, line } })
-  }
-
-  effective.combine(assignments, is_from_earlier_run: true)
 }

@@ -21,8 +21,8 @@ pub unique type Output {
   folder: Path,
   pub readonly real_folder: Text,
   hold: Hold,
-  pub readonly has_origins: Bool,  // whether the published file gets the comments of --origins
-  pub keeper: Text? = none,        // the identity of the process that has the service's lock
+  has_origins: Bool,         // whether the published file gets the comments of --origins
+  pub keeper: Text? = none,  // the identity of the process that has the service's lock
   // the names of the files that are the operator's, and can't change
   pub spared: Set<Text> = Set(),
 }
@@ -251,7 +251,7 @@ pub fn Output.last_published(self) -> Settings? {
   }
 
   if effective.render(values).bytes != text { return none }
-  origins.from_earlier_run(values, @published(), @has_origins)
+  effective.from_earlier_run(values)
 }
 
 // The published file, less the comments of --origins if every line has one. They don't count toward

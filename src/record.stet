@@ -3,7 +3,6 @@ import codec
 import json { Json }
 import sha256
 import ./effective { Settings, Values }
-import ./origins
 
 pub type Record {
   pub readonly trusted: Settings?,
@@ -57,11 +56,10 @@ pub fn Record.encode_trusting(self, settings: Settings) -> Text {
   json.encode(Saved { trusted: settings.values, bars: @bars })
 }
 
-// Returns none if it's damaged. Each trusted value is placed at the line that it has when it's
-// published as `published_file`.
-pub fn Record.decode(text: [u8], published_file: Str, has_origins: Bool = false) -> Record? {
+// Returns none if it's damaged.
+pub fn Record.decode(text: [u8]) -> Record? {
   saved = json.decode_saved<Saved>(text) catch _ { return none }
   values = saved.trusted else return Record { trusted: none, bars: saved.bars }
-  trusted = try origins.from_earlier_run(values, published_file, has_origins)
+  trusted = try effective.from_earlier_run(values)
   Record { trusted, bars: saved.bars }
 }

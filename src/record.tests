@@ -1,5 +1,4 @@
 import ./helpers { settings_of }
-import ./problem { Place }
 
 test "a bar is on just one whole set of values, in any order" {
   var record = Record.new()
@@ -19,23 +18,23 @@ test "a record reads back with the same values and bars" (
     Record.new(trusted.map(pairs => { settings_of(pairs.map(pair => (pair.0[..], pair.1[..]))) }))
   for (mode, reason) in barred { record.bar(settings_of([("mode", mode)]).values, reason) }
 
-  expect Record.decode(record.encode(), "f") is some(loaded)
+  expect Record.decode(record.encode()) is some(loaded)
     and loaded.trusted?.values == record.trusted?.values
     and loaded.bars == record.bars
 }
 
 test "trusted settings with no values aren't the same as none" {
-  expect Record.decode(Record.new(settings_of([])).encode(), "f")?.trusted is not none
+  expect Record.decode(Record.new(settings_of([])).encode())?.trusted is not none
 }
 
 test "a record that this version saved" {
   saved = `{"trusted":{"port":"1","mode":"ok"},"bars":{"53052a1759ca33f0abe1d85e089adf7cd2ebaced5ff1dee3a6a5cba9ca81634d":"why"}}`
-  expect Record.decode(saved, "f") is some(record)
-    and record.trusted?.places.get("port") == Place { file: "f", line: 2 }
+  expect Record.decode(saved) is some(record)
+    and record.trusted?.values == settings_of([("mode", "ok"), ("port", "1")]).values
     and record.bar_on(settings_of([("mode", "crash")]).values) == "why"
 }
 
 test "a damaged record isn't read" {
   damaged = each("", `{}`, `{"trusted":{"a":"1"},"ba`, `{"trusted":{"a":"1\nb = 2"},"bars":{}}`)
-  expect Record.decode(damaged, "f") is none
+  expect Record.decode(damaged) is none
 }

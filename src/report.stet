@@ -42,41 +42,59 @@ pub fn explain(printed: Str, rejected: Settings, last_good: read Settings?) -> L
     if line_reference(line) is some((number, _)) and 1 <= number <= rejected.values.size {
       name = effective.names_in_order(rejected.values)[number - 1]
       candidate[number - 1] == effective.line_of(name, rejected.values.get(name))
-        and rejected.places.get(name) is some(place)
-        and result[at].place == place
+        and result[at].place == rejected.places.get(name)
     }
   }
 
-  // Whatever the checker prints, some line is named, unless there are no values at all.
-  claim any problem in result { problem.place is not none } or every name: Text {
-    not rejected.values.has(name) and last_good?.values.get(name) is none
-  }
+  // Whatever the checker prints, some line is named, unless there's none to name.
+  claim any problem in result { problem.place is not none } or has_no_line(rejected, last_good)
 
-  names = effective.names_in_order(rejected.values)
-  var problems = printed.lines()
-    .filter(line => not line.is_blank())
-    .map(line => trace_back(line, rejected, names))
+  var problems = trace_each(printed, rejected)
   if problems.all(problem => problem.place is none) {
     problems.append(likely_causes(rejected, last_good))
-    prove problems.size == said.size or problems[said.size].place is not none
   }
 
   problems
 }
 
+// Whether there are no values at all, or they're from an earlier run, or all that's changed is that
+// some from an earlier run are missing.
+spec fn has_no_line(rejected: Settings, last_good: read Settings?) -> Bool {
+  rejected.is_from_earlier_run
+    or every name: Text {
+      not rejected.values.has(name) and last_good?.values.get(name) is none
+    }
+    or (last_good is some(earlier)
+      and earlier.is_from_earlier_run
+      and rejected.values != earlier.values
+      and every name, value in rejected.values { earlier.values.get(name) == value })
+}
+
+// What the checker printed about settings from the past, whose lines may have anything by now.
+pub fn complaints(printed: Str, rejected: Settings) -> List<Problem> {
+  claim result.size == printed.lines().filter(line => not line.is_blank()).size
+  claim every problem in result { problem.place is none }
+
+  trace_each(printed, rejected).map(problem => Problem { ..problem, place: none })
+}
+
+fn trace_each(printed: Str, settings: Settings) -> List<Problem> {
+  names = effective.names_in_order(settings.values)
+  printed.lines().filter(line => not line.is_blank()).map(line => trace_back(line, settings, names))
+}
+
 // `names` has the name on each line of the candidate.
 fn trace_back(line: Str, settings: Settings, names: [Text]) -> Problem {
-  proved require every name in names { settings.places.has(name) }
   claim if line_reference(line) is some((number, _)) and 1 <= number <= names.size {
-    settings.places.get(names[number - 1]) is some(place) and result.place == place
+    result.place == settings.places.get(names[number - 1])
   }
 
   if line_reference(line) is some((number, message)) and names.get(number - 1) is some(name) {
-    return Problem { place: settings.places[name], message: "{name}: {message}" }
+    return Problem { place: settings.places.get(name), message: "{name}: {message}" }
   }
 
-  if line.cut(':') is (name, some(_)) and settings.places.get(name) is some(place) {
-    return Problem { place, message: line }
+  if line.cut(':') is (name, some(_)) and settings.values.has(name) {
+    return Problem { place: settings.places.get(name), message: line }
   }
 
   Problem { place: none, message: "checker: {line}" }
@@ -122,12 +140,7 @@ fn leading_number(text: Str) -> (Int, Str)? {
 }
 
 fn likely_causes(rejected: Settings, last_good: read Settings?) -> List<Problem> {
-  claim every problem in result { problem.place is not none }
-  claim if result.is_empty() {
-    every name: Text {
-      not rejected.values.has(name) and last_good?.values.get(name) is none
-    }
-  }
+  claim any problem in result { problem.place is not none } or has_no_line(rejected, last_good)
 
   changed = differences(rejected, last_good)
   if not changed.is_empty() { return changed }
@@ -146,39 +159,29 @@ pub fn differences(rejected: Settings, last_good: read Settings?) -> List<Proble
     }
   }
 
-  claim every problem in result { problem.place is not none }
-  claim if result.is_empty() {
-    every name: Text { rejected.values.get(name) == last_good?.values.get(name) }
-  }
+  claim result.is_empty()
+    == every name: Text { rejected.values.get(name) == last_good?.values.get(name) }
+  claim result.is_empty()
+    or any problem in result { problem.place is not none }
+    or has_no_line(rejected, last_good)
 
-  var problems = List<Problem>()
-  for name, value in rejected.values {
-    invariant if problems.is_empty() {
-      every done, its in rejected.values { _rest.has(done) or last_good?.values.get(done) == its }
-    }
-
-    place = rejected.places[name]
+  changed = rejected.values.filter_map((name, value) => {
+    place = rejected.places.get(name)
     match last_good?.values.get(name) {
-      none => problems.push(Problem { place, message: "{name} is new" })
-      some(had) => if had != value {
-        problems.push(Problem { place, message: "{name} has changed" })
-      }
+      none => Problem { place, message: "{name} is new" }
+      some(had) if had != value => Problem { place, message: "{name} has changed" }
+      some(_) => none
     }
-  }
+  })
 
-  earlier = last_good else return problems
-  for name, place in earlier.places {
-    invariant if problems.is_empty() {
-      every kept, its in rejected.values { earlier.values.get(kept) == its }
-        and every done, _ in earlier.places { _rest.has(done) or rejected.values.has(done) }
-    }
+  earlier = last_good else return changed
+  changed + earlier.values.filter_map((name, _) => {
+    if rejected.values.has(name) { return none }
 
-    if not rejected.values.has(name) {
-      problems.push(Problem { place, message: "{name} was set here, and is now missing" })
-    }
-  }
-
-  problems
+    place = earlier.places.get(name)
+    when = if place is none { "in an earlier run" } else { "here" }
+    Problem { place, message: "{name} was set {when}, and is now missing" }
+  })
 }
 
 spec fn is_line_of(settings: Settings, place: Place) -> Bool {

@@ -81,6 +81,13 @@ test "if the checker names no line, the changed ones are named" {
   expect explain("port: too low", rejected(), last_good).size == 1
 }
 
+test "if a value from an earlier run is all that's missing, no line is named" {
+  earlier =
+    effective.from_earlier_run(Map.of_pairs([("host", "a"), ("port", "0"), ("user", "ann")]))
+  expect render("no", explain("", rejected(), earlier))
+    == "rejected: no\nuser was set in an earlier run, and is now missing\n"
+}
+
 test "if a stricter checker rejects the last good settings too, each line is named" {
   expect render("no", explain("", rejected(), rejected())) == """
     rejected: no

@@ -35,7 +35,7 @@ pub fn Trials.open(take terms: Terms?, output: Output) -> Trials {
   record = if terms is none {
     Record.new()
   } else if output.read_record() is some(saved) {
-    Record.decode(saved, output.published(), output.has_origins) else fail DamagedRecord {}
+    Record.decode(saved) else fail DamagedRecord {}
   } else {
     Record.new(output.last_published())
   }
@@ -73,7 +73,7 @@ fn Trials.can_leave_record(self, output: Output) -> Bool {
   if @terms is none { return true }
 
   saved = output.read_record() else return false
-  Record.decode(saved, output.published(), output.has_origins)?.encode() == @record.encode()
+  Record.decode(saved)?.encode() == @record.encode()
 }
 
 // The service has just been given `live`, and has `delay` before their time counts. This takes the

@@ -189,7 +189,7 @@ fn Watcher.wait_to_start(edit self) -> Launch? {
 // operator's, until they're found to lead there no more. One that's included later isn't, or a bad
 // edit could keep the service from going back.
 fn Watcher.spare_files(edit self, reading: Reading) {
-  if reading.is_settled and not reading.leads_into_out() {
+  if reading.standing is :settled and not reading.leads_into_out() {
     @output.spared.clear()
   } else if not @has_started {
     @output.spared.add_all(reading.names_in(@output.real_folder))
@@ -226,9 +226,17 @@ fn Watcher.first_settings(edit self, reading: Reading) -> Published? {
   }
 
   fallback = Reading { ..Reading.of(try last_good), refused: reading.refused }
-  :published(published) = @publish_if_good(fallback, none) else return none
-  Log.line("using the last good settings, from an earlier run")
-  published
+  match @publish_if_good(fallback, none) {
+    :published(published) => {
+      Log.line("using the last good settings, from an earlier run")
+      published
+    }
+    :rejected(rejection) => {
+      whose = if @trials.record.trusted is none { "last good" } else { "trusted" }
+      @set_holdup("can't start the service on the {whose} settings: {rejection.trim_suffix("\n")}")
+      none
+    }
+  }
 }
 
 // Publishes the trusted settings for a service that has ended, however many tries that takes.
@@ -393,7 +401,7 @@ fn Watcher.publish_trusted(edit self, failed: Settings) -> Published? {
     }
     :rejected(rejection) => {
       if tasks.is_canceled() { return none }
-      io.print_error("can't go back to the trusted settings: {report.shorten(rejection)}")
+      io.print_error("can't go back to the trusted settings: {rejection.trim_suffix("\n")}")
 
       // If an earlier try got as far as publishing them, the service is still owed its signal.
       if not @is_published(trusted) {
@@ -556,7 +564,13 @@ fn Watcher.publish_if_good(
       :published(@output.publish(approved, may_be_theirs: reading.leads_into_out()))
     }
     :rejected(reason, printed) => {
-      :rejected(report.render(reason, report.explain(printed, reading.settings, live)))
+      problems = if reading.standing is :remembered {
+        report.complaints(printed, reading.settings)
+      } else {
+        report.explain(printed, reading.settings, live)
+      }
+
+      :rejected(report.render(reason, problems))
     }
   }
 }
