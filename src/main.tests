@@ -1754,6 +1754,15 @@ test "the service starts if it can without changing my file, which is spared unt
   })
 }
 
+test "a long report is logged whole if rejected.txt is mine" with scenarios {
+  with_machine(() => {
+    stop(start_watcher())
+    save("out/rejected.txt", "mine = 1\n")
+    save("app.conf", "oops\n".repeat(50) + "include out/rejected.txt")
+    expect start_watcher().stderr().count("expected NAME") == 50
+  })
+}
+
 test "a file that I include once the service is running doesn't hold up going back" with scenarios {
   with_trusted(_ => {
     write("sick")

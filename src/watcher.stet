@@ -33,7 +33,7 @@ pub unique type Watcher {
   trials: Trials,
   hangups: Hangups,
   rescan_time: Duration,
-  has_started: Bool = false,  // whether the service has
+  has_started: Bool = false,  // whether the service has been started in this run
   rejection: Text? = none,    // the report on the current settings
   failure: Text? = none,      // why they couldn't be taken up, if it's no fault of theirs
   holdup: Text? = none,       // the last reason that was logged for not starting the service yet
@@ -606,7 +606,9 @@ fn Watcher.set_rejection(edit self, rejection: Text?) {
 
   @rejection = rejection
   if rejection is some(text) {
-    io.print_error(report.shorten(text))
+    // The middle of a long report can only be left out if it's in the file.
+    is_spared = @output.spared.has(output.report_name)
+    io.print_error(if is_spared { copy text.trim_suffix("\n") } else { report.shorten(text) })
   } else {
     Log.line("the settings are good again")
   }
