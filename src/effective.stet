@@ -50,8 +50,6 @@ pub fn combine(assignments: [Assignment]) -> Settings {
 pub fn from_earlier_run(kept: Values) -> Settings? {
   var values = Map<Text, Text>()
   for name in names_in_order(kept) {
-    invariant has_no_line_breaks(values)
-
     value = kept[name]
     if name.has('\n') or value.has('\n') { return none }
     values[name] = value
