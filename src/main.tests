@@ -2007,6 +2007,23 @@ test "whatever fails during a trial, failed values aren't trusted, and a bar tha
   })
 }
 
+test "a bar that's reported stays, even if the service's lock can't be had at once" with scenarios {
+  with_trusted(watcher => {
+    move("out/last-good.service.lock", "lock")
+    save("out/last-good.service.lock/in the way", "")
+    write("crash")
+    wait(1s)
+    was_barred = watcher.stderr().contains("rejected: failed its trial")
+    for file in ["outage", "out/settings.conf"] { save(file, "") }
+    move("out/last-good.service.lock", "gone")
+    expect watcher.wait_for_exit(5s) == 3
+
+    move("outage", "over")
+    _ = start_watcher(trial_line)
+    expect modes()[2..] == ["ok"] or (not was_barred and modes()[2..] == ["crash", "ok"])
+  })
+}
+
 test "values aren't trusted just for being published, at whatever moment the watcher is killed"
     with scenarios {
   with_machine(() => {

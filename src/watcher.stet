@@ -161,7 +161,7 @@ fn Watcher.wait_to_start(edit self) -> Launch? {
     {
       @output.reclaim()
       lock = @output.lock_service() else {
-        @wait_for_old_service()
+        _ = @wait_for_old_service()
         continue  // The files may have changed meanwhile.
       }
 
@@ -196,12 +196,16 @@ fn Watcher.spare_files(edit self, reading: Reading) {
   }
 }
 
-fn Watcher.wait_for_old_service(edit self) {
+// Returns the lock once that service has let go of it, or none if it's canceled.
+fn Watcher.wait_for_old_service(edit self) -> ServiceLock? {
   @set_holdup("waiting for the old service and its workers to end")
-  while not tasks.is_canceled() and @output.lock_service() is none {
+  while not tasks.is_canceled() {
     @hangups.wait(vacancy_poll_time)
     @heed()
+    if take @output.lock_service() is some(lock) { return lock }
   }
+
+  none
 }
 
 // If the operator's settings are rejected, the service starts on the trusted ones, or else on those
@@ -247,16 +251,13 @@ fn Watcher.wait_to_restart(edit self, failed: Settings) -> Launch? {
 
   while not tasks.is_canceled() {
     {
+      // The lock comes first, or a retry for it could drop a bar that's been reported.
+      lock = if @trials.record.trusted is none { none } else { @lock_for_restart() }
       published = try @publish_trusted(failed)
-      lock = @output.lock_service() else {
-        @wait_for_old_service()
-        continue
-      }
-
       if tasks.is_canceled() { return none }
       @set_failure(none)
       Log.line("went back to the trusted settings")
-      return Launch { published, lock }
+      return Launch { published, lock: try lock }
     } catch e {
       @set_failure("{e}")
       _ = tasks.sleep(retry_time)
@@ -264,6 +265,13 @@ fn Watcher.wait_to_restart(edit self, failed: Settings) -> Launch? {
   }
 
   none
+}
+
+// Returns none if it's canceled.
+fn Watcher.lock_for_restart(edit self) -> ServiceLock? {
+  @output.reclaim()
+  @keep_record()  // The new bar mustn't wait for the old service.
+  @output.lock_service() else @wait_for_old_service()
 }
 
 fn Watcher.keep_up_to_date(edit self, child: exec.Child, edit live: Settings, is_restart: Bool) {
