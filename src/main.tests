@@ -2404,3 +2404,108 @@ test "whatever fails, a comment names the line that gave its value, and ends up 
     expect read_file("out/settings.conf") == moved
   })
 }
+
+// The watcher has run on `a = 1`, and stopped.
+fn after_a_run(line: Str, scene: fn()) {
+  with_machine(() => {
+    save("app.conf", "a = 1\n")
+    first = start_watcher(line)
+    wait(2s)  // Any trial has passed after that.
+    stop(first)
+    scene()
+  })
+}
+
+test "a start doesn't wait if the candidate.conf that I include has the values to check"
+    with scenarios {
+  after_a_run(run_line, () => {
+    save("app.conf", "include out/candidate.conf")
+    watcher = start_watcher()
+    expect loads() == ["a = 1\n", "a = 1\n"]
+    expect read_file("out/rejected.txt")?.contains("app.conf:1: can't read out/candidate") == true
+    expect watcher.stderr().contains("using the last good settings, from an earlier run\n")
+  })
+}
+
+test "a record that I wrote and include is damaged to --trial, and kept until I drop it"
+    with scenarios {
+  after_a_run(run_line, () => {
+    save("out/last-good.trials", "mine = 1\n")
+    save("app.conf", "include out/last-good.trials")
+    refused = run_command(trial_line)
+    expect refused.exit_code == 2 and refused.stderr.contains("is damaged")
+    expect read_file("out/last-good.trials") == "mine = 1\n"
+
+    _ = start_watcher()
+    expect loads() == ["a = 1\n", "a = 1\n"] and read_file("out/last-good.trials") == "mine = 1\n"
+
+    save("app.conf", "a = 2")
+    expect loads()[2..] == ["a = 2\n"] and read_file("out/last-good.trials") is none
+  })
+}
+
+test "if I include another file in --out, a start only replaces a settings.conf in a watcher's form"
+    with scenarios {
+  after_a_run(trial_line, () => {
+    save("out/mine.inc", "b = 1\n")
+    save("app.conf", "include out/mine.inc")
+    save("out/settings.conf", "a = 5  # Mine\n")
+    second = start_watcher(trial_line)
+    expect loads().size == 1 and read_file("out/settings.conf") == "a = 5  # Mine\n"
+    expect second.stderr().ends_with(
+      "can't start the service, so waiting for good settings: "
+        + "the settings lead into the --out folder, and no watcher wrote its settings.conf\n"
+    )
+
+    stop(second)
+    save("out/settings.conf", "a = 5\n")
+    _ = start_watcher(trial_line)
+    expect loads() == ["a = 1\n", "a = 1\n"] and read_file("out/settings.conf") == "a = 1\n"
+  })
+}
+
+test "if I include another file in --out, a start leaves the comments in settings.conf"
+    with scenarios {
+  after_a_run(with_origins(), () => {
+    save("out/mine.inc", "b = 1\n")
+    save("app.conf", "include out/mine.inc")
+    _ = start_watcher()
+    expect loads()[1..] == ["# /here/app.conf:1\na = 1\n"]
+
+    save("app.conf", "a = 1\n")
+    expect loads().size == 2 and read_file("out/settings.conf") == "a = 1\n"
+  })
+}
+
+test "a file that keeps being touched holds up an edit of another, with no report" with scenarios {
+  with_machine(() => {
+    save("n.conf", "")
+    save("app.conf", "a = 1\ninclude n.conf\n")
+    watcher = start_watcher()
+    for n in 0..40 {
+      write_in_place("n.conf", "")  // This opens it for writing and closes it, as `touch` does.
+      if n == 10 { write_in_place("app.conf", "a = 2\n") }
+      wait(50ms)
+    }
+
+    expect Seen.loads() == ["a = 1\n"] and loads() == ["a = 1\n", "a = 2\n"]
+    expect not watcher.stderr().contains("rejected")
+  })
+}
+
+test "a pattern only has * and ?, and single quotes only count at the start of a value"
+    with scenarios {
+  with_machine(() => {
+    save("d/1", "b = new\n")
+    save("d/1~", "b = old\n")
+    (line, shown) = each(
+      ("include d/[0-9]*", ""),
+      ("include d/*", "b = old\n"),
+      ("x = ['a # b']", "x = ['a\n"),
+      (`x = ["a # b"]`, "x = [\"a # b\"]\n"),
+    )
+
+    save("app.conf", line)
+    expect run_command("show app.conf") == CommandResult { stdout: shown }
+  })
+}

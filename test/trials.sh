@@ -66,6 +66,23 @@ sighup_lifts_a_bar() {
   has_services 1
 }
 
+a_killed_health_program_fails_the_values() {
+  cat > health <<'END'
+#!/bin/sh
+if grep -q sick "$LAST_GOOD_SETTINGS"; then echo going; kill -KILL $$; fi
+END
+  trust_ok
+  write sick
+  wait_for modes_are ok sick ok
+  grep -qx going log
+  has_services 1
+  diff - out/rejected.txt <<END
+rejected: failed its trial: the health program was killed by signal 9
+$(pwd -P)/app.conf:2: mode has changed
+To try these values again, send the watcher SIGHUP.
+END
+}
+
 # run_under COMMAND: starts each watcher by way of that command.
 run_under() {
   printf '#!/bin/sh\nexec %s "%s" "$@"\n' "$1" "$PROGRAM" > watcher
@@ -183,7 +200,8 @@ jobs=
 for case in a_crash_goes_back sighup_lifts_a_bar replaced_values_are_not_trusted \
   bars_outlive_a_kill a_bad_edit_keeps_its_report a_stop_fails_nothing \
   with_nothing_trusted_the_watcher_exits an_earlier_run_is_trusted unless_the_checker_rejects_it \
-  a_slow_worker_hides_no_crash even_under_nohup even_if_it_was_blocked
+  a_slow_worker_hides_no_crash even_under_nohup even_if_it_was_blocked \
+  a_killed_health_program_fails_the_values
 do
   mkdir $case
   (cd $case; set_up; $case) &
