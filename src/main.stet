@@ -22,7 +22,7 @@ import ./trials { Terms, Trials }
 import ./watcher { Watcher }
 
 // No values are published but those that the checker has just approved.
-claim before Output.publish(_, approved, _) {
+claim before Output.publish(_, approved) {
   last Checker.check returned :approved(latest) and identical(latest, approved)
 }
 

@@ -1,4 +1,6 @@
 // The watcher's own folder, where the settings are published. Only what's Approved can go there.
+part output/spared
+
 import file_details { Opened }
 import io
 import streams { LineReader }
@@ -6,14 +8,16 @@ import system
 import ./checker { Approved }
 import ./disk
 import ./effective { Settings, Values }
+import ./includes { Reading }
 import ./origins
 import ./processes
+import ./record { Record }
 import ./syntax
 
 pub const candidate_name = "candidate.conf"
 const published_name = "settings.conf"
 pub const report_name = "rejected.txt"
-pub const record_name = "last-good.trials"
+const record_name = "last-good.trials"
 const lock_name = "last-good.lock"
 const service_lock_name = "last-good.service.lock"
 
@@ -21,10 +25,9 @@ pub unique type Output {
   folder: Path,
   pub readonly real_folder: Text,
   hold: Hold,
-  has_origins: Bool,         // whether the published file gets the comments of --origins
-  pub keeper: Text? = none,  // the identity of the process that has the service's lock
-  // the names of the files that are the operator's, and can't change
-  pub spared: Set<Text> = Set(),
+  has_origins: Bool,     // whether the published file gets the comments of --origins
+  keeper: Text? = none,  // the identity of the process that has the service's lock
+  protection: Protection = Protection {},
 }
   claim @folder == disk.path_of(@real_folder)
 
@@ -39,13 +42,7 @@ pub spec fn is_file_in(real_folder: Str, name: Str, path: Path) -> Bool {
 // Settings that are safely in the published file. Only this module can make one.
 pub type Published { pub readonly settings: Settings }
 
-pub type Unavailable =
-  | in_use
-  | has_other_file(name: Text)
-  | replaced
-  | behind_link
-  | included(name: Text)
-  | written_by_hand
+pub type Unavailable = in_use | has_other_file(name: Text) | replaced | behind_link
 
 pub Unavailable is Shown {
   fn text(self) -> LogLine {
@@ -54,9 +51,6 @@ pub Unavailable is Shown {
       :has_other_file(name) => "the --out folder has a {name} that no watcher wrote"
       :replaced => "the --out folder has just been emptied, removed or replaced"
       :behind_link => "a link has replaced the --out folder, or one above it"
-      :included(name) => "the settings lead to {name} in the --out folder, so it's left as it is"
-      :written_by_hand =>
-        "the settings lead into the --out folder, and no watcher wrote its settings.conf"
     }
   }
 }
@@ -92,7 +86,7 @@ pub fn Output.reclaim(edit self) {
   hold = take_hold(@folder)
 
   // A running service can't be given a new lock, so the file says which process to wait for.
-  if @keeper is some(identity) and not @spared.has(service_lock_name) {
+  if @keeper is some(identity) and not @spares(service_lock_name) {
     io.save(@file(service_lock_name), identity, durable: false)
   }
 
@@ -121,6 +115,12 @@ pub fn Output.lock_service(self) -> ServiceLock? {
   if processes.is_running(io.read(file).utf8_lossy()) { none } else { ServiceLock { lock } }
 }
 
+// The service has been started, and its lock is now with the process whose identity is `keeper`.
+pub fn Output.note_service(edit self, take keeper: Text?) {
+  @keeper = keeper
+  @protection.is_published_in_doubt = false
+}
+
 // Whether the lock file that's at the folder's path is the very one that this watcher locked.
 fn Output.is_held(self) -> Bool { leads_to("{@folder}/{lock_name}", @hold.lock.file) }
 
@@ -137,34 +137,6 @@ fn Output.confirm(self) {
   if not @is_held() { fail Unavailable.replaced }
 }
 
-// This comes before a file is given this text, or with none, removed.
-fn Output.confirm_change(self, name: Str, text: Str?) {
-  claim if succeeds { Output.confirm returned _ }
-
-  // One of the operator's files has to have that very text already, or else be missing.
-  claim if succeeds and @spared.has(name) {
-    any Output.file_is(_, asked, expected) returned true {
-      asked == name and (expected is none or expected == text)
-    }
-  }
-
-  @confirm()
-  if @spared.has(name) and not @file_is(name, text) and not @file_is(name, none) {
-    fail Unavailable.included(name)
-  }
-}
-
-// This comes before these values are saved for the checker.
-pub fn Output.confirm_candidate(self, values: Values) {
-  claim if succeeds { Output.confirm returned _ }
-  claim if succeeds and @spared.has("candidate.conf") {
-    Output.confirm_change(name: "candidate.conf", text: effective.render(values)) returned _
-  }
-
-  if not @spared.has(candidate_name) { return @confirm() }  // The text may be long to work out.
-  @confirm_change(candidate_name, effective.render(values))
-}
-
 pub fn Output.candidate(self) -> Path { @file(candidate_name) }
 pub fn Output.published(self) -> Text { @file(published_name).display() }
 
@@ -172,9 +144,8 @@ pub fn Output.published(self) -> Text { @file(published_name).display() }
 // follow it.
 fn Output.file(self, name: Str) -> Path { @folder.inside(name) else panic("it's a plain name") }
 
-// Replaces the published file in one step. After a failure it has the old text or the new. If it
-// may be the operator's own, it isn't replaced just to add or drop comments.
-pub fn Output.publish(self, approved: Approved, may_be_theirs: Bool = false) -> Published {
+// Replaces the published file in one step. After a failure it has the old text or the new.
+pub fn Output.publish(self, approved: Approved) -> Published {
   claim before io.save(_, text, is_durable) {
     text == if @has_origins { origins.render(approved.settings).bytes } else { approved.text.bytes }
       and is_durable
@@ -188,10 +159,11 @@ pub fn Output.publish(self, approved: Approved, may_be_theirs: Bool = false) -> 
   claim if succeeds {
     identical(result.settings, approved.settings)
       and (io.save returned _
-        or (may_be_theirs and Output.has_values(values: approved.settings.values) returned true))
+        or (@protection.is_published_in_doubt
+          and Output.has_values(values: approved.settings.values) returned true))
   }
 
-  if may_be_theirs and @has_values(approved.settings.values) {
+  if @leaves_published(approved.settings.values) {
     @confirm()  // Or those values may be in a folder that isn't this watcher's.
   } else if @has_origins {
     @save_published(origins.render(approved.settings))
@@ -238,8 +210,6 @@ pub fn Output.holds(self, text: Str) -> Bool { @file_is(published_name, text) }
 pub fn Output.is_published(self, values: Values) -> Bool {
   if @has_origins { @has_values(values) } else { @holds(effective.render(values)) }
 }
-
-pub fn Output.has_published_file(self) -> Bool { not @file_is(published_name, none) }
 
 // The settings that an earlier run published. A file in any other form is someone else's work.
 pub fn Output.last_published(self) -> Settings? {

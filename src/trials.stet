@@ -3,7 +3,7 @@ import exec
 import tasks
 import ./effective { Settings }
 import ./health { Health }
-import ./output { Output, record_name }
+import ./output { Output }
 import ./record { Record }
 import ./service
 
@@ -49,31 +49,23 @@ pub fn Trials.keep_record(edit self, edit output: Output) {
   claim if succeeds {
     Output.holds_record returned true
       or Output.set_record returned _
-      or (output.spared.has("last-good.trials") and Trials.can_leave_record returned true)
+      or Output.leaves_record returned true
   }
 
   claim before Output.set_record(_, text) {
     if (old self).terms is none { text is none } else { text == (old self).record.encode() }
   }
 
-  if output.spared.has(record_name) and @can_leave_record(output) { return }
+  wanted: read Record? = if @terms is none { none } else { @record }
+  if output.leaves_record(wanted) { return }
 
-  text: Text? = if @terms is none { none } else { @record.encode() }
+  text = wanted?.encode()
   if not @has_save_failed and output.holds_record(text) { return }
 
   output.reclaim()
   @has_save_failed = true
   output.set_record(text)
   @has_save_failed = false
-}
-
-// Whether the record's file will do as it is. Its values may be in another order, and a removal can
-// wait until the settings are accepted.
-fn Trials.can_leave_record(self, output: Output) -> Bool {
-  if @terms is none { return true }
-
-  saved = output.read_record() else return false
-  Record.decode(saved)?.encode() == @record.encode()
 }
 
 // The service has just been given `live`, and has `delay` before their time counts. This takes the
@@ -151,16 +143,15 @@ type Attempt<R, E> = done(R) | failed(E)
 pub fn Trials.attend<R: Owned, E>(
   edit self,
   output: Output,
-  subject: Subject?,
+  subject: Subject,
   work: fn() -> R fails E,
 ) -> R {
   // The service's own values are trusted, and only once they've been judged to have passed.
   claim before Record.trust(_, settings) {
-    subject is some(given) and identical(settings, given.live) and Trials.judge returned :passed(_)
+    identical(settings, subject.live) and Trials.judge returned :passed(_)
   } except [work]
 
-  tried = subject else return work()
-  @conclude(@judge(output, tried), tried.live)
+  @conclude(@judge(output, subject), subject.live)
   time_left = @time_left() else return work()
 
   work_ended = tasks.Notify.new()
@@ -176,13 +167,13 @@ pub fn Trials.attend<R: Owned, E>(
     },
     () => {
       if work_ended.wait(time_left) is not :timed_out { return Judgment.undecided }
-      judgment = @judge(output, tried)
+      judgment = @judge(output, subject)
       if judgment is :failed(_) { trial_failed.wake_all() }
       judgment
     },
   )
 
-  @conclude(judgment, tried.live)
+  @conclude(judgment, subject.live)
   match take attempt {
     :done(value) => value
     :failed(e) => fail e

@@ -6,7 +6,7 @@ import ./checker { Checker, Verdict }
 import ./effective { Settings }
 import ./hangups { Hangups }
 import ./includes { Reading }
-import ./output { Output, Published, ServiceLock, Unavailable }
+import ./output { Output, Protected, Published, ServiceLock }
 import ./record { Record }
 import ./report
 import ./service { Service }
@@ -33,10 +33,9 @@ pub unique type Watcher {
   trials: Trials,
   hangups: Hangups,
   rescan_time: Duration,
-  has_started: Bool = false,  // whether the service has been started in this run
-  rejection: Text? = none,    // the report on the current settings
-  failure: Text? = none,      // why they couldn't be taken up, if it's no fault of theirs
-  holdup: Text? = none,       // the last reason that was logged for not starting the service yet
+  rejection: Text? = none,  // the report on the current settings
+  failure: Text? = none,    // why they couldn't be taken up, if it's no fault of theirs
+  holdup: Text? = none,     // the last reason that was logged for not starting the service yet
 }
 
 data ServiceEnded {}
@@ -69,7 +68,7 @@ pub fn Watcher.run(edit self) -> exec.StopResult? {
     told == out.published() and Output.publish returned _
   }
 
-  claim before Output.publish(used, _, _) { used.published() == out.published() }
+  claim before Output.publish(used, _) { used.published() == out.published() }
 
   // Every check and every publish goes through the one function whose claims cover them.
   claim never uses Checker.check except [Watcher.publish_if_good]
@@ -111,7 +110,7 @@ pub fn Watcher.run(edit self) -> exec.StopResult? {
 
   // A SIGHUP or a failed save may still be outstanding.
   tasks.uncanceled(last_save_time, () => {
-    if not @has_started { @spare_files(@source.glance()) }
+    if end is none { @output.spare_included(@source.glance()) }  // The start may have read nothing.
     @heed()
     @try_to_keep_record()
   })
@@ -133,8 +132,7 @@ fn Watcher.supervise(edit self) -> exec.StopResult? {
       :failed(e) => fail CannotStart { reason: "{e}" }
     }
 
-    @output.keeper = service.keeper_of(child)
-    @has_started = true
+    @output.note_service(service.keeper_of(child))
     Log.line("started the service")
     var live = published.settings
     @trials.begin(live, delay: @service.warm_up_time)
@@ -157,7 +155,7 @@ fn Watcher.supervise(edit self) -> exec.StopResult? {
 // Waits until the last watcher's service has gone, and there are good settings for the next.
 fn Watcher.wait_to_start(edit self) -> Launch? {
   while @source.read_settled() is some(reading) {
-    @spare_files(reading)
+    @output.protect_for_start(reading)
     {
       @output.reclaim()
       lock = @output.lock_service() else {
@@ -171,7 +169,7 @@ fn Watcher.wait_to_start(edit self) -> Launch? {
         return Launch { published, lock }
       }
     } catch e {
-      if e is Unavailable(:included(_) | :written_by_hand) {
+      if e is Protected(_) {
         @set_failure(none)
         @set_holdup("can't start the service, so waiting for good settings: {e}")
       } else {
@@ -183,17 +181,6 @@ fn Watcher.wait_to_start(edit self) -> Launch? {
   }
 
   none
-}
-
-// Any file in --out that the settings lead to before the service starts is taken for the
-// operator's, until they're found to lead there no more. One that's included later isn't, or a bad
-// edit could keep the service from going back.
-fn Watcher.spare_files(edit self, reading: Reading) {
-  if reading.standing is :settled and not reading.leads_into_out() {
-    @output.spared.clear()
-  } else if not @has_started {
-    @output.spared.add_all(reading.names_in(@output.real_folder))
-  }
 }
 
 // Returns the lock once that service has let go of it, or none if it's canceled.
@@ -214,7 +201,7 @@ fn Watcher.wait_for_old_service(edit self) -> ServiceLock? {
 fn Watcher.first_settings(edit self, reading: Reading) -> Published? {
   earlier = @output.last_published()
   last_good = @trials.record.trusted else earlier
-  match @publish_if_good(reading, last_good) {
+  match @publish_if_good(reading, last_good, :starting) {
     :published(published) => {
       @set_rejection(none)
       return published
@@ -223,14 +210,8 @@ fn Watcher.first_settings(edit self, reading: Reading) -> Published? {
   }
 
   @keep_record()
-
-  // The operator may have written that very file, and publishing would destroy it.
-  if reading.leads_into_out() and earlier is none and @output.has_published_file() {
-    fail Unavailable.written_by_hand
-  }
-
-  fallback = Reading { ..Reading.of(try last_good), refused: reading.refused }
-  match @publish_if_good(fallback, none) {
+  @output.confirm_not_written_by_hand(earlier)
+  match @publish_if_good(Reading.of(try last_good), none, :starting) {
     :published(published) => {
       Log.line("using the last good settings, from an earlier run")
       published
@@ -313,7 +294,7 @@ fn Watcher.catch_up(
   }
 
   reading = try @trials.attend(@output, Subject { child, live }, () => @source.read_settled())
-  @spare_files(reading)
+  @output.stop_sparing_if_unused(reading)
   {
     rejection = @update(child, edit live, reading)
     @set_rejection(rejection)
@@ -379,7 +360,7 @@ fn Watcher.publish_trusted(edit self, failed: Settings) -> Published? {
     kept is some(settings) and identical(published.settings, settings) and Output.publish returned _
   }
 
-  claim before Output.publish(_, approved, _) {
+  claim before Output.publish(_, approved) {
     kept is some(settings) and identical(approved.settings, settings)
   }
 
@@ -397,7 +378,7 @@ fn Watcher.publish_trusted(edit self, failed: Settings) -> Published? {
   // The bar is saved first, in case the watcher is killed during the check.
   @output.reclaim()
   @keep_record()
-  match @publish_if_good(Reading.of(trusted), none) {
+  match @publish_if_good(Reading.of(trusted), none, :going_back) {
     :published(published) => {
       // The next settled reading may be a whole warm-up away.
       current = @source.glance()
@@ -483,7 +464,7 @@ fn Watcher.update(edit self, child: exec.Child, edit live: Settings, reading: Re
     return none
   }
 
-  match @publish_if_good(reading, live, Subject { child, live }) {
+  match @publish_if_good(reading, live, :running(Subject { child, live })) {
     :rejected(rejection) => return rejection
     :published(published) => {
       // Its end mustn't be blamed on values that it never got.
@@ -507,12 +488,14 @@ fn Watcher.update(edit self, child: exec.Child, edit live: Settings, reading: Re
 
 type Outcome = published(Published) | rejected(report: Text)
 
-// `subject` is the service, if its trial has to go on during the check.
+// What the watcher is doing when it runs the checker.
+type Occasion = starting | running(Subject) | going_back
+
 fn Watcher.publish_if_good(
   edit self,
   reading: Reading,
   live: read Settings?,
-  subject: Subject? = none,
+  occasion: Occasion,
 ) -> Outcome {
   // A reading that has problems is only part of the settings, which the checker might well pass.
   claim before Checker.check(_, checked, _) {
@@ -527,7 +510,7 @@ fn Watcher.publish_if_good(
   }
 
   // Barred values are never published, and nothing is until the record has been saved.
-  claim before Output.publish(_, _, _) {
+  claim before Output.publish(_, _) {
     not (old self).trials.record.is_barred(reading.settings.values)
       and Trials.keep_record returned _
   }
@@ -554,12 +537,7 @@ fn Watcher.publish_if_good(
     return :rejected(text)
   }
 
-  verdict = @trials.attend(@output, subject, () => check_in(@output, @checker, reading.settings))
-
-  // An include may have been added during the check.
-  if not @has_started and @source.may_have_changed() { @spare_files(@source.glance()) }
-
-  match take verdict {
+  match @check(reading.settings, occasion) {
     :approved(approved) => {
       prove last Checker.check returned :approved(latest) and identical(latest, approved)
       prove identical(approved.settings, reading.settings)
@@ -569,7 +547,7 @@ fn Watcher.publish_if_good(
 
       // With no record, the next run would trust whatever this one published.
       @keep_record()
-      :published(@output.publish(approved, may_be_theirs: reading.leads_into_out()))
+      :published(@output.publish(approved))
     }
     :rejected(reason, printed) => {
       problems = if reading.standing is :remembered {
@@ -580,6 +558,22 @@ fn Watcher.publish_if_good(
 
       :rejected(report.render(reason, problems))
     }
+  }
+}
+
+// Runs the checker, and sees to what can't wait until a slow check is over.
+fn Watcher.check(edit self, settings: Settings, occasion: Occasion) -> Verdict {
+  match occasion {
+    :starting => {
+      verdict = check_in(@output, @checker, settings)
+
+      // An include may have been added meanwhile.
+      if @source.may_have_changed() { @output.spare_included(@source.glance()) }
+      verdict
+    }
+    :running(subject) =>
+      @trials.attend(@output, subject, () => check_in(@output, @checker, settings))
+    :going_back => check_in(@output, @checker, settings)
   }
 }
 
@@ -607,7 +601,7 @@ fn Watcher.set_rejection(edit self, rejection: Text?) {
 
   is_news = rejection != @rejection
   @output.set_report(rejection) catch e {
-    if is_news or e is not Unavailable(:included(_)) { Log.line("can't update the report: {e}") }
+    if is_news or e is not Protected(_) { Log.line("can't update the report: {e}") }
   }
 
   if not is_news { return }
@@ -615,7 +609,7 @@ fn Watcher.set_rejection(edit self, rejection: Text?) {
   @rejection = rejection
   if rejection is some(text) {
     // The middle of a long report can only be left out if it's in the file.
-    is_spared = @output.spared.has(output.report_name)
+    is_spared = @output.spares(output.report_name)
     io.print_error(if is_spared { copy text.trim_suffix("\n") } else { report.shorten(text) })
   } else {
     Log.line("the settings are good again")
