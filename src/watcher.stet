@@ -11,6 +11,7 @@ import ./record { Record }
 import ./report
 import ./service { Service }
 import ./source { Source }
+import ./status { Status }
 import ./trials { Subject, TrialFailed, Trials }
 
 // How soon to try again after a failure that's no fault of the settings, such as a full disk.
@@ -33,9 +34,7 @@ pub unique type Watcher {
   trials: Trials,
   hangups: Hangups,
   rescan_time: Duration,
-  rejection: Text? = none,  // the report on the current settings
-  failure: Text? = none,    // why they couldn't be taken up, if it's no fault of theirs
-  holdup: Text? = none,     // the last reason that was logged for not starting the service yet
+  status: Status = Status.new(),
 }
 
 data ServiceEnded {}
@@ -164,16 +163,16 @@ fn Watcher.wait_to_start(edit self) -> Launch? {
       }
 
       first = @first_settings(reading)
-      @set_failure(none)
+      @status.set_failure(none)
       if take first is some(published) and not tasks.is_canceled() {
         return Launch { published, lock }
       }
     } catch e {
       if e is Protected(_) {
-        @set_failure(none)
-        @set_holdup("can't start the service, so waiting for good settings: {e}")
+        @status.set_failure(none)
+        @status.set_holdup("can't start the service, so waiting for good settings: {e}")
       } else {
-        @set_failure("{e}")
+        @status.set_failure("{e}")
       }
     }
 
@@ -185,7 +184,7 @@ fn Watcher.wait_to_start(edit self) -> Launch? {
 
 // Returns the lock once that service has let go of it, or none if it's canceled.
 fn Watcher.wait_for_old_service(edit self) -> ServiceLock? {
-  @set_holdup("waiting for the old service and its workers to end")
+  @status.set_holdup("waiting for the old service and its workers to end")
   while not tasks.is_canceled() {
     @hangups.wait(vacancy_poll_time)
     @heed()
@@ -203,10 +202,10 @@ fn Watcher.first_settings(edit self, reading: Reading) -> Published? {
   last_good = @trials.record.trusted else earlier
   match @publish_if_good(reading, last_good, :starting) {
     :published(published) => {
-      @set_rejection(none)
+      @status.set_rejection(@output, none)
       return published
     }
-    :rejected(rejection) => @set_rejection(rejection)
+    :rejected(rejection) => @status.set_rejection(@output, rejection)
   }
 
   @keep_record()
@@ -218,7 +217,9 @@ fn Watcher.first_settings(edit self, reading: Reading) -> Published? {
     }
     :rejected(rejection) => {
       whose = if @trials.record.trusted is none { "last good" } else { "trusted" }
-      @set_holdup("can't start the service on the {whose} settings: {rejection.trim_suffix("\n")}")
+      @status.set_holdup(
+        "can't start the service on the {whose} settings: {rejection.trim_suffix("\n")}"
+      )
       none
     }
   }
@@ -236,11 +237,11 @@ fn Watcher.wait_to_restart(edit self, failed: Settings) -> Launch? {
       lock = if @trials.record.trusted is none { none } else { @lock_for_restart() }
       published = try @publish_trusted(failed)
       if tasks.is_canceled() { return none }
-      @set_failure(none)
+      @status.set_failure(none)
       Log.line("went back to the trusted settings")
       return Launch { published, lock: try lock }
     } catch e {
-      @set_failure("{e}")
+      @status.set_failure("{e}")
       _ = tasks.sleep(retry_time)
     }
   }
@@ -274,7 +275,7 @@ fn Watcher.keep_up_to_date(edit self, child: exec.Child, edit live: Settings, is
       "{e}"
     }
 
-    @set_failure(@catch_up(child, edit live, edit unsignaled) else setback) catch failed {
+    @status.set_failure(@catch_up(child, edit live, edit unsignaled) else setback) catch failed {
       @fail_trial(live, failed.reason)
       is_behind = true
     }
@@ -297,7 +298,7 @@ fn Watcher.catch_up(
   @output.stop_sparing_if_unused(reading)
   {
     rejection = @update(child, edit live, reading)
-    @set_rejection(rejection)
+    @status.set_rejection(@output, rejection)
 
     // A bad edit leaves those values published, so the service is still owed its signal.
     is_still_owed = rejection is not none
@@ -383,7 +384,7 @@ fn Watcher.publish_trusted(edit self, failed: Settings) -> Published? {
       // The next settled reading may be a whole warm-up away.
       current = @source.glance()
       if current.problems.is_empty() and @bar_report(current.settings) is some(text) {
-        @set_rejection(text)
+        @status.set_rejection(@output, text)
       }
 
       published
@@ -409,7 +410,7 @@ fn Watcher.bar_report(self, settings: Settings) -> Text? {
 }
 
 fn Watcher.wait_for_change(edit self) {
-  var limit = if @failure is none { @rescan_time } else { retry_time }
+  var limit = if @status.has_failure() { retry_time } else { @rescan_time }
   if @trials.time_left() is some(left) { limit = min(limit, left) }
   _ = tasks.race(() => @source.wait_for_change(limit), () => @hangups.wait())
   @heed()
@@ -593,41 +594,4 @@ fn Watcher.keep_record(edit self) { @trials.keep_record(edit @output) }
 
 fn Watcher.try_to_keep_record(edit self) {
   @keep_record() catch e { Log.line("can't update the record of trials: {e}") }
-}
-
-// Rejected settings are checked again at each rescan, so a report is only logged when it's news.
-fn Watcher.set_rejection(edit self, rejection: Text?) {
-  if tasks.is_canceled() { return }  // A checker that was stopped says nothing about the settings.
-
-  is_news = rejection != @rejection
-  @output.set_report(rejection) catch e {
-    if is_news or e is not Protected(_) { Log.line("can't update the report: {e}") }
-  }
-
-  if not is_news { return }
-
-  @rejection = rejection
-  if rejection is some(text) {
-    // The middle of a long report can only be left out if it's in the file.
-    is_spared = @output.spares(output.report_name)
-    io.print_error(if is_spared { copy text.trim_suffix("\n") } else { report.shorten(text) })
-  } else {
-    Log.line("the settings are good again")
-  }
-}
-
-fn Watcher.set_failure(edit self, failure: Text?) {
-  if tasks.is_canceled() or failure == @failure { return }
-
-  @failure = failure
-  if failure is some(text) {
-    io.print_error("can't update the settings, and will retry: {text}")
-  }
-}
-
-fn Watcher.set_holdup(edit self, reason: Str) {
-  if tasks.is_canceled() or @holdup == reason { return }
-
-  @holdup = reason
-  io.print_error(reason)
 }
