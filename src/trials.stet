@@ -1,10 +1,10 @@
 // Puts values on trial when the service gets them, and says when they can be trusted.
-import exec
 import tasks
 import ./effective { Settings }
 import ./health { Health }
 import ./output { Output }
 import ./record { Record }
+import ./running { Running }
 import ./service
 
 pub data Terms { time: Duration, health: Health? }
@@ -18,8 +18,6 @@ pub type Trials {
   // A save that failed late leaves the right text in the file, but a power cut could undo it.
   has_save_failed: Bool = false,
   stage: Stage = :idle,
-  // While this is set, a trial doesn't end even if its time is up.
-  pub is_held: Bool = false,
 }
 
 pub data DamagedRecord {}
@@ -122,13 +120,10 @@ pub fn Trials.lift_bars(edit self) {
 }
 
 // Returns none if no trial is due to end.
-pub fn Trials.time_left(self) -> Duration? {
+pub fn Trials.time_left(self, running: Running) -> Duration? {
   :running(ends) = @stage else return none
-  if @is_held { none } else { max(ends - Clock.monotonic(), 0s) }
+  if running.delays_judgment() { none } else { max(ends - Clock.monotonic(), 0s) }
 }
-
-// The service, and the settings that it was last told to load.
-pub data Subject { child: read exec.Child, live: read Settings }
 
 // The values on trial have failed, and it's for the caller to act on that.
 pub data TrialFailed { reason: Text }
@@ -143,16 +138,16 @@ type Attempt<R, E> = done(R) | failed(E)
 pub fn Trials.attend<R: Owned, E>(
   edit self,
   output: Output,
-  subject: Subject,
+  running: Running,
   work: fn() -> R fails E,
 ) -> R {
   // The service's own values are trusted, and only once they've been judged to have passed.
   claim before Record.trust(_, settings) {
-    identical(settings, subject.live) and Trials.judge returned :passed(_)
+    identical(settings, running.settings) and Trials.judge returned :passed(_)
   } except [work]
 
-  @conclude(@judge(output, subject), subject.live)
-  time_left = @time_left() else return work()
+  @conclude(@judge(output, running), running.settings)
+  time_left = @time_left(running) else return work()
 
   work_ended = tasks.Notify.new()
   trial_failed = tasks.Notify.new()
@@ -167,13 +162,13 @@ pub fn Trials.attend<R: Owned, E>(
     },
     () => {
       if work_ended.wait(time_left) is not :timed_out { return Judgment.undecided }
-      judgment = @judge(output, subject)
+      judgment = @judge(output, running)
       if judgment is :failed(_) { trial_failed.wake_all() }
       judgment
     },
   )
 
-  @conclude(judgment, subject.live)
+  @conclude(judgment, running.settings)
   match take attempt {
     :done(value) => value
     :failed(e) => fail e
@@ -182,7 +177,7 @@ pub fn Trials.attend<R: Owned, E>(
 
 // Decides on the values if their time is up. If the service has ended, that's their reason, and if
 // the watcher is stopping, they haven't failed. So neither is decided here.
-fn Trials.judge(self, output: Output, subject: Subject) -> Judgment {
+fn Trials.judge(self, output: Output, running: Running) -> Judgment {
   // Nothing is decided before a trial's time is up.
   claim if result is not :undecided {
     @stage is :running(ends) and any Clock.monotonic returned now { now >= ends }
@@ -200,14 +195,14 @@ fn Trials.judge(self, output: Output, subject: Subject) -> Judgment {
     last service.is_over returned false and (@terms?.health is none or Health.examine returned none)
   }
 
-  if @time_left() != 0s or service.is_over(subject.child) { return :undecided }
+  if @time_left(running) != 0s or service.is_over(running.child) { return :undecided }
   fault = if @terms?.health is some(health) { health.examine(output.published()) } else { none }
-  if service.is_over(subject.child) { return :undecided }
+  if service.is_over(running.child) { return :undecided }
   if fault is some(reason) { return :failed(reason) }
 
   // This can't wait for the work, which may be a long check. If it fails, the watcher tries again.
   is_saved = {
-    output.set_record(@record.encode_trusting(subject.live))
+    output.set_record(@record.encode_trusting(running.settings))
     true
   } catch _ {
     false

@@ -9,10 +9,11 @@ import ./includes { Reading }
 import ./output { Output, Protected, Published, ServiceLock }
 import ./record { Record }
 import ./report
+import ./running { Running }
 import ./service { Service }
 import ./source { Source }
 import ./status { Status }
-import ./trials { Subject, TrialFailed, Trials }
+import ./trials { TrialFailed, Trials }
 
 // How soon to try again after a failure that's no fault of the settings, such as a full disk.
 const retry_time = 2s
@@ -133,20 +134,17 @@ fn Watcher.supervise(edit self) -> exec.StopResult? {
 
     @output.note_service(service.keeper_of(child))
     Log.line("started the service")
-    var live = published.settings
-    @trials.begin(live, delay: @service.warm_up_time)
-    (_, end) = tasks.race(
-      () => @keep_up_to_date(child, edit live, is_restart),
-      () => exec.wait_for_end(child),
-    )
+    var running = Running.new(child, published.settings, is_restart)
+    @trials.begin(running.settings, delay: @service.warm_up_time)
+    (_, end) = tasks.race(() => @keep_up_to_date(edit running), () => exec.wait_for_end(child))
     if end is :timed_out {
       Log.line("stopping the service")
       return exec.stop(child, :term, @service.stop_time)
     }
 
-    if @trials.is_running() { @fail_trial(live, service.describe(end)) }
+    if @trials.is_running() { @fail_trial(running.settings, service.describe(end)) }
     if not @trials.has_failed() { return end }
-    launch = @wait_to_restart(live) else return end
+    launch = @wait_to_restart(running.settings) else return end
     is_restart = true
   }
 }
@@ -256,55 +254,47 @@ fn Watcher.lock_for_restart(edit self) -> ServiceLock? {
   @output.lock_service() else @wait_for_old_service()
 }
 
-fn Watcher.keep_up_to_date(edit self, child: exec.Child, edit live: Settings, is_restart: Bool) {
-  var unsignaled: Reading? = none  // It was published, but something failed before the signal.
-  var is_behind = is_restart  // A failed trial may have cut short the last reading, or its check.
+fn Watcher.keep_up_to_date(edit self, edit running: Running) {
   _ = tasks.sleep(@service.warm_up_time)
   while not tasks.is_canceled() {
-    // The published file isn't what's on trial while a signal is owed. And a trial that keeps
-    // failing mustn't keep cutting short the check of the values that would replace it.
-    is_owed = unsignaled is some(owed) and owed.settings.values != live.values
-    @trials.is_held = is_owed or is_behind
-    if not is_behind { @wait_for_change() }
-    is_behind = false
+    if not running.needs_reading { @wait_for_change(@trials.time_left(running)) }
 
     setback: Text? = {
-      if @trials.has_failed() { @go_back(child, edit live, edit unsignaled) }
+      if @trials.has_failed() { @go_back(edit running) }
       none
     } catch e {
       "{e}"
     }
 
-    @status.set_failure(@catch_up(child, edit live, edit unsignaled) else setback) catch failed {
-      @fail_trial(live, failed.reason)
-      is_behind = true
+    failure = @catch_up(edit running) catch failed {
+      @fail_trial(running.settings, failed.reason)
+      running.needs_reading = true
+      continue
     }
+
+    running.needs_reading = false
+    @status.set_failure(failure else setback)
   }
 }
 
 // Reads the settings and acts on them. Returns what went wrong, if it's no fault of theirs.
-fn Watcher.catch_up(
-  edit self,
-  child: exec.Child,
-  edit live: Settings,
-  edit unsignaled: Reading?,
-) -> Text? {
+fn Watcher.catch_up(edit self, edit running: Running) -> Text? {
   // The comments are only updated from a reading that's been accepted.
   claim before Output.update_origins(_, settings) {
-    any Watcher.update(_, _, _, accepted) returned none { identical(settings, accepted.settings) }
+    any Watcher.update(_, _, accepted) returned none { identical(settings, accepted.settings) }
   }
 
-  reading = try @trials.attend(@output, Subject { child, live }, () => @source.read_settled())
+  reading = try @trials.attend(@output, running, () => @source.read_settled())
   @output.stop_sparing_if_unused(reading)
   {
-    rejection = @update(child, edit live, reading)
+    rejection = @update(edit running, reading)
     @status.set_rejection(@output, rejection)
 
     // A bad edit leaves those values published, so the service is still owed its signal.
-    is_still_owed = rejection is not none
-      and unsignaled is some(owed)
-      and @update(child, edit live, owed) is not none
-    if not is_still_owed { unsignaled = none }
+    if rejection is not none and running.unsignaled is some(owed) {
+      _ = @update(edit running, owed)
+    }
+
     @keep_record()
 
     // This comes last, so that comments that can't be saved hold up nothing else.
@@ -313,7 +303,10 @@ fn Watcher.catch_up(
   } catch e {
     if e is TrialFailed(failed) { fail failed }
     if e is ServiceEnded(_) { return none }
-    if reading.problems.is_empty() and @is_published(reading.settings) { unsignaled = reading }
+    if reading.problems.is_empty() and @is_published(reading.settings) {
+      running.owe_signal(reading)
+    }
+
     "{e}"
   }
 }
@@ -334,22 +327,22 @@ fn Watcher.fail_trial(edit self, live: Settings, reason: Str) {
 }
 
 // Puts a running service back on the trusted settings.
-fn Watcher.go_back(edit self, child: exec.Child, edit live: Settings, edit unsignaled: Reading?) {
+fn Watcher.go_back(edit self, edit running: Running) {
   // The service is only asked to reload once the trusted settings are published, and just once.
   claim before Service.reload(_, _, told, next) {
-    identical(told, old live)
+    identical(told, (old running).settings)
       and last Watcher.publish_trusted returned some(latest)
       and identical(latest, next)
   }
 
   claim Service.reload.calls.size <= 1
 
-  published = @publish_trusted(live) else return
-  unsignaled = none
-  if service.is_over(child) { return }
+  published = @publish_trusted(running.settings) else return
+  running.drop_owed_signal()
+  if service.is_over(running.child) { return }
 
-  _ = @service.reload(child, edit live, published)
-  @trials.begin(live)
+  _ = running.reload(@service, published)
+  @trials.begin(running.settings)
   Log.line("went back to the trusted settings, and signaled the service")
 }
 
@@ -409,9 +402,10 @@ fn Watcher.bar_report(self, settings: Settings) -> Text? {
   report.render_bar(reason, settings, @trials.record.trusted)
 }
 
-fn Watcher.wait_for_change(edit self) {
+// `time_left` is how long a trial has to go, if one is due to end.
+fn Watcher.wait_for_change(edit self, time_left: Duration? = none) {
   var limit = if @status.has_failure() { retry_time } else { @rescan_time }
-  if @trials.time_left() is some(left) { limit = min(limit, left) }
+  if time_left is some(left) { limit = min(limit, left) }
   _ = tasks.race(() => @source.wait_for_change(limit), () => @hangups.wait())
   @heed()
 }
@@ -427,10 +421,10 @@ fn Watcher.heed(edit self) {
 }
 
 // Brings the service up to date with a reading, or returns the report on why it's rejected.
-fn Watcher.update(edit self, child: exec.Child, edit live: Settings, reading: Reading) -> Text? {
+fn Watcher.update(edit self, edit running: Running, reading: Reading) -> Text? {
   // The service is only asked to reload once these very settings are published.
   claim before Service.reload(_, _, told, next) {
-    identical(told, old live)
+    identical(told, (old running).settings)
       and identical(next.settings, reading.settings)
       and last Output.publish returned published
       and identical(published, next)
@@ -439,7 +433,9 @@ fn Watcher.update(edit self, child: exec.Child, edit live: Settings, reading: Re
   // Settings that can't be read are rejected, and rejected settings change nothing.
   claim if succeeds and not reading.problems.is_empty() { result is not none }
   claim if succeeds and result is not none {
-    Output.publish never called and Service.reload never called and identical(live, old live)
+    Output.publish never called
+      and Service.reload never called
+      and identical(running.settings, (old running).settings)
   }
 
   // Nothing else is rejected unless it's barred or the checker says so, and an accepted change is
@@ -451,32 +447,32 @@ fn Watcher.update(edit self, child: exec.Child, edit live: Settings, reading: Re
   }
 
   claim if succeeds and result is none {
-    identical(live, reading.settings)
-      and (reading.settings.values == (old live).values or Service.reload returned true)
+    identical(running.settings, reading.settings)
+      and (reading.settings.values == (old running).settings.values or Service.reload returned true)
   }
 
   @output.reclaim()
 
   // The published file may differ from what the service has, as after a save that failed late.
-  is_unchanged = reading.problems.is_empty() and reading.settings.values == live.values
-  if is_unchanged and not @trials.has_failed() and @is_published(live) {
-    live = reading.settings  // Its lines may have moved.
-    @trials.note_lines(live)
+  is_unchanged = reading.problems.is_empty() and reading.settings.values == running.settings.values
+  if is_unchanged and not @trials.has_failed() and @is_published(running.settings) {
+    running.note_lines(reading.settings)
+    @trials.note_lines(running.settings)
     return none
   }
 
-  match @publish_if_good(reading, live, :running(Subject { child, live })) {
+  match @publish_if_good(reading, running.settings, :running(running)) {
     :rejected(rejection) => return rejection
     :published(published) => {
       // Its end mustn't be blamed on values that it never got.
-      if service.has_ended(child) { fail ServiceEnded {} }
+      if service.has_ended(running.child) { fail ServiceEnded {} }
 
       prove identical(published.settings, reading.settings)
-      is_signaled = @service.reload(child, edit live, published)
-      prove identical(live, reading.settings)
-      prove is_signaled or reading.settings.values == (old live).values
+      is_signaled = running.reload(@service, published)
+      prove identical(running.settings, reading.settings)
+      prove is_signaled or reading.settings.values == (old running).settings.values
       if is_signaled {
-        @trials.begin(live)
+        @trials.begin(running.settings)
         Log.line("published new values, and signaled the service")
       } else {
         Log.line("restored the published file")
@@ -490,7 +486,7 @@ fn Watcher.update(edit self, child: exec.Child, edit live: Settings, reading: Re
 type Outcome = published(Published) | rejected(report: Text)
 
 // What the watcher is doing when it runs the checker.
-type Occasion = starting | running(Subject) | going_back
+type Occasion = starting | running(read Running) | going_back
 
 fn Watcher.publish_if_good(
   edit self,
@@ -572,8 +568,8 @@ fn Watcher.check(edit self, settings: Settings, occasion: Occasion) -> Verdict {
       if @source.may_have_changed() { @output.spare_included(@source.glance()) }
       verdict
     }
-    :running(subject) =>
-      @trials.attend(@output, subject, () => check_in(@output, @checker, settings))
+    :running(running) =>
+      @trials.attend(@output, running, () => check_in(@output, @checker, settings))
     :going_back => check_in(@output, @checker, settings)
   }
 }
