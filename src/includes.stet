@@ -15,20 +15,10 @@ pub data Reading {
   problems: List<Problem>,
   trail: Trail,
   refused: List<Include> = [],  // those that lead into the --out folder
-  standing: Standing = :unsettled,
+  is_settled: Bool = false,     // If not, a file may have been caught half written.
 }
-
-pub type Standing =
-  | unsettled  // A file may have been caught half written.
-  | settled
-  | remembered  // The files may have anything by now.
 
 pub fn Reading.leads_into_out(self) -> Bool { not @refused.is_empty() }
-
-// Settings that were read earlier, and no longer depend on any file.
-pub fn Reading.of(settings: Settings) -> Reading {
-  Reading { settings, problems: [], trail: Set(), standing: :remembered }
-}
 
 type Work = assign(Assignment) | report(Problem) | include(Include) | finish(file: Text)
 

@@ -97,7 +97,7 @@ pub fn Source.read_settled(edit self) -> Reading? {
     } else if causes.is_empty() {
       @needs_polling = not unfinished.is_empty() or @watches.gap is not none
       return if unfinished.is_empty() {
-        Reading { ..reading, standing: :settled }
+        Reading { ..reading, is_settled: true }
       } else {
         Reading { ..reading, problems: unfinished }
       }

@@ -73,6 +73,10 @@ pub fn Watcher.run(edit self) -> exec.StopResult? {
   // Every check and every publish goes through the one function whose claims cover them.
   claim never uses Checker.check except [Watcher.publish_if_good]
   claim never uses Output.publish except [Watcher.publish_if_good]
+  claim never uses Watcher.publish_if_good except [
+    Watcher.publish_reading,
+    Watcher.publish_remembered,
+  ]
 
   // The same goes for an update of the comments alone.
   claim never uses Output.update_origins except [Watcher.catch_up]
@@ -198,7 +202,7 @@ fn Watcher.wait_for_old_service(edit self) -> ServiceLock? {
 fn Watcher.first_settings(edit self, reading: Reading) -> Published? {
   earlier = @output.last_published()
   last_good = @trials.record.trusted else earlier
-  match @publish_if_good(reading, last_good, :starting) {
+  match @publish_reading(reading, last_good, :starting) {
     :published(published) => {
       @status.set_rejection(@output, none)
       return published
@@ -208,7 +212,7 @@ fn Watcher.first_settings(edit self, reading: Reading) -> Published? {
 
   @keep_record()
   @output.confirm_not_written_by_hand(earlier)
-  match @publish_if_good(Reading.of(try last_good), none, :starting) {
+  match @publish_remembered(try last_good, :starting) {
     :published(published) => {
       Log.line("using the last good settings, from an earlier run")
       published
@@ -360,7 +364,7 @@ fn Watcher.publish_trusted(edit self, failed: Settings) -> Published? {
 
   // The bar stays unless there are no trusted settings, or they've been rejected.
   claim before Record.unbar(_, values) {
-    values == failed.values and (kept is none or Watcher.publish_if_good returned :rejected(_))
+    values == failed.values and (kept is none or Watcher.publish_remembered returned :rejected(_))
   }
 
   trusted = @trials.record.trusted else {
@@ -372,7 +376,7 @@ fn Watcher.publish_trusted(edit self, failed: Settings) -> Published? {
   // The bar is saved first, in case the watcher is killed during the check.
   @output.reclaim()
   @keep_record()
-  match @publish_if_good(Reading.of(trusted), none, :going_back) {
+  match @publish_remembered(trusted, :going_back) {
     :published(published) => {
       // The next settled reading may be a whole warm-up away.
       current = @source.glance()
@@ -461,7 +465,7 @@ fn Watcher.update(edit self, edit running: Running, reading: Reading) -> Text? {
     return none
   }
 
-  match @publish_if_good(reading, running.settings, :running(running)) {
+  match @publish_reading(reading, running.settings, :running(running)) {
     :rejected(rejection) => return rejection
     :published(published) => {
       // Its end mustn't be blamed on values that it never got.
@@ -488,10 +492,11 @@ type Outcome = published(Published) | rejected(report: Text)
 // What the watcher is doing when it runs the checker.
 type Occasion = starting | running(read Running) | going_back
 
-fn Watcher.publish_if_good(
+// Publishes what the operator's files give, or else reports on their lines.
+fn Watcher.publish_reading(
   edit self,
   reading: Reading,
-  live: read Settings?,
+  last_good: read Settings?,
   occasion: Occasion,
 ) -> Outcome {
   // A reading that has problems is only part of the settings, which the checker might well pass.
@@ -506,12 +511,6 @@ fn Watcher.publish_if_good(
       and said == printed
   }
 
-  // Barred values are never published, and nothing is until the record has been saved.
-  claim before Output.publish(_, _) {
-    not (old self).trials.record.is_barred(reading.settings.values)
-      and Trials.keep_record returned _
-  }
-
   claim if succeeds and result is :rejected(_) {
     Output.publish never called
       and (not reading.problems.is_empty()
@@ -520,41 +519,79 @@ fn Watcher.publish_if_good(
   }
 
   claim if succeeds and result is :published(published) {
-    identical(published.settings, reading.settings)
-      and last Output.publish returned latest
-      and identical(latest, published)
+    was_just_published(published, reading.settings)
   }
 
   if not reading.problems.is_empty() {
     return :rejected(report.render("the settings can't be read", reading.problems))
   }
 
-  if @bar_report(reading.settings) is some(text) {
-    @keep_record()  // A bar isn't announced until it would outlast a restart.
-    return :rejected(text)
+  match @publish_if_good(reading.settings, occasion) {
+    :published(published) => :published(published)
+    :barred(text) => :rejected(text)
+    :rejected(reason, printed) =>
+      :rejected(report.render(reason, report.explain(printed, reading.settings, last_good)))
+  }
+}
+
+// Publishes the trusted settings, or an earlier run's. A report on them names no line, since the
+// operator's files may have anything by now.
+fn Watcher.publish_remembered(edit self, settings: Settings, occasion: Occasion) -> Outcome {
+  claim if succeeds and result is :published(published) { was_just_published(published, settings) }
+
+  match @publish_if_good(settings, occasion) {
+    :published(published) => :published(published)
+    :barred(text) => :rejected(text)
+    :rejected(reason, printed) =>
+      :rejected(report.render(reason, report.complaints(printed, settings)))
+  }
+}
+
+// Whether `published` has these settings, and came from the latest publish.
+spec fn was_just_published(published: Published, settings: Settings) -> Bool {
+  identical(published.settings, settings)
+    and last Output.publish returned latest
+    and identical(latest, published)
+}
+
+type Decision = published(Published) | barred(report: Text) | rejected(reason: Text, printed: Text)
+
+// Publishes settings unless they're barred, or the checker rejects them.
+fn Watcher.publish_if_good(edit self, settings: Settings, occasion: Occasion) -> Decision {
+  claim before Checker.check(_, checked, _) { identical(checked, settings) }
+
+  // Barred values are never published, and nothing is until the record has been saved.
+  claim before Output.publish(_, _) {
+    not (old self).trials.record.is_barred(settings.values) and Trials.keep_record returned _
   }
 
-  match @check(reading.settings, occasion) {
+  claim if succeeds {
+    match result {
+      :published(published) => was_just_published(published, settings)
+      :barred(_) =>
+        Output.publish never called and (old self).trials.record.is_barred(settings.values)
+      :rejected(_, _) => Output.publish never called and Checker.check returned :rejected(_, _)
+    }
+  }
+
+  if @bar_report(settings) is some(text) {
+    @keep_record()  // A bar isn't announced until it would outlast a restart.
+    return :barred(text)
+  }
+
+  match @check(settings, occasion) {
     :approved(approved) => {
       prove last Checker.check returned :approved(latest) and identical(latest, approved)
-      prove identical(approved.settings, reading.settings)
+      prove identical(approved.settings, settings)
 
       // Going back has to find these lines, even if the service is never told of them.
-      @trials.note_lines(reading.settings)
+      @trials.note_lines(settings)
 
       // With no record, the next run would trust whatever this one published.
       @keep_record()
       :published(@output.publish(approved))
     }
-    :rejected(reason, printed) => {
-      problems = if reading.standing is :remembered {
-        report.complaints(printed, reading.settings)
-      } else {
-        report.explain(printed, reading.settings, live)
-      }
-
-      :rejected(report.render(reason, problems))
-    }
+    :rejected(reason, printed) => :rejected(reason, printed)
   }
 }
 

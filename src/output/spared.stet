@@ -44,7 +44,7 @@ pub fn Output.spare_included(edit self, reading: Reading) {
 
 // Files are spared until the settings have settled, and lead into the folder no more.
 pub fn Output.stop_sparing_if_unused(edit self, reading: Reading) {
-  if reading.standing is :settled and not reading.leads_into_out() { @protection.spared.clear() }
+  if reading.is_settled and not reading.leads_into_out() { @protection.spared.clear() }
 }
 
 pub fn Output.spares(self, name: Str) -> Bool { @protection.spared.has(name) }
