@@ -108,7 +108,7 @@ pub fn Watcher.run(edit self) -> exec.StopResult? {
 
   // A bar only goes at SIGHUP, or if there turns out to be no going back.
   claim never uses Record.lift_bars except [Watcher.heed]
-  claim never uses Record.unbar except [Watcher.publish_trusted]
+  claim never uses Record.unbar except [Watcher.has_way_back, Watcher.publish_trusted]
 
   end = @supervise()
 
@@ -233,15 +233,15 @@ fn Watcher.wait_to_restart(edit self, failed: Settings) -> Launch? {
     last Watcher.publish_trusted returned some(latest) and identical(latest, launch.published)
   }
 
-  while not tasks.is_canceled() {
+  while not tasks.is_canceled() and @has_way_back(failed) {
     {
       // The lock comes first, or a retry for it could drop a bar that's been reported.
-      lock = if @trials.record.trusted is none { none } else { @lock_for_restart() }
+      lock = try @lock_for_restart()
       published = try @publish_trusted(failed)
       if tasks.is_canceled() { return none }
       @status.set_failure(none)
       Log.line("went back to the trusted settings")
-      return Launch { published, lock: try lock }
+      return Launch { published, lock }
     } catch e {
       @status.set_failure("{e}")
       _ = tasks.sleep(retry_time)
@@ -341,6 +341,8 @@ fn Watcher.go_back(edit self, edit running: Running) {
 
   claim Service.reload.calls.size <= 1
 
+  if not @has_way_back(running.settings) { return }
+
   published = @publish_trusted(running.settings) else return
   running.drop_owed_signal()
   if service.is_over(running.child) { return }
@@ -362,16 +364,12 @@ fn Watcher.publish_trusted(edit self, failed: Settings) -> Published? {
     kept is some(settings) and identical(approved.settings, settings)
   }
 
-  // The bar stays unless there are no trusted settings, or they've been rejected.
+  // The bar stays unless they've been rejected.
   claim before Record.unbar(_, values) {
-    values == failed.values and (kept is none or Watcher.publish_remembered returned :rejected(_))
+    values == failed.values and Watcher.publish_remembered returned :rejected(_)
   }
 
-  trusted = @trials.record.trusted else {
-    Log.line("there are no trusted settings to go back to")
-    @trials.reprieve(failed)
-    return none
-  }
+  trusted = try @trials.record.trusted
 
   // The bar is saved first, in case the watcher is killed during the check.
   @output.reclaim()
@@ -399,6 +397,19 @@ fn Watcher.publish_trusted(edit self, failed: Settings) -> Published? {
       none
     }
   }
+}
+
+// Whether any settings are trusted. If none are, the values that failed are reprieved.
+fn Watcher.has_way_back(edit self, failed: Settings) -> Bool {
+  claim before Record.unbar(_, values) {
+    values == failed.values and (old self).trials.record.trusted is none
+  }
+
+  if @trials.record.trusted is not none { return true }
+
+  Log.line("there are no trusted settings to go back to")
+  @trials.reprieve(failed)
+  false
 }
 
 fn Watcher.bar_report(self, settings: Settings) -> Text? {
