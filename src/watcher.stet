@@ -1,5 +1,5 @@
 // The main loop: read the settings, check them, publish them, and tell the service.
-part watcher/publishing
+part watcher/starting, watcher/going_back, watcher/publishing
 
 import exec
 import io
@@ -19,12 +19,6 @@ import ./trials { TrialFailed, Trials }
 
 // How soon to try again after a failure that's no fault of the settings, such as a full disk.
 const retry_time = 2s
-
-// How far apart the signals may come when a supervisor stops all of the watcher's processes.
-const stop_lag = 20ms
-
-// How often to look whether the old service has gone.
-const vacancy_poll_time = 100ms
 
 // How long the record may hold up the watcher's exit.
 const last_save_time = 3s
@@ -124,9 +118,6 @@ pub fn Watcher.run(edit self) -> exec.StopResult? {
   end
 }
 
-// All that's needed to start the service.
-type Launch { published: Published, lock: ServiceLock }
-
 fn Watcher.supervise(edit self) -> exec.StopResult? {
   var launch = try @wait_to_start()
   var is_restart = false
@@ -153,111 +144,6 @@ fn Watcher.supervise(edit self) -> exec.StopResult? {
     launch = @wait_to_restart(running.settings) else return end
     is_restart = true
   }
-}
-
-// Waits until the last watcher's service has gone, and there are good settings for the next.
-fn Watcher.wait_to_start(edit self) -> Launch? {
-  while @source.read_settled() is some(reading) {
-    @output.protect_for_start(reading)
-    {
-      @output.reclaim()
-      lock = @output.lock_service() else {
-        _ = @wait_for_old_service()
-        continue  // The files may have changed meanwhile.
-      }
-
-      first = @first_settings(reading)
-      @status.set_failure(none)
-      if take first is some(published) and not tasks.is_canceled() {
-        return Launch { published, lock }
-      }
-    } catch e {
-      if e is Protected(_) {
-        @status.set_failure(none)
-        @status.set_holdup("can't start the service, so waiting for good settings: {e}")
-      } else {
-        @status.set_failure("{e}")
-      }
-    }
-
-    @wait_for_change()
-  }
-
-  none
-}
-
-// Returns the lock once that service has let go of it, or none if it's canceled.
-fn Watcher.wait_for_old_service(edit self) -> ServiceLock? {
-  @status.set_holdup("waiting for the old service and its workers to end")
-  while not tasks.is_canceled() {
-    @hangups.wait(vacancy_poll_time)
-    @heed()
-    if take @output.lock_service() is some(lock) { return lock }
-  }
-
-  none
-}
-
-// If the operator's settings are rejected, the service starts on the trusted ones, or else on those
-// that an earlier run published. They're checked again, since the checker or the file may have
-// changed meanwhile.
-fn Watcher.first_settings(edit self, reading: Reading) -> Published? {
-  earlier = @output.last_published()
-  last_good = @trials.record.trusted else earlier
-  match @publish_reading(reading, last_good, :starting) {
-    :published(published) => {
-      @status.set_rejection(@output, none)
-      return published
-    }
-    :rejected(rejection) => @status.set_rejection(@output, rejection)
-  }
-
-  @keep_record()
-  @output.confirm_not_written_by_hand(earlier)
-  match @publish_remembered(try last_good, :starting) {
-    :published(published) => {
-      Log.line("using the last good settings, from an earlier run")
-      published
-    }
-    :rejected(rejection) => {
-      whose = if @trials.record.trusted is none { "last good" } else { "trusted" }
-      @status.set_holdup(
-        "can't start the service on the {whose} settings: {rejection.trim_suffix("\n")}"
-      )
-      none
-    }
-  }
-}
-
-// Publishes the trusted settings for a service that has ended, however many tries that takes.
-fn Watcher.wait_to_restart(edit self, failed: Settings) -> Launch? {
-  claim if result is some(launch) {
-    last Watcher.publish_trusted returned some(latest) and identical(latest, launch.published)
-  }
-
-  while not tasks.is_canceled() and @has_way_back(failed) {
-    {
-      // The lock comes first, or a retry for it could drop a bar that's been reported.
-      lock = try @lock_for_restart()
-      published = try @publish_trusted(failed)
-      if tasks.is_canceled() { return none }
-      @status.set_failure(none)
-      Log.line("went back to the trusted settings")
-      return Launch { published, lock }
-    } catch e {
-      @status.set_failure("{e}")
-      _ = tasks.sleep(retry_time)
-    }
-  }
-
-  none
-}
-
-// Returns none if it's canceled.
-fn Watcher.lock_for_restart(edit self) -> ServiceLock? {
-  @output.reclaim()
-  @keep_record()  // The new bar mustn't wait for the old service.
-  @output.lock_service() else @wait_for_old_service()
 }
 
 fn Watcher.keep_up_to_date(edit self, edit running: Running) {
@@ -319,99 +205,6 @@ fn Watcher.catch_up(edit self, edit running: Running) -> Text? {
 
 fn Watcher.is_published(self, settings: read Settings?) -> Bool {
   settings is some(given) and @output.is_published(given.values)
-}
-
-fn Watcher.fail_trial(edit self, live: Settings, reason: Str) {
-  // Stopping the watcher fails nothing, even if the service or the health program heard first.
-  if tasks.sleep(stop_lag) is not :woke { return }
-
-  // A SIGHUP that's still waiting its turn came before this bar, so it mustn't lift it.
-  @heed()
-
-  io.print_error("the settings failed their trial: {reason}")
-  @trials.condemn(live, reason)
-}
-
-// Puts a running service back on the trusted settings.
-fn Watcher.go_back(edit self, edit running: Running) {
-  // The service is only asked to reload once the trusted settings are published, and just once.
-  claim before Service.reload(_, _, told, next) {
-    identical(told, (old running).settings)
-      and last Watcher.publish_trusted returned some(latest)
-      and identical(latest, next)
-  }
-
-  claim Service.reload.calls.size <= 1
-
-  if not @has_way_back(running.settings) { return }
-
-  published = @publish_trusted(running.settings) else return
-  running.drop_owed_signal()
-  if service.is_over(running.child) { return }
-
-  _ = running.reload(@service, published)
-  @trials.begin(running.settings)
-  Log.line("went back to the trusted settings, and signaled the service")
-}
-
-// Checks and publishes the trusted settings in place of `failed`. Returns none if there's no going
-// back.
-fn Watcher.publish_trusted(edit self, failed: Settings) -> Published? {
-  spec kept = (old self).trials.record.trusted
-  claim if succeeds and result is some(published) {
-    kept is some(settings) and identical(published.settings, settings) and Output.publish returned _
-  }
-
-  claim before Output.publish(_, approved) {
-    kept is some(settings) and identical(approved.settings, settings)
-  }
-
-  // The bar stays unless they've been rejected.
-  claim before Record.unbar(_, values) {
-    values == failed.values and Watcher.publish_remembered returned :rejected(_)
-  }
-
-  trusted = try @trials.record.trusted
-
-  // The bar is saved first, in case the watcher is killed during the check.
-  @output.reclaim()
-  @keep_record()
-  match @publish_remembered(trusted, :going_back) {
-    :published(published) => {
-      // The next settled reading may be a whole warm-up away.
-      current = @source.glance()
-      if current.problems.is_empty() and @bar_report(current.settings) is some(text) {
-        @status.set_rejection(@output, text)
-      }
-
-      published
-    }
-    :rejected(rejection) => {
-      if tasks.is_canceled() { return none }
-      io.print_error("can't go back to the trusted settings: {rejection.trim_suffix("\n")}")
-
-      // If an earlier try got as far as publishing them, the service is still owed its signal.
-      if not @is_published(trusted) {
-        @trials.reprieve(failed)
-        @try_to_keep_record()
-      }
-
-      none
-    }
-  }
-}
-
-// Whether any settings are trusted. If none are, the values that failed are reprieved.
-fn Watcher.has_way_back(edit self, failed: Settings) -> Bool {
-  claim before Record.unbar(_, values) {
-    values == failed.values and (old self).trials.record.trusted is none
-  }
-
-  if @trials.record.trusted is not none { return true }
-
-  Log.line("there are no trusted settings to go back to")
-  @trials.reprieve(failed)
-  false
 }
 
 // `time_left` is how long a trial has to go, if one is due to end.
