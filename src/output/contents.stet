@@ -1,0 +1,71 @@
+// Reads back what the folder's files have.
+part of output
+
+// Whether a file is known to have exactly this text, or with none, to be missing.
+fn Output.file_is(self, name: Str, text: Str?) -> Bool {
+  match text {
+    some(expected) => io.read(@file(name), max_bytes: expected.size) == expected.bytes
+    none => file_details.metadata(@file(name), follow: false) is none
+  } catch _ {
+    false
+  }
+}
+
+// Whether the published file has exactly this text. If it can't be read, it needs publishing again.
+pub fn Output.holds(self, text: Str) -> Bool { @file_is(published_name, text) }
+
+pub fn Output.holds_record(self, record: Str?) -> Bool { @file_is(record_name, record) }
+
+// Whether the published file has exactly these values, with or without the comments of --origins.
+fn Output.has_values(self, values: Values) -> Bool {
+  text = effective.render(values)
+  @without_origins(text.size) is some(found) and found == text.bytes
+}
+
+// Whether these values are published, even if their comments are out of date.
+pub fn Output.is_published(self, values: Values) -> Bool {
+  if @has_origins { @has_values(values) } else { @holds(effective.render(values)) }
+}
+
+// The settings that an earlier run published. A file in any other form is someone else's work.
+pub fn Output.last_published(self) -> Settings? {
+  text = try @without_origins(disk.max_file_bytes)
+  var values: Values = Map()
+  for line in text.split('\n') {
+    parsed = syntax.parse(line) catch _ { return none }
+    if parsed is :set(name, value) { values[name] = value }
+  }
+
+  if effective.render(values).bytes != text { return none }
+  effective.from_earlier_run(values)
+}
+
+// The published file, less the comments of --origins if every line has one. They don't count toward
+// `max_bytes`, or the option could cost the service its last good settings. Returns none if the
+// file is too large or can't be read, or if just some lines have one.
+fn Output.without_origins(self, max_bytes: Size) -> List<u8>? {
+  var lines = LineReader.new_fail_fast(max(max_bytes, disk.max_file_bytes))
+  var text = List<u8>(), commented_lines = 0
+  {
+    file = file_details.open_regular_file(@file(published_name))
+    while file.next_line(edit lines) {
+      line = lines.line_with_ending()
+      if commented_lines == lines.number - 1 and origins.is_comment(line) {
+        commented_lines = lines.number + 1
+      } else {
+        if line.size > max_bytes - text.size { return none }
+        text.extend(line)
+      }
+    }
+  } catch _ {
+    return none
+  }
+
+  if commented_lines == 0 or commented_lines == lines.number { text } else { none }
+}
+
+// The record of trials, or none if there isn't one.
+pub fn Output.read_record(self) -> List<u8>? {
+  if @holds_record(none) { return none }
+  file_details.open_regular_file(@file(record_name)).read_all()
+}
