@@ -17,7 +17,7 @@ import ./syntax
 pub const candidate_name = "candidate.conf"
 const published_name = "settings.conf"
 pub const report_name = "rejected.txt"
-const record_name = "last-good.trials"
+pub const record_name = "last-good.trials"
 const lock_name = "last-good.lock"
 const service_lock_name = "last-good.service.lock"
 
@@ -62,7 +62,7 @@ pub fn Output.publish(self, approved: Approved) -> Published {
     identical(result.settings, approved.settings)
       and (io.save returned _
         or (@protection.is_published_in_doubt
-          and Output.has_values(values: approved.settings.values) returned true))
+          and Output.has_values_ignoring_origins(values: approved.settings.values) returned true))
   }
 
   if @leaves_published(approved.settings.values) {
@@ -87,13 +87,16 @@ pub fn Output.update_origins(self, settings: Settings) {
   }
 
   claim before io.save(_, _, _) {
-    Output.has_values(values: settings.values) returned true and Output.confirm returned _
+    Output.has_values_ignoring_origins(values: settings.values) returned true
+      and Output.confirm returned _
   }
 
   if not @has_origins { return }
 
   text = origins.render(settings)
-  if not @holds(text) and @has_values(settings.values) { @save_published(text) }
+  if not @has_exact_text(published_name, text) and @has_values_ignoring_origins(settings.values) {
+    @save_published(text)
+  }
 }
 
 fn Output.save_published(self, text: Str) {

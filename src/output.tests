@@ -24,7 +24,7 @@ test "only one watcher can use a folder" {
   expect Output.open("out") fails Unavailable.in_use
   publish_port(first, "80")
   _ = take first
-  expect Output.open("out").holds("port = 80\n")
+  expect Output.open("out").has_exact_text("settings.conf", "port = 80\n")
 }
 
 test "someone else's file isn't taken over" {
@@ -74,7 +74,7 @@ test "a record that's been saved or removed stays so after a power failure" {
   first.set_record(record)
   _ = take first
   Disk.restart(each(0..10))
-  expect Output.open("out").holds_record(record)
+  expect Output.open("out").has_exact_text("last-good.trials", record)
 }
 
 test "a power failure leaves the old settings or the new, in a folder that can be used again" {
@@ -83,7 +83,8 @@ test "a power failure leaves the old settings or the new, in a folder that can b
   publish_port(Output.open("out"), "81") catch _ {}
   Disk.restart(each(0..10))
   output = Output.open("out")
-  expect output.holds("port = 80\n") or output.holds("port = 81\n")
+  expect output.has_exact_text("settings.conf", "port = 80\n")
+    or output.has_exact_text("settings.conf", "port = 81\n")
 }
 
 // The values that a start would find in a published file with this text.

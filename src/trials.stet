@@ -2,7 +2,7 @@
 import tasks
 import ./effective { Settings }
 import ./health { Health }
-import ./output { Output }
+import ./output { Output, record_name }
 import ./record { Record }
 import ./running { Running }
 import ./service
@@ -45,7 +45,7 @@ pub fn Trials.open(take terms: Terms?, output: Output) -> Trials {
 pub fn Trials.keep_record(edit self, edit output: Output) {
   claim identical(@record, old @record)
   claim if succeeds {
-    Output.holds_record returned true
+    Output.has_exact_text(name: "last-good.trials") returned true
       or Output.set_record returned _
       or Output.leaves_record returned true
   }
@@ -58,7 +58,7 @@ pub fn Trials.keep_record(edit self, edit output: Output) {
   if output.leaves_record(wanted) { return }
 
   text = wanted?.encode()
-  if not @has_save_failed and output.holds_record(text) { return }
+  if not @has_save_failed and output.has_exact_text(record_name, text) { return }
 
   output.reclaim()
   @has_save_failed = true

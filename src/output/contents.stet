@@ -1,8 +1,8 @@
 // Reads back what the folder's files have.
 part of output
 
-// Whether a file is known to have exactly this text, or with none, to be missing.
-fn Output.file_is(self, name: Str, text: Str?) -> Bool {
+// Whether a file is known to have this very text, or with none, to be missing.
+pub fn Output.has_exact_text(self, name: Str, text: Str?) -> Bool {
   match text {
     some(expected) => io.read(@file(name), max_bytes: expected.size) == expected.bytes
     none => file_details.metadata(@file(name), follow: false) is none
@@ -11,20 +11,17 @@ fn Output.file_is(self, name: Str, text: Str?) -> Bool {
   }
 }
 
-// Whether the published file has exactly this text. If it can't be read, it needs publishing again.
-pub fn Output.holds(self, text: Str) -> Bool { @file_is(published_name, text) }
-
-pub fn Output.holds_record(self, record: Str?) -> Bool { @file_is(record_name, record) }
-
-// Whether the published file has exactly these values, with or without the comments of --origins.
-fn Output.has_values(self, values: Values) -> Bool {
+// Whether settings.conf has just these values, with or without the comments of --origins.
+fn Output.has_values_ignoring_origins(self, values: Values) -> Bool {
   text = effective.render(values)
   @without_origins(text.size) is some(found) and found == text.bytes
 }
 
-// Whether these values are published, even if their comments are out of date.
-pub fn Output.is_published(self, values: Values) -> Bool {
-  if @has_origins { @has_values(values) } else { @holds(effective.render(values)) }
+// Whether settings.conf is wrong for these values, or can't be read. With --origins its comments
+// don't count, since `update_origins` mends those. Without it, only publishing drops them.
+pub fn Output.needs_publishing(self, values: Values) -> Bool {
+  if @has_origins { return not @has_values_ignoring_origins(values) }
+  not @has_exact_text(published_name, effective.render(values))
 }
 
 // The settings that an earlier run published. A file in any other form is someone else's work.
@@ -66,6 +63,6 @@ fn Output.without_origins(self, max_bytes: Size) -> List<u8>? {
 
 // The record of trials, or none if there isn't one.
 pub fn Output.read_record(self) -> List<u8>? {
-  if @holds_record(none) { return none }
+  if @has_exact_text(record_name, none) { return none }
   file_details.open_regular_file(@file(record_name)).read_all()
 }

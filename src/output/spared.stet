@@ -55,13 +55,13 @@ fn Output.confirm_change(self, name: Str, text: Str?) {
 
   // A spared file has to have that very text already, or else be missing.
   claim if succeeds and @protection.spared.has(name) {
-    any Output.file_is(_, asked, expected) returned true {
+    any Output.has_exact_text(_, asked, expected) returned true {
       asked == name and (expected is none or expected == text)
     }
   }
 
   @confirm()
-  if @spares(name) and not @file_is(name, text) and not @file_is(name, none) {
+  if @spares(name) and not @has_exact_text(name, text) and not @has_exact_text(name, none) {
     fail Protected.spared(name)
   }
 }
@@ -90,13 +90,15 @@ pub fn Output.leaves_record(self, record: read Record?) -> Bool {
 
 // Whether settings.conf is in doubt, and will do for these values as it is.
 fn Output.leaves_published(self, values: Values) -> Bool {
-  @protection.is_published_in_doubt and @has_values(values)
+  @protection.is_published_in_doubt and @has_values_ignoring_origins(values)
 }
 
 // This comes before a start falls back on the last good settings. `found` is what `last_published`
 // made of settings.conf.
 pub fn Output.confirm_not_written_by_hand(self, found: read Settings?) {
-  if @protection.is_published_in_doubt and found is none and not @file_is(published_name, none) {
+  if @protection.is_published_in_doubt
+      and found is none
+      and not @has_exact_text(published_name, none) {
     fail Protected.written_by_hand
   }
 }

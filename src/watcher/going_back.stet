@@ -119,7 +119,7 @@ fn Watcher.publish_trusted(edit self, failed: Settings) -> Published? {
       io.print_error("can't go back to the trusted settings: {rejection.trim_suffix("\n")}")
 
       // If an earlier try got as far as publishing them, the service is still owed its signal.
-      if not @is_published(trusted) {
+      if @output.needs_publishing(trusted.values) {
         @trials.reprieve(failed)
         @try_to_keep_record()
       }

@@ -52,7 +52,7 @@ fn Watcher.catch_up(edit self, edit running: Running) -> Text? {
   } catch e {
     if e is TrialFailed(failed) { fail failed }
     if e is ServiceEnded(_) { return none }
-    if reading.problems.is_empty() and @is_published(reading.settings) {
+    if reading.problems.is_empty() and not @output.needs_publishing(reading.settings.values) {
       running.owe_signal(reading)
     }
 
@@ -95,7 +95,9 @@ fn Watcher.update(edit self, edit running: Running, reading: Reading) -> Text? {
 
   // The published file may differ from what the service has, as after a save that failed late.
   is_unchanged = reading.problems.is_empty() and reading.settings.values == running.settings.values
-  if is_unchanged and not @trials.has_failed() and @is_published(running.settings) {
+  if is_unchanged
+      and not @trials.has_failed()
+      and not @output.needs_publishing(running.settings.values) {
     running.note_lines(reading.settings)
     @trials.note_lines(running.settings)
     return none
@@ -121,8 +123,4 @@ fn Watcher.update(edit self, edit running: Running, reading: Reading) -> Text? {
   }
 
   none
-}
-
-fn Watcher.is_published(self, settings: read Settings?) -> Bool {
-  settings is some(given) and @output.is_published(given.values)
 }
