@@ -42,13 +42,16 @@ pub fn Output.last_published(self) -> Settings? {
 // file is too large or can't be read, or if just some lines have one.
 fn Output.without_origins(self, max_bytes: Size) -> List<u8>? {
   var lines = LineReader.new_fail_fast(max(max_bytes, disk.max_file_bytes))
-  var text = List<u8>(), commented_lines = 0
+  var text = List<u8>(), has_comments = false
   {
     file = file_details.open_regular_file(@file(published_name))
     while file.next_line(edit lines) {
       line = lines.line_with_ending()
-      if commented_lines == lines.number - 1 and origins.is_comment(line) {
-        commented_lines = lines.number + 1
+
+      // If the first line is a comment, every odd line has to be one, with its setting below it.
+      if lines.number == 1 { has_comments = origins.is_comment(line) }
+      if has_comments and is_odd(lines.number) {
+        if not origins.is_comment(line) { return none }
       } else {
         if line.size > max_bytes - text.size { return none }
         text.extend(line)
@@ -58,8 +61,11 @@ fn Output.without_origins(self, max_bytes: Size) -> List<u8>? {
     return none
   }
 
-  if commented_lines == 0 or commented_lines == lines.number { text } else { none }
+  ends_with_comment = has_comments and is_odd(lines.number)
+  if ends_with_comment { none } else { text }
 }
+
+fn is_odd(number: Int) -> Bool { number % 2 == 1 }
 
 // The record of trials, or none if there isn't one.
 pub fn Output.read_record(self) -> List<u8>? {
