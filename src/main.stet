@@ -52,6 +52,11 @@ claim never uses io.save except [
 
 claim never uses io.remove except [Output.set_report, Output.set_record]
 
+// Of those, the ones that publish, report or record go through the two functions that claim to
+// confirm the folder and to spare the operator's files.
+claim never uses io.save except [Checker.check, Output.reclaim, Output.save]
+claim never uses io.remove except [Output.save_or_remove]
+
 // Keeps a service on the last settings that passed a checker.
 type Command =
   | run(Run)                    // start a service, and reload it whenever its settings change

@@ -68,9 +68,9 @@ pub fn Output.publish(self, approved: Approved) -> Published {
   if @leaves_published(approved.settings.values) {
     @confirm()  // Or those values may be in a folder that isn't this watcher's.
   } else if @has_origins {
-    @save_published(origins.render(approved.settings))
+    @save(published_name, origins.render(approved.settings))
   } else {
-    @save_published(approved.text)
+    @save(published_name, approved.text)
   }
 
   Published { settings: approved.settings }
@@ -95,75 +95,54 @@ pub fn Output.update_origins(self, settings: Settings) {
 
   text = origins.render(settings)
   if not @has_exact_text(published_name, text) and @has_values_ignoring_origins(settings.values) {
-    @save_published(text)
+    @save(published_name, text)
   }
-}
-
-fn Output.save_published(self, text: Str) {
-  claim before io.save(_, _, _) {
-    Output.confirm_change(name: "settings.conf", text: text) returned _
-  }
-
-  @confirm_change(published_name, text)
-  io.save(@file(published_name), text)
 }
 
 // With none, removes the report.
 pub fn Output.set_report(self, report: Text?) {
-  claim before io.save(path, text, _) {
-    is_file_in(@real_folder, "rejected.txt", path) and report?.bytes == text
-  }
+  claim before Output.save_or_remove(_, name, text, _) { name == "rejected.txt" and text == report }
+  claim if succeeds { Output.save_or_remove returned _ }
 
-  claim before io.remove(path, _) {
-    is_file_in(@real_folder, "rejected.txt", path) and report is none
-  }
-
-  claim before io.save(_, _, _) { Output.confirm returned _ }
-  claim before io.remove(_, _) { Output.confirm returned _ }
-  claim before io.save(_, _, _) {
-    Output.confirm_change(name: "rejected.txt", text: report) returned _
-  }
-
-  claim before io.remove(_, _) {
-    Output.confirm_change(name: "rejected.txt", text: none) returned _
-  }
-
-  claim if succeeds { io.save returned _ or io.remove returned _ }
-
-  @confirm_change(report_name, report)
-  if report is some(text) {
-    io.save(@file(report_name), text, durable: false)
-  } else {
-    io.remove(@file(report_name), durable: false)
-  }
+  @save_or_remove(report_name, report, durable: false)
 }
 
 // With none, removes the record. Either change survives a power cut.
 pub fn Output.set_record(self, record: Str?) {
-  claim before io.save(path, text, is_durable) {
-    is_file_in(@real_folder, "last-good.trials", path) and record?.bytes == text and is_durable
+  claim before Output.save_or_remove(_, name, text, is_durable) {
+    name == "last-good.trials" and text == record and is_durable
+  }
+
+  claim if succeeds { Output.save_or_remove returned _ }
+
+  @save_or_remove(record_name, record, durable: true)
+}
+
+fn Output.save_or_remove(self, name: Str, text: Str?, durable: Bool) {
+  claim before io.save(path, saved, is_durable) {
+    is_file_in(@real_folder, name, path) and text?.bytes == saved and is_durable == durable
   }
 
   claim before io.remove(path, is_durable) {
-    is_file_in(@real_folder, "last-good.trials", path) and record is none and is_durable
+    is_file_in(@real_folder, name, path) and text is none and is_durable == durable
   }
 
-  claim before io.save(_, _, _) { Output.confirm returned _ }
-  claim before io.remove(_, _) { Output.confirm returned _ }
-  claim before io.save(_, _, _) {
-    Output.confirm_change(name: "last-good.trials", text: record) returned _
-  }
-
-  claim before io.remove(_, _) {
-    Output.confirm_change(name: "last-good.trials", text: none) returned _
-  }
-
+  claim before io.remove(_, _) { Output.confirm_change(name: name, text: none) returned _ }
   claim if succeeds { io.save returned _ or io.remove returned _ }
 
-  @confirm_change(record_name, record)
-  if record is some(text) {
-    io.save(@file(record_name), text)
-  } else {
-    io.remove(@file(record_name))
+  if text is some(contents) { return @save(name, contents, durable) }
+
+  @confirm_change(name, none)
+  io.remove(@file(name), durable: durable)
+}
+
+fn Output.save(self, name: Str, text: Str, durable: Bool = true) {
+  claim before io.save(path, saved, _) {
+    is_file_in(@real_folder, name, path)
+      and saved == text.bytes
+      and Output.confirm_change(name: name, text: text) returned _
   }
+
+  @confirm_change(name, text)
+  io.save(@file(name), text, durable: durable)
 }
