@@ -7,7 +7,8 @@ limits src/main.stet
   may edit $--out
   // The operator gives the whole command line of the service.
   may run anything
-  only src/main, src/checker, src/health, src/service, src/watcher may use programs
+  only src/main, src/service, src/subprocess, src/watcher may use programs
+  only src/checker, src/health may use src/subprocess.collect_output
   only src/checker, src/output may use files except files.read
   only src/service may use exec.start
   only src/disk may use system.any_path

@@ -3,9 +3,7 @@ import exec
 import io
 import system
 import ./effective { Settings }
-
-// A program may print any amount, and this much of it is kept for the report or the log.
-const max_kept_output = 1 << 20
+import ./subprocess
 
 pub data Checker { program: Setting, time_limit: Duration }
 
@@ -36,25 +34,9 @@ pub fn Checker.check(self, settings: Settings, candidate: Path) -> Verdict {
   io.save(candidate, text, durable: false)
 
   var output = List<u8>()
-  match fault_in(@run(candidate, edit output), "the checker", @time_limit) {
+  match subprocess.fault_in(@run(candidate, edit output), "the checker", @time_limit) {
     none => :approved(Approved { settings, text })
     some(reason) => :rejected(reason, output.utf8_lossy())
-  }
-}
-
-// What went wrong with a run of a program, or none if it exited with 0.
-pub fn fault_in(status: exec.ExitStatus, program: Str, time_limit: Duration) -> Text? {
-  claim (result is none) == (status is :exited(0))
-
-  match status {
-    :exited(0) => none
-    :exited(code) => "{program} exited with {code}"
-    :killed(signal) => "{program} was killed by signal {signal}"
-    :timed_out => "{program} took longer than {time_limit}"
-    :needs_terminal => "{program} tried to use the terminal"
-    :not_runnable => "{program} isn't a program that can be run"
-    :failed(cause) => "{program} couldn't be run: {cause}"
-    :too_large | :canceled => "{program} was stopped"
   }
 }
 
@@ -68,30 +50,13 @@ fn Checker.run(self, file: Path, edit output: List<u8>) -> exec.ExitStatus {
 
   claim every exec.run_streaming returned finished { result == finished.status }
   claim exec.run_streaming never failed
-    or any collect_output failed error { result == error.result.status }
+    or any subprocess.collect_output failed error { result == error.result.status }
 
-  finished = collect_output(@command(file), @time_limit, edit output) catch e { e.result }
-  finished.status
-}
-
-// A claim can't read the failure of `run_streaming`, which is generic, but it can read this one's.
-pub fn collect_output(
-  command: Command,
-  timeout: Duration,
-  edit output: List<u8>,
-  variables: [exec.EnvVar] = [],
-) -> exec.RunResult {
-  // In a tree, nothing that the program starts outlives it.
-  options = exec.Start {
-    error: :same_as_output,
-    settings: variables,
-    group: :tree(0s),
-    has_side_effects: false,
+  finished = subprocess.collect_output(@command(file), @time_limit, edit output) catch e {
+    e.result
   }
 
-  exec.run_streaming(command, options, timeout, on_output: chunk => {
-    output.extend(chunk.first_items(max(max_kept_output - output.size, 0)))
-  })
+  finished.status
 }
 
 pub fn Checker.command(self, file: Path) -> Command {

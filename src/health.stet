@@ -1,8 +1,8 @@
 // Runs the team's health program, at the end of a trial.
 import exec
 import io
-import ./checker
 import ./service
+import ./subprocess
 
 pub data Health { program: Setting, time_limit: Duration }
 
@@ -22,17 +22,17 @@ pub fn Health.examine(self, file: Str) -> Text? {
 
   // Only an exit with 0 passes.
   claim if result is none {
-    any checker.collect_output returned run { run.status is :exited(0) }
-      or any checker.collect_output failed error { error.result.status is :exited(0) }
+    any subprocess.collect_output returned run { run.status is :exited(0) }
+      or any subprocess.collect_output failed error { error.result.status is :exited(0) }
   }
 
   var output = List<u8>()
   variables = [service.settings_variable(file)]
-  finished = checker.collect_output(@command(), @time_limit, edit output, variables) catch e {
+  finished = subprocess.collect_output(@command(), @time_limit, edit output, variables) catch e {
     e.result
   }
 
   printed = output.utf8_lossy()
   if not printed.is_blank() { io.print_error(printed.trim_end()) }
-  checker.fault_in(finished.status, "the health program", @time_limit)
+  subprocess.fault_in(finished.status, "the health program", @time_limit)
 }
