@@ -2,11 +2,15 @@
 import net { Reload }
 import tasks
 
+// `Reload.wait(n)` returns how many have come, once that's more than n. So with this, it returns
+// the count at once.
+const without_waiting = -1
+
 pub type Hangups { heeded: Int }
 
 // From here on, a SIGHUP is neither ignored nor ends the program.
 pub fn Hangups.listen() -> Hangups {
-  _ = Reload.wait(-1)
+  _ = Reload.wait(without_waiting)  // The first call is what installs the handler.
   Hangups { heeded: 0 }
 }
 
@@ -17,6 +21,6 @@ pub fn Hangups.wait(self, limit: Duration = forever) {
 
 // Whether any have come since this was last called.
 pub fn Hangups.take_all(edit self) -> Bool {
-  :again(total) = Reload.wait(-1) else return false
+  :again(total) = Reload.wait(without_waiting) else return false
   replace(edit @heeded, total) != total
 }

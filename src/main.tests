@@ -1910,7 +1910,7 @@ fn Model.go_back(edit self, failed: Mode) -> Bool {
 
 fn Model.stop(edit self) { (@is_up, @live) = (false, none) }
 
-fn Model.catch_up(edit self) {
+fn Model.take_up_files(edit self) {
   if not @is_up { (@published_shift, @trusted_shift) = (none, none) }
   @is_up = true
   if not @is_rejected() {
@@ -1976,7 +1976,7 @@ test "with trials, the service's loads match a model of the ticket" (
       }
 
       wait(4s)
-      model.catch_up()
+      model.take_up_files()
       if step is :wait_out | :write_and_wait(_) {
         wait(130s)
         model.wait_out()

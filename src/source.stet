@@ -73,7 +73,7 @@ pub fn Source.read_settled(edit self) -> Reading? {
   }
 
   // The write that ended the last wait may still be reporting, which would cost a second pause.
-  @watches.catch_up()
+  @watches.note_queued_changes()
 
   var earlier = includes.read(@top, @out), causes = List<Problem>()
   var stamps = stamps_of(earlier.trail)
@@ -172,7 +172,7 @@ fn stamps_of(trail: Trail) -> Stamps {
 // before the last pause. Brings them up to date.
 fn Source.rewritten_files(edit self, trail: Trail, edit stamps: Stamps) -> List<Problem> {
   earlier = replace(edit stamps, stamps_of(trail))
-  @watches.catch_up()
+  @watches.note_queued_changes()
   stamps.filter_map((file, stamp) => {
     has_changed = earlier.get(file) is some(had) and had != stamp
     if @watches.was_written(file) or (has_changed and not @watches.was_replaced(file)) {
@@ -185,7 +185,7 @@ fn Source.rewritten_files(edit self, trail: Trail, edit stamps: Stamps) -> List<
 
 // Whether the last settled reading may be out of date already.
 pub fn Source.may_have_changed(edit self) -> Bool {
-  @watches.catch_up()
+  @watches.note_queued_changes()
   @needs_polling or @watches.has_changed
 }
 

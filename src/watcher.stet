@@ -73,7 +73,7 @@ pub fn Watcher.run(edit self) -> exec.StopResult? {
   ]
 
   // The same goes for an update of the comments alone.
-  claim never uses Output.update_origins except [Watcher.catch_up]
+  claim never uses Output.update_origins except [Watcher.act_on_files]
 
   // Settings that haven't been checked yet go in another file.
   claim before Checker.check(_, _, file) {
@@ -94,7 +94,7 @@ pub fn Watcher.run(edit self) -> exec.StopResult? {
       or output.is_file_in(out.real_folder, "last-good.trials", path)
   }
 
-  // Each function that saves or removes one claims to confirm the folder first.
+  // The checker saves the candidate, so it's only run by the function that confirms that first.
   claim never uses Checker.check except [check_in]
 
   // Values only become trusted at the end of a trial.
@@ -108,7 +108,8 @@ pub fn Watcher.run(edit self) -> exec.StopResult? {
 
   // A SIGHUP or a failed save may still be outstanding.
   tasks.uncanceled(last_save_time, () => {
-    if end is none { @output.spare_included(@source.glance()) }  // The start may have read nothing.
+    // A start that was stopped may not have found yet that the record is the operator's file.
+    if end is none { @output.spare_included(@source.glance()) }
     @heed()
     @try_to_keep_record()
   })

@@ -10,7 +10,7 @@ import ./disk { Step, Trail }
 const longest_pause_in_writing = 30s
 
 // How long to spend on the changes that are already queued. In a busy folder they never run out.
-const catch_up_time = 10ms
+const queued_changes_time = 10ms
 
 // What matters about one watched folder. A change to a watched folder or file itself always does.
 data Interest { names: Set<Text> = Set(), patterns: Set<Text> = Set() }
@@ -153,8 +153,8 @@ pub fn Watches.pause(edit self, time: Duration) {
 }
 
 // Takes note of the changes so far. They still count at the next `wait_for_change`.
-pub fn Watches.catch_up(edit self) {
-  tasks.limit_waits(catch_up_time, () => while @note_next_changes() {})
+pub fn Watches.note_queued_changes(edit self) {
+  tasks.limit_waits(queued_changes_time, () => while @note_next_changes() {})
 }
 
 // Returns false once the wait is timed out or canceled.

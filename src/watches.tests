@@ -52,7 +52,7 @@ test "catching up tells of a write in place until the next pause, and loses no c
   is_in_place = each(false, true)
   if is_in_place { io.open_to_write("app.conf").write_at(4, "2") } else { put_file("app.conf", "") }
 
-  watches.catch_up()
+  watches.note_queued_changes()
   expect watches.was_written("/here/app.conf") == is_in_place
   expect watches.wait_for_change(1s)
   watches.pause(1s)

@@ -49,7 +49,7 @@ fn take_hold(folder: Path) -> Hold {
 
 // Takes the folder again if someone has emptied, removed or replaced it.
 pub fn Output.reclaim(edit self) {
-  if @is_held() { return }
+  if @still_has_lock() { return }
   if not leads_to(@folder, @hold.folder) { refuse_other_files(@folder) }
 
   // Behind a link, the folder wouldn't be off limits to includes.
@@ -65,15 +65,16 @@ pub fn Output.reclaim(edit self) {
   @hold = hold
 }
 
-// This comes before each change to the folder, since it may have been replaced during a check.
+// The folder may have been replaced during a check, so this comes before each change to it, apart
+// from those by which `open` and `reclaim` take it.
 fn Output.confirm(self) {
-  claim if succeeds { Output.is_held returned true }
+  claim if succeeds { Output.still_has_lock returned true }
 
-  if not @is_held() { fail Unavailable.replaced }
+  if not @still_has_lock() { fail Unavailable.replaced }
 }
 
 // Whether the lock file that's at the folder's path is the very one that this watcher locked.
-fn Output.is_held(self) -> Bool { leads_to("{@folder}/{lock_name}", @hold.lock.file) }
+fn Output.still_has_lock(self) -> Bool { leads_to("{@folder}/{lock_name}", @hold.lock.file) }
 
 fn leads_to(path: Path, opened: any Opened) -> Bool {
   found = file_details.metadata(path, follow: true) else return false

@@ -15,7 +15,7 @@ fn Watcher.keep_up_to_date(edit self, edit running: Running) {
       "{e}"
     }
 
-    failure = @catch_up(edit running) catch failed {
+    failure = @act_on_files(edit running) catch failed {
       @fail_trial(running.settings, failed.reason)
       running.needs_reading = true
       continue
@@ -27,7 +27,7 @@ fn Watcher.keep_up_to_date(edit self, edit running: Running) {
 }
 
 // Reads the settings and acts on them. Returns what went wrong, if it's no fault of theirs.
-fn Watcher.catch_up(edit self, edit running: Running) -> Text? {
+fn Watcher.act_on_files(edit self, edit running: Running) -> Text? {
   // The comments are only updated from a reading that's been accepted.
   claim before Output.update_origins(_, settings) {
     any Watcher.update(_, _, accepted) returned none { identical(settings, accepted.settings) }
