@@ -101,34 +101,39 @@ pub fn Output.update_origins(self, settings: Settings) {
 
 // With none, removes the report.
 pub fn Output.set_report(self, report: Text?) {
-  claim before Output.save_or_remove(_, name, text, _) { name == "rejected.txt" and text == report }
-  claim if succeeds { Output.save_or_remove returned _ }
+  claim before io.save(path, text, _) {
+    is_file_in(@real_folder, "rejected.txt", path) and report?.bytes == text
+  }
+
+  claim before io.remove(path, _) {
+    is_file_in(@real_folder, "rejected.txt", path) and report is none
+  }
+
+  claim if succeeds { io.save returned _ or io.remove returned _ }
 
   @save_or_remove(report_name, report, durable: false)
 }
 
 // With none, removes the record. Either change survives a power cut.
 pub fn Output.set_record(self, record: Str?) {
-  claim before Output.save_or_remove(_, name, text, is_durable) {
-    name == "last-good.trials" and text == record and is_durable
+  claim before io.save(path, text, is_durable) {
+    is_file_in(@real_folder, "last-good.trials", path) and record?.bytes == text and is_durable
   }
 
-  claim if succeeds { Output.save_or_remove returned _ }
+  claim before io.remove(path, is_durable) {
+    is_file_in(@real_folder, "last-good.trials", path) and record is none and is_durable
+  }
+
+  claim if succeeds { io.save returned _ or io.remove returned _ }
 
   @save_or_remove(record_name, record, durable: true)
 }
 
 fn Output.save_or_remove(self, name: Str, text: Str?, durable: Bool) {
-  claim before io.save(path, saved, is_durable) {
-    is_file_in(@real_folder, name, path) and text?.bytes == saved and is_durable == durable
+  claim before io.remove(path, _) {
+    is_file_in(@real_folder, name, path)
+      and Output.confirm_change(name: name, text: none) returned _
   }
-
-  claim before io.remove(path, is_durable) {
-    is_file_in(@real_folder, name, path) and text is none and is_durable == durable
-  }
-
-  claim before io.remove(_, _) { Output.confirm_change(name: name, text: none) returned _ }
-  claim if succeeds { io.save returned _ or io.remove returned _ }
 
   if text is some(contents) { return @save(name, contents, durable) }
 
