@@ -5,7 +5,9 @@ import tasks
 import server/scenarios {
   CommandResult, HostProcess, read_file, run_command, set_disk_fault, start_command, wait,
 }
-import ./helpers { put_file, put_link, write_in_place }
+import ./helpers {
+  link, move, names_in, or_panic, put_link, remove, remove_tree, save, write_in_place,
+}
 
 // What the other programs have seen.
 shared port Seen = Sightings { add_load, loads, add_check, checks, add_exam, exams, last_load }
@@ -146,14 +148,6 @@ fn start_watcher(line: Str = run_line) -> HostProcess {
   process = start_command(line)
   wait(3s)
   process
-}
-
-fn save(path: Str, contents: Str) {
-  put_file(path, contents) catch e { panic("{e}") }
-}
-
-fn link(path: Str, target: Str) {
-  put_link(path, target) catch e { panic("{e}") }
 }
 
 // Waits for the watcher to catch up, and returns all that the service has loaded.
@@ -333,19 +327,15 @@ test "a change during the warm-up or a slow check isn't lost" with scenarios {
 
 // Empties v1/site.conf and writes its first line. The file stays open until it's dropped.
 fn start_rewrite() -> io.File {
-  {
+  or_panic(() => {
     file = io.open_to_write("v1/site.conf")
     file.resize(0)
     file.add("host = a\n")
     file
-  } catch e {
-    panic("{e}")
-  }
+  })
 }
 
-fn finish_rewrite(take file: io.File) {
-  file.add("port = 80\n") catch e { panic("{e}") }
-}
+fn finish_rewrite(take file: io.File) { or_panic(() => file.add("port = 80\n")) }
 
 test "half of a file isn't used, at whatever moment its rewrite starts" with scenarios {
   with_machine(() => {
@@ -550,11 +540,9 @@ test "an output folder that's damaged is put right, with no signal" with scenari
   with_machine(() => {
     watcher = start_watcher()
     match each(0..3) {
-      0 => io.remove_tree("out")
-      1 => io.remove("out/last-good.lock")
-      else => io.save("out/settings.conf", "port = 80\nhost = bad\n")
-    } catch e {
-      panic("{e}")
+      0 => remove_tree("out")
+      1 => remove("out/last-good.lock")
+      else => save("out/settings.conf", "port = 80\nhost = bad\n")
     }
 
     wait(5m)
@@ -571,19 +559,15 @@ test "an output folder that's replaced by a link to the operator's files isn't t
   with_machine(() => {
     save("etc/settings.conf", "port = 80  # Mine")
     watcher = start_watcher(run_line.replace("app.conf", "etc/settings.conf"))
-    io.remove_tree("out") catch e { panic("{e}") }
+    remove_tree("out")
     link("out", "etc")
     wait(5m)
     expect read_file("etc/settings.conf") == "port = 80  # Mine"
     expect watcher.stderr().contains("has a settings.conf that no watcher wrote")
 
-    io.remove("out") catch e { panic("{e}") }
+    remove("out")
     expect loads() == ["port = 80\n"] and read_file("out/settings.conf") == "port = 80\n"
   })
-}
-
-fn move(from: Path, to: Path) {
-  io.rename(from, to) catch e { panic("{e}") }
 }
 
 test "a folder of the operator's that's moved into --out's place isn't taken over" with scenarios {
@@ -616,7 +600,7 @@ test "whenever and however the operator's folder takes --out's place, nothing in
     if is_link { link("out", "etc") } else { move("etc", "out") }
     wait(6m)
     theirs = if is_link { "etc" } else { "out" }
-    expect (io.list_names("./{theirs}") catch e { panic("{e}") }) == [name]
+    expect names_in("./{theirs}") == [name]
     expect read_file("{theirs}/{name}") == "# Mine"
 
     // Once that's undone, the watcher carries on.
@@ -702,7 +686,7 @@ test "a service that's waiting to start does so as soon as its settings can be p
   with_machine(() => {
     save("v1/site.conf", "oops")
     watcher = start_watcher()
-    io.remove_tree("out") catch e { panic("{e}") }
+    remove_tree("out")
     link("current", "v2")
     set_disk_fault(:full)
     expect loads() == [] and watcher.stderr().contains("can't update the settings")
@@ -780,7 +764,7 @@ test "after any mishaps, the service ends up with what's published" with scenari
     }
 
     wait(3s)
-    io.remove("outage") catch e { panic("{e}") }
+    remove("outage")
     wait(6m)
     expect Seen.loads().last() == read_file("out/settings.conf")
   })
@@ -1211,7 +1195,7 @@ test "going back is tried again if the disk is full or the signal fails" with sc
 
     if is_full { set_disk_fault(:ok) } else { save("outage", "") }
     wait(5s)
-    io.remove("outage") catch e { panic("{e}") }
+    remove("outage")
     wait(6m)
     expect modes() == ["ok", "sick", "ok"] and examined() == ["ok", "sick"]
     expect read_file("out/rejected.txt") == bar_report(unhealthy)
@@ -1658,7 +1642,7 @@ test "a record that's removed or can't be saved is put right" with scenarios {
       wait(3s)
     } else {
       wait(3s)
-      io.remove_tree("out") catch e { panic("{e}") }
+      remove_tree("out")
       write("b")
     }
 
@@ -2062,7 +2046,7 @@ test "a folder that takes --out's place while the health program runs isn't writ
     move("out", "old")
     move("etc", "out")
     wait(6m)
-    expect (io.list_names("out") catch e { panic("{e}") }) == ["candidate.conf"]
+    expect names_in("out") == ["candidate.conf"]
     expect read_file("out/candidate.conf") == "# Mine"
   })
 }

@@ -4,7 +4,7 @@ import sim
 import system { Disks, FakeDisk, FakeLog }
 import unix { FakeWatch }
 import ./effective
-import ./helpers { put_file, put_link, write_in_place }
+import ./helpers { link, or_panic, put_file, put_link, save, write_in_place }
 
 with Fs, Disk, Disks, FileInfo, FileControl = FakeDisk.new(),
   Watch = FakeWatch.new(),
@@ -30,14 +30,6 @@ fn outcomes_during(edits: concurrent fn(), head_start: Duration = 1s) -> List<Te
 }
 
 fn sleep(time: Duration) { _ = tasks.sleep(time) }
-
-fn save(path: Str, contents: Str) {
-  put_file(path, contents) catch e { panic("{e}") }
-}
-
-fn link(path: Str, target: Str) {
-  put_link(path, target) catch e { panic("{e}") }
-}
 
 test "the steps of a quick deployment are taken as one" {
   put_file("app.conf", "a = 1")
@@ -87,7 +79,7 @@ fn write_slowly(path: Path) {
 test "half of a file isn't used, whoever owns it" {
   put_file("app.conf", "a = 1\nb = 1")
   Fs.user = each(0, 1000)  // The file is root's.
-  outcomes = outcomes_during(() => write_slowly("app.conf") catch e { panic("{e}") })
+  outcomes = outcomes_during(() => or_panic(() => write_slowly("app.conf")))
   expect outcomes
     == ["a = 1\nb = 1\n", "/here/app.conf is still open for writing", "a = 2\nb = 2\n"]
 }
@@ -97,7 +89,7 @@ test "half of another user's file isn't used if the file is new" {
   outcomes = outcomes_during(() => {
     save("new.conf", "")
     Fs.user = 1000  // The file is root's.
-    write_slowly("new.conf") catch e { panic("{e}") }
+    or_panic(() => write_slowly("new.conf"))
   })
 
   expect outcomes == ["", "/here/new.conf is still open for writing", "a = 2\nb = 2\n"]
@@ -107,7 +99,7 @@ test "half of another user's file isn't used if it's written through another har
   put_file("other/name", "a = 1")
   file_details.make_hard_link("other/name", "app.conf")
   Fs.user = 1000
-  outcomes = outcomes_during(() => write_slowly("other/name") catch e { panic("{e}") })
+  outcomes = outcomes_during(() => or_panic(() => write_slowly("other/name")))
   expect outcomes == ["a = 1\n", "/here/app.conf is still open for writing", "a = 2\nb = 2\n"]
 }
 
@@ -143,7 +135,7 @@ test "however a file is delivered, and by whom, it's used once it's whole and no
   put_file("app.conf", "a = 1")
   (delivery, user) = (each(Delivery.all), each(0, 1000))
   delays = [each(0s, 10s), each(0s, 10s)]
-  outcomes = outcomes_during(() => deliver(delivery, user, delays) catch e { panic("{e}") })
+  outcomes = outcomes_during(() => or_panic(() => deliver(delivery, user, delays)))
 
   var expected: List<Text> = ["a = 1\n", "a = 2\nb = 2\n"]
   if delays.has(10s) and delivery is not :by_rename | :by_hard_link {
@@ -215,7 +207,7 @@ test "whatever is written, a file is only used whole if its writer's pauses are 
   if sight is :no_watches { Fs.max_watches = 0 }
 
   outcomes = outcomes_during(
-    () => write_site(beginning, strokes) catch e { panic("{e}") },
+    () => or_panic(() => write_site(beginning, strokes)),
     head_start: if sight is :started_meanwhile { 0s } else { 1s },
   )
 
@@ -257,11 +249,7 @@ test "comments that never settle hold nothing up, if each comes by a rename" {
   outcomes = outcomes_during(
     () => for n in 1..=50 {
       text = "# Another line\n".repeat(n) + "a = 1"
-      if is_closed_last {
-        rename_then_close(text) catch e { panic("{e}") }
-      } else {
-        save("app.conf", text)
-      }
+      if is_closed_last { or_panic(() => rename_then_close(text)) } else { save("app.conf", text) }
 
       sleep(100ms)
     }
