@@ -140,15 +140,51 @@ fn with_machine(scene: fn()) {
   })
 }
 
-// The rescan is too late to hide a change that no watch reported.
-const run_line =
-  "run --settings app.conf --check checker --out out --warm-up 1s --rescan 5m service"
+// The command line of `last-good run`. Times are written as they are there.
+data Options {
+  settings: Text = "app.conf",
+  out: Text = "out",
+  signal: Text? = none,
+  settle: Text? = none,
+  check_timeout: Text? = none,
+  stop_timeout: Text? = none,
+  trial: Text? = none,
+  health: Text? = none,
+  has_origins: Bool = false,
+  service: Text = "service",  // with any arguments
+}
 
-fn start_watcher(line: Str = run_line) -> HostProcess {
-  process = start_command(line)
+const plain_run = Options {}
+const trial_run = Options { trial: "2s", health: "health" }
+
+fn Options.with_origins(self, has_origins: Bool = true) -> Options {
+  Options { ..self, has_origins }
+}
+
+fn Options.line(self) -> Text {
+  // The rescan is too late to hide a change that no watch reported.
+  var line = "run --settings {@settings} --check checker --out {@out} --warm-up 1s --rescan 5m"
+  if @signal is some(name) { line.add(" --signal {name}") }
+  if @settle is some(time) { line.add(" --settle {time}") }
+  if @check_timeout is some(time) { line.add(" --check-timeout {time}") }
+  if @stop_timeout is some(time) { line.add(" --stop-timeout {time}") }
+  if @trial is some(time) { line.add(" --trial {time}") }
+  if @health is some(program) { line.add(" --health {program}") }
+  if @has_origins { line.add(" --origins") }
+  "{line} {@service}"
+}
+
+// Starts a watcher, and returns at once.
+fn launch(options: Options = plain_run) -> HostProcess { start_command(options.line()) }
+
+// Starts a watcher, and gives it time to start its service.
+fn start_watcher(options: Options = plain_run) -> HostProcess {
+  process = launch(options)
   wait(3s)
   process
 }
+
+fn run_to_end(options: Options = plain_run) -> CommandResult { run_command(options.line()) }
 
 // Waits for the watcher to catch up, and returns all that the service has loaded.
 fn loads() -> List<Text> {
@@ -187,7 +223,7 @@ test "a swapped link reloads the service, and a comment or an overridden value d
 test "the service gets the signal that --signal names" with scenarios {
   with_machine(() => {
     name = each("hup", "usr1", "usr2")
-    watcher = start_watcher(run_line.replace("service", "--signal {name} service {name}"))
+    watcher = start_watcher(Options { signal: name, service: "service {name}" })
     link("current", "v2")
     expect loads() == ["port = 80\n", "port = 81\n"] and watcher.exit_code() is none
   })
@@ -315,7 +351,7 @@ test "a link that's retargeted while the settings are broken is noticed" with sc
 
 test "a change during the warm-up or a slow check isn't lost" with scenarios {
   with_machine(() => {
-    _ = start_command(run_line)
+    _ = launch()
     wait(300ms)
     save("v1/site.conf", "port = slow")
     wait(5s)
@@ -369,24 +405,22 @@ fn rewrite_by_lines(line: Str, count: Int, pause: Duration) {
   write_in_place("site.conf", "auth = on\n")
 }
 
-fn with_auth_on(line: Str, scene: fn()) {
+fn with_auth_on(options: Options, scene: fn()) {
   with_machine(() => {
     save("app.conf", "auth = off\ninclude site.conf\n")
     save("site.conf", "auth = on\n")
-    _ = start_watcher(line)
+    _ = start_watcher(options)
     scene()
     expect loads() == ["auth = on\n"] and read_file("out/rejected.txt") is none
   })
 }
 
 test "a file that's rewritten line by line isn't used while it only has comments" with scenarios {
-  with_auth_on(run_line.replace("service", "--settle 1s service"), () => {
-    rewrite_by_lines("# note", 20, 100ms)
-  })
+  with_auth_on(Options { settle: "1s" }, () => { rewrite_by_lines("# note", 20, 100ms) })
 }
 
 test "a file that keeps getting the same value is reported by name, and isn't used" with scenarios {
-  with_auth_on(run_line, () => {
+  with_auth_on(plain_run, () => {
     rewrite_by_lines("auth = off", 120, 50ms)
     expect read_file("out/rejected.txt") is some(report)
       and report.contains("keeps changing")
@@ -396,7 +430,7 @@ test "a file that keeps getting the same value is reported by name, and isn't us
 
 test "--settle and --check-timeout are kept to" with scenarios {
   with_machine(() => {
-    _ = start_watcher(run_line.replace("service", "--settle 2s --check-timeout 4s service"))
+    _ = start_watcher(Options { settle: "2s", check_timeout: "4s" })
     link("current", "v2")
     wait(1500ms)
     expect Seen.loads() == ["port = 80\n"] and loads() == ["port = 80\n", "port = 81\n"]
@@ -410,7 +444,7 @@ test "--settle and --check-timeout are kept to" with scenarios {
 test "a service that ignores SIGTERM gets all of --stop-timeout" with scenarios {
   with_machine(() => {
     Exec.register("stubborn", exec.Script { steps: [:sleep(1h)], ignores_signals: true })
-    watcher = start_watcher(run_line.replace("service", "--stop-timeout 20s stubborn"))
+    watcher = start_watcher(Options { stop_timeout: "20s", service: "stubborn" })
     watcher.signal(:term)
     expect watcher.wait_for_exit(19s) is none and watcher.wait_for_exit(2s) == 143
   })
@@ -444,7 +478,7 @@ test "the watcher ends with its service, and the service with its watcher" with 
     expect stopped.stderr().ends_with("the service was killed by signal 15\n")
 
     watcher = start_watcher()
-    expect run_command(run_line) == CommandResult {
+    expect run_to_end() == CommandResult {
       exit_code: 2,
       stderr: "last-good: another watcher is using the --out folder\n",
     }
@@ -518,7 +552,7 @@ test "while the settings are broken, a restart never rewrites what it finds in -
 
 test "a --settings file that's made in --out is refused, and left as it is" with scenarios {
   with_machine(() => {
-    _ = start_watcher(run_line.replace("app.conf", "out/settings.conf"))
+    _ = start_watcher(Options { settings: "out/settings.conf" })
     save("out/settings.conf", "port = 80  # Mine")
     wait(5m)
     expect read_file("out/settings.conf") == "port = 80  # Mine" and loads() == []
@@ -547,7 +581,7 @@ test "an output folder that's damaged is put right, with no signal" with scenari
 
     wait(5m)
     expect loads() == ["port = 80\n"] and read_file("out/settings.conf") == "port = 80\n"
-    expect run_command(run_line).exit_code == 2
+    expect run_to_end().exit_code == 2
     stop(watcher)
     _ = start_watcher()
     expect loads().size == 2
@@ -558,7 +592,7 @@ test "an output folder that's replaced by a link to the operator's files isn't t
     with scenarios {
   with_machine(() => {
     save("etc/settings.conf", "port = 80  # Mine")
-    watcher = start_watcher(run_line.replace("app.conf", "etc/settings.conf"))
+    watcher = start_watcher(Options { settings: "etc/settings.conf" })
     remove_tree("out")
     link("out", "etc")
     wait(5m)
@@ -615,7 +649,7 @@ test "a watcher that has lost --out to another leaves that one's settings alone"
   with_machine(() => {
     first = start_watcher()
     move("out", "old")
-    second = start_watcher(run_line.replace("app.conf", "v2/site.conf"))
+    second = start_watcher(Options { settings: "v2/site.conf" })
     save("v1/site.conf", "port = 82")
     expect loads() == ["port = 80\n", "port = 81\n"]
     expect read_file("out/settings.conf") == "port = 81\n"
@@ -649,13 +683,13 @@ test "SIGHUP makes the watcher look again, and doesn't reach the service" with s
 test "a checker or a service that doesn't exist is refused at once" with scenarios {
   with_machine(() => {
     Exec.only_scripts = true
-    expect run_command(run_line) == CommandResult {
+    expect run_to_end() == CommandResult {
       exit_code: 2,
       stderr: "last-good: can't run the checker checker: no such file or folder\n",
     }
 
     Exec.register("checker", exec.Script {})
-    expect run_command(run_line) == CommandResult {
+    expect run_to_end() == CommandResult {
       exit_code: 2,
       stderr: "last-good: can't run the service service: no such file or folder\n",
     }
@@ -825,7 +859,7 @@ test "the service's loads match a model of the spec" (has_origins: Bool, deploys
     var current = Release.v1, default = Value.one, comments = 0, has_typo = false
     var ports: [Value?; 2] = [none, :two]
     var expected = List<Text>(), watcher: HostProcess? = none, written = Map<Text, Text>()
-    var line: Text = run_line, last_good = "", origin = ""
+    var options = plain_run, last_good = "", origin = ""
     for deploy in [Deploy.restart(has_origins)] + deploys {
       match deploy {
         :swap(release) => current = release
@@ -835,7 +869,7 @@ test "the service's loads match a model of the spec" (has_origins: Bool, deploys
         :toggle_typo => has_typo = not has_typo
         :restart(has_option) => {
           if watcher.take() is some(running) { stop(running) }
-          line = if has_option { with_origins() } else { run_line }
+          options = plain_run.with_origins(has_option)
           origin = "from an earlier run"
         }
       }
@@ -849,7 +883,7 @@ test "the service's loads match a model of the spec" (has_origins: Bool, deploys
 
       for path, contents in written { save_if_different(path, contents) }
       if deploy is :swap(_) { link("current", current.name) }
-      if watcher is none { watcher = start_watcher(line) }
+      if watcher is none { watcher = start_watcher(options) }
 
       effective: Value? = if has_typo or current is :gone {
         none
@@ -868,7 +902,7 @@ test "the service's loads match a model of the spec" (has_origins: Bool, deploys
         }
       }
 
-      published = if line == run_line { last_good } else { "# {origin}\n{last_good}" }
+      published = if options.has_origins { "# {origin}\n{last_good}" } else { last_good }
       if deploy is :restart(_) or had != last_good { expected.push(published) }
 
       expect loads() == expected and read_file("out/settings.conf") == published
@@ -885,16 +919,13 @@ fn save_if_different(path: Str, contents: Str) {
 test "the output folder stays where the service was told, if a link to it is swapped"
     with scenarios {
   with_machine(() => {
-    _ = start_watcher(run_line.replace("--out out", "--out current/out"))
+    _ = start_watcher(Options { out: "current/out" })
     link("current", "v2")
     expect loads() == ["port = 80\n", "port = 81\n"]
   })
 }
 
-// The tests of trials share the machine of the ticket's cases: app.conf has a port and a mode.
-const trial_line = "run --settings app.conf --check checker --out out --warm-up 1s --rescan 5m "
-  + "--trial 2s --health health service"
-
+// In the tests of trials, app.conf has a port and a mode.
 fn settings_with(mode: Str) -> Text { "mode = {mode}\nport = 1\n" }
 
 // Sets the mode, and waits until a quick check of it is over.
@@ -916,10 +947,10 @@ fn mode_in(published: Str) -> Text {
 fn passes(watcher: HostProcess) -> Int { watcher.stderr().count("the settings passed their trial") }
 
 // The service is running, and the mode ok is trusted.
-fn with_trusted(line: Str = trial_line, scene: fn(HostProcess)) {
+fn with_trusted(options: Options = trial_run, scene: fn(HostProcess)) {
   with_machine(() => {
     write("ok")
-    watcher = start_command(line)
+    watcher = launch(options)
     wait(5s)
     expect modes() == ["ok"] and passes(watcher) == 1
     scene(watcher)
@@ -939,7 +970,7 @@ fn expect_pass_after(time: Duration, watcher: HostProcess) {
 test "a trial is counted from the end of the warm-up, or from the signal" with scenarios {
   with_machine(() => {
     write("ok")
-    watcher = start_command(trial_line.replace("--health health ", each("--health health ", "")))
+    watcher = launch(each(trial_run, Options { ..trial_run, health: none }))
     expect_pass_after(3200ms, watcher)
     write("a")
     expect_pass_after(2s, watcher)
@@ -998,18 +1029,18 @@ test "a trial that passes doesn't hold up a check that's under way" with scenari
 
 test "--trial has to be from 1ms to 24h" with scenarios {
   with_machine(() => {
-    expect run_command(trial_line.replace("2s", each("0s", "25h"))).exit_code == 2
+    expect run_to_end(Options { ..trial_run, trial: each("0s", "25h") }).exit_code == 2
   })
 }
 
 test "--health is refused without --trial, or if it can't be run" with scenarios {
   with_machine(() => {
-    alone = run_command(trial_line.replace("--trial 2s ", ""))
+    alone = run_to_end(Options { health: "health" })
     expect alone.exit_code == 2 and alone.stderr.contains("--health needs --trial")
 
     Exec.only_scripts = true
     for name in ["checker", "service"] { Exec.register(name, exec.Script {}) }
-    expect run_command(trial_line) == CommandResult {
+    expect run_to_end(trial_run) == CommandResult {
       exit_code: 2,
       stderr: "last-good: can't run the health program health: no such file or folder\n",
     }
@@ -1034,7 +1065,7 @@ test "with no trusted settings, values that fail the health program are tried ag
     with scenarios {
   with_machine(() => {
     write("sick")
-    watcher = start_command(trial_line)
+    watcher = launch(trial_run)
     wait(8s)
     expect modes() == ["sick"] and examined() == ["sick", "sick", "sick"]
     expect watcher.stderr().count(
@@ -1051,7 +1082,7 @@ test "with no trusted settings, values that fail the health program are tried ag
 test "a trial that keeps failing doesn't keep out values whose check takes longer" with scenarios {
   with_machine(() => {
     write("sick")
-    _ = start_watcher(trial_line)
+    _ = start_watcher(trial_run)
     write("slow")
     wait(15s)
     expect modes() == ["sick", "slow"]
@@ -1139,7 +1170,7 @@ test "good values whose check is cut short by going back are taken up afterward"
 }
 
 test "a health program that outlasts --check-timeout fails the values" with scenarios {
-  with_trusted(trial_line.replace("service", "--check-timeout 3s service"), _ => {
+  with_trusted(Options { ..trial_run, check_timeout: "3s" }, _ => {
     write("lazy")
     wait(6s)
     expect modes() == ["ok", "lazy", "ok"]
@@ -1271,11 +1302,11 @@ test "the watcher exits with a service that ends outside a trial, or has nothing
     with scenarios {
   with_machine(() => {
     write("crash")
-    for _ in 0..2 { expect start_command(trial_line).wait_for_exit(2s) == 3 }
+    for _ in 0..2 { expect launch(trial_run).wait_for_exit(2s) == 3 }
     expect modes() == ["crash", "crash"] and read_file("out/rejected.txt") is none
 
     write("fade")
-    watcher = start_command(trial_line)
+    watcher = launch(trial_run)
     expect watcher.wait_for_exit(5s) == 0 and passes(watcher) == 1 and starts(watcher) == 1
   })
 }
@@ -1288,7 +1319,7 @@ test "the watcher exits with its service if the checker now rejects the trusted 
     expect watcher.wait_for_exit(4s) == 0 and read_file("out/rejected.txt") is none
 
     move("outage", "over")
-    _ = start_watcher(trial_line)
+    _ = start_watcher(trial_run)
     expect modes() == ["ok", "lazy fade", "lazy fade"]
   })
 }
@@ -1317,7 +1348,7 @@ test "after a restart, a value that's missing is said to be from an earlier run"
       == bar_report(unhealthy, "{changed}/here/app.conf:1: port was set here, and is now missing\n")
 
     stop(watcher)
-    _ = start_watcher(trial_line)
+    _ = start_watcher(trial_run)
     expect read_file("out/rejected.txt")
       == bar_report(unhealthy, "{changed}port was set in an earlier run, and is now missing\n")
   })
@@ -1337,19 +1368,19 @@ table Complaint | printed: Str      | logged: Str {
 test "whenever settings from the past are rejected, the log has just what the checker said"
     with scenarios {
   set_time_limit(120s)
-  line = each(trial_line, origins_trial_line)
-  with_trusted(line, first => {
+  options = each(trial_run, trial_run.with_origins())
+  with_trusted(options, first => {
     (occasion, complaint, count) = (each(Occasion.all), each(Complaint.all), each(1, 30))
     is_start = occasion is :start_on_trusted | :start_on_published
     var watcher = first
     if occasion is not :going_back { stop(first) }
     save("app.conf", if is_start { "oops" } else { "mode = sick" })
-    if occasion is :going_back_after_a_restart { watcher = start_command(line) }
+    if occasion is :going_back_after_a_restart { watcher = launch(options) }
 
     wait(1s)
     save("outage", "{complaint.printed}\n".repeat(count))
     if is_start {
-      watcher = start_command(if occasion is :start_on_trusted { line } else { run_line })
+      watcher = launch(if occasion is :start_on_trusted { options } else { plain_run })
     }
 
     wait(2500ms)
@@ -1411,7 +1442,7 @@ test "the trusted settings and the bars outlive a watcher that's killed" with sc
 
     kill(watcher)
     write("crash")
-    _ = start_watcher(trial_line)
+    _ = start_watcher(trial_run)
     expect modes()[5..] == ["ok"] and read_file("out/rejected.txt") == bar_report(crashed)
     write("sick")
     expect loads().size == 6 and read_file("out/rejected.txt") == bar_report(unhealthy)
@@ -1425,17 +1456,17 @@ test "the trusted settings and the bars outlive a watcher that's killed" with sc
   })
 }
 
-fn with_server(line: Str) -> Text { line.replace(" service", " server") }
+const server_run = Options { service: "server" }
+const server_trial_run = Options { ..trial_run, service: "server" }
 
 fn waits(watcher: HostProcess) -> Int { watcher.stderr().count("waiting for the old service") }
 
 test "after a kill, the next watcher waits for the old service, and that fails no trial"
     with scenarios {
-  line = with_server(trial_line)
-  with_trusted(line, first => {
+  with_trusted(server_trial_run, first => {
     write("a")
     kill(first)
-    second = start_command(line)
+    second = launch(server_trial_run)
     wait(1500ms)
     expect starts(second) == 0 and waits(second) == 1
 
@@ -1448,26 +1479,25 @@ test "after a kill, the next watcher waits for the old service, and that fails n
 test "SIGTERM ends the wait for the old service, and there's none once that has gone"
     with scenarios {
   with_machine(() => {
-    kill(start_watcher(with_server(run_line)))
-    second = start_command(with_server(run_line))
+    kill(start_watcher(server_run))
+    second = launch(server_run)
     wait(500ms)
     second.signal(:term)
     expect second.wait_for_exit(100ms) == 143 and waits(second) == 1 and starts(second) == 0
 
     wait(2s)
-    third = start_watcher(with_server(run_line))
+    third = start_watcher(server_run)
     expect waits(third) == 0 and starts(third) == 1
   })
 }
 
 test "an edit or a SIGHUP during the wait for the old service counts for the start" with scenarios {
-  line = with_server(trial_line)
-  with_trusted(line, first => {
+  with_trusted(server_trial_run, first => {
     write("sick")
     wait(3s)
     write("a")
     kill(first)
-    second = start_command(line)
+    second = launch(server_trial_run)
     wait(500ms)
     write("sick")
     second.signal(:hup)
@@ -1492,7 +1522,7 @@ type Lives = List<Life> where it.size <= 4
 test "however watchers end and follow each other, there's one service at a time" (lives: Lives)
     with scenarios {
   set_time_limit(120s)
-  with_trusted(with_server(trial_line), first => {
+  with_trusted(server_trial_run, first => {
     write("a")
     var watcher = first
     for life in lives {
@@ -1509,7 +1539,7 @@ test "however watchers end and follow each other, there's one service at a time"
       watcher.signal(if life.ending is :interrupted_twice { :int } else { :kill })
       wait(10ms + life.gap.time)
       expect not watcher.stderr().contains("exited with 1") and waits(watcher) <= 1
-      watcher = start_command(with_server(if life.has_trial { trial_line } else { run_line }))
+      watcher = launch(if life.has_trial { server_trial_run } else { server_run })
     }
 
     wait(1m)
@@ -1524,7 +1554,7 @@ test "a trial that's cut short neither passes nor fails" with scenarios {
     wait(each(1s, 3s))  // The health program is running after 2 s.
     if each(false, true) { kill(first) } else { stop(first) }
     write("bad")
-    second = start_watcher(trial_line)
+    second = start_watcher(trial_run)
     expect modes() == ["ok", "lazy", "ok"] and not first.stderr().contains("failed")
 
     write("lazy")
@@ -1539,7 +1569,7 @@ test "a service that ends just as the watcher is told to stop fails nothing" wit
     wait(Seen.last_load() + 3s + 10ms - Clock.now())
     stop(watcher)
     expect watcher.stderr().ends_with("the service exited with 0\n")
-    _ = start_watcher(trial_line)
+    _ = start_watcher(trial_run)
     expect modes() == ["ok", "lazy fade", "lazy fade"]
   })
 }
@@ -1553,11 +1583,11 @@ test "a pass, a bar and a SIGHUP are each saved without waiting for a check" wit
     kill(first)
 
     write("sick")
-    second = start_command(trial_line)
+    second = launch(trial_run)
     wait(5s)
     kill(second)  // It's checking the trusted settings.
 
-    third = start_command(trial_line)
+    third = launch(trial_run)
     wait(15s)
     expect modes() == ["ok", "slow", "sick", "slow"]
     write("slow and bad")
@@ -1567,7 +1597,7 @@ test "a pass, a bar and a SIGHUP are each saved without waiting for a check" wit
     kill(third)
 
     write("sick")
-    _ = start_watcher(trial_line)
+    _ = start_watcher(trial_run)
     expect modes()[4] == "sick"
   })
 }
@@ -1578,7 +1608,7 @@ test "a SIGHUP that comes just before a stop still lifts the bars" with scenario
     wait(700ms)  // The new service has loaded its settings, and is still warming up.
     watcher.signal(:hup)
     stop(watcher)
-    _ = start_watcher(trial_line)
+    _ = start_watcher(trial_run)
     expect modes()[3] == "crash"
   })
 }
@@ -1588,7 +1618,7 @@ test "a run without --trial discards the record, and the next one trusts what it
   with_machine(() => {
     if each(false, true) {
       write("ok")
-      tried = start_watcher(trial_line)
+      tried = start_watcher(trial_run)
       wait(1s)
       write("sick")
       wait(3s)
@@ -1598,11 +1628,11 @@ test "a run without --trial discards the record, and the next one trusts what it
 
     earlier = modes().size
     write("sick")
-    stop(start_watcher(run_line))
+    stop(start_watcher())
     expect read_file("out/last-good.trials") is none
 
     write("crash")
-    watcher = start_watcher(trial_line)
+    watcher = start_watcher(trial_run)
     wait(1m)
     expect modes()[earlier..] == ["sick", "crash", "sick"] and watcher.exit_code() is none
   })
@@ -1611,10 +1641,10 @@ test "a run without --trial discards the record, and the next one trusts what it
 test "what an earlier run published isn't gone back to if the checker now rejects it"
     with scenarios {
   with_machine(() => {
-    stop(start_watcher(run_line))
+    stop(start_watcher())
     save("out/settings.conf", settings_with("bad"))
     write("crash")
-    for _ in 0..2 { expect start_command(trial_line).wait_for_exit(2s) == 3 }
+    for _ in 0..2 { expect launch(trial_run).wait_for_exit(2s) == 3 }
     expect Seen.loads()[1..] == [settings_with("crash"), settings_with("crash")]
   })
 }
@@ -1623,11 +1653,11 @@ test "with nothing trusted, a start on rejected files puts the last published va
     with scenarios {
   with_machine(() => {
     write("a")
-    first = start_command(trial_line)
+    first = launch(trial_run)
     wait(2s)
     kill(first)
     write("bad")
-    expect_pass_after(3200ms, start_command(trial_line))
+    expect_pass_after(3200ms, launch(trial_run))
     expect modes() == ["a", "a"]
   })
 }
@@ -1648,7 +1678,7 @@ test "a record that's removed or can't be saved is put right" with scenarios {
 
     kill(watcher)
     write("bad")
-    _ = start_watcher(trial_line)
+    _ = start_watcher(trial_run)
     expect modes().last() == "a" and starts(watcher) == 1
   })
 }
@@ -1657,7 +1687,7 @@ test "a damaged record isn't taken for an empty one" with scenarios {
   with_trusted(watcher => {
     stop(watcher)
     save("out/last-good.trials", "oops")
-    refused = run_command(trial_line)
+    refused = run_to_end(trial_run)
     expect refused.exit_code == 2
       and refused.stderr.contains("last-good.trials in the --out folder")
     expect read_file("out/last-good.trials") == "oops"
@@ -1671,7 +1701,7 @@ test "a start on the trusted settings replaces a spoiled settings.conf, unless i
     save("out/settings.conf", "mode = a  # Mine")
     is_mine = each(false, true)
     save("app.conf", if is_mine { "include out/settings.conf" } else { "oops" })
-    _ = start_watcher(trial_line)
+    _ = start_watcher(trial_run)
     expect read_file("out/settings.conf")
       == if is_mine { "mode = a  # Mine" } else { settings_with("ok") }
     expect modes().size == if is_mine { 1 } else { 2 }
@@ -1683,7 +1713,7 @@ test "a start doesn't put the trusted settings over a settings.conf that I inclu
     stop(first)
     save("out/settings.conf", "port = 2\n")
     save("app.conf", "include out/settings.conf")
-    second = start_watcher(trial_line)
+    second = start_watcher(trial_run)
     wait(20m)
     expect read_file("out/settings.conf") == "port = 2\n" and starts(second) == 0
     expect second.stderr().count("can't start the service") == 1
@@ -1700,7 +1730,7 @@ test "a start doesn't check the last good settings in a candidate.conf that I in
     stop(first)
     save("out/candidate.conf", "mine = 1\n")
     save("app.conf", "include out/candidate.conf")
-    _ = start_watcher(each(run_line, trial_line))
+    _ = start_watcher(each(plain_run, trial_run))
     wait(20m)
     expect read_file("out/candidate.conf") == "mine = 1\n"
   })
@@ -1723,10 +1753,10 @@ test "the service starts if it can without changing my file, which is spared unt
     with scenarios {
   with_trusted(first => {
     stop(first)
-    (file, line) = each(("rejected.txt", trial_line), ("last-good.trials", run_line))
+    (file, options) = each(("rejected.txt", trial_run), ("last-good.trials", plain_run))
     save("out/{file}", "mine = 1\n")
     save("app.conf", "include out/*")
-    second = start_watcher(line)
+    second = start_watcher(options)
     wait(20m)
     expect modes() == ["ok", "ok"] and read_file("out/{file}") == "mine = 1\n"
     expect second.stderr().count("can't update") <= 1
@@ -1799,7 +1829,7 @@ test "a start never changes a file that my settings lead to" (
   set_time_limit(120s)
   with_machine(() => {
     write("ok")
-    first = start_watcher(if had_trial { trial_line } else { run_line })
+    first = start_watcher(if had_trial { trial_run } else { plain_run })
     wait(2s)
     write("a")
     write("bad")
@@ -1814,8 +1844,8 @@ test "a start never changes a file that my settings lead to" (
     }
 
     save("out/{file}", mine)
-    line: Str = if has_trial { trial_line } else { run_line }
-    second = start_command(if has_origins { with_origins(line) } else { line })
+    options = if has_trial { trial_run } else { plain_run }
+    second = launch(options.with_origins(has_origins))
     wait(if sequel is :stop_at_once { 100ms } else { 10s })
     if sequel is :hang_up { second.signal(:hup) }
     if sequel is :slow_rewrite {
@@ -1930,7 +1960,7 @@ test "with trials, the service's loads match a model of the ticket" (
   set_time_limit(120s)
   with_machine(() => {
     // No ten steps add up to a trial, unless one of them waits for it.
-    line = trial_line.replace("--trial 2s", "--trial 2m")
+    options = Options { ..trial_run, trial: "2m" }
     var model = Model { has_origins }, watcher: HostProcess? = none
     for step in steps {
       match step {
@@ -1951,13 +1981,11 @@ test "with trials, the service's loads match a model of the ticket" (
       if step is :toggle_origins { model.has_origins = not model.has_origins }
       write(model.files.name, model.shift)
       if step is :run_without_trial {
-        stop(start_watcher(if model.has_origins { with_origins() } else { run_line }))
+        stop(start_watcher(plain_run.with_origins(model.has_origins)))
         model.run_without_trial()
       }
 
-      if not model.is_up {
-        watcher = start_command(if model.has_origins { with_origins(line) } else { line })
-      }
+      if not model.is_up { watcher = launch(options.with_origins(model.has_origins)) }
 
       wait(4s)
       model.take_up_files()
@@ -1984,7 +2012,7 @@ test "whatever fails during a trial, failed values aren't trusted, and a bar tha
     was_barred = watcher.stderr().contains("rejected: failed its trial")
     kill(watcher)
     earlier = modes().size
-    _ = start_watcher(trial_line)
+    _ = start_watcher(trial_run)
     wait(1m)
     expect modes()[earlier..] == ["ok"] or (not was_barred and modes()[earlier..] == [mode, "ok"])
     expect read_file("out/rejected.txt")?.starts_with("rejected: failed its trial") == true
@@ -2003,7 +2031,7 @@ test "a bar that's reported stays, even if the service's lock can't be had at on
     expect watcher.wait_for_exit(5s) == 3
 
     move("outage", "over")
-    _ = start_watcher(trial_line)
+    _ = start_watcher(trial_run)
     expect modes()[2..] == ["ok"] or (not was_barred and modes()[2..] == ["crash", "ok"])
   })
 }
@@ -2012,10 +2040,10 @@ test "values aren't trusted just for being published, at whatever moment the wat
     with scenarios {
   with_machine(() => {
     write("ok")
-    stop(start_watcher(run_line))
+    stop(start_watcher())
     write("sick")
     operation = each(1..=120)
-    watcher = start_command(trial_line)
+    watcher = launch(trial_run)
     (_, killed) = sim.pause_at_file_operation(
       operation,
       1m,
@@ -2030,7 +2058,7 @@ test "values aren't trusted just for being published, at whatever moment the wat
     kill(watcher)
 
     write("bad")
-    _ = start_watcher(trial_line)
+    _ = start_watcher(trial_run)
     expect modes().last() == "ok"
   })
 }
@@ -2126,11 +2154,9 @@ const v2_origins = """
 // The text of `v1_origins`, once the line of app.conf that sets the name has moved.
 fn v1_with_name_at(line: Int) -> Text { v1_origins.replace("app.conf:4", "app.conf:{line}") }
 
-fn with_origins(line: Str = run_line) -> Text { line.replace("run ", "run --origins ") }
-
 test "run --origins publishes the comments, and the next run can drop them" with scenarios {
   with_sites(() => {
-    watcher = start_watcher(with_origins())
+    watcher = start_watcher(plain_run.with_origins())
     link("cur", "v2")
     expect loads() == [v1_origins, v2_origins]
 
@@ -2142,7 +2168,7 @@ test "run --origins publishes the comments, and the next run can drop them" with
 
 test "the comments keep up with my files, with no signal and no check" with scenarios {
   with_sites(() => {
-    _ = start_watcher(with_origins())
+    _ = start_watcher(plain_run.with_origins())
     save("outage", "")
     save("app.conf", "\n{app_conf}")
     expect loads() == [v1_origins] and read_file("out/settings.conf") == v1_with_name_at(5)
@@ -2156,7 +2182,7 @@ test "the comments keep up with my files, with no signal and no check" with scen
 
 test "comments that are up to date aren't saved again" with scenarios {
   with_sites(() => {
-    watcher = start_watcher(with_origins())
+    watcher = start_watcher(plain_run.with_origins())
     set_disk_fault(:full, optional: true)
     wait(20m)
     expect not watcher.stderr().contains("can't update")
@@ -2165,7 +2191,7 @@ test "comments that are up to date aren't saved again" with scenarios {
 
 test "while my files are rejected, the comments stay with the published values" with scenarios {
   with_sites(() => {
-    _ = start_watcher(with_origins())
+    _ = start_watcher(plain_run.with_origins())
     save("app.conf", "\n{app_conf}{each("oops", "mode = bad")}")
     wait(20m)
     expect loads() == [v1_origins] and read_file("out/settings.conf") == v1_origins
@@ -2179,7 +2205,7 @@ test "the checker isn't given the comments, so it can't reject them or count the
   with_sites(() => {
     move("v1", "bad")
     link("cur", "bad")
-    _ = start_watcher(with_origins())
+    _ = start_watcher(plain_run.with_origins())
     expect loads() == [v1_origins.replace("v1", "bad")] and Seen.checks() == [v1_plain]
 
     save("app.conf", app_conf.replace("a # b", "bad"))
@@ -2191,7 +2217,7 @@ test "the checker isn't given the comments, so it can't reject them or count the
 
 test "comments that meet a full disk are saved later, and hold up nothing" with scenarios {
   with_sites(() => {
-    _ = start_watcher(with_origins())
+    _ = start_watcher(plain_run.with_origins())
     save("app.conf", "oops")
     wait(3s)
     save("app.conf", "\n{app_conf}")
@@ -2206,7 +2232,7 @@ test "comments that meet a full disk are saved later, and hold up nothing" with 
 
 test "comments that someone has changed are put right, with no signal" with scenarios {
   with_sites(() => {
-    _ = start_watcher(with_origins())
+    _ = start_watcher(plain_run.with_origins())
     save("out/settings.conf", each(v1_plain, v1_with_name_at(9), v2_origins, "# Mine\n{v1_plain}"))
     wait(5m)
     expect loads() == [v1_origins] and read_file("out/settings.conf") == v1_origins
@@ -2215,7 +2241,7 @@ test "comments that someone has changed are put right, with no signal" with scen
 
 test "a signal that's owed outlasts a move of its lines and a bad edit" with scenarios {
   with_sites(() => {
-    _ = start_watcher(with_origins())
+    _ = start_watcher(plain_run.with_origins())
     for _ in 0..3 { Exec.signal.answer_next(:failed(:denied)) }
     link("cur", "v2")
     wait(1s)
@@ -2240,16 +2266,16 @@ const v1_earlier = """
 test "a start on rejected files says that the values are from an earlier run, until they're mended"
     with scenarios {
   with_sites(() => {
-    line = each(run_line, trial_line)
-    first = start_watcher(each(line, with_origins(line)))
+    options = each(plain_run, trial_run)
+    first = start_watcher(options.with_origins(each(false, true)))
     wait(each(0s, 3s))  // A trial has passed after that.
     stop(first)
     save("app.conf", app_conf + each("oops", "mode = bad"))
-    second = start_watcher(with_origins(each(run_line, trial_line)))
+    second = start_watcher(each(plain_run, trial_run).with_origins())
     expect loads()[1..] == [v1_earlier]
 
     stop(second)
-    _ = start_watcher(with_origins(line))
+    _ = start_watcher(options.with_origins())
     expect loads()[1..] == [v1_earlier, v1_earlier]
 
     save("app.conf", app_conf)
@@ -2259,13 +2285,13 @@ test "a start on rejected files says that the values are from an earlier run, un
 
 test "a value from an earlier run that goes missing is reported with no line" with scenarios {
   with_sites(() => {
-    line = each(run_line, trial_line)
-    first = start_watcher(each(line, with_origins(line)))
+    options = each(plain_run, trial_run)
+    first = start_watcher(options.with_origins(each(false, true)))
     wait(3s)
     stop(first)
     save("app.conf", "mode = odd\nport = 8081")
     has_origins = each(false, true)
-    _ = start_watcher(if has_origins { with_origins(line) } else { line })
+    _ = start_watcher(options.with_origins(has_origins))
     expect read_file("out/rejected.txt") == """
       rejected: the checker exited with 1
       /here/app.conf:1: mode has changed
@@ -2279,18 +2305,17 @@ test "--origins adds no comments to a settings.conf that may be mine" with scena
   with_sites(() => {
     stop(start_watcher())
     save("out/settings.conf", "port = 1\n")
-    _ = start_watcher(with_origins(each(run_line, trial_line)).replace("app.", "out/settings."))
+    options = each(plain_run, trial_run).with_origins()
+    _ = start_watcher(Options { ..options, settings: "out/settings.conf" })
     wait(20m)
     expect read_file("out/settings.conf") == "port = 1\n" and loads() == [v1_plain, "port = 1\n"]
   })
 }
 
-const origins_trial_line = with_origins(trial_line)
-
 // The service is running with --origins, and the settings of v1 are trusted.
 fn with_v1_trusted(scene: fn(HostProcess)) {
   with_sites(() => {
-    watcher = start_command(origins_trial_line)
+    watcher = launch(trial_run.with_origins())
     wait(5s)
     expect Seen.loads() == [v1_origins] and passes(watcher) == 1
     scene(watcher)
@@ -2306,7 +2331,7 @@ test "going back restores the comments, and a later run says that they're from a
 
     stop(watcher)
     save("app.conf", "{app_conf}oops\n")
-    _ = start_watcher(origins_trial_line)
+    _ = start_watcher(trial_run.with_origins())
     expect loads()[3..] == [v1_earlier]
   })
 }
@@ -2353,7 +2378,7 @@ test "settings from an earlier run only go back with lines if my files have give
   with_v1_trusted(watcher => {
     stop(watcher)
     link("cur", "v2")
-    _ = start_command(origins_trial_line)
+    _ = launch(trial_run.with_origins())
     wait(1300ms)
     is_given = each(false, true)
     if is_given { link("cur", "v1") }
@@ -2370,7 +2395,7 @@ test "whatever fails, a comment names the line that gave its value, and ends up 
   with_sites(() => {
     moved = v1_origins.replace("v1", "v4")
     save("v4/site.conf", "port = 8081\nmode = ok\n")
-    watcher = start_watcher(with_origins())
+    watcher = start_watcher(plain_run.with_origins())
     simulate(
       () => for release in ["v2", "v1", "v4"] {
         put_link("cur", release) catch _ {}
@@ -2382,7 +2407,7 @@ test "whatever fails, a comment names the line that gave its value, and ends up 
     expect read_file("out/settings.conf") is some(text) and possible.has(text)
     link("cur", "v4")
     wait(6m)
-    if watcher.exit_code() is not none { _ = start_watcher(with_origins()) }
+    if watcher.exit_code() is not none { _ = start_watcher(plain_run.with_origins()) }
     expect Seen.loads().all(text => possible.has(text))
     expect without_comments(Seen.loads().last() else "") == v1_plain
     expect read_file("out/settings.conf") == moved
@@ -2390,10 +2415,10 @@ test "whatever fails, a comment names the line that gave its value, and ends up 
 }
 
 // The watcher has run on `a = 1`, and stopped.
-fn after_a_run(line: Str, scene: fn()) {
+fn after_a_run(options: Options, scene: fn()) {
   with_machine(() => {
     save("app.conf", "a = 1\n")
-    first = start_watcher(line)
+    first = start_watcher(options)
     wait(2s)  // Any trial has passed after that.
     stop(first)
     scene()
@@ -2402,7 +2427,7 @@ fn after_a_run(line: Str, scene: fn()) {
 
 test "a start doesn't wait if the candidate.conf that I include has the values to check"
     with scenarios {
-  after_a_run(run_line, () => {
+  after_a_run(plain_run, () => {
     save("app.conf", "include out/candidate.conf")
     watcher = start_watcher()
     expect loads() == ["a = 1\n", "a = 1\n"]
@@ -2413,10 +2438,10 @@ test "a start doesn't wait if the candidate.conf that I include has the values t
 
 test "a record that I wrote and include is damaged to --trial, and kept until I drop it"
     with scenarios {
-  after_a_run(run_line, () => {
+  after_a_run(plain_run, () => {
     save("out/last-good.trials", "mine = 1\n")
     save("app.conf", "include out/last-good.trials")
-    refused = run_command(trial_line)
+    refused = run_to_end(trial_run)
     expect refused.exit_code == 2 and refused.stderr.contains("is damaged")
     expect read_file("out/last-good.trials") == "mine = 1\n"
 
@@ -2430,11 +2455,11 @@ test "a record that I wrote and include is damaged to --trial, and kept until I 
 
 test "if I include another file in --out, a start only replaces a settings.conf in a watcher's form"
     with scenarios {
-  after_a_run(trial_line, () => {
+  after_a_run(trial_run, () => {
     save("out/mine.inc", "b = 1\n")
     save("app.conf", "include out/mine.inc")
     save("out/settings.conf", "a = 5  # Mine\n")
-    second = start_watcher(trial_line)
+    second = start_watcher(trial_run)
     expect loads().size == 1 and read_file("out/settings.conf") == "a = 5  # Mine\n"
     expect second.stderr().ends_with(
       "can't start the service, so waiting for good settings: "
@@ -2443,14 +2468,14 @@ test "if I include another file in --out, a start only replaces a settings.conf 
 
     stop(second)
     save("out/settings.conf", "a = 5\n")
-    _ = start_watcher(trial_line)
+    _ = start_watcher(trial_run)
     expect loads() == ["a = 1\n", "a = 1\n"] and read_file("out/settings.conf") == "a = 1\n"
   })
 }
 
 test "if I include another file in --out, a start leaves the comments in settings.conf"
     with scenarios {
-  after_a_run(with_origins(), () => {
+  after_a_run(plain_run.with_origins(), () => {
     save("out/mine.inc", "b = 1\n")
     save("app.conf", "include out/mine.inc")
     _ = start_watcher()
