@@ -1,134 +1,25 @@
 // These tests run the real main on a simulated machine, with a checker and a service of their own.
 import sim
-import sockets
-import tasks
-import server/scenarios {
-  CommandResult, HostProcess, read_file, run_command, set_disk_fault, start_command, wait,
-}
+import server/scenarios { CommandResult, HostProcess, read_file, run_command, set_disk_fault, wait }
 import ./helpers {
   link, move, names_in, or_panic, put_link, remove, remove_tree, save, write_in_place,
 }
-
-// What the other programs have seen.
-shared port Seen = Sightings { add_load, loads, add_check, checks, add_exam, exams, last_load }
-
-type Sightings {
-  loaded: List<Text> = [],
-  checked: List<Text> = [],
-  examined: List<Text> = [],
-  loaded_at: Moment = Moment.epoch(),
+import ./scenes/support/fakes { Seen, Sightings, other_program, without_comments }
+import ./scenes/support/modes {
+  bar_report, crashed, examined, modes, settings_with, unhealthy, with_trusted, write,
 }
-
-fn Sightings.add_load(edit self, take text: Text, now: Moment) {
-  @loaded.push(text)
-  @loaded_at = now
+import ./scenes/support/sites {
+  app_conf, v1_earlier, v1_origins, v1_plain, v1_with_name_at, v2_origins, v2_plain, with_sites,
 }
-
-fn Sightings.last_load(self) -> Moment { @loaded_at }
-fn Sightings.loads(self) -> List<Text> { @loaded }
-fn Sightings.add_check(edit self, take text: Text) { @checked.push(text) }
-fn Sightings.checks(self) -> List<Text> { @checked }
-fn Sightings.add_exam(edit self, take text: Text) { @examined.push(text) }
-fn Sightings.exams(self) -> List<Text> { @examined }
+import ./scenes/support/watchers {
+  Options, expect_pass_after, kill, launch, loads, passes, plain_run, run_to_end, start_watcher,
+  starts, stop, trial_run,
+}
 
 with Seen = Sightings {}
 
-// Rejects any line with "bad" in it, rejects "odd" without saying where, and takes ten seconds over
-// "slow". It rejects everything while there's a file named outage, and prints that file's text with
-// its own argument for PATH.
-fn fake_checker() -> u8 {
-  [file] = Env.args() else panic("a checker is given one file")
-  text = io.read_text("{file}")
-  if text.contains("slow") { _ = tasks.sleep(10s) }
-  if text.contains("odd") { return 1 }
-  if io.exists("outage") {
-    io.write_stdout(io.read_text("outage").replace("PATH", "{file}"))
-    return 1
-  }
-
-  for at, line in text.lines() {
-    if line.contains("bad") { return io.report(1, "{file}:{at + 1}: that's bad") }
-  }
-
-  Seen.add_check(text)
-  0
-}
-
-// Loads its settings at the start and at each signal. It exits with 7 if they say "quit", with 3 if
-// they say "crash", and with 0 three seconds after they say "fade". Its signal is SIGHUP unless its
-// argument names another, and the others kill it.
-fn fake_service() -> u8 {
-  file = Env.get("LAST_GOOD_SETTINGS") else panic("the service is told where its settings are")
-  signal: unix.SignalKind = match Env.args().first().map(name => "{name}") else "hup" {
-    "usr1" => :usr1
-    "usr2" => :usr2
-    else => :hup
-  }
-
-  _ = tasks.sleep(500ms)  // Even its own signal would kill it in this time.
-  sockets.receive_signals([signal], signals => {
-    loop {
-      text = io.read_text("{file}")
-
-      // The service only ever gets what the checker passed.
-      expect Seen.checks().has(without_comments(text))
-      Seen.add_load(text, Clock.now())
-      if text.contains("quit") { return 7 }
-      if text.contains("crash") { return 3 }
-      if signals.next(if text.contains("fade") { 3s } else { forever }) is none { return 0 }
-    }
-  })
-}
-
-// The same service, but it holds a port, exits with 1 if that's taken, and takes three seconds to
-// exit after SIGTERM.
-fn fake_server() -> u8 {
-  _port = io.lock("port", 0s) catch io.Error { reason: :busy, .. } {
-    return io.report(1, "the port is taken")
-  }
-
-  // The simulated machine doesn't give a child its parent's lock, so this takes it as soon as the
-  // watcher lets go. test/restarts.sh has the real thing.
-  _inherited = io.lock("out/last-good.service.lock")
-
-  (code, _) = sockets.until_signal([:term], 1m, () => {
-    code = fake_service()
-    if tasks.is_canceled() { _ = tasks.uncanceled(1m, () => tasks.sleep(3s)) }
-    code
-  })
-
-  code
-}
-
-fn without_comments(text: Str) -> Text {
-  text.split('\n').filter(line => not line.starts_with("# ")).join("\n")
-}
-
-// Fails if the published settings say "sick", until there's a file named cure, and takes five
-// seconds if they say "lazy".
-fn fake_health() -> u8 {
-  expect Env.args().is_empty()
-  file = Env.get("LAST_GOOD_SETTINGS") else panic("it's told where the settings are")
-  text = io.read_text("{file}")
-  Seen.add_exam(text)
-  if text.contains("lazy") { _ = tasks.sleep(5s) }
-  if text.contains("sick") and not io.exists("cure") { io.report(1, "it feels unwell") } else { 0 }
-}
-
-fn other_program(name: Str) -> u8 {
-  match name {
-    "checker" => fake_checker()
-    "service" => fake_service()
-    "server" => fake_server()
-    "health" => fake_health()
-    else => panic("there's no program named {name}")
-  } catch _ {
-    99
-  }
-}
-
 // The machine has two releases, and `current` leads to the first.
-fn with_machine(scene: fn()) {
+pub fn with_machine(scene: fn()) {
   files: [(Str, [u8])] = [
     ("app.conf", "port = 1\ninclude current/site.conf\n"),
     ("v1/site.conf", "port = 80\n"),
@@ -138,58 +29,6 @@ fn with_machine(scene: fn()) {
     link("current", "v1")
     scene()
   })
-}
-
-// The command line of `last-good run`. Times are written as they are there.
-data Options {
-  settings: Text = "app.conf",
-  out: Text = "out",
-  signal: Text? = none,
-  settle: Text? = none,
-  check_timeout: Text? = none,
-  stop_timeout: Text? = none,
-  trial: Text? = none,
-  health: Text? = none,
-  has_origins: Bool = false,
-  service: Text = "service",  // with any arguments
-}
-
-const plain_run = Options {}
-const trial_run = Options { trial: "2s", health: "health" }
-
-fn Options.with_origins(self, has_origins: Bool = true) -> Options {
-  Options { ..self, has_origins }
-}
-
-fn Options.line(self) -> Text {
-  // The rescan is too late to hide a change that no watch reported.
-  var line = "run --settings {@settings} --check checker --out {@out} --warm-up 1s --rescan 5m"
-  if @signal is some(name) { line.add(" --signal {name}") }
-  if @settle is some(time) { line.add(" --settle {time}") }
-  if @check_timeout is some(time) { line.add(" --check-timeout {time}") }
-  if @stop_timeout is some(time) { line.add(" --stop-timeout {time}") }
-  if @trial is some(time) { line.add(" --trial {time}") }
-  if @health is some(program) { line.add(" --health {program}") }
-  if @has_origins { line.add(" --origins") }
-  "{line} {@service}"
-}
-
-// Starts a watcher, and returns at once.
-fn launch(options: Options = plain_run) -> HostProcess { start_command(options.line()) }
-
-// Starts a watcher, and gives it time to start its service.
-fn start_watcher(options: Options = plain_run) -> HostProcess {
-  process = launch(options)
-  wait(3s)
-  process
-}
-
-fn run_to_end(options: Options = plain_run) -> CommandResult { run_command(options.line()) }
-
-// Waits for the watcher to catch up, and returns all that the service has loaded.
-fn loads() -> List<Text> {
-  wait(3s)
-  Seen.loads()
 }
 
 test "show prints the effective settings, or names each bad line" with scenarios {
@@ -497,11 +336,6 @@ test "with no good settings yet, the service waits for some" with scenarios {
     save("v3/site.conf", "port = 83")
     expect loads() == ["port = 83\n"]
   })
-}
-
-fn stop(watcher: HostProcess) {
-  watcher.signal(:term)
-  expect watcher.wait_for_exit(1m) is not none
 }
 
 test "a restart with broken settings uses the last good ones" with scenarios {
@@ -925,48 +759,6 @@ test "the output folder stays where the service was told, if a link to it is swa
   })
 }
 
-// In the tests of trials, app.conf has a port and a mode.
-fn settings_with(mode: Str) -> Text { "mode = {mode}\nport = 1\n" }
-
-// Sets the mode, and waits until a quick check of it is over.
-fn write(mode: Str, blank_lines: Size = 0) {
-  save("app.conf", "\n".repeat(blank_lines) + "port = 1\nmode = {mode}\n")
-  wait(300ms)
-}
-
-// The mode of each load so far.
-fn modes() -> List<Text> { Seen.loads().map(text => mode_in(text)) }
-
-// The mode that was published at each run of the health program.
-fn examined() -> List<Text> { Seen.exams().map(text => mode_in(text)) }
-
-fn mode_in(published: Str) -> Text {
-  copy without_comments(published).lines()[0].trim_prefix("mode = ")
-}
-
-fn passes(watcher: HostProcess) -> Int { watcher.stderr().count("the settings passed their trial") }
-
-// The service is running, and the mode ok is trusted.
-fn with_trusted(options: Options = trial_run, scene: fn(HostProcess)) {
-  with_machine(() => {
-    write("ok")
-    watcher = launch(options)
-    wait(5s)
-    expect modes() == ["ok"] and passes(watcher) == 1
-    scene(watcher)
-  })
-}
-
-// Expects the next pass to come after this long, give or take the time that the files take to
-// settle.
-fn expect_pass_after(time: Duration, watcher: HostProcess) {
-  before = passes(watcher)
-  wait(time - 300ms)
-  expect passes(watcher) == before
-  wait(600ms)
-  expect passes(watcher) == before + 1
-}
-
 test "a trial is counted from the end of the warm-up, or from the signal" with scenarios {
   with_machine(() => {
     write("ok")
@@ -1099,16 +891,6 @@ test "the health program doesn't judge values that the service hasn't been told 
   })
 }
 
-// The report on barred values, where `differences` has a line for each.
-fn bar_report(reason: Str, differences: Str = "/here/app.conf:2: mode has changed\n") -> Text {
-  "rejected: failed its trial: {reason}\n{differences}"
-    + "To try these values again, send the watcher SIGHUP.\n"
-}
-
-const unhealthy = "the health program exited with 1"
-
-fn starts(watcher: HostProcess) -> Int { watcher.stderr().count("started the service") }
-
 test "values that fail the health program are barred, and the service goes back" with scenarios {
   with_trusted(watcher => {
     write("sick")
@@ -1232,8 +1014,6 @@ test "going back is tried again if the disk is full or the signal fails" with sc
     expect read_file("out/rejected.txt") == bar_report(unhealthy)
   })
 }
-
-const crashed = "the service exited with 3"
 
 test "a service that ends during a trial is started again on the trusted settings" with scenarios {
   with_trusted(watcher => {
@@ -1426,11 +1206,6 @@ test "a SIGHUP that comes before a failure lifts the earlier bars, and not that 
     write("crash")
     expect modes()[5] == "crash"
   })
-}
-
-fn kill(watcher: HostProcess) {
-  watcher.signal(:kill)
-  wait(1s)
 }
 
 test "the trusted settings and the bars outlive a watcher that's killed" with scenarios {
@@ -2079,32 +1854,6 @@ test "a folder that takes --out's place while the health program runs isn't writ
   })
 }
 
-// The tests of --origins share the machine of that ticket's cases.
-const app_conf = "port = 80\n# the site\ninclude cur/site.conf\nname = \"a # b\"\n"
-
-fn with_sites(scene: fn()) {
-  with_machine(() => {
-    save("app.conf", app_conf)
-    save("v1/site.conf", "port = 8081\nmode = ok\n")
-    save("v2/site.conf", "mode = fast\n")
-    save("v3/site.conf", "mode = crash\n")
-    link("cur", "v1")
-    scene()
-  })
-}
-
-const v1_plain = "mode = ok\nname = \"a # b\"\nport = 8081\n"
-
-const v1_origins = """
-  # /here/v1/site.conf:2
-  mode = ok
-  # /here/app.conf:4
-  name = "a # b"
-  # /here/v1/site.conf:1
-  port = 8081
-
-  """
-
 test "show --origins names the line that gave each value" with scenarios {
   with_sites(() => {
     expect run_command("show --origins app.conf") == CommandResult { stdout: v1_origins }
@@ -2138,21 +1887,6 @@ test "a start on rejected files drops the comments that it finds, unless the fil
     expect loads().size == 2 and read_file("out/settings.conf") == v1_plain
   })
 }
-
-const v2_plain = "mode = fast\nname = \"a # b\"\nport = 80\n"
-
-const v2_origins = """
-  # /here/v2/site.conf:1
-  mode = fast
-  # /here/app.conf:4
-  name = "a # b"
-  # /here/app.conf:1
-  port = 80
-
-  """
-
-// The text of `v1_origins`, once the line of app.conf that sets the name has moved.
-fn v1_with_name_at(line: Int) -> Text { v1_origins.replace("app.conf:4", "app.conf:{line}") }
 
 test "run --origins publishes the comments, and the next run can drop them" with scenarios {
   with_sites(() => {
@@ -2252,16 +1986,6 @@ test "a signal that's owed outlasts a move of its lines and a bad edit" with sce
     expect Seen.loads() == [v1_origins, v2_origins.replace("site.conf:1", "site.conf:2")]
   })
 }
-
-const v1_earlier = """
-  # from an earlier run
-  mode = ok
-  # from an earlier run
-  name = "a # b"
-  # from an earlier run
-  port = 8081
-
-  """
 
 test "a start on rejected files says that the values are from an earlier run, until they're mended"
     with scenarios {
