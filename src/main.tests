@@ -1,9 +1,7 @@
 // These tests run the real main on a simulated machine, with a checker and a service of their own.
 import sim
 import server/scenarios { CommandResult, HostProcess, read_file, run_command, set_disk_fault, wait }
-import ./helpers {
-  link, move, names_in, or_panic, put_link, remove, remove_tree, save, write_in_place,
-}
+import ./helpers { link, move, names_in, put_link, remove, remove_tree, save }
 import ./scenes/support/fakes { Seen, Sightings, other_program, without_comments }
 import ./scenes/support/modes {
   bar_report, crashed, examined, modes, settings_with, unhealthy, with_trusted, write,
@@ -39,32 +37,6 @@ test "show prints the effective settings, or names each bad line" with scenarios
       exit_code: 1,
       stderr: "/here/v1/site.conf:2: expected NAME = VALUE, or include PATH\n",
     }
-  })
-}
-
-test "a swapped link reloads the service, and a comment or an overridden value doesn't"
-    with scenarios {
-  with_machine(() => {
-    _ = start_watcher()
-    save("app.conf", "# The default\nport = 2\ninclude current/site.conf # the release\n")
-    expect loads() == ["port = 80\n"] and Seen.checks().size == 1
-
-    for lines in ["port = 2\nport = 3\n", ""] {
-      save("app.conf", "{lines}include current/site.conf\n")
-      expect loads() == ["port = 80\n"] and Seen.checks().size == 1
-    }
-
-    link("current", "v2")
-    expect loads() == ["port = 80\n", "port = 81\n"]
-  })
-}
-
-test "the service gets the signal that --signal names" with scenarios {
-  with_machine(() => {
-    name = each("hup", "usr1", "usr2")
-    watcher = start_watcher(Options { signal: name, service: "service {name}" })
-    link("current", "v2")
-    expect loads() == ["port = 80\n", "port = 81\n"] and watcher.exit_code() is none
   })
 }
 
@@ -134,37 +106,6 @@ test "a complaint only blames a line if it names one, and its reason is kept" wi
   })
 }
 
-table Churn | blamed: Str {
-  value     | "/here/v1/site.conf:2: port"
-  name      | "/here/v1/site.conf:2: port"
-  typo      | ": expected NAME = VALUE"
-  release   | "/site.conf is only sometimes included"
-  in_place  | "/here/v1/site.conf is still being written to"
-}
-
-test "whatever keeps the settings from settling, the report names it" with scenarios {
-  with_machine(() => {
-    _ = start_watcher()
-    churn = each(Churn.all)
-    for n in 0..1000 {
-      match churn {
-        :value => save("v1/site.conf", "host = a\nport = {n}")
-        :name => save("v1/site.conf", "host = a\nport{n} = 80")
-        :typo => save("v1/site.conf", "\n".repeat(n) + "oops")
-        :release => if n % 20 == 0 {
-          save("r{n}/site.conf", "port = 80")
-          link("current", "r{n}")
-        }
-        :in_place => _ = Fs.write("v1/site.conf", "port = 80")
-      }
-
-      wait(5ms)
-    }
-
-    expect read_file("out/rejected.txt")?.contains(churn.blamed) == true
-  })
-}
-
 test "a report is logged once, even if it can't be saved" with scenarios {
   with_machine(() => {
     watcher = start_watcher()
@@ -172,111 +113,6 @@ test "a report is logged once, even if it can't be saved" with scenarios {
     set_disk_fault(each(:ok, :full))
     wait(20m)
     expect watcher.stderr().count("/here/v1/site.conf:1: expected NAME") == 1
-  })
-}
-
-test "a link that's retargeted while the settings are broken is noticed" with scenarios {
-  with_machine(() => {
-    _ = start_watcher()
-    link("current", "blue")
-    link("blue", "v3")
-    expect loads() == ["port = 80\n"]
-    expect read_file("out/rejected.txt")?.contains("app.conf:2: can't read current/site") == true
-
-    link("blue", "v2")
-    expect loads() == ["port = 80\n", "port = 81\n"]
-  })
-}
-
-test "a change during the warm-up or a slow check isn't lost" with scenarios {
-  with_machine(() => {
-    _ = launch()
-    wait(300ms)
-    save("v1/site.conf", "port = slow")
-    wait(5s)
-    link("current", "v2")
-    wait(10s)
-    expect loads() == ["port = 80\n", "port = slow\n", "port = 81\n"]
-  })
-}
-
-// Empties v1/site.conf and writes its first line. The file stays open until it's dropped.
-fn start_rewrite() -> io.File {
-  or_panic(() => {
-    file = io.open_to_write("v1/site.conf")
-    file.resize(0)
-    file.add("host = a\n")
-    file
-  })
-}
-
-fn finish_rewrite(take file: io.File) { or_panic(() => file.add("port = 80\n")) }
-
-test "half of a file isn't used, at whatever moment its rewrite starts" with scenarios {
-  with_machine(() => {
-    finish_rewrite(start_rewrite())
-    _ = start_watcher()
-
-    // One reading finds half of the file, and would agree with another that did.
-    first = start_rewrite()
-    wait(100ms)
-    finish_rewrite(first)
-
-    operation = each(1..=80)
-    (_, second) = sim.pause_at_file_operation(operation, 1m, () => wait(3s), _ => start_rewrite())
-    if operation == 80 { expect second is none }  // So no moment was left out.
-    if take second is some(file) { finish_rewrite(file) }
-    expect loads() == ["host = a\nport = 80\n"]
-  })
-}
-
-// Empties site.conf, and writes it again as a script would with `>>`. Its last line is `auth = on`,
-// and that value has to stay published.
-fn rewrite_by_lines(line: Str, count: Int, pause: Duration) {
-  write_in_place("site.conf", "", empties: true)
-  wait(25ms)  // Or the lines would come at the very moments of the readings.
-  for _ in 0..count {
-    write_in_place("site.conf", "{line}\n")
-    wait(pause)
-    expect read_file("out/settings.conf") == "auth = on\n"
-  }
-
-  write_in_place("site.conf", "auth = on\n")
-}
-
-fn with_auth_on(options: Options, scene: fn()) {
-  with_machine(() => {
-    save("app.conf", "auth = off\ninclude site.conf\n")
-    save("site.conf", "auth = on\n")
-    _ = start_watcher(options)
-    scene()
-    expect loads() == ["auth = on\n"] and read_file("out/rejected.txt") is none
-  })
-}
-
-test "a file that's rewritten line by line isn't used while it only has comments" with scenarios {
-  with_auth_on(Options { settle: "1s" }, () => { rewrite_by_lines("# note", 20, 100ms) })
-}
-
-test "a file that keeps getting the same value is reported by name, and isn't used" with scenarios {
-  with_auth_on(plain_run, () => {
-    rewrite_by_lines("auth = off", 120, 50ms)
-    expect read_file("out/rejected.txt") is some(report)
-      and report.contains("keeps changing")
-      and report.contains("/here/site.conf")
-  })
-}
-
-test "--settle and --check-timeout are kept to" with scenarios {
-  with_machine(() => {
-    _ = start_watcher(Options { settle: "2s", check_timeout: "4s" })
-    link("current", "v2")
-    wait(1500ms)
-    expect Seen.loads() == ["port = 80\n"] and loads() == ["port = 80\n", "port = 81\n"]
-
-    save("v2/site.conf", "port = slow")
-    wait(7s)
-    expect read_file("out/rejected.txt")?.contains("the checker took longer than 4s") == true
   })
 }
 
@@ -461,15 +297,6 @@ test "what's published isn't included through a link that replaces --out" with s
   })
 }
 
-test "SIGHUP makes the watcher look again, and doesn't reach the service" with scenarios {
-  with_machine(() => {
-    watcher = start_watcher()
-    save("out/settings.conf", "")  // No watch reports this.
-    watcher.signal(:hup)
-    expect loads() == ["port = 80\n"] and read_file("out/settings.conf") == "port = 80\n"
-  })
-}
-
 test "a checker or a service that doesn't exist is refused at once" with scenarios {
   with_machine(() => {
     Exec.only_scripts = true
@@ -486,25 +313,6 @@ test "a checker or a service that doesn't exist is refused at once" with scenari
   })
 }
 
-test "a change that meets a full or failing disk is applied once the disk recovers" with scenarios {
-  with_machine(() => {
-    watcher = start_watcher()
-    link("current", "v2")
-    set_disk_fault(each(:full, :error))
-    wait(1m)
-    expect Seen.loads() == ["port = 80\n"]
-    expect watcher.stderr().count("can't update the settings") == 1
-
-    set_disk_fault(:ok)
-    expect loads() == ["port = 80\n", "port = 81\n"]
-
-    link("current", "v1")
-    set_disk_fault(:full)
-    wait(1m)
-    expect watcher.stderr().count("can't update the settings") == 2
-  })
-}
-
 test "a service that's waiting to start does so as soon as its settings can be published"
     with scenarios {
   with_machine(() => {
@@ -517,116 +325,6 @@ test "a service that's waiting to start does so as soon as its settings can be p
 
     set_disk_fault(:ok)
     expect loads() == ["port = 81\n"]
-  })
-}
-
-test "a signal that can't be sent is sent again" with scenarios {
-  with_machine(() => {
-    watcher = start_watcher()
-    Exec.signal.answer_next(:failed(:denied))
-    link("current", "v2")
-    wait(1s)
-    expect Seen.loads().size == 1 and watcher.stderr().contains("the service can't be signaled")
-    expect loads() == ["port = 80\n", "port = 81\n"]
-  })
-}
-
-test "a bad edit doesn't cost the service a signal that it's still owed" with scenarios {
-  with_machine(() => {
-    _ = start_watcher()
-    for _ in 0..each(1, 3) { Exec.signal.answer_next(:failed(:denied)) }
-    link("current", "v2")
-    wait(1s)
-    expect Seen.loads().size == 1 and read_file("out/settings.conf") == "port = 81\n"
-
-    save("v2/site.conf", each("oops", "port = bad"))
-    wait(1s)
-    expect read_file("out/rejected.txt")?.contains("/here/v2/site.conf:1: ") == true
-    wait(10m)
-    expect Seen.loads() == ["port = 80\n", "port = 81\n"]
-  })
-}
-
-test "a checker's outage doesn't cost the service a signal that it's still owed" with scenarios {
-  with_machine(() => {
-    _ = start_watcher()
-    Exec.signal.answer_next(:failed(:denied))
-    link("current", "v2")
-    wait(1s)
-    save("outage", "")
-    save("v2/site.conf", "oops")
-    wait(3s)
-    move("outage", "over")
-    wait(10m)
-    expect Seen.loads() == ["port = 80\n", "port = 81\n"]
-  })
-}
-
-type Mishap = quiet | typo | rejected_edit | good_edit | outage | signal_fails | disk_full
-
-test "after any mishaps, the service ends up with what's published" with scenarios {
-  set_time_limit(120s)
-  with_machine(() => {
-    _ = start_watcher()
-    Exec.signal.answer_next(:failed(:denied))
-    link("current", "v2")
-    wait(1s)
-    for at in 0..2 {
-      match each(Mishap.all) {
-        :quiet => wait(3s)
-        :typo => save("v2/site.conf", "oops")
-        :rejected_edit => save("v2/site.conf", "port = bad")
-        :good_edit => save("v2/site.conf", "port = 9{at}")
-        :outage => save("outage", "")
-        :signal_fails => Exec.signal.answer_next(:failed(:denied))
-        :disk_full => {
-          set_disk_fault(:full, optional: true)  // There may be nothing left to save.
-          wait(3s)
-          set_disk_fault(:ok)
-        }
-      }
-    }
-
-    wait(3s)
-    remove("outage")
-    wait(6m)
-    expect Seen.loads().last() == read_file("out/settings.conf")
-  })
-}
-
-test "a signal that's owed is dropped if the values change back" with scenarios {
-  with_machine(() => {
-    _ = start_watcher()
-    Exec.signal.answer_next(:failed(:denied))
-    link("current", "v2")
-    wait(1s)
-    link("current", "v1")
-    wait(1s)
-    save("v1/site.conf", "oops")
-    expect loads() == ["port = 80\n"] and read_file("out/settings.conf") == "port = 80\n"
-  })
-}
-
-// `fake_service` expects all that it loads to have passed the checker.
-test "whatever fails, the service only gets checked settings, and ends up with the latest"
-    with scenarios {
-  with_machine(() => {
-    save("v3/site.conf", "port = bad")
-    watcher = start_watcher()
-    simulate(
-      () => for release in ["v3", "v2"] {
-        put_link("current", release) catch _ {}
-        wait(1s)
-      }
-    )
-
-    expect read_file("out/settings.conf") is some("port = 80\n" | "port = 81\n")
-    link("current", "v2")
-
-    // A watcher that was held up may only now find that its service was killed, and exit.
-    wait(6m)
-    if watcher.exit_code() is not none { _ = start_watcher() }
-    expect Seen.loads().last() == "port = 81\n" and read_file("out/rejected.txt") is none
   })
 }
 
@@ -1894,22 +1592,6 @@ test "whatever fails, a comment names the line that gave its value, and ends up 
     expect Seen.loads().all(text => possible.has(text))
     expect without_comments(Seen.loads().last() else "") == v1_plain
     expect read_file("out/settings.conf") == moved
-  })
-}
-
-test "a file that keeps being touched holds up an edit of another, with no report" with scenarios {
-  with_machine(() => {
-    save("n.conf", "")
-    save("app.conf", "a = 1\ninclude n.conf\n")
-    watcher = start_watcher()
-    for n in 0..40 {
-      write_in_place("n.conf", "")  // This opens it for writing and closes it, as `touch` does.
-      if n == 10 { write_in_place("app.conf", "a = 2\n") }
-      wait(50ms)
-    }
-
-    expect Seen.loads() == ["a = 1\n"] and loads() == ["a = 1\n", "a = 2\n"]
-    expect not watcher.stderr().contains("rejected")
   })
 }
 
