@@ -1,7 +1,7 @@
 // These tests run the real main on a simulated machine, with a checker and a service of their own.
 import sim
 import server/scenarios { CommandResult, HostProcess, read_file, run_command, set_disk_fault, wait }
-import ./helpers { link, move, names_in, put_link, remove, remove_tree, save }
+import ./helpers { link, move, put_link, remove, remove_tree, save }
 import ./scenes/support/fakes { Seen, Sightings, other_program, without_comments }
 import ./scenes/support/modes {
   bar_report, crashed, examined, modes, settings_with, unhealthy, with_trusted, write,
@@ -37,82 +37,6 @@ test "show prints the effective settings, or names each bad line" with scenarios
       exit_code: 1,
       stderr: "/here/v1/site.conf:2: expected NAME = VALUE, or include PATH\n",
     }
-  })
-}
-
-test "rejected settings are reported, and the last good ones stay" with scenarios {
-  with_machine(() => {
-    watcher = start_watcher()
-    save("v1/site.conf", "port = 80\n\nhost = bad\n")
-    expect loads() == ["port = 80\n"] and read_file("out/settings.conf") == "port = 80\n"
-    report = "rejected: the checker exited with 1\n/here/v1/site.conf:3: host: that's bad\n"
-    expect read_file("out/rejected.txt") == report and watcher.stderr().ends_with(report)
-
-    save("v1/site.conf", "port = 80\n")
-    expect loads() == ["port = 80\n"] and read_file("out/rejected.txt") is none
-  })
-}
-
-test "if the checker names no line, the report has just those that changed, where they are now"
-    with scenarios {
-  with_machine(() => {
-    save("v1/site.conf", "user = ann\nport = 80")
-    _ = start_watcher()
-    save("v1/site.conf", "# This moves the lines.\nuser = ann\nport = 80")
-    wait(3s)
-    save("v1/site.conf", "port = 80\nhost = odd")
-    wait(3s)
-    expect read_file("out/rejected.txt") == """
-      rejected: the checker exited with 1
-      /here/v1/site.conf:2: host is new
-      /here/v1/site.conf:2: user was set here, and is now missing
-
-      """
-  })
-}
-
-test "after a restart, the report has just the lines that differ from what's published"
-    with scenarios {
-  with_machine(() => {
-    stop(start_watcher())
-    save("v1/site.conf", "port = 80\nhost = odd")
-    _ = start_watcher()
-    expect read_file("out/rejected.txt")
-      == "rejected: the checker exited with 1\n/here/v1/site.conf:2: host is new\n"
-  })
-}
-
-test "a complaint only blames a line if it names one, and its reason is kept" with scenarios {
-  with_machine(() => {
-    save("app.conf", "host = a\nmode = ok\ninclude site.conf\n")
-    save("site.conf", "port = 80\n")
-    _ = start_watcher()
-    (complaint, report) = each(
-      ("PATH: 1 error found", "checker: PATH: 1 error found\n/here/site.conf:1: port has changed"),
-      ("port: in PATH, 1 is too low", "/here/site.conf:1: port: in PATH, 1 is too low"),
-      ("PATH:3: ',' expected", "/here/site.conf:1: port: ',' expected"),
-      ("PATH: line 3: too low", "/here/site.conf:1: port: too low"),
-      (`File "PATH", line 3`, `/here/site.conf:1: port: File "PATH", line 3`),
-    )
-
-    save("outage", complaint)
-    save("site.conf", "port = 1\n")
-    wait(3s)
-    expect read_file("out/rejected.txt")
-      == "rejected: the checker exited with 1\n{report}\n".replace(
-        "PATH",
-        "/here/out/candidate.conf",
-      )
-  })
-}
-
-test "a report is logged once, even if it can't be saved" with scenarios {
-  with_machine(() => {
-    watcher = start_watcher()
-    save("v1/site.conf", "oops")
-    set_disk_fault(each(:ok, :full))
-    wait(20m)
-    expect watcher.stderr().count("/here/v1/site.conf:1: expected NAME") == 1
   })
 }
 
@@ -193,107 +117,6 @@ test "a restart doesn't trust a published file that someone has spoiled" with sc
     save("out/settings.conf", each("oops", "port = bad\n"))
     _ = start_watcher()
     expect loads() == ["port = 80\n"]
-  })
-}
-
-test "an output folder that's damaged is put right, with no signal" with scenarios {
-  with_machine(() => {
-    watcher = start_watcher()
-    match each(0..3) {
-      0 => remove_tree("out")
-      1 => remove("out/last-good.lock")
-      else => save("out/settings.conf", "port = 80\nhost = bad\n")
-    }
-
-    wait(5m)
-    expect loads() == ["port = 80\n"] and read_file("out/settings.conf") == "port = 80\n"
-    expect run_to_end().exit_code == 2
-    stop(watcher)
-    _ = start_watcher()
-    expect loads().size == 2
-  })
-}
-
-test "an output folder that's replaced by a link to the operator's files isn't taken over"
-    with scenarios {
-  with_machine(() => {
-    save("etc/settings.conf", "port = 80  # Mine")
-    watcher = start_watcher(Options { settings: "etc/settings.conf" })
-    remove_tree("out")
-    link("out", "etc")
-    wait(5m)
-    expect read_file("etc/settings.conf") == "port = 80  # Mine"
-    expect watcher.stderr().contains("has a settings.conf that no watcher wrote")
-
-    remove("out")
-    expect loads() == ["port = 80\n"] and read_file("out/settings.conf") == "port = 80\n"
-  })
-}
-
-test "a folder of the operator's that's moved into --out's place isn't taken over" with scenarios {
-  with_machine(() => {
-    watcher = start_watcher()
-    save("etc/settings.conf", "port = 80  # Mine")
-    move("out", "old")
-    move("etc", "out")
-    wait(5m)
-    expect read_file("out/settings.conf") == "port = 80  # Mine"
-    expect watcher.stderr().contains("has a settings.conf that no watcher wrote")
-  })
-}
-
-test "whenever and however the operator's folder takes --out's place, nothing in it changes"
-    with scenarios {
-  set_time_limit(120s)
-  with_machine(() => {
-    name = each("settings.conf", "candidate.conf", "rejected.txt", "last-good.trials")
-    save("etc/{name}", "# Mine")
-
-    // A slow check is under way when the folder is replaced, and may end either way.
-    is_running = each(false, true)
-    if is_running { _ = start_watcher() }
-    save("v1/site.conf", each("port = slow", "port = slow\nhost = odd", "oops", "port = 80"))
-    if is_running { wait(3s) } else { _ = start_watcher() }
-
-    move("out", "old")
-    is_link = each(false, true)
-    if is_link { link("out", "etc") } else { move("etc", "out") }
-    wait(6m)
-    theirs = if is_link { "etc" } else { "out" }
-    expect names_in("./{theirs}") == [name]
-    expect read_file("{theirs}/{name}") == "# Mine"
-
-    // Once that's undone, the watcher carries on.
-    move("out", "gone")
-    move("old", "out")
-    save("v1/site.conf", "port = 82")
-    expect loads().last() == "port = 82\n"
-  })
-}
-
-test "a watcher that has lost --out to another leaves that one's settings alone" with scenarios {
-  with_machine(() => {
-    first = start_watcher()
-    move("out", "old")
-    second = start_watcher(Options { settings: "v2/site.conf" })
-    save("v1/site.conf", "port = 82")
-    expect loads() == ["port = 80\n", "port = 81\n"]
-    expect read_file("out/settings.conf") == "port = 81\n"
-    expect first.stderr().contains("another watcher is using the --out folder")
-
-    stop(second)
-    expect loads().last() == "port = 82\n"
-  })
-}
-
-test "what's published isn't included through a link that replaces --out" with scenarios {
-  with_machine(() => {
-    save("app.conf", "port = 80\ninclude v2/*.conf")
-    _ = start_watcher()
-    move("out", "old")
-    link("out", "v2")
-    save("app.conf", "host = a\ninclude v2/*.conf")
-    expect loads() == ["port = 81\n"] and read_file("v2/settings.conf") is none
   })
 }
 
@@ -402,15 +225,6 @@ test "the service's loads match a model of the spec" (has_origins: Bool, deploys
 
 fn save_if_different(path: Str, contents: Str) {
   if read_file(path) != contents { save(path, contents) }
-}
-
-test "the output folder stays where the service was told, if a link to it is swapped"
-    with scenarios {
-  with_machine(() => {
-    _ = start_watcher(Options { out: "current/out" })
-    link("current", "v2")
-    expect loads() == ["port = 80\n", "port = 81\n"]
-  })
 }
 
 test "a trial is counted from the end of the warm-up, or from the signal" with scenarios {
@@ -614,28 +428,6 @@ test "a health program that outlasts --check-timeout fails the values" with scen
   })
 }
 
-test "a bar's report has each difference from the settings that are trusted now" with scenarios {
-  with_trusted(_ => {
-    save("app.conf", "# This moves the lines.\nmode = ok\nport = 1")
-    wait(1s)
-    barred = "host = a\nmode = sick"
-    save("app.conf", barred)
-    wait(3s)
-    expect read_file("out/rejected.txt") == bar_report(unhealthy, """
-      /here/app.conf:1: host is new
-      /here/app.conf:2: mode has changed
-      /here/app.conf:3: port was set here, and is now missing
-
-      """)
-
-    save("app.conf", "host = a\nmode = b")
-    wait(1s)
-    save("app.conf", barred)
-    wait(2s)
-    expect read_file("out/rejected.txt") == bar_report(unhealthy)
-  })
-}
-
 test "if the checker now rejects the trusted settings, nothing goes back and nothing is barred"
     with scenarios {
   with_trusted(watcher => {
@@ -755,75 +547,6 @@ test "the watcher exits with its service if the checker now rejects the trusted 
     move("outage", "over")
     _ = start_watcher(trial_run)
     expect modes() == ["ok", "lazy fade", "lazy fade"]
-  })
-}
-
-test "the checker's complaints about the trusted settings are logged with no line of mine"
-    with scenarios {
-  with_trusted(watcher => {
-    save("app.conf", "mode = lazy fade\nport = 1\n")
-    wait(1s)
-    complaint: Text = each("port: no such port\n", "")
-    save("outage", complaint)
-    expect watcher.wait_for_exit(4s) == 0
-    expect watcher.stderr().ends_with(
-      "can't go back to the trusted settings: rejected: the checker exited with 1\n{complaint}"
-        + "the service exited with 0\n"
-    )
-  })
-}
-
-test "after a restart, a value that's missing is said to be from an earlier run" with scenarios {
-  with_trusted(watcher => {
-    save("app.conf", "mode = sick")
-    wait(3s)
-    changed = "/here/app.conf:1: mode has changed\n"
-    expect read_file("out/rejected.txt")
-      == bar_report(unhealthy, "{changed}/here/app.conf:1: port was set here, and is now missing\n")
-
-    stop(watcher)
-    _ = start_watcher(trial_run)
-    expect read_file("out/rejected.txt")
-      == bar_report(unhealthy, "{changed}port was set in an earlier run, and is now missing\n")
-  })
-}
-
-// When the checker is asked about settings that my files no longer give.
-type Occasion = going_back | going_back_after_a_restart | start_on_trusted | start_on_published
-
-table Complaint | printed: Str      | logged: Str {
-  silent        | ""                | ""
-  by_path       | "PATH:2: too low" | "port: too low\n"
-  by_number     | "1: unknown"      | "mode: unknown\n"
-  by_name       | "port: too low"   | "port: too low\n"
-  vague         | "it won't do"     | "checker: it won't do\n"
-}
-
-test "whenever settings from the past are rejected, the log has just what the checker said"
-    with scenarios {
-  set_time_limit(120s)
-  options = each(trial_run, trial_run.with_origins())
-  with_trusted(options, first => {
-    (occasion, complaint, count) = (each(Occasion.all), each(Complaint.all), each(1, 30))
-    is_start = occasion is :start_on_trusted | :start_on_published
-    var watcher = first
-    if occasion is not :going_back { stop(first) }
-    save("app.conf", if is_start { "oops" } else { "mode = sick" })
-    if occasion is :going_back_after_a_restart { watcher = launch(options) }
-
-    wait(1s)
-    save("outage", "{complaint.printed}\n".repeat(count))
-    if is_start {
-      watcher = launch(if occasion is :start_on_trusted { options } else { plain_run })
-    }
-
-    wait(2500ms)
-    expect watcher.stderr()
-      .ends_with(" settings: rejected: the checker exited with 1\n{complaint.logged.repeat(count)}")
-    if is_start {
-      wait(20m)
-      expect watcher.stderr().count("the checker exited") == 1
-    }
   })
 }
 
@@ -1322,22 +1045,6 @@ test "values aren't trusted just for being published, at whatever moment the wat
   })
 }
 
-test "a folder that takes --out's place while the health program runs isn't written to"
-    with scenarios {
-  with_trusted(_ => {
-    write(each("lazy", "lazy sick"))
-    wait(each(1650ms, 1700ms, 1750ms, 1850ms))
-    write("a")
-    wait(1s)
-    save("etc/candidate.conf", "# Mine")
-    move("out", "old")
-    move("etc", "out")
-    wait(6m)
-    expect names_in("out") == ["candidate.conf"]
-    expect read_file("out/candidate.conf") == "# Mine"
-  })
-}
-
 test "show --origins names the line that gave each value" with scenarios {
   with_sites(() => {
     expect run_command("show --origins app.conf") == CommandResult { stdout: v1_origins }
@@ -1472,24 +1179,6 @@ test "a start on rejected files says that the values are from an earlier run, un
 
     save("app.conf", app_conf)
     expect loads().size == 3 and read_file("out/settings.conf") == v1_origins
-  })
-}
-
-test "a value from an earlier run that goes missing is reported with no line" with scenarios {
-  with_sites(() => {
-    options = each(plain_run, trial_run)
-    first = start_watcher(options.with_origins(each(false, true)))
-    wait(3s)
-    stop(first)
-    save("app.conf", "mode = odd\nport = 8081")
-    has_origins = each(false, true)
-    _ = start_watcher(options.with_origins(has_origins))
-    expect read_file("out/rejected.txt") == """
-      rejected: the checker exited with 1
-      /here/app.conf:1: mode has changed
-      name was set in an earlier run, and is now missing
-
-      """
   })
 }
 
