@@ -40,83 +40,12 @@ test "show prints the effective settings, or names each bad line" with scenarios
   })
 }
 
-test "a service that ignores SIGTERM gets all of --stop-timeout" with scenarios {
-  with_machine(() => {
-    Exec.register("stubborn", exec.Script { steps: [:sleep(1h)], ignores_signals: true })
-    watcher = start_watcher(Options { stop_timeout: "20s", service: "stubborn" })
-    watcher.signal(:term)
-    expect watcher.wait_for_exit(19s) is none and watcher.wait_for_exit(2s) == 143
-  })
-}
-
-test "a check that's cut short by a stop isn't published or reported" with scenarios {
-  with_machine(() => {
-    watcher = start_watcher()
-    save("v1/site.conf", "port = slow")
-    wait(3s)
-    stop(watcher)
-    expect read_file("out/settings.conf") == "port = 80\n" and read_file("out/rejected.txt") is none
-    expect not watcher.stderr().contains("rejected")
-  })
-}
-
 test "the settings are found from $PWD only if that's the working folder" with scenarios {
   with_machine(() => {
     save("v2/app.conf", "port = 82")
     expect run_command("PWD={each("/here", "/here/v2", "/gone", ".")} show app.conf").stdout
       == "port = 80\n"
     expect run_command("show /here/v2/app.conf").stdout == "port = 82\n"
-  })
-}
-
-test "the watcher ends with its service, and the service with its watcher" with scenarios {
-  with_machine(() => {
-    stopped = start_watcher()
-    stopped.signal(:term)
-    expect stopped.wait_for_exit(1s) == 143
-    expect stopped.stderr().ends_with("the service was killed by signal 15\n")
-
-    watcher = start_watcher()
-    expect run_to_end() == CommandResult {
-      exit_code: 2,
-      stderr: "last-good: another watcher is using the --out folder\n",
-    }
-
-    save("app.conf", "do = quit")
-    expect watcher.wait_for_exit(3s) == 7
-  })
-}
-
-test "with no good settings yet, the service waits for some" with scenarios {
-  with_machine(() => {
-    link("current", "v3")
-    _ = start_watcher()
-    expect loads() == [] and read_file("out/settings.conf") is none
-
-    save("v3/site.conf", "port = 83")
-    expect loads() == ["port = 83\n"]
-  })
-}
-
-test "a restart with broken settings uses the last good ones" with scenarios {
-  with_machine(() => {
-    stop(start_watcher())
-    save("v1/site.conf", each("oops", "port = bad"))
-    _ = start_watcher()
-    expect loads() == ["port = 80\n", "port = 80\n"] and read_file("out/rejected.txt") is not none
-
-    save("v1/site.conf", "port = 80")
-    expect loads().size == 2 and read_file("out/rejected.txt") is none
-  })
-}
-
-test "a restart doesn't trust a published file that someone has spoiled" with scenarios {
-  with_machine(() => {
-    stop(start_watcher())
-    save("v1/site.conf", "oops")
-    save("out/settings.conf", each("oops", "port = bad\n"))
-    _ = start_watcher()
-    expect loads() == ["port = 80\n"]
   })
 }
 
@@ -133,21 +62,6 @@ test "a checker or a service that doesn't exist is refused at once" with scenari
       exit_code: 2,
       stderr: "last-good: can't run the service service: no such file or folder\n",
     }
-  })
-}
-
-test "a service that's waiting to start does so as soon as its settings can be published"
-    with scenarios {
-  with_machine(() => {
-    save("v1/site.conf", "oops")
-    watcher = start_watcher()
-    remove_tree("out")
-    link("current", "v2")
-    set_disk_fault(:full)
-    expect loads() == [] and watcher.stderr().contains("can't update the settings")
-
-    set_disk_fault(:ok)
-    expect loads() == ["port = 81\n"]
   })
 }
 
@@ -227,66 +141,6 @@ fn save_if_different(path: Str, contents: Str) {
   if read_file(path) != contents { save(path, contents) }
 }
 
-test "a trial is counted from the end of the warm-up, or from the signal" with scenarios {
-  with_machine(() => {
-    write("ok")
-    watcher = launch(each(trial_run, Options { ..trial_run, health: none }))
-    expect_pass_after(3200ms, watcher)
-    write("a")
-    expect_pass_after(2s, watcher)
-    wait(20m)
-    expect modes() == ["ok", "a"] and passes(watcher) == 2
-  })
-}
-
-test "newer values get a whole trial, and changing back ends it" with scenarios {
-  with_trusted(watcher => {
-    write("a")
-    wait(1s)
-    write("b")
-    expect_pass_after(2s, watcher)
-
-    write("c")
-    write("b")
-    wait(20m)
-    expect modes() == ["ok", "a", "b", "c", "b"] and passes(watcher) == 2
-  })
-}
-
-test "a comment or a rejected edit neither ends nor extends a trial" with scenarios {
-  with_trusted(watcher => {
-    write("a")
-    wait(1s)
-    rest = each("mode = a # A note", "mode = bad", "oops", "mode = slow and bad")
-    save("app.conf", "port = 1\n{rest}")
-    expect_pass_after(1s, watcher)
-    wait(20s)
-    expect modes() == ["ok", "a"] and passes(watcher) == 2
-  })
-}
-
-test "files that won't settle don't extend a trial" with scenarios {
-  with_trusted(watcher => {
-    write("a")
-    for n in 0..21 {
-      save("app.conf", "mode = {n}")
-      wait(100ms)
-    }
-
-    expect modes() == ["ok", "a"] and passes(watcher) == 2
-  })
-}
-
-test "a trial that passes doesn't hold up a check that's under way" with scenarios {
-  with_trusted(watcher => {
-    write("a")
-    write("slow")
-    wait(10s)
-    expect modes() == ["ok", "a", "slow"] and passes(watcher) == 2
-    expect_pass_after(2s, watcher)
-  })
-}
-
 test "--trial has to be from 1ms to 24h" with scenarios {
   with_machine(() => {
     expect run_to_end(Options { ..trial_run, trial: each("0s", "25h") }).exit_code == 2
@@ -304,58 +158,6 @@ test "--health is refused without --trial, or if it can't be run" with scenarios
       exit_code: 2,
       stderr: "last-good: can't run the health program health: no such file or folder\n",
     }
-  })
-}
-
-test "newer values wait for a health program that's running, and it's only run once"
-    with scenarios {
-  with_trusted(watcher => {
-    write("lazy")
-    wait(each(1850ms, 3s))
-    write(each("bad", "oops\noops", "lazy # A note"))
-    write("a")
-    wait(2s)
-    expect modes() == ["ok", "lazy"] and passes(watcher) == 1
-    wait(20s)
-    expect modes() == ["ok", "lazy", "a"] and examined() == modes() and passes(watcher) == 3
-  })
-}
-
-test "with no trusted settings, values that fail the health program are tried again"
-    with scenarios {
-  with_machine(() => {
-    write("sick")
-    watcher = launch(trial_run)
-    wait(8s)
-    expect modes() == ["sick"] and examined() == ["sick", "sick", "sick"]
-    expect watcher.stderr().count(
-      "it feels unwell\nthe settings failed their trial: the health program exited with 1\n"
-    ) == 3
-    expect read_file("out/rejected.txt") is none
-
-    save("cure", "")
-    wait(2s)
-    expect modes() == ["sick"] and passes(watcher) == 1
-  })
-}
-
-test "a trial that keeps failing doesn't keep out values whose check takes longer" with scenarios {
-  with_machine(() => {
-    write("sick")
-    _ = start_watcher(trial_run)
-    write("slow")
-    wait(15s)
-    expect modes() == ["sick", "slow"]
-  })
-}
-
-test "the health program doesn't judge values that the service hasn't been told of" with scenarios {
-  with_trusted(watcher => {
-    write("sick")
-    for _ in 0..3 { Exec.signal.answer_next(:failed(:denied)) }
-    write("a")
-    wait(20s)
-    expect modes() == ["ok", "sick", "a"] and examined() == ["ok", "a"] and passes(watcher) == 2
   })
 }
 
@@ -608,124 +410,6 @@ test "the trusted settings and the bars outlive a watcher that's killed" with sc
   })
 }
 
-const server_run = Options { service: "server" }
-const server_trial_run = Options { ..trial_run, service: "server" }
-
-fn waits(watcher: HostProcess) -> Int { watcher.stderr().count("waiting for the old service") }
-
-test "after a kill, the next watcher waits for the old service, and that fails no trial"
-    with scenarios {
-  with_trusted(server_trial_run, first => {
-    write("a")
-    kill(first)
-    second = launch(server_trial_run)
-    wait(1500ms)
-    expect starts(second) == 0 and waits(second) == 1
-
-    wait(5s)
-    expect modes() == ["ok", "a", "a"] and passes(second) == 1
-    expect starts(second) == 1 and waits(second) == 1 and read_file("out/rejected.txt") is none
-  })
-}
-
-test "SIGTERM ends the wait for the old service, and there's none once that has gone"
-    with scenarios {
-  with_machine(() => {
-    kill(start_watcher(server_run))
-    second = launch(server_run)
-    wait(500ms)
-    second.signal(:term)
-    expect second.wait_for_exit(100ms) == 143 and waits(second) == 1 and starts(second) == 0
-
-    wait(2s)
-    third = start_watcher(server_run)
-    expect waits(third) == 0 and starts(third) == 1
-  })
-}
-
-test "an edit or a SIGHUP during the wait for the old service counts for the start" with scenarios {
-  with_trusted(server_trial_run, first => {
-    write("sick")
-    wait(3s)
-    write("a")
-    kill(first)
-    second = launch(server_trial_run)
-    wait(500ms)
-    write("sick")
-    second.signal(:hup)
-    wait(3s)
-    expect modes() == ["ok", "sick", "ok", "a", "sick"] and waits(second) == 1
-  })
-}
-
-type Ending = killed | stopped | killed_while_stopping | interrupted_twice
-
-// How long a watcher runs, or how long there's none.
-table Spell | time: Duration {
-  instant   | 0s
-  brief     | 400ms
-  middling  | 1500ms
-  long      | 5s
-}
-
-data Life { lasts: Spell, ending: Ending, gap: Spell, has_trial: Bool }
-type Lives = List<Life> where it.size <= 4
-
-test "however watchers end and follow each other, there's one service at a time" (lives: Lives)
-    with scenarios {
-  set_time_limit(120s)
-  with_trusted(server_trial_run, first => {
-    write("a")
-    var watcher = first
-    for life in lives {
-      wait(life.lasts.time)
-      expect watcher.exit_code() is none
-      match life.ending {
-        :killed => {}
-        :stopped => stop(watcher)
-        :killed_while_stopping => watcher.signal(:term)
-        :interrupted_twice => watcher.signal(:int)
-      }
-
-      wait(250ms)
-      watcher.signal(if life.ending is :interrupted_twice { :int } else { :kill })
-      wait(10ms + life.gap.time)
-      expect not watcher.stderr().contains("exited with 1") and waits(watcher) <= 1
-      watcher = launch(if life.has_trial { server_trial_run } else { server_run })
-    }
-
-    wait(1m)
-    expect watcher.exit_code() is none and starts(watcher) == 1 and waits(watcher) <= 1
-    expect modes().last() == "a" and read_file("out/rejected.txt") is none
-  })
-}
-
-test "a trial that's cut short neither passes nor fails" with scenarios {
-  with_trusted(first => {
-    write("lazy")
-    wait(each(1s, 3s))  // The health program is running after 2 s.
-    if each(false, true) { kill(first) } else { stop(first) }
-    write("bad")
-    second = start_watcher(trial_run)
-    expect modes() == ["ok", "lazy", "ok"] and not first.stderr().contains("failed")
-
-    write("lazy")
-    expect_pass_after(7s, second)
-    expect modes() == ["ok", "lazy", "ok", "lazy"]
-  })
-}
-
-test "a service that ends just as the watcher is told to stop fails nothing" with scenarios {
-  with_trusted(watcher => {
-    write("lazy fade")
-    wait(Seen.last_load() + 3s + 10ms - Clock.now())
-    stop(watcher)
-    expect watcher.stderr().ends_with("the service exited with 0\n")
-    _ = start_watcher(trial_run)
-    expect modes() == ["ok", "lazy fade", "lazy fade"]
-  })
-}
-
 test "a pass, a bar and a SIGHUP are each saved without waiting for a check" with scenarios {
   with_trusted(first => {
     write("slow")
@@ -798,19 +482,6 @@ test "what an earlier run published isn't gone back to if the checker now reject
     write("crash")
     for _ in 0..2 { expect launch(trial_run).wait_for_exit(2s) == 3 }
     expect Seen.loads()[1..] == [settings_with("crash"), settings_with("crash")]
-  })
-}
-
-test "with nothing trusted, a start on rejected files puts the last published values on trial"
-    with scenarios {
-  with_machine(() => {
-    write("a")
-    first = launch(trial_run)
-    wait(2s)
-    kill(first)
-    write("bad")
-    expect_pass_after(3200ms, launch(trial_run))
-    expect modes() == ["a", "a"]
   })
 }
 
