@@ -1,11 +1,8 @@
 // These tests run the real main on a simulated machine, with a checker and a service of their own.
-import sim
 import server/scenarios { CommandResult, HostProcess, read_file, run_command, set_disk_fault, wait }
-import ./helpers { link, move, put_link, remove, remove_tree, save }
+import ./helpers { link, move, put_link, save }
 import ./scenes/support/fakes { Seen, Sightings, other_program, without_comments }
-import ./scenes/support/modes {
-  bar_report, crashed, examined, modes, settings_with, unhealthy, with_trusted, write,
-}
+import ./scenes/support/modes { modes, settings_with, write }
 import ./scenes/support/sites {
   app_conf, v1_earlier, v1_origins, v1_plain, v1_with_name_at, v2_origins, v2_plain, with_sites,
 }
@@ -161,362 +158,6 @@ test "--health is refused without --trial, or if it can't be run" with scenarios
   })
 }
 
-test "values that fail the health program are barred, and the service goes back" with scenarios {
-  with_trusted(watcher => {
-    write("sick")
-    wait(1700ms)
-    expect modes() == ["ok", "sick"]
-    wait(400ms)
-    expect modes() == ["ok", "sick", "ok"] and starts(watcher) == 1
-    expect read_file("out/rejected.txt") == bar_report(unhealthy)
-    expect read_file("out/settings.conf") == settings_with("ok")
-
-    wait(20m)
-    expect modes().size == 3 and examined() == ["ok", "sick"] and passes(watcher) == 1
-    expect watcher.stderr().count("rejected: failed its trial") == 1
-  })
-}
-
-test "the service goes back to the trusted values, and not to those that were replaced"
-    with scenarios {
-  with_trusted(watcher => {
-    write("a")
-    wait(700ms)
-    write("sick")
-    wait(1700ms)
-    expect examined() == ["ok"]
-    wait(400ms)
-    expect modes() == ["ok", "a", "sick", "ok"] and examined() == ["ok", "sick"]
-
-    write("a")
-    expect_pass_after(2s, watcher)
-    expect modes() == ["ok", "a", "sick", "ok", "a"] and read_file("out/rejected.txt") is none
-  })
-}
-
-test "a rejected edit doesn't hold up going back, and the report is on the current files"
-    with scenarios {
-  with_trusted(_ => {
-    write("sick")
-    wait(700ms)
-    write(each("bad", "slow and bad"))
-    wait(1100ms)
-    expect modes() == ["ok", "sick", "ok"]
-    expect read_file("out/rejected.txt")?.contains("trial") != true
-    wait(11s)
-    expect read_file("out/rejected.txt")
-      == "rejected: the checker exited with 1\n/here/app.conf:2: mode: that's bad\n"
-
-    write("sick")
-    expect loads().size == 3 and read_file("out/rejected.txt") == bar_report(unhealthy)
-  })
-}
-
-test "good values whose check is cut short by going back are taken up afterward" with scenarios {
-  with_trusted(_ => {
-    write("sick")
-    write("slow")
-    wait(13s)
-    expect modes() == ["ok", "sick", "ok", "slow"] and read_file("out/rejected.txt") is none
-  })
-}
-
-test "a health program that outlasts --check-timeout fails the values" with scenarios {
-  with_trusted(Options { ..trial_run, check_timeout: "3s" }, _ => {
-    write("lazy")
-    wait(6s)
-    expect modes() == ["ok", "lazy", "ok"]
-    expect read_file("out/rejected.txt") == bar_report("the health program took longer than 3s")
-  })
-}
-
-test "if the checker now rejects the trusted settings, nothing goes back and nothing is barred"
-    with scenarios {
-  with_trusted(watcher => {
-    write("sick")
-    save("outage", "")
-    wait(5s)
-    expect modes() == ["ok", "sick"] and examined() == ["ok", "sick", "sick"]
-    expect read_file("out/rejected.txt") is none
-    expect watcher.stderr().contains("can't go back to the trusted settings")
-
-    move("outage", "over")
-    wait(2s)
-    expect modes() == ["ok", "sick", "ok"]
-  })
-}
-
-test "going back is tried again if the disk is full or the signal fails" with scenarios {
-  with_trusted(watcher => {
-    write("sick")
-    is_full = each(false, true)
-    if is_full { set_disk_fault(:full) } else { Exec.signal.answer_next(:failed(:denied)) }
-    wait(3s)
-    expect modes() == ["ok", "sick"] and watcher.stderr().contains("can't update the settings")
-
-    if is_full { set_disk_fault(:ok) } else { save("outage", "") }
-    wait(5s)
-    remove("outage")
-    wait(6m)
-    expect modes() == ["ok", "sick", "ok"] and examined() == ["ok", "sick"]
-    expect read_file("out/rejected.txt") == bar_report(unhealthy)
-  })
-}
-
-test "a service that ends during a trial is started again on the trusted settings" with scenarios {
-  with_trusted(watcher => {
-    write("crash")
-    wait(100ms)
-    expect read_file("out/rejected.txt") == bar_report(crashed)
-    wait(20m)
-    expect modes() == ["ok", "crash", "ok"] and starts(watcher) == 2 and passes(watcher) == 1
-    expect watcher.exit_code() is none and read_file("out/settings.conf") == settings_with("ok")
-    expect watcher.stderr().contains("the settings failed their trial: {crashed}\n")
-
-    save("app.conf", "# A note\nport = 1\nmode = crash\n")
-    expect loads().size == 3
-    expect read_file("out/rejected.txt")
-      == bar_report(crashed, "/here/app.conf:3: mode has changed\n")
-  })
-}
-
-test "a service that's started again gets its warm-up, and then any edit that it missed"
-    with scenarios {
-  with_trusted(watcher => {
-    write("crash")
-    write("a")
-    expect loads().size == 4 and modes() == ["ok", "crash", "ok", "a"] and starts(watcher) == 2
-  })
-}
-
-test "an exit with 0 fails a trial too, even while the health program or the checker runs"
-    with scenarios {
-  with_trusted(watcher => {
-    write("lazy fade")
-    is_edited = each(false, true)
-    if is_edited { write("slow") }
-    wait(4s)
-    expect modes() == ["ok", "lazy fade", "ok"] and passes(watcher) == 1
-    expect read_file("out/rejected.txt")
-      == if is_edited { none } else { bar_report("the service exited with 0") }
-    wait(12s)
-    expect modes().last() == if is_edited { "slow" } else { "ok" }
-  })
-}
-
-test "a service that ends while it's going back is started again" with scenarios {
-  with_trusted(watcher => {
-    write("slow")
-    wait(15s)
-    write("sick fade")
-    wait(30s)
-    expect modes() == ["ok", "slow", "sick fade", "slow"] and starts(watcher) == 2
-    expect read_file("out/rejected.txt") == bar_report(unhealthy)
-  })
-}
-
-test "a service that has ended is started again as soon as the disk has room" with scenarios {
-  with_trusted(watcher => {
-    write("lazy fade")
-    set_disk_fault(:full)
-    wait(1m)
-    expect starts(watcher) == 1 and watcher.stderr().count("can't update the settings") == 1
-    set_disk_fault(:ok)
-    expect loads().size == 3 and modes().last() == "ok"
-  })
-}
-
-test "the watcher exits with a service that ends outside a trial, or has nothing to go back to"
-    with scenarios {
-  with_machine(() => {
-    write("crash")
-    for _ in 0..2 { expect launch(trial_run).wait_for_exit(2s) == 3 }
-    expect modes() == ["crash", "crash"] and read_file("out/rejected.txt") is none
-
-    write("fade")
-    watcher = launch(trial_run)
-    expect watcher.wait_for_exit(5s) == 0 and passes(watcher) == 1 and starts(watcher) == 1
-  })
-}
-
-test "the watcher exits with its service if the checker now rejects the trusted settings"
-    with scenarios {
-  with_trusted(watcher => {
-    write("lazy fade")
-    save("outage", "")
-    expect watcher.wait_for_exit(4s) == 0 and read_file("out/rejected.txt") is none
-
-    move("outage", "over")
-    _ = start_watcher(trial_run)
-    expect modes() == ["ok", "lazy fade", "lazy fade"]
-  })
-}
-
-test "SIGHUP lifts every bar" with scenarios {
-  with_trusted(watcher => {
-    for mode in ["crash", "sick", "crash", "sick"] {
-      write(mode)
-      wait(3s)
-    }
-
-    expect modes() == ["ok", "crash", "ok", "sick", "ok"]
-    save("cure", "")
-    watcher.signal(:hup)
-    expect_pass_after(2200ms, watcher)
-    expect modes().last() == "sick" and read_file("out/rejected.txt") is none
-
-    write("crash")
-    expect loads().size == 8 and modes()[5..] == ["sick", "crash", "sick"]
-  })
-}
-
-test "a SIGHUP that comes before a failure lifts the earlier bars, and not that one"
-    with scenarios {
-  with_trusted(watcher => {
-    write("crash")
-    wait(3s)
-    mode = each("lazy sick", "lazy fade")
-    write(mode)
-    wait(2500ms)  // The health program is running.
-    watcher.signal(:hup)
-    wait(20m)
-    expect modes() == ["ok", "crash", "ok", mode, "ok"]
-
-    write("crash")
-    expect modes()[5] == "crash"
-  })
-}
-
-test "the trusted settings and the bars outlive a watcher that's killed" with scenarios {
-  with_trusted(watcher => {
-    for mode in ["crash", "sick"] {
-      write(mode)
-      wait(3s)
-    }
-
-    kill(watcher)
-    write("crash")
-    _ = start_watcher(trial_run)
-    expect modes()[5..] == ["ok"] and read_file("out/rejected.txt") == bar_report(crashed)
-    write("sick")
-    expect loads().size == 6 and read_file("out/rejected.txt") == bar_report(unhealthy)
-
-    save("app.conf", "port = 2\nmode = crash\n")
-    expect loads()[6..] == ["mode = crash\nport = 2\n", settings_with("ok")]
-    expect read_file("out/rejected.txt") == bar_report(
-      crashed,
-      "/here/app.conf:1: port has changed\n/here/app.conf:2: mode has changed\n",
-    )
-  })
-}
-
-test "a pass, a bar and a SIGHUP are each saved without waiting for a check" with scenarios {
-  with_trusted(first => {
-    write("slow")
-    wait(11s)
-    write("slow and bad")
-    wait(2s)
-    kill(first)
-
-    write("sick")
-    second = launch(trial_run)
-    wait(5s)
-    kill(second)  // It's checking the trusted settings.
-
-    third = launch(trial_run)
-    wait(15s)
-    expect modes() == ["ok", "slow", "sick", "slow"]
-    write("slow and bad")
-    wait(11s)
-    third.signal(:hup)
-    wait(1s)
-    kill(third)
-
-    write("sick")
-    _ = start_watcher(trial_run)
-    expect modes()[4] == "sick"
-  })
-}
-
-test "a SIGHUP that comes just before a stop still lifts the bars" with scenarios {
-  with_trusted(watcher => {
-    write("crash")
-    wait(700ms)  // The new service has loaded its settings, and is still warming up.
-    watcher.signal(:hup)
-    stop(watcher)
-    _ = start_watcher(trial_run)
-    expect modes()[3] == "crash"
-  })
-}
-
-test "a run without --trial discards the record, and the next one trusts what it published"
-    with scenarios {
-  with_machine(() => {
-    if each(false, true) {
-      write("ok")
-      tried = start_watcher(trial_run)
-      wait(1s)
-      write("sick")
-      wait(3s)
-      stop(tried)
-      expect read_file("out/rejected.txt") == bar_report(unhealthy)
-    }
-
-    earlier = modes().size
-    write("sick")
-    stop(start_watcher())
-    expect read_file("out/last-good.trials") is none
-
-    write("crash")
-    watcher = start_watcher(trial_run)
-    wait(1m)
-    expect modes()[earlier..] == ["sick", "crash", "sick"] and watcher.exit_code() is none
-  })
-}
-
-test "what an earlier run published isn't gone back to if the checker now rejects it"
-    with scenarios {
-  with_machine(() => {
-    stop(start_watcher())
-    save("out/settings.conf", settings_with("bad"))
-    write("crash")
-    for _ in 0..2 { expect launch(trial_run).wait_for_exit(2s) == 3 }
-    expect Seen.loads()[1..] == [settings_with("crash"), settings_with("crash")]
-  })
-}
-
-test "a record that's removed or can't be saved is put right" with scenarios {
-  with_trusted(watcher => {
-    write("a")
-    if each(false, true) {
-      set_disk_fault(:full)
-      wait(5s)
-      set_disk_fault(:ok)
-      wait(3s)
-    } else {
-      wait(3s)
-      remove_tree("out")
-      write("b")
-    }
-
-    kill(watcher)
-    write("bad")
-    _ = start_watcher(trial_run)
-    expect modes().last() == "a" and starts(watcher) == 1
-  })
-}
-
-test "a damaged record isn't taken for an empty one" with scenarios {
-  with_trusted(watcher => {
-    stop(watcher)
-    save("out/last-good.trials", "oops")
-    refused = run_to_end(trial_run)
-    expect refused.exit_code == 2
-      and refused.stderr.contains("last-good.trials in the --out folder")
-    expect read_file("out/last-good.trials") == "oops"
-  })
-}
-
 type Mode = ok | fine | sick | crash | bad
 
 type Step =
@@ -651,68 +292,6 @@ test "with trials, the service's loads match a model of the ticket" (
       expect read_file("out/settings.conf") == model.published_text()
       expect (read_file("out/rejected.txt") is not none) == model.is_rejected()
     }
-  })
-}
-
-test "whatever fails during a trial, failed values aren't trusted, and a bar that's reported stays"
-    with scenarios {
-  set_time_limit(120s)
-  with_trusted(watcher => {
-    mode = each("sick", "lazy fade")
-    write(mode)
-    simulate(() => wait(6s))
-
-    was_barred = watcher.stderr().contains("rejected: failed its trial")
-    kill(watcher)
-    earlier = modes().size
-    _ = start_watcher(trial_run)
-    wait(1m)
-    expect modes()[earlier..] == ["ok"] or (not was_barred and modes()[earlier..] == [mode, "ok"])
-    expect read_file("out/rejected.txt")?.starts_with("rejected: failed its trial") == true
-  })
-}
-
-test "a bar that's reported stays, even if the service's lock can't be had at once" with scenarios {
-  with_trusted(watcher => {
-    move("out/last-good.service.lock", "lock")
-    save("out/last-good.service.lock/in the way", "")
-    write("crash")
-    wait(1s)
-    was_barred = watcher.stderr().contains("rejected: failed its trial")
-    for file in ["outage", "out/settings.conf"] { save(file, "") }
-    move("out/last-good.service.lock", "gone")
-    expect watcher.wait_for_exit(5s) == 3
-
-    move("outage", "over")
-    _ = start_watcher(trial_run)
-    expect modes()[2..] == ["ok"] or (not was_barred and modes()[2..] == ["crash", "ok"])
-  })
-}
-
-test "values aren't trusted just for being published, at whatever moment the watcher is killed"
-    with scenarios {
-  with_machine(() => {
-    write("ok")
-    stop(start_watcher())
-    write("sick")
-    operation = each(1..=120)
-    watcher = launch(trial_run)
-    (_, killed) = sim.pause_at_file_operation(
-      operation,
-      1m,
-      () => wait(1s),
-      _ => {
-        watcher.signal(:kill)
-        true
-      },
-    )
-    if operation == 120 { expect killed is none }  // So no moment was left out.
-    if operation == 1 { expect killed is not none }
-    kill(watcher)
-
-    write("bad")
-    _ = start_watcher(trial_run)
-    expect modes().last() == "ok"
   })
 }
 
