@@ -17,16 +17,18 @@ swap() { ln -s "$1" "$2.new"; mv -T "$2.new" "$2"; }
 reports() { grep -qsF -- "$1" out/rejected.txt; }
 is_accepted() { [ ! -e out/rejected.txt ]; }
 has_loads() { [ "$(wc -l < loads)" = "$1" ]; }
+has_logged() { [ "$(grep -c "$2" log)" = "$1" ]; }
 has_loaded() { [ "$(tail -n 1 loads 2> /dev/null)" = "$1" ]; }
 
-# The checker names each line with "bad" in it.
-cat > check <<'END'
+write_programs() {
+  # The checker names each line with "bad" in it.
+  cat > check <<'END'
 #!/bin/sh
 ! grep -Hn bad "$1"
 END
 
-# The service adds a line to the file loads each time that it loads its settings.
-cat > service <<'END'
+  # The service adds a line to the file loads each time that it loads its settings.
+  cat > service <<'END'
 #!/bin/sh
 load() { paste -s -d ';' "$LAST_GOOD_SETTINGS" >> loads; }
 trap load HUP USR1
@@ -35,7 +37,8 @@ echo $$ "$(umask)" "$@" > started
 load
 while :; do sleep 1 & wait $!; done
 END
-chmod +x check service
+  chmod +x check service
+}
 
 # start_watcher ARGUMENT...: the rescan is too late to hide a change that no watch reported.
 start_watcher() {
@@ -43,3 +46,33 @@ start_watcher() {
   watcher=$!
   trap 'kill $watcher 2> /dev/null || true; wait' EXIT
 }
+
+# run_under COMMAND: starts each watcher by way of that command.
+run_under() {
+  printf '#!/bin/sh\nexec %s "%s" "$@"\n' "$1" "$PROGRAM" > watcher
+  chmod +x watcher
+  PROGRAM=./watcher
+}
+
+exits_with() { status=0; wait $watcher || status=$?; [ $status = "$1" ]; }
+stop_watcher() { kill $watcher; exits_with 143; }
+kill_watcher() { kill -KILL $watcher; exits_with 137; }
+
+# run_cases FUNCTION...: runs them side by side, each in a folder of its own, after the script's
+# set_up.
+run_cases() {
+  jobs=
+  for case in "$@"; do
+    mkdir $case
+    (cd $case; write_programs; set_up; $case) &
+    jobs="$jobs $case:$!"
+  done
+
+  failed=0
+  for job in $jobs; do
+    wait "${job#*:}" || { echo "${job%:*} failed"; cat "${job%:*}/log"; failed=1; }
+  done
+  return $failed
+}
+
+write_programs

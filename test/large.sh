@@ -52,8 +52,7 @@ reports 'v1/7.conf:102: part7.key7 has changed'
 has_loads 2
 
 # A trial fails, and the record of all those values outlives the watcher.
-kill $watcher
-wait $watcher || true
+stop_watcher
 printf '#!/bin/sh\n' > check
 printf '#!/bin/sh\n! grep -q bad "$LAST_GOOD_SETTINGS"\n' > health
 chmod +x health
@@ -64,8 +63,7 @@ for loads in 4 5; do
   wait_for reports 'failed its trial'
   reports 'v1/7.conf:102: part7.key7 has changed'
   cmp trusted out/settings.conf
-  kill -KILL $watcher
-  wait $watcher || true
+  kill_watcher
 done
 
 # With long paths, the comments of --origins take settings.conf past 64 MiB. A start still goes by it.
@@ -81,8 +79,7 @@ grep -v '^#' out/settings.conf | cmp - trusted
 printf '\nz = 2\n' > v2/last.conf
 wait_for grep -q 'v2/last.conf:2$' out/settings.conf
 "$PROGRAM" show --origins v1/0.conf | cmp - out/settings.conf
-kill $watcher
-wait $watcher || true
+stop_watcher
 has_loads 6
 
 echo oops > v2/last.conf

@@ -1,5 +1,5 @@
 #!/bin/sh
-# The cases of the ticket on --origins that run a service, with real processes and file names.
+# The comments of --origins as a service gets them, with real processes and file names.
 set -eu
 . "$(dirname "$0")/common.sh"
 
@@ -12,7 +12,6 @@ echo 'mode = crash' > v3/site.conf
 ln -s v1 cur
 sed -i 's/>> loads; }$/>> loads; ! tail -n 1 loads | grep -q "mode = crash" || exit 3; }/' service
 
-stop() { kill $watcher; wait $watcher || true; }
 is_published() { [ "$(paste -s -d ';' out/settings.conf)" = "$1" ]; }
 
 v1="# $D/v1/site.conf:2;mode = ok;# $D/app.conf:4;name = \"a # b\";# $D/v1/site.conf:1;port = 8081"
@@ -29,13 +28,13 @@ odd=$(printf 'a\nport = 1\n\377')
 cp -r v2 "$odd"
 swap "$odd" cur
 wait_for is_published "# $D/a\\x0aport = 1\\x0a\\x{ff}/site.conf:1;${v2#*;}"
-stop
+stop_watcher
 has_loads 2
 
 swap gone cur
 start_watcher --settings app.conf ./service
 wait_for has_loaded 'mode = fast;name = "a # b";port = 80'
-stop
+stop_watcher
 
 rm -r out loads
 swap v1 cur
@@ -44,7 +43,7 @@ wait_for grep -q 'the settings passed their trial' log
 swap v3 cur
 wait_for has_loads 3
 has_loaded "$v1"
-stop
+stop_watcher
 
 echo oops >> app.conf
 start_watcher --settings app.conf --origins --trial 3s ./service

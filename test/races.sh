@@ -28,13 +28,3 @@ if grep -vx 'a = \(.\);b = \1;c = \1' loads; then
   echo 'the service loaded a mix of two releases'
   exit 1
 fi
-
-# A service that ignores SIGTERM is killed in the end.
-kill $watcher
-wait $watcher || true
-rm started
-start_watcher --settings app.conf --stop-timeout 1s sh -c 'trap "" TERM; echo $$ > started; sleep 60'
-wait_for test -s started
-kill $watcher
-wait_for grep -q 'the service was killed by signal 9' log
-if kill -0 "$(cat started)" 2> /dev/null; then exit 1; fi

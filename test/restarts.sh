@@ -1,13 +1,11 @@
 #!/bin/sh
-# A watcher starts while the last one's service is still there, with real processes. Each case has
-# its own folder, and they run side by side.
+# A watcher starts while the last one's service is still there, with real processes.
 set -eu
-common=$(cd "$(dirname "$0")" && pwd)/common.sh
+. "$(dirname "$0")/common.sh"
 
 # The service holds a lock in place of a port, and exits with 1 if that's taken. After SIGTERM it
 # stays until there's a file named go.
 set_up() {
-  . "$common"
   cat > service <<'END'
 #!/bin/sh
 exec 9> port
@@ -26,10 +24,6 @@ start() {
   start_watcher --settings app.conf --stop-timeout 50s "$@" ./service
   trap 'touch go; kill $watcher 2> /dev/null || true; wait' EXIT
 }
-
-exits_with() { status=0; wait $watcher || status=$?; [ $status = "$1" ]; }
-has_logged() { [ "$(grep -c "$2" log)" = "$1" ]; }
-kill_watcher() { kill -KILL $watcher; exits_with 137; }
 
 # expect_wait OPTION...: a new watcher only starts its service once the old one has gone.
 expect_wait() {
@@ -58,10 +52,7 @@ a_kill_during_a_trial() {
 }
 
 two_ctrl_cs() {
-  # A script's & has Ctrl-C ignored.
-  printf '#!/bin/sh\nexec env --default-signal=INT "%s" "$@"\n' "$PROGRAM" > watcher
-  chmod +x watcher
-  PROGRAM=./watcher
+  run_under 'env --default-signal=INT'  # A script's & has Ctrl-C ignored.
   start
   wait_for has_loaded 'a = 1'
   kill -INT $watcher
@@ -100,8 +91,7 @@ nothing_is_left() {
   touch go
   start
   wait_for has_loaded 'a = 1'
-  kill $watcher
-  exits_with 143
+  stop_watcher
   LAST_GOOD_SETTINGS=$(pwd -P)/out/settings.conf \
     bash -c 'exec sleep 60 3< out/last-good.lock 10< out/last-good.service.lock' &
   other=$!
@@ -111,17 +101,4 @@ nothing_is_left() {
   kill $other
 }
 
-jobs=
-for case in a_kill_during_a_trial two_ctrl_cs a_worker_lingers the_folder_was_removed \
-  nothing_is_left
-do
-  mkdir $case
-  (cd $case; set_up; $case) &
-  jobs="$jobs $case:$!"
-done
-
-failed=0
-for job in $jobs; do
-  wait "${job#*:}" || { echo "${job%:*} failed"; cat "${job%:*}/log"; failed=1; }
-done
-exit $failed
+run_cases a_kill_during_a_trial two_ctrl_cs a_worker_lingers the_folder_was_removed nothing_is_left

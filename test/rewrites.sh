@@ -27,8 +27,7 @@ a = 2;b = 2
 END
 
 # A script rewrites a file line by line, and its first lines change no value.
-kill $watcher
-wait $watcher || true
+stop_watcher
 rm loads
 printf 'auth = off\ninclude site.conf\n' > app.conf
 echo 'auth = on' > site.conf
@@ -42,8 +41,7 @@ sleep 3
 has_loads 1
 
 # This one goes on until it's reported.
-kill $watcher
-wait $watcher || true
+stop_watcher
 start_watcher --settings app.conf --settle 500ms ./service
 wait_for has_loads 2
 : > site.conf

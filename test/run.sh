@@ -61,7 +61,7 @@ wait_for reports "pipe.conf isn't a regular file"
 [ "$(stat -c %a out/settings.conf)" = 640 ]
 
 # If the watcher is killed, the service still gets to stop in good order.
-kill -KILL $watcher
+kill_watcher
 wait_for test -e stopped
 rm stopped
 
@@ -70,10 +70,7 @@ start_watcher --settings app.conf --signal usr1 ./service
 wait_for has_loads 7
 rm conf.d/*
 wait_for has_loaded 'port = 84'
-kill -TERM $watcher
-status=0
-wait $watcher || status=$?
-[ $status = 143 ]
+stop_watcher
 [ -e stopped ]
 
 diff - loads <<'END'

@@ -1,21 +1,17 @@
 #!/bin/sh
-# The cases of the ticket on trials, with real processes and signals. Each has its own folder, and
-# they run side by side. src/main.tests has their exact timing.
+# Trials and going back, with real processes and signals. src/scenes has their exact timing.
 set -eu
-common=$(cd "$(dirname "$0")" && pwd)/common.sh
+. "$(dirname "$0")/common.sh"
 
 write() { printf 'port = %s\nmode = %s\n' "${2:-1}" "$1" > new; mv new app.conf; }
 modes_are() { [ "$(cut -d ' ' -f 2 loads 2> /dev/null | xargs)" = "$*" ]; }
 has_services() { [ "$(cut -d ' ' -f 1 loads | uniq | wc -l)" = "$1" ]; }
-has_passes() { [ "$(grep -c 'the settings passed their trial' log)" = "$1" ]; }
+has_passes() { has_logged "$1" 'the settings passed their trial'; }
 service_id() { tail -n 1 loads | cut -d ' ' -f 1; }
 start() { start_watcher --settings app.conf --trial $trial --health ./health ./service; }
-exits_with() { status=0; wait $watcher || status=$?; [ $status = "$1" ]; }
-stop() { kill $watcher; exits_with 143; }
 
 set_up() {
   trial=2s
-  . "$common"
   cat > service <<'END'
 #!/bin/sh
 load() {
@@ -83,13 +79,6 @@ To try these values again, send the watcher SIGHUP.
 END
 }
 
-# run_under COMMAND: starts each watcher by way of that command.
-run_under() {
-  printf '#!/bin/sh\nexec %s "%s" "$@"\n' "$1" "$PROGRAM" > watcher
-  chmod +x watcher
-  PROGRAM=./watcher
-}
-
 even_under_nohup() { run_under nohup; sighup_lifts_a_bar; }
 
 even_if_it_was_blocked() { run_under 'env --block-signal=HUP'; sighup_lifts_a_bar; }
@@ -102,7 +91,7 @@ replaced_values_are_not_trusted() {
   wait_for modes_are ok a
   write sick
   wait_for modes_are ok a sick ok
-  [ "$(grep -c 'health has' log)" = 2 ]
+  has_logged 2 'health has'
   write a
   wait_for has_passes 2
 }
@@ -113,8 +102,7 @@ bars_outlive_a_kill() {
   wait_for modes_are ok crash ok
   write sick
   wait_for modes_are ok crash ok sick ok
-  kill -KILL $watcher
-  exits_with 137
+  kill_watcher
   write crash
   start
   wait_for modes_are ok crash ok sick ok ok
@@ -167,7 +155,7 @@ run_without_trial() {
   write a
   start_watcher --settings app.conf ./service
   wait_for modes_are a
-  stop
+  stop_watcher
   write crash
 }
 
@@ -196,20 +184,7 @@ a_slow_worker_hides_no_crash() {
   has_passes 1
 }
 
-jobs=
-for case in a_crash_goes_back sighup_lifts_a_bar replaced_values_are_not_trusted \
-  bars_outlive_a_kill a_bad_edit_keeps_its_report a_stop_fails_nothing \
-  with_nothing_trusted_the_watcher_exits an_earlier_run_is_trusted unless_the_checker_rejects_it \
-  a_slow_worker_hides_no_crash even_under_nohup even_if_it_was_blocked \
-  a_killed_health_program_fails_the_values
-do
-  mkdir $case
-  (cd $case; set_up; $case) &
-  jobs="$jobs $case:$!"
-done
-
-failed=0
-for job in $jobs; do
-  wait "${job#*:}" || { echo "${job%:*} failed"; cat "${job%:*}/log"; failed=1; }
-done
-exit $failed
+run_cases a_crash_goes_back sighup_lifts_a_bar a_killed_health_program_fails_the_values \
+  even_under_nohup even_if_it_was_blocked replaced_values_are_not_trusted bars_outlive_a_kill \
+  a_bad_edit_keeps_its_report a_stop_fails_nothing with_nothing_trusted_the_watcher_exits \
+  an_earlier_run_is_trusted unless_the_checker_rejects_it a_slow_worker_hides_no_crash
