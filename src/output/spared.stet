@@ -6,7 +6,7 @@
 //   changed or removed at all.
 // - If they lead anywhere in the folder, settings.conf is *in doubt*. It may be the operator's too,
 //   so a start doesn't replace it if it was written by hand, or just to add or drop comments. But
-//   other values in a watcher's form are replaced, since a failed trial may have left them.
+//   other values in a watcher's form are replaced, since a trial may have left them there.
 //
 // Both only begin before the service is started, or a bad edit could keep it from going back.
 part of output
