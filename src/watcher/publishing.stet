@@ -51,6 +51,12 @@ fn Watcher.publish_reading(
 // Publishes the trusted settings, or an earlier run's. A report on them names no line, since the
 // operator's files may have anything by now.
 fn Watcher.publish_remembered(edit self, settings: Settings, occasion: Occasion) -> Outcome {
+  claim if succeeds and result is :rejected(_) {
+    Output.publish never called
+      and ((old self).trials.record.is_barred(settings.values)
+        or Checker.check returned :rejected(_, _))
+  }
+
   claim if succeeds and result is :published(published) { was_just_published(published, settings) }
 
   match @publish_if_good(settings, occasion) {
