@@ -33,6 +33,8 @@ pub unique type Output {
 
 // Whether `path` is the file with this name in a real folder, and can't follow a link out of it.
 pub spec fn is_file_in(real_folder: Str, name: Str, path: Path) -> Bool {
+  opaque  // Or the proof of `Watcher.run` gets lost in it, at each of its many saves.
+
   disk.path_of(real_folder).inside(name) is some(inside) and inside == path
 }
 
